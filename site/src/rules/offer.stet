@@ -1,0 +1,47 @@
+// An offer, and whether two of them may be used together.
+import json { Json }
+import ./days { Span }
+import ./deal { Deal, Kind }
+
+pub table Region | label: Str {
+  noroeste       | "Noroeste"
+  noreste        | "Noreste"
+  occidente      | "Occidente"
+  centro         | "Centro"
+  sureste        | "Sureste"
+}
+
+pub data Offer {
+  // It's random, so that offers made on different computers can be put in one plan.
+  key id: Text,
+  name: Text,
+  owner: Text,
+  span: Span,
+  deal: Deal,
+  skus: List<Text>,
+  regions: List<Region>,
+  // The kinds of offer that it may be used with. It has none if it can't be combined at all.
+  stacks_with: List<Kind>,
+  // The ids of offers that it's never used with, whatever their kind.
+  never_with: List<Text> = [],
+}
+
+pub Offer is Json
+
+pub fn Offer.covers(self, sku: Str, region: Region) -> Bool {
+  @regions.has(region) and @skus.has(sku)
+}
+
+fn Offer.accepts(self, other: Offer) -> Bool {
+  @stacks_with.has(other.deal.kind()) and not @never_with.has(other.id)
+}
+
+// Both have to agree. Two multibuys never combine, since a unit can only count toward one.
+pub fn can_combine(a: Offer, b: Offer) -> Bool {
+  // Nobody's refusal can be overridden from the other offer.
+  claim if a.stacks_with.is_empty() or b.stacks_with.is_empty() { not result }
+  claim if a.never_with.has(b.id) or b.never_with.has(a.id) { not result }
+
+  are_multibuys = a.deal.kind() == :multibuy and b.deal.kind() == :multibuy
+  a.accepts(b) and b.accepts(a) and not are_multibuys
+}
