@@ -2,7 +2,7 @@
 import ./deal { Quantity }
 import ./money { Centavos }
 import ./offer { Offer }
-import ./till { Line, cheapest, place_at_till, ring_up }
+import ./till { Line, cheapest, is_allowed, is_unbeaten, place_at_till, ring_up, total_after }
 
 pub type Shelf {
   pub readonly list_price: Centavos,
@@ -27,10 +27,24 @@ pub fn Sale.margin(self) -> Int { @total - @cost }
 pub fn Sale.is_below_cost(self) -> Bool { @total < @cost }
 
 pub fn Shelf.total_with(self, offers: [Offer], quantity: Quantity) -> Int {
-  ring_up(Line(@list_price, quantity), offers).total
+  ring_up(Line(@list_price, quantity), offers)
+}
+
+// The offers that were used may all be used together, and no other such choice is cheaper.
+pub spec fn Shelf.is_fair(self, sale: Sale) -> Bool {
+  line = Line(@list_price, sale.quantity)
+  is_allowed(sale.offers, @offers)
+    and sale.total == total_after(line, sale.offers)
+    and is_unbeaten(sale.total, line, @offers)
+    and sale.cost == @cost * sale.quantity
 }
 
 pub fn Shelf.sell(self, quantity: Quantity) -> Sale {
+  claim result.quantity == quantity and @is_fair(result)
+
+  // Nobody pays more than the list price, or is paid to take the goods.
+  claim 0 <= result.total <= @list_price * quantity
+
   offers = cheapest(Line(@list_price, quantity), @offers)
   Sale { quantity, total: @total_with(offers, quantity), cost: @cost * quantity, offers }
 }
