@@ -3,6 +3,7 @@ import ./days { Day, Span }
 import ./deal { Bundle, Deal, FreeUnits, Kind, Quantity }
 import ./money { Centavos }
 import ./offer { Offer, Region }
+import ./product { ListPrice, Product }
 
 // Day 1 is Monday 1 March 2027, and the count runs on past both ends of the month.
 pub fn march(number: Int) -> Day { 20_877 + number }
@@ -27,3 +28,10 @@ pub fn offer(name: Str, deal: Deal, first: Int = 1, last: Int = 10) -> Offer {
 
 pub fn exclusive(name: Str, deal: Deal) -> Offer { Offer { ..offer(name, deal), stacks_with: [] } }
 pub fn names(offers: [Offer]) -> List<Text> { offers.map(it => it.name) }
+
+// A product that costs $60, and has long sold for $100. Each change is a day and a new list price.
+pub fn product(sku: Str, changes: List<(Int, Centavos)> = []) -> Product {
+  first = ListPrice { from: march(-300), amount: 10_000 }
+  later = changes.map(((day, amount)) => ListPrice { from: march(day), amount })
+  Product { sku, name: sku, category: :toiletries, cost: 6000, prices: [first] + later }
+}

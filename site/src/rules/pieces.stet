@@ -1,0 +1,59 @@
+// Cuts the calendar into pieces, within each of which no price changes.
+import ./days { Day, Span }
+import ./offer { Offer }
+import ./product { Product }
+
+// Whether an offer runs on just one of this day and the day before, or a list price starts today.
+pub spec fn is_cut(offers: [Offer], products: [Product], day: Int) -> Bool {
+  offers.any(offer => offer.span.has(day) != offer.span.has(day - 1))
+    or products.any(product => product.prices.any(price => price.from == day))
+}
+
+// Whether each day of a piece has the same offers and list prices as its first.
+pub spec fn is_uniform(offers: [Offer], products: [Product], piece: Span) -> Bool {
+  every day in piece.first..=piece.last {
+    offers.all(offer => offer.span.has(day) == offer.span.has(piece.first))
+      and products.all(product => product.price_on(day) == product.price_on(piece.first))
+  }
+}
+
+pub fn pieces(offers: [Offer], products: [Product], period: Span) -> List<Span> {
+  // Every day of the period is in exactly one piece.
+  claim result.first()?.first == period.first and result.last()?.last == period.last
+  claim every i in 1..result.size { result[i].first == result[i - 1].last + 1 }
+
+  // The calendar is cut wherever something changes, and nowhere else.
+  claim every piece in result { is_uniform(offers, products, piece) }
+  claim every i in 1..result.size { is_cut(offers, products, result[i].first) }
+
+  var found: List<Span> = [first_piece(offers, products, period)]
+  loop {
+    invariant found.size > 0 and found[0].first == period.first
+    invariant every i in 1..found.size { found[i].first == found[i - 1].last + 1 }
+    invariant every piece in found { is_whole_piece(offers, products, period, piece) }
+
+    reached = found[found.size - 1].last
+    if reached == period.last { return found }
+    found.push(first_piece(offers, products, Span { first: reached + 1, last: period.last }))
+  }
+}
+
+spec fn is_whole_piece(offers: [Offer], products: [Product], period: Span, piece: Span) -> Bool {
+  piece.last <= period.last
+    and is_uniform(offers, products, piece)
+    and (piece.last == period.last or is_cut(offers, products, piece.last + 1))
+}
+
+fn first_piece(offers: [Offer], products: [Product], period: Span) -> Span {
+  claim result.first == period.first and is_whole_piece(offers, products, period, result)
+
+  cuts = offers.map(offer => Int(offer.span.first))
+    + offers.map(offer => offer.span.last + 1)
+    + products.flat_map(product => product.prices.map(price => Int(price.from)))
+  next = cuts.filter(cut => period.first < cut <= period.last).min() else (period.last + 1)
+  prove every product in products {
+    every price in product.prices { price.from <= period.first or price.from >= next }
+  }
+
+  Span { first: period.first, last: next - 1 }
+}

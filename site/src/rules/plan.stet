@@ -1,0 +1,29 @@
+// Everything that a team has scheduled.
+import json { Json }
+import ./offer { Offer, Region }
+import ./product { Product }
+import ./shelf { Shelf }
+
+pub type StandingDays = Int where 1 <= it <= 365, "Enter from 1 to 365 days."
+
+pub data Plan {
+  products: List<Product> = [],
+  offers: List<Offer> = [],
+  // How long a list price has to stand before it's advertised as the regular price.
+  standing_days: StandingDays = 14,
+}
+
+pub Plan is Json
+
+pub fn Plan.offer(self, id: Str) -> Offer? { @offers.first_where(offer => offer.id == id) }
+pub fn Plan.product(self, sku: Str) -> Product? { @products.first_where(it => it.sku == sku) }
+
+// The offers on a product in a region, whatever their dates.
+pub fn Plan.offers_on(self, sku: Str, region: Region) -> List<Offer> {
+  @offers.filter(offer => offer.covers(sku, region))
+}
+
+pub fn Plan.shelf(self, product: Product, region: Region, day: Int) -> Shelf {
+  running = @offers.filter(offer => offer.span.has(day) and offer.covers(product.sku, region))
+  Shelf(product.price_on(day).amount, product.cost, running)
+}

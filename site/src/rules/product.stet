@@ -1,0 +1,38 @@
+// A product, and its list price on each day.
+import json { Json }
+import ./days { Day }
+import ./money { Centavos }
+
+pub table Category | label: Str {
+  baby             | "Baby"
+  toiletries       | "Toiletries"
+}
+
+pub data ListPrice { from: Day, amount: Centavos }
+
+pub data Product {
+  key sku: Text,
+  name: Text,
+  category: Category,
+  cost: Centavos,
+  prices: List<ListPrice>,
+} where is_history(prices)
+
+pub Product is Json
+
+// A history has at least one price, and each starts later than the one before.
+pub fn is_history(prices: [ListPrice]) -> Bool {
+  claim result
+    == (prices.size > 0 and every i in 1..prices.size { prices[i - 1].from < prices[i].from })
+
+  for i in 1..prices.size {
+    if prices[i - 1].from >= prices[i].from { return false }
+  }
+
+  not prices.is_empty()
+}
+
+// Before its history begins, a product is taken to have had its first price.
+pub fn Product.price_on(self, day: Int) -> ListPrice {
+  @prices.last_where(price => price.from <= day) else @prices[0]
+}
