@@ -18,11 +18,6 @@ pub Plan is Json
 pub fn Plan.offer(self, id: Str) -> Offer? { @offers.first_where(offer => offer.id == id) }
 pub fn Plan.product(self, sku: Str) -> Product? { @products.first_where(it => it.sku == sku) }
 
-// The offers on a product in a region, whatever their dates.
-pub fn Plan.offers_on(self, sku: Str, region: Region) -> List<Offer> {
-  @offers.filter(offer => offer.covers(sku, region))
-}
-
 pub fn Plan.shelf(self, product: Product, region: Region, day: Int) -> Shelf {
   running = @offers.filter(offer => offer.span.has(day) and offer.covers(product.sku, region))
   Shelf(product.price_on(day).amount, product.cost, running)

@@ -1,0 +1,38 @@
+import ./fixtures { march, offer, product }
+
+const sale = offer("sale", :percent_off(10), first: 20, last: 25)
+
+fn regular_on(day: Int, offers: [Offer], soap: Product = product("soap")) -> Centavos? {
+  regular_price(Plan { products: [soap], offers, standing_days: 14 }, soap, :centro, march(day))
+}
+
+test "a new list price is regular once it has stood for fourteen days, and not thirteen" {
+  expect regular_on(20, [sale], soap: product("soap", changes: [(6, 12_000)])) == 12_000
+  expect regular_on(20, [sale], soap: product("soap", changes: [(7, 12_000)])) is none
+}
+
+test "days on offer don't count toward it" {
+  expect regular_on(25, [sale], soap: product("soap", changes: [(7, 12_000)])) is none
+}
+
+test "a price that's raised during an offer stops being regular" {
+  soap = product("soap", changes: [(22, 12_000)])
+  expect regular_on(21, [sale], soap: soap) == 10_000
+  expect regular_on(22, [sale], soap: soap) is none
+}
+
+test "the count starts again after an offer, but only in that offer's regions" {
+  earlier = offer("earlier", :percent_off(5), first: 1, last: 6)
+  expect regular_on(20, [sale, offer("earlier", :percent_off(5), first: 1, last: 5)]) == 10_000
+  expect regular_on(20, [sale, earlier]) is none
+  expect regular_on(20, [sale, Offer { ..earlier, regions: [:sureste] }]) == 10_000
+  expect regular_on(39, [sale]) is none
+  expect regular_on(40, [sale]) == 10_000
+}
+
+test "offers with no gap between them are one promotion" {
+  expect regular_on(22, [sale, offer("earlier", :percent_off(5), last: 19)]) == 10_000
+  expect regular_on(22, [sale, offer("earlier", :percent_off(5), last: 18)]) is none
+}
+
+test "no price is regular before its history begins" { expect regular_on(-400, []) is none }
