@@ -1,0 +1,87 @@
+// The smallest change of dates after which some offers never all run on the same day.
+import ./days { Day, Span }
+
+part proofs/trim
+
+// One span ends the day before another begins. `earlier` and `later` are their positions. The later
+// one may begin on any of the `handovers`, since those all take the same `days` off the two.
+pub data Trim { earlier: Size, later: Size, handovers: Span, days: Int }
+
+pub spec fn all_meet(spans: [Span]) -> Bool {
+  any day: Day { spans.all(span => span.has(day)) }
+}
+
+// Each span keeps at least one of its own days and gains none, and no day is left in all of them.
+pub spec fn separates(kept: [Span], spans: [Span]) -> Bool {
+  kept.size == spans.size and not all_meet(kept) and every i in 0..spans.size {
+    spans[i].first <= kept[i].first and kept[i].last <= spans[i].last
+  }
+}
+
+pub spec fn days_lost(kept: [Span], spans: [Span]) -> Int {
+  spans.sum(span => span.size()) - kept.sum(span => span.size())
+}
+
+// Returns none if there's no such trim, as for a single offer, or two that run for just one day.
+pub fn smallest_trim(spans: [Span]) -> Trim? {
+  claim if result is some(trim) { trim.fits(spans) }
+
+  // No other way of shortening them, at either end of any number of them, loses fewer days.
+  claim every kept: [Span] {
+    if all_meet(spans) and separates(kept, spans) {
+      result is some(trim) and trim.days <= days_lost(kept, spans)
+    }
+  }
+
+  var best: Trim? = none
+  for earlier in 0..spans.size {
+    invariant if best is some(trim) { trim.fits(spans) }
+    invariant every i in 0..earlier {
+      every j in 0..spans.size { is_no_larger(best, spans, i, j) }
+    }
+
+    for later in 0..spans.size {
+      invariant if best is some(trim) { trim.fits(spans) }
+      invariant every i in 0..earlier {
+        every j in 0..spans.size { is_no_larger(best, spans, i, j) }
+      }
+
+      invariant every j in 0..later { is_no_larger(best, spans, earlier, j) }
+
+      trim = trim_between(spans, earlier, later) else continue
+      if trim.days < (best?.days else Int.max_value()) { best = trim }
+    }
+  }
+
+  proof pairs_are_enough(best, spans)
+  best
+}
+
+fn trim_between(spans: [Span], earlier: Size, later: Size) -> Trim? {
+  (a, b) = (try spans.get(earlier), try spans.get(later))
+  if earlier == later or a.last < b.first or b.last <= a.first { return none }
+  handovers = Span { first: max(b.first, a.first + 1), last: min(a.last + 1, b.last) }
+  Trim { earlier, later, handovers, days: a.last - b.first + 1 }
+}
+
+pub fn Trim.fits(self, spans: [Span]) -> Bool { trim_between(spans, @earlier, @later) == self }
+
+// Changes just one offer if it can, and then the one that ends. Otherwise they share the days.
+pub fn Trim.usual_handover(self, spans: [Span]) -> Day {
+  require @fits(spans)
+  claim @handovers.has(result)
+
+  if @handovers.first == spans[@later].first { return @handovers.first }
+  if @handovers.last == spans[@earlier].last + 1 { return @handovers.last }
+  (@handovers.first + @handovers.last) / 2
+}
+
+pub fn Trim.applied(self, spans: [Span], handover: Day) -> List<Span> {
+  require @fits(spans) and @handovers.has(handover)
+  claim separates(result, spans) and days_lost(result, spans) == @days
+
+  var kept: List<Span> = copy spans
+  kept[@earlier] = Span { first: spans[@earlier].first, last: handover - 1 }
+  kept[@later] = Span { first: handover, last: spans[@later].last }
+  kept
+}
