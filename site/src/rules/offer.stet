@@ -24,6 +24,8 @@ pub data Offer {
   stacks_with: List<Kind>,
   // The ids of offers that it's never used with, whatever their kind.
   never_with: List<Text> = [],
+  // Whether its shelf tags should say "Antes" and the regular price.
+  shows_regular_price: Bool = false,
 }
 
 pub Offer is Json

@@ -26,6 +26,11 @@ pub data Sale { quantity: Quantity, total: Int, cost: Int, offers: List<Offer> }
 pub fn Sale.margin(self) -> Int { @total - @cost }
 pub fn Sale.is_below_cost(self) -> Bool { @total < @cost }
 
+// Compares the margins on one unit, without dividing.
+pub fn Sale.earns_less_than(self, other: Sale) -> Bool {
+  @margin() * other.quantity < other.margin() * @quantity
+}
+
 pub fn Shelf.total_with(self, offers: [Offer], quantity: Quantity) -> Int {
   ring_up(Line(@list_price, quantity), offers)
 }

@@ -1,0 +1,136 @@
+import random
+import ./deal { Deal, Kind }
+import ./fixtures { bundle, free_units, march, names, offer, product, span }
+
+test "losses are gathered under the offers that cause them" {
+  fifth = Offer {
+    ..offer("fifth", :percent_off(20), first: 8, last: 20),
+    regions: [:centro, :sureste],
+  }
+
+  tiny = offer("tiny", :pesos_off(100), first: 9, last: 9)
+  plan = Plan {
+    products: [product("soap"), product("talc")],
+    offers: [offer("3x2", free_units(3, 2)), fifth, tiny],
+  }
+
+  [clash] = clashes(plan, span(1, 31)) else panic("there's one clash")
+  expect names(clash.culprits) == ["fifth", "3x2"]
+  expect clash.spans() == [span(8, 10)]
+  expect clash.regions() == [:centro, :sureste] and clash.product_names() == ["soap"]
+  expect clash.worst().span == span(9, 9) and clash.worst().sale.total == 15_800
+  expect clashes(plan, span(11, 31)).is_empty()
+}
+
+test "only an offer that asks for the regular price is warned that it's too new" {
+  quiet = offer("quiet", :percent_off(5))
+  loud = Offer { ..offer("loud", :percent_off(5)), shows_regular_price: true, regions: [:centro] }
+  plan = Plan { products: [product("soap", changes: [(4, 11_000)])], offers: [quiet, loud] }
+  [early] = early_offers(plan, span(1, 31)) else panic("there's one warning")
+  expect early.offer.name == "loud"
+  expect early.tags.map(tag => (tag.region, tag.day)) == [(:centro, march(4))]
+}
+
+fn random_offer(edit rng: random.Rng, id: Int) -> Offer {
+  deal: Deal = match rng.below(5) {
+    0 => :special_price(7000 + rng.below(4000))
+    1 => :percent_off(1 + rng.below(35))
+    2 => :pesos_off(rng.below(2500))
+    3 => free_units(3 + rng.below(2), 2)
+    else => bundle(2, 11_500 + rng.below(8000))
+  }
+
+  first = 1 + rng.below(4)
+  Offer {
+    ..offer("{id}", deal, first: first, last: first + rng.below(4)),
+    skus: if rng.below(2) == 0 { ["soap"] } else { ["soap", "talc"] },
+    regions: Region.all.filter(_ => rng.below(4) > 0),
+    stacks_with: Kind.all.filter(_ => rng.below(5) > 0),
+    never_with: ["{rng.below(12)}"],
+  }
+}
+
+// The rest of this file is a slow model, written from the rules, that shares no code with the till.
+fn model_allows(offers: [Offer]) -> Bool {
+  offers.count(it => it.deal is :free_units(_) | :bundle(_)) <= 1
+    and offers.all(
+      a => offers.all(
+        b => a.id == b.id or (a.stacks_with.has(b.deal.kind()) and not a.never_with.has(b.id))
+      )
+    )
+}
+
+fn model_total(list_price: Int, deals: [Deal], quantity: Int) -> Int {
+  var unit = list_price, percents = List<Int>(), off = 0
+  for deal in deals {
+    if deal is :special_price(price) { unit = min(unit, price) }
+    if deal is :percent_off(percent) { percents.push(percent) }
+    if deal is :pesos_off(amount) { off += amount }
+  }
+
+  for percent in percents.sorted().reversed() { unit -= (unit * percent + 50) / 100 }
+  unit = max(unit - off, 0)
+
+  var total = 0
+  for scanned in 1..=quantity {
+    total += unit
+    for deal in deals {
+      if deal is :free_units(group) and scanned % group.size == 0 {
+        total -= (group.size - group.paid) * unit
+      }
+
+      if deal is :bundle(group) and scanned % group.size == 0 {
+        total -= max(group.size * unit - group.price, 0)
+      }
+    }
+  }
+
+  total
+}
+
+fn model_cheapest(list_price: Int, running: [Offer], quantity: Int) -> Int {
+  var subsets: List<List<Offer>> = [[]]
+  for next in running { subsets.append(subsets.map(subset => subset + [next])) }
+  totals = subsets
+    .filter(it => model_allows(it))
+    .map(it => model_total(list_price, it.map(used => used.deal), quantity))
+  totals.min() else panic("using no offer is allowed")
+}
+
+test "prices and losses match those from trying every combination on every day" {
+  set_time_limit(120s)
+  for seed in 0..60 {
+    var rng = random.new(seed)
+    plan = Plan {
+      products: [product("soap", changes: [(4, 9190)]), product("talc")],
+      offers: List.filled_by(5, id => random_offer(edit rng, id)),
+    }
+
+    losses = clashes(plan, span(1, 8)).flat_map(clash => clash.losses)
+    for item in plan.products {
+      for region in Region.all {
+        for day in march(1)..=march(8) {
+          is_marked =
+            losses.any(it => it.product == item and it.region == region and it.span.has(day))
+          expect is_marked == loses_in_model(plan, item, region, day)
+        }
+      }
+    }
+  }
+}
+
+// It also checks the till's total for each basket.
+fn loses_in_model(plan: Plan, item: Product, region: Region, day: Int) -> Bool {
+  list_price = if item.sku == "soap" and day >= march(4) { 9190 } else { 10_000 }
+  running = plan.offers.filter(
+    it => it.span.first <= day <= it.span.last and it.skus.has(item.sku) and it.regions.has(region)
+  )
+  var loses = false
+  for quantity in 1..=9 {
+    total = model_cheapest(list_price, running, quantity)
+    expect plan.shelf(item, region, day).sell(quantity).total == total
+    loses = loses or total < 6000 * quantity
+  }
+
+  loses
+}
