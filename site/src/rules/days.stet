@@ -43,3 +43,13 @@ pub fn day_of(date: Date) -> Day? { Day.of(date.day_number()) }
 pub fn date_of(day: Day) -> Date { Date.from_day_number(day) }
 
 expect "{date_of(first_day)} {date_of(last_day)}" == "2000-01-01 2099-12-31"
+
+pub fn monday_of(day: Day) -> Day { nearest_day(day - date_of(day).weekday() + 1) }
+
+// The span keeps its length, and stops at either end of the calendar.
+pub fn Span.moved(self, days: Int) -> Span {
+  claim result.size() == @size()
+
+  shift = days.clamp(first_day - @first, last_day - @last)
+  Span { first: @first + shift, last: @last + shift }
+}

@@ -1,0 +1,34 @@
+// Which part of the calendar is on the screen.
+import locale
+import ../rules/days { Day, Span, day_of, first_day, monday_of, nearest_day }
+
+pub table Zoom | label: Str | days: Int {
+  two_weeks    | "2 weeks"  | 14
+  six_weeks    | "6 weeks"  | 42
+  quarter      | "13 weeks" | 91
+}
+
+const phone_width = 700
+
+pub var today = local_today()
+pub var zoom = if Window.size().0 < phone_width { Zoom.two_weeks } else { Zoom.six_weeks }
+var start = monday_of(local_today())
+
+pub live period = Span { first: @start, last: nearest_day(@start + @zoom.days - 1) }
+
+pub fn local_today() -> Day {
+  date = locale.local_date(Clock.now()) else return first_day
+  nearest_day(date.day_number())
+}
+
+// The page may be left open overnight.
+task follow_today {
+  loop {
+    await Window.wait_for(["focus"])
+    @today = local_today()
+  }
+}
+
+pub fn set_zoom(chosen: Zoom) { @zoom = chosen }
+pub fn move_weeks(weeks: Int) { @start = nearest_day(@start + 7 * weeks) }
+pub fn go_to(day: Day) { @start = monday_of(day) }

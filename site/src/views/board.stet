@@ -1,0 +1,56 @@
+// The calendar: its toolbar, its dates, and the lanes that share them.
+import icons { Icon }
+import ../rules/days { Span, date_of, nearest_day }
+import ../state/viewing { Zoom }
+import ./lanes { OfferLanes }
+import ./placed { Placed }
+import ./words { day_text, span_with_year }
+
+pub view Board() {
+  <section class="panel" aria-label="Calendar">
+    <Toolbar/>
+    <div class="board zoom-{viewing.zoom.name}" style.--days={viewing.period.size()}>
+      <Dates/>
+      <OfferLanes/>
+    </div>
+  </section>
+}
+
+view Toolbar() {
+  <div class="toolbar">
+    <h2 id="period">{span_with_year(viewing.period)}</h2>
+    <div class="row stepper">
+      <button class="ghost icon" aria-label="A week earlier" on.click={viewing.move_weeks(-1)}>
+        <Icon name={icons.chevron_left}/>
+      </button>
+      <button class="ghost" on.click={viewing.go_to(viewing.today)}>"Today"</button>
+      <button class="ghost icon" aria-label="A week later" on.click={viewing.move_weeks(1)}>
+        <Icon name={icons.chevron_right}/>
+      </button>
+    </div>
+    <select aria-label="Weeks shown" value={viewing.zoom} on.change={viewing.set_zoom(value)}>
+      for zoom in Zoom.all { <option value={zoom.name}>{zoom.label}</option> }
+    </select>
+  </div>
+}
+
+view Dates() {
+  <div class="lane dates" aria-hidden="true">
+    <div class="lane-label"></div>
+    <div class="track" id="dates">
+      for number in viewing.period.first..=viewing.period.last {
+        day = nearest_day(number)
+        date = date_of(day)
+        <Placed
+          span={Span { first: day, last: day }}
+          class="date"
+          class.weekend={date.weekday() > 5}
+          class.today={day == viewing.today}
+        >
+          if date.weekday() == 1 { <b>{day_text(day)}</b> }
+          <span>"{date.day}"</span>
+        </Placed>
+      }
+    </div>
+  </div>
+}

@@ -1,0 +1,37 @@
+// A lane for each offer, with its bar.
+import icons { Icon }
+import ../rules/offer { Offer }
+import ../state/saved
+import ../state/viewing
+import ./placed { Placed }
+import ./words { regions_text, span_text }
+
+pub view OfferLanes() {
+  live in_view = saved.plan.offers.filter(offer => offer.span.overlap(viewing.period) is not none)
+
+  for offer in @in_view { <OfferLane offer={offer}/> }
+}
+
+view OfferLane(offer: Offer) {
+  <div class="lane offer-lane kind-{offer.deal.kind().name}">
+    <div class="lane-label">
+      <strong>{offer.name}</strong>
+      <small>
+        if not offer.owner.is_empty() { "{offer.owner} · " }
+        {regions_text(offer.regions)}
+      </small>
+    </div>
+    <div class="track">
+      <Placed span={offer.span} class="bar">
+        <button
+          class="plain"
+          aria-label="{offer.name}, {offer.deal.headline()}, {span_text(offer.span)}"
+        >
+          <b>{offer.deal.headline()}</b>
+          if offer.stacks_with.is_empty() { <Icon name={icons.lock}/> }
+          <span>{span_text(offer.span)}</span>
+        </button>
+      </Placed>
+    </div>
+  </div>
+}

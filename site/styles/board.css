@@ -1,0 +1,55 @@
+/* Every lane is a label and a track, and all the tracks have the same days. */
+.board { --label: 12.5rem; position: relative; isolation: isolate; user-select: none }
+.lane { display: grid; grid-template-columns: var(--label) minmax(0, 1fr) }
+.track { position: relative; min-height: 1.8rem }
+
+.placed {
+  position: absolute;
+  inset-block: 0;
+  left: calc(var(--from) * 100% / var(--days));
+  width: calc(var(--length) * 100% / var(--days));
+}
+
+.lane-label { display: grid; align-content: center; padding-inline: 1rem 0.5rem; font-size: 0.8rem; line-height: 1.25 }
+.lane-label > * { overflow: hidden; text-overflow: ellipsis; white-space: nowrap }
+.lane-label small { font-size: 0.7rem; color: var(--muted-foreground) }
+
+.dates { border-block: 1px solid var(--border) }
+.dates .track { height: 2.7rem; overflow: hidden }
+.date { display: grid; place-items: end center; padding-bottom: 0.2rem; font-size: 0.66rem }
+.date b { position: absolute; top: 0.2rem; left: 0.2rem; font-size: 0.72rem; white-space: nowrap }
+.date span { min-width: 1.1rem; line-height: 1.1rem; border-radius: 1rem; text-align: center }
+.date.weekend { color: var(--muted-foreground); background: #8881 }
+.date.today span { background: var(--primary); color: var(--primary-foreground); font-weight: 700 }
+.zoom-quarter .date:not(.today) span { display: none }
+
+.offer-lane .track { height: 2.35rem }
+.bar { inset-block: 0.3rem; border-radius: 6px; background: var(--kind); color: white; container-type: inline-size }
+.bar.cut-start { border-start-start-radius: 0; border-end-start-radius: 0 }
+.bar.cut-end { border-start-end-radius: 0; border-end-end-radius: 0 }
+.bar button {
+  display: flex;
+  align-items: center;
+  gap: 0.35rem;
+  width: 100%;
+  height: 100%;
+  min-height: 0;
+  padding: 0 0.7rem;
+  overflow: hidden;
+  background: none;
+  color: inherit;
+  font-size: 0.78rem;
+  white-space: nowrap;
+}
+.bar svg { flex: none; width: 0.75rem; height: 0.75rem }
+.bar button span { margin-inline-start: auto; font-size: 0.7rem; opacity: 0.9 }
+@container (max-width: 11.5rem) { .bar button span { display: none } }
+@container (max-width: 4rem) { .bar button { padding: 0 0.2rem; font-size: 0.66rem } }
+
+@media (max-width: 700px) {
+  .board { --label: 0rem }
+  .lane { grid-template-columns: minmax(0, 1fr) }
+  .lane-label { display: flex; align-items: baseline; gap: 0.5rem; padding: 0.35rem 0.5rem 0 }
+  .lane-label:empty, .zoom-six_weeks .date:not(.today) span { display: none }
+  .zoom-quarter .date:nth-child(even) b { display: none }
+}
