@@ -1,5 +1,6 @@
 @import "stet/look";
 @import "./styles/frame.css";
 @import "./styles/board.css";
+@import "./styles/prices.css";
 
 @palette { color: #0b6b5d }

@@ -1,6 +1,7 @@
 // Which part of the calendar is on the screen.
 import locale
 import ../rules/days { Day, Span, day_of, first_day, monday_of, nearest_day }
+import ../rules/offer { Region }
 
 pub table Zoom | label: Str | days: Int {
   two_weeks    | "2 weeks"  | 14
@@ -12,8 +13,10 @@ const phone_width = 700
 
 pub var today = local_today()
 pub var zoom = if Window.size().0 < phone_width { Zoom.two_weeks } else { Zoom.six_weeks }
+pub var region: Region? = none
 var start = monday_of(local_today())
 
+pub live regions: List<Region> = if @region is some(chosen) { [chosen] } else { Region.all }
 pub live period = Span { first: @start, last: nearest_day(@start + @zoom.days - 1) }
 
 pub fn local_today() -> Day {
@@ -30,5 +33,6 @@ task follow_today {
 }
 
 pub fn set_zoom(chosen: Zoom) { @zoom = chosen }
+pub fn set_region(chosen: Region?) { @region = chosen }
 pub fn move_weeks(weeks: Int) { @start = nearest_day(@start + 7 * weeks) }
 pub fn go_to(day: Day) { @start = monday_of(day) }

@@ -1,9 +1,12 @@
 // The calendar: its toolbar, its dates, and the lanes that share them.
 import icons { Icon }
 import ../rules/days { Span, date_of, nearest_day }
+import ../rules/deal { Kind }
+import ../rules/offer { Region }
 import ../state/viewing { Zoom }
 import ./lanes { OfferLanes }
 import ./placed { Placed }
+import ./price_map { Cuts, PriceLanes }
 import ./words { day_text, span_with_year }
 
 pub view Board() {
@@ -11,8 +14,11 @@ pub view Board() {
     <Toolbar/>
     <div class="board zoom-{viewing.zoom.name}" style.--days={viewing.period.size()}>
       <Dates/>
+      <Cuts/>
       <OfferLanes/>
+      <div id="price-lanes"><PriceLanes/></div>
     </div>
+    <Legend/>
   </section>
 }
 
@@ -30,6 +36,10 @@ view Toolbar() {
     </div>
     <select aria-label="Weeks shown" value={viewing.zoom} on.change={viewing.set_zoom(value)}>
       for zoom in Zoom.all { <option value={zoom.name}>{zoom.label}</option> }
+    </select>
+    <select aria-label="Region" value={viewing.region} on.change={viewing.set_region(value)}>
+      <option value="">"All regions"</option>
+      for region in Region.all { <option value={region.name}>{region.label}</option> }
     </select>
   </div>
 }
@@ -53,4 +63,15 @@ view Dates() {
       }
     </div>
   </div>
+}
+
+view Legend() {
+  <ul class="legend" aria-label="Legend">
+    for kind in Kind.all {
+      <li><i class="swatch kind-{kind.name}"></i>{kind.label}</li>
+    }
+    <li><Icon name={icons.lock}/>"Never combines"</li>
+    <li><i class="swatch on-offer"></i>"On offer"</li>
+    <li><i class="swatch below-cost"></i>"Below cost"</li>
+  </ul>
 }

@@ -1,13 +1,13 @@
 // A lane for each offer, with its bar.
 import icons { Icon }
 import ../rules/offer { Offer }
-import ../state/saved
+import ../state/shown
 import ../state/viewing
 import ./placed { Placed }
 import ./words { regions_text, span_text }
 
 pub view OfferLanes() {
-  live in_view = saved.plan.offers.filter(offer => offer.span.overlap(viewing.period) is not none)
+  live in_view = shown.offers.filter(offer => offer.span.overlap(viewing.period) is not none)
 
   for offer in @in_view { <OfferLane offer={offer}/> }
 }

@@ -1,0 +1,21 @@
+// The plan that the calendar draws, and what follows from it.
+import ../rules/audit
+import ../rules/days { Span, last_day }
+import ../rules/pieces as cutting
+import ./saved
+import ./viewing
+
+pub live plan = saved.plan
+
+// Days that have passed can't be mended, so they're only checked while they're in view.
+pub live checked = Span { first: min(viewing.today, viewing.period.first), last: last_day }
+pub live clashes = audit.clashes(@plan, @checked)
+
+pub live offers = @plan.offers.filter(offer => offer.regions.any(it => viewing.regions.has(it)))
+pub live pieces = cutting.pieces(@offers, @plan.products, viewing.period)
+
+pub fn is_losing(piece: Span) -> Bool {
+  @clashes.any(
+    clash => clash.losses.any(it => it.span.has(piece.first) and viewing.regions.has(it.region))
+  )
+}
