@@ -2,5 +2,6 @@
 @import "./styles/frame.css";
 @import "./styles/board.css";
 @import "./styles/prices.css";
+@import "./styles/findings.css";
 
 @palette { color: #0b6b5d }

@@ -1,12 +1,24 @@
 /* The colors, the top bar and the panels. Red is kept for losses, and amber for regular prices. */
 :root {
   --font-size: 14px;
-  --paper: light-dark(#f4f3ee, #0e1413);
-  --loss: light-dark(#c62b2b, #ff8d85);
+  --paper: #f4f3ee;
+  --loss: #c62b2b;
   --loss-fill: #c62b2b;
-  --loss-wash: light-dark(#c62b2b14, #ff5a5022);
-  --early: light-dark(#8a5a00, #f0c060);
-  --deal-fill: light-dark(#d9efe7, #17403a);
+  --loss-wash: #c62b2b14;
+  --early: #8a5a00;
+  --list-fill: #f4f5f3;
+  --deal-fill: #d9efe7;
+}
+
+@media screen and (prefers-color-scheme: dark) {
+  :root {
+    --paper: #0e1413;
+    --loss: #ff8d85;
+    --loss-wash: #ff5a5022;
+    --early: #f0c060;
+    --list-fill: #1c2322;
+    --deal-fill: #17403a;
+  }
 }
 
 .kind-special_price { --kind: #4b5b73 }
@@ -14,7 +26,7 @@
 .kind-pesos_off { --kind: #8348b5 }
 .kind-multibuy { --kind: #0b7a6a }
 
-body { background: var(--paper) }
+html, body { background: var(--paper) }
 main { padding: 1rem 1.25rem 3rem; max-width: 120rem; margin-inline: auto }
 
 .top {

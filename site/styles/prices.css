@@ -1,6 +1,6 @@
 /* The cuts, and the prices between them. */
 .cuts { position: absolute; inset: 2.8rem 0 0 var(--label); z-index: -1 }
-.cuts .placed { border-inline-start: 1px dashed light-dark(#0002, #fff2) }
+.cuts .placed { border-inline-start: 1px dashed #8885 }
 .cuts .losing { background: var(--loss-wash) }
 
 .price-lane .track { height: 2.2rem }
@@ -17,7 +17,7 @@
   padding: 0;
   overflow: hidden;
   border-radius: 4px;
-  background: light-dark(#f4f5f3, #1c2322);
+  background: var(--list-fill);
   color: var(--muted-foreground);
   font-size: 0.74rem;
   font-variant-numeric: tabular-nums;

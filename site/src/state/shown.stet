@@ -10,6 +10,7 @@ pub live plan = saved.plan
 // Days that have passed can't be mended, so they're only checked while they're in view.
 pub live checked = Span { first: min(viewing.today, viewing.period.first), last: last_day }
 pub live clashes = audit.clashes(@plan, @checked)
+pub live early_offers = audit.early_offers(@plan, @checked)
 
 pub live offers = @plan.offers.filter(offer => offer.regions.any(it => viewing.regions.has(it)))
 pub live pieces = cutting.pieces(@offers, @plan.products, viewing.period)

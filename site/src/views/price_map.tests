@@ -22,5 +22,5 @@ test "sales below cost are marked, in the regions that have them" {
   expect tab.texts(css(".cell.losing")) == ["$156.75"]
   expect tab.count(css(".cuts .losing")) == 1
   tab.type("Region", "Noreste")
-  expect tab.count(css(".losing")) == 0 and tab.count(css(".bar")) == 5
+  expect tab.count(css(".board .losing")) == 0 and tab.count(css(".bar")) == 5
 }

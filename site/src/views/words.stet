@@ -1,5 +1,5 @@
 // Dates and lists, as the page writes them.
-import ../rules/days { Day, Span, date_of }
+import ../rules/days { Day, Span, date_of, last_day }
 import ../rules/offer { Region }
 
 const months: List<Text> = [
@@ -11,10 +11,13 @@ pub fn day_text(day: Day) -> Text {
   "{date.day} {months[date.month - 1]}"
 }
 
+pub fn days_text(count: Int) -> Text { count.with_noun("day", "days") }
+
 // The years are only given if they differ.
 pub fn span_text(span: Span) -> Text {
   (first, last) = (date_of(span.first), date_of(span.last))
   if first == last { return day_text(span.first) }
+  if span.last == last_day { return "from {day_text(span.first)} on" }
   if first.year != last.year {
     return "{day_text(span.first)} {first.year} – {day_text(span.last)} {last.year}"
   }

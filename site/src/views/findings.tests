@@ -1,0 +1,58 @@
+import test_tabs { css, open_tab }
+import ../rules/fixtures { offer, product }
+import ../rules/plan { Plan }
+import ./helpers { open_plan }
+
+with test_tabs
+
+test "each clash names its days, offers, products and regions, and shows its worst sale" {
+  tab = open_tab("/")
+  expect tab.texts(css(".verdict")) == ["3 products sell below cost on 7 days"]
+  expect tab.texts(css(".clash h3")) == ["Offers stack, 15–17 Mar", "Offers stack, 29 Mar – 1 Apr"]
+  expect tab.texts(css(".clash .culprit")) == [
+    "Quincena del bebé by Diego",
+    "Maratón de pañales by Lucía",
+    "Días de playa by Marisol",
+    "Cupón de la app by Andrés",
+  ]
+  expect tab.texts(css(".clash .reach")) == [
+    "Pañales etapa 3 and Toallitas húmedas · Occidente and Centro",
+    "Protector solar FPS 50 · Noroeste and Sureste",
+  ]
+  amounts = tab.texts(css(".clash dd"))
+  expect amounts[..6] == ["$867.00", "−$173.40", "−$231.20", "$462.40", "$534.00", "−$71.60"]
+  expect amounts[6..] == ["$249.00", "−$62.25", "−$30.00", "$156.75", "$162.00", "−$5.25"]
+}
+
+test "an offer that advertises a new price as regular is named, with the reason" {
+  tab = open_tab("/")
+  expect tab.texts(css(".early p")) == [
+    "Adiós caspa by Lucía",
+    "Shampoo anticaspa: $109.00 stands for only 8 of 14 days, as it starts on 19 Mar. All regions.",
+  ]
+}
+
+test "an earlier offer is named if that's what stopped the price from standing" {
+  second = Offer { ..offer("B", :percent_off(5), first: 15, last: 20), shows_regular_price: true }
+  first = Offer { ..offer("A", :percent_off(5)), regions: [:centro] }
+  tab = open_plan(Plan { products: [product("soap")], offers: [first, second] })
+  expect tab.texts(css(".early .reach"))
+    == ["soap: $100.00 stands for only 4 of 14 days, as A ends on 10 Mar. Centro."]
+}
+
+test "a list price under cost blames no offer" {
+  tab = open_plan(Plan { products: [product("soap", changes: [(5, 5000)])] })
+  expect tab.texts(css(".verdict")) == ["1 product sells below cost, with no end"]
+  expect tab.texts(css(".clash h3")) == ["List price under cost, from 5 Mar on"]
+}
+
+test "a loss far ahead is listed, and one that's past only while it's in view" {
+  offers = [
+    offer("Old", :percent_off(50), first: -3, last: -2),
+    offer("Far", :percent_off(50), first: 215, last: 215),
+  ]
+  tab = open_plan(Plan { products: [product("soap")], offers })
+  expect tab.texts(css(".clash h3")) == ["Too deep by itself, 1 Oct"]
+  tab.click("A week earlier")
+  expect tab.texts(css(".verdict")) == ["1 product sells below cost on 3 days"]
+}

@@ -1,0 +1,12 @@
+import json
+import test_tabs { BrowserTab, css, open_tab }
+import ../rules/plan { Plan }
+
+// A test's clock starts on Monday 1 March 2027.
+pub fn open_plan(plan: Plan) -> BrowserTab {
+  tab = open_tab("/")
+  tab.store(:local, "plan", json.encode(plan))
+  tab
+}
+
+pub fn verdict_of(tab: BrowserTab) -> Text { tab.texts(css(".verdict")).join("") }

@@ -1,0 +1,54 @@
+/* The column of findings, and receipts. */
+.calendar-screen { display: grid; grid-template-columns: minmax(0, 1fr) 21.5rem; gap: 1rem; align-items: start }
+.findings { display: grid; gap: 0.6rem; min-width: 0; outline: none }
+
+.verdict {
+  display: flex;
+  align-items: center;
+  gap: 0.5rem;
+  margin: 0;
+  padding: 0.7rem 0.9rem;
+  border-radius: 12px;
+  background: #0b6b5d;
+  color: white;
+  font-weight: 700;
+}
+.verdict.losing { background: var(--loss-fill) }
+
+.finding {
+  display: grid;
+  gap: 0.3rem;
+  align-content: start;
+  padding: 0.8rem 0.9rem;
+  border: 1px solid var(--border);
+  border-radius: 12px;
+  background: var(--card);
+  overflow-wrap: anywhere;
+}
+.finding :is(h3, p) { margin: 0; font-size: 0.86rem }
+.finding .reach { font-size: 0.78rem; color: var(--muted-foreground) }
+.finding .row { --gap: 0.3rem; margin-top: 0.3rem }
+.clash h3 { color: var(--loss) }
+.early h3 { color: var(--early) }
+.culprit .swatch { margin-inline-end: 0.4rem }
+
+.receipt {
+  margin: 0.2rem 0 0;
+  padding: 0.55rem 0.7rem 0.85rem;
+  background: var(--paper);
+  font: 0.72rem/1.55 ui-monospace, "Liberation Mono", monospace;
+  /* The bottom edge is torn off. */
+  mask: conic-gradient(from -45deg at bottom, #0000 90deg, #000 0) bottom / 10px 5px repeat-x exclude, linear-gradient(#000 0 0);
+}
+.receipt, .receipt > div { display: flex; justify-content: space-between; gap: 0 0.75rem }
+.receipt { flex-direction: column }
+.receipt :is(dt, dd) { margin: 0; font: inherit; color: inherit }
+.receipt dd { white-space: nowrap }
+.receipt .total { margin-top: 0.25rem; padding-top: 0.25rem; border-top: 1px dashed #8888; font-weight: 700 }
+.receipt .losing { color: var(--loss); font-weight: 700 }
+
+@media (max-width: 1100px) {
+  .calendar-screen { grid-template-columns: minmax(0, 1fr) }
+  .findings { grid-template-columns: repeat(auto-fill, minmax(min(20rem, 100%), 1fr)) }
+  .verdict { grid-column: 1 / -1 }
+}
