@@ -1,19 +1,71 @@
 import icons { Icon }
+import widgets/shortcuts { Command }
+import widgets/toasts
+import widgets/tooltips
+import ./state/preview
+import ./state/saved
 import ./views/board { Board }
 import ./views/findings { Findings }
+import ./views/remedies { PreviewCard }
+
+type Shortcut = undo | redo | cancel_preview
+
+const commands: List<Command<Shortcut>> = [
+  Command { id: :undo, label: "Undo", keys: "mod+z" },
+  Command { id: :redo, label: "Redo", keys: "mod+shift+z" },
+  Command { id: :cancel_preview, label: "Cancel the preview", keys: "escape" },
+]
+
+fn run(shortcut: Shortcut) {
+  match shortcut {
+    :undo => saved.undo()
+    :redo => saved.redo()
+    :cancel_preview => preview.cancel()
+  }
+}
 
 view Page() {
-  <div class="app">
+  var listener = shortcuts.Listener()
+
+  <div class="app" on.keydown={if @listener.press(event, commands) is some(id) { run(id) }}>
     <header class="top">
       <h1><Icon name={icons.layers}/>"Empalme" <small>"Promotions calendar"</small></h1>
+      <Actions/>
     </header>
     <main><CalendarScreen/></main>
+    <toasts.ToastList/>
+    <tooltips.Tooltips/>
+  </div>
+}
+
+view Actions() {
+  <div class="row actions">
+    <button
+      class="ghost icon"
+      aria-label="Undo"
+      data-tip="Undo"
+      disabled={not saved.can_undo}
+      on.click={saved.undo()}
+    >
+      <Icon name={icons.undo_2}/>
+    </button>
+    <button
+      class="ghost icon"
+      aria-label="Redo"
+      data-tip="Redo"
+      disabled={not saved.can_redo}
+      on.click={saved.redo()}
+    >
+      <Icon name={icons.redo_2}/>
+    </button>
   </div>
 }
 
 view CalendarScreen() {
   <div class="calendar-screen">
     <Board/>
-    <aside class="findings" aria-label="Findings" tabindex="-1"><Findings/></aside>
+    <aside class="findings" aria-label="Findings" tabindex="-1">
+      if preview.remedy is some(remedy) { <PreviewCard remedy={remedy}/> } else { <Findings/> }
+    </aside>
   </div>
 }

@@ -46,6 +46,15 @@
 @container (max-width: 11.5rem) { .bar button span { display: none } }
 @container (max-width: 4rem) { .bar button { padding: 0 0.2rem; font-size: 0.66rem } }
 
+/* In a preview, the days that an offer gives up are hatched, and the other offers step back. */
+.trimmed {
+  inset-block: 0.3rem;
+  border: 1px dashed var(--kind);
+  border-radius: 6px;
+  background: repeating-linear-gradient(-45deg, color-mix(in srgb, var(--kind) 40%, transparent) 0 2px, transparent 2px 7px);
+}
+.bystander .bar { opacity: 0.3 }
+
 @media (max-width: 700px) {
   .board { --label: 0rem }
   .lane { grid-template-columns: minmax(0, 1fr) }

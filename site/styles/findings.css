@@ -52,3 +52,19 @@
   .findings { grid-template-columns: repeat(auto-fill, minmax(min(20rem, 100%), 1fr)) }
   .verdict { grid-column: 1 / -1 }
 }
+
+.findings:has(.preview) { position: sticky; top: 1rem; z-index: 5 }
+.preview { gap: 0.7rem; border: 2px solid var(--primary) }
+.preview h3 { color: var(--primary-text); font-size: 1rem }
+.change strong { display: block }
+.outcome { display: grid; grid-template-columns: auto 1fr; gap: 0.2rem 0.6rem; margin: 0; padding: 0.6rem; border-radius: 8px; background: var(--paper); font-size: 0.8rem }
+.outcome dd { margin: 0 }
+.outcome dd:last-child { font-weight: 700 }
+.caution { color: var(--early) }
+
+/* With no room beside the calendar, a preview floats over the foot of it. */
+@media (max-width: 1100px) {
+  .preview { position: fixed; inset: auto 0.5rem 0.5rem auto; gap: 0.4rem; width: min(24rem, 100% - 1rem); box-shadow: 0 4px 30px #0005 }
+  .change strong { display: inline }
+  .offer-lane { scroll-margin-block: 8rem 26rem }
+}

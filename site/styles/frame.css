@@ -40,6 +40,7 @@ main { padding: 1rem 1.25rem 3rem; max-width: 120rem; margin-inline: auto }
 }
 .top h1 { display: flex; align-items: center; gap: 0.5rem; margin: 0; font-size: 1.25rem; color: var(--primary-text) }
 .top h1 small { font-size: 0.8rem; font-weight: 400; color: var(--muted-foreground) }
+.actions { --gap: 0.25rem; margin-inline-start: auto }
 
 .panel { min-width: 0; background: var(--card); border: 1px solid var(--border); border-radius: 12px }
 .panel h2 { margin: 0; font-size: 1.05rem }

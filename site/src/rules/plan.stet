@@ -22,3 +22,17 @@ pub fn Plan.shelf(self, product: Product, region: Region, day: Int) -> Shelf {
   running = @offers.filter(offer => offer.span.has(day) and offer.covers(product.sku, region))
   Shelf(product.price_on(day).amount, product.cost, running)
 }
+
+// Replaces the offer that has this id, or else adds it.
+pub fn Plan.put_offer(edit self, offer: Offer) {
+  match @offers.find_where(it => it.id == offer.id) {
+    some(at) => @offers[at] = offer
+    none => @offers.push(offer)
+  }
+}
+
+pub fn Plan.with_offers(self, changed: [Offer]) -> Plan {
+  var plan = self
+  for offer in changed { plan.put_offer(offer) }
+  plan
+}

@@ -2,10 +2,11 @@
 import ../rules/audit
 import ../rules/days { Span, last_day }
 import ../rules/pieces as cutting
+import ./preview
 import ./saved
 import ./viewing
 
-pub live plan = saved.plan
+pub live plan = saved.plan.with_offers(preview.changes.map(change => change.after))
 
 // Days that have passed can't be mended, so they're only checked while they're in view.
 pub live checked = Span { first: min(viewing.today, viewing.period.first), last: last_day }

@@ -36,3 +36,9 @@ pub fn set_zoom(chosen: Zoom) { @zoom = chosen }
 pub fn set_region(chosen: Region?) { @region = chosen }
 pub fn move_weeks(weeks: Int) { @start = nearest_day(@start + 7 * weeks) }
 pub fn go_to(day: Day) { @start = monday_of(day) }
+
+// Moves the calendar, and drops the region filter, only if they hide what's to be seen.
+pub fn bring_into_view(day: Day, regions: [Region]) {
+  if not @period.has(day) { go_to(nearest_day(day - 4)) }
+  if @region is some(chosen) and not regions.has(chosen) { @region = none }
+}

@@ -6,6 +6,7 @@ import ../rules/money { pesos }
 import ../rules/offer { Offer }
 import ../state/shown
 import ./receipt { Receipt }
+import ./remedies { RemedyButtons }
 import ./words { day_text, days_text, listed, regions_text, span_text }
 
 pub view Findings() {
@@ -45,6 +46,7 @@ view ClashCard(clash: Clash) {
       list_price={@worst.product.price_on(@worst.span.first).amount}
       sale={@worst.sale}
     />
+    <RemedyButtons clash={clash}/>
   </article>
 }
 

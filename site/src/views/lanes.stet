@@ -1,6 +1,7 @@
 // A lane for each offer, with its bar.
 import icons { Icon }
 import ../rules/offer { Offer }
+import ../state/preview
 import ../state/shown
 import ../state/viewing
 import ./placed { Placed }
@@ -13,7 +14,13 @@ pub view OfferLanes() {
 }
 
 view OfferLane(offer: Offer) {
-  <div class="lane offer-lane kind-{offer.deal.kind().name}">
+  live is_bystander = preview.remedy?.culprits.all(it => it.id != offer.id) else false
+
+  <div
+    id="lane-{offer.id}"
+    class="lane offer-lane kind-{offer.deal.kind().name}"
+    class.bystander={@is_bystander}
+  >
     <div class="lane-label">
       <strong>{offer.name}</strong>
       <small>
@@ -22,6 +29,9 @@ view OfferLane(offer: Offer) {
       </small>
     </div>
     <div class="track">
+      if preview.changes.first_where(it => it.before.id == offer.id) is some(change) {
+        <Placed span={change.before.span} class="trimmed"/>
+      }
       <Placed span={offer.span} class="bar">
         <button
           class="plain"

@@ -1,0 +1,28 @@
+// A remedy that's drawn on the calendar, but isn't saved yet.
+import widgets/toasts
+import ../rules/remedy { Change, Remedy }
+import ./saved
+
+pub var remedy: Remedy? = none
+pub live changes: List<Change> = @remedy?.changes() else []
+
+// A remedy only fits the plan that it was worked out for.
+task drop_when_outdated {
+  restart on saved.plan
+
+  @remedy = none
+}
+
+pub fn show(proposed: Remedy) { @remedy = proposed }
+pub fn cancel() { @remedy = none }
+
+pub fn hand_over_on(day: Int) {
+  if edit @remedy is some(remedy) { remedy.hand_over_on(day) }
+}
+
+pub fn apply() {
+  offers = @changes.map(change => change.after)
+  @remedy = none
+  saved.change(plan => plan = plan.with_offers(offers))
+  toasts.show("Changed {offers.map(offer => offer.name).join(" and ")}.", kind: :success)
+}

@@ -1,0 +1,102 @@
+// Offers the remedies for a clash, and previews the one that's chosen.
+import icons { Icon }
+import ../rules/audit { Clash, clashes, early_offers }
+import ../rules/offer { Offer }
+import ../rules/remedy { Remedy, keeping_apart, trimming }
+import ../state/preview
+import ../state/saved
+import ../state/shown
+import ../state/viewing
+import ./findings { verdict }
+import ./words { days_text, listed, span_text }
+
+pub view RemedyButtons(clash: Clash) {
+  fn show(remedy: Remedy) {
+    preview.show(remedy)
+    viewing.bring_into_view(clash.spans()[0].first, clash.regions())
+    Window.scroll_into_view("lane-{clash.culprits[0].id}")
+  }
+
+  apart = keeping_apart(clash.culprits) else return
+
+  <div class="row">
+    if trimming(clash.culprits) is some(remedy) and remedy.method is :trim(trim, _) {
+      <button class="small" on.click={show(remedy)}>
+        <Icon name={icons.scissors}/>"Preview {trim.days}-day trim"
+      </button>
+    } else {
+      <p class="reach">"They all run for just the same day, so no trim can part them."</p>
+    }
+    <button class="small ghost" on.click={show(apart)}>"Stop combining…"</button>
+  </div>
+}
+
+pub view PreviewCard(remedy: Remedy) {
+  <article class="finding preview" aria-label="Preview">
+    match remedy.method {
+      :trim(trim, handover) => {
+        <h3>"The smallest trim is {days_text(trim.days)}"</h3>
+        for at in [trim.earlier, trim.later] { <TrimmedOffer offer={remedy.culprits[at]}/> }
+        if trim.handovers.size() > 1 {
+          <label>
+            "Share the days between them"
+            <input
+              type="range"
+              min="0"
+              max={trim.handovers.size() - 1}
+              value={handover - trim.handovers.first}
+              on.input={preview.hand_over_on(trim.handovers.first + value)}
+            />
+          </label>
+        }
+      }
+      :keep_apart => {
+        <h3>"Stop them combining"</h3>
+        <p class="change">
+          "{remedy.culprits[0].name} and {remedy.culprits[1].name} keep their dates, "
+          "and a shopper gets whichever is cheaper."
+        </p>
+      }
+    }
+    <Outcome/>
+    <div class="row">
+      <button class="primary" autofocus on.click={preview.apply()}>"Apply"</button>
+      <button class="ghost" on.click={preview.cancel()}>"Cancel"</button>
+      <small class="muted end">"Not saved yet"</small>
+    </div>
+  </article>
+}
+
+view TrimmedOffer(offer: Offer) {
+  <p class="change">
+    <strong>"{offer.name} "</strong>
+    match preview.changes.first_where(change => change.before.id == offer.id) {
+      some(change) => <span>
+        <del>{span_text(offer.span)}</del>" → {span_text(change.after.span)}"
+      </span>
+      none => <span class="muted">"stays {span_text(offer.span)}"</span>
+    }
+  </p>
+}
+
+// A remedy may leave other losses, and a trim can open a gap in which no price has time to stand.
+view Outcome() {
+  live verdict_now = verdict(clashes(saved.plan, shown.checked))
+  live early_now = early_offers(saved.plan, shown.checked)
+  live newly_early = shown.early_offers.filter(after => {
+    not @early_now.any(now => now.offer.id == after.offer.id and now.tags.size >= after.tags.size)
+  })
+
+  <dl class="outcome">
+    <dt>"Now"</dt><dd>{@verdict_now}</dd>
+    <dt>"After"</dt><dd>{verdict(shown.clashes)}</dd>
+  </dl>
+  if not @newly_early.is_empty() {
+    <p class="caution">
+      "It would then be too soon for {listed(@newly_early.map(it => it.offer.name))} to say “Antes”."
+    </p>
+  }
+  if preview.changes.any(change => change.rewrites_past(viewing.today)) {
+    <p class="caution">"Some of the days that this takes away have already passed."</p>
+  }
+}

@@ -1,0 +1,82 @@
+import test_tabs { css, open_tab }
+import ../rules/fixtures { offer, product }
+import ../rules/plan { Plan }
+import ./helpers { open_plan, verdict_of }
+
+with test_tabs
+
+test "a trim is previewed on the bars and the prices, and isn't saved" {
+  tab = open_tab("/")
+  tab.click("Preview 3-day trim")
+  expect tab.texts(css(".change"))
+    == ["Maratón de pañales 3–17 Mar → 3–14 Mar", "Quincena del bebé stays 15–26 Mar"]
+  expect tab.texts(css(".outcome dd"))
+    == ["3 products sell below cost on 7 days", "1 product sells below cost on 4 days"]
+  expect tab.is_visible("Maratón de pañales, 3×2, 3–14 Mar") and tab.count(css(".trimmed")) == 1
+  expect tab.texts(css(".cell.losing")) == ["$156.75"]
+  expect tab.count(css(".caution")) == 0
+  tab.click("Cancel")
+  expect tab.is_visible("Maratón de pañales, 3×2, 3–17 Mar") and tab.stored(:local, "plan") is none
+}
+
+test "the days can be shared, and the trim applied, undone, redone and kept" {
+  tab = open_tab("/")
+  tab.click("Preview 3-day trim")
+  tab.type("Share the days between them", "1")
+  tab.click("Apply")
+  expect verdict_of(tab) == "1 product sells below cost on 4 days"
+  tab.click("Undo")
+  expect verdict_of(tab) == "3 products sell below cost on 7 days" and tab.is_disabled("Undo")
+  tab.click("Redo")
+  tab.reload()
+  expect tab.is_visible("Maratón de pañales, 3×2, 3–15 Mar")
+  expect tab.is_visible("Quincena del bebé, 20% off, 16–26 Mar")
+}
+
+test "offers that no trim can part can still be stopped from combining" {
+  offers = [offer("A", :percent_off(30), last: 1), offer("B", :percent_off(25), last: 1)]
+  tab = open_plan(Plan { products: [product("soap")], offers })
+  expect tab.texts(css(".clash .row button")) == ["Stop combining…"]
+  tab.click("Stop combining…")
+  tab.click("Apply")
+  expect verdict_of(tab) == "Nothing sells below cost"
+  expect tab.texts(css(".cell")) == ["$70.00", "$100.00"]
+}
+
+test "a trim warns of days that have passed" {
+  offers = [
+    offer("A", :percent_off(30), first: -9, last: 2),
+    offer("B", :percent_off(25), first: 0),
+  ]
+  tab = open_plan(Plan { products: [product("soap")], offers })
+  tab.click("Preview 3-day trim")
+  expect tab.texts(css(".caution"))
+    == ["Some of the days that this takes away have already passed."]
+}
+
+test "a trim goes to its days, and warns if it would cost another offer its regular price" {
+  offers = [
+    Offer { ..offer("A", :percent_off(30), first: 101, last: 110), skus: ["soap", "talc"] },
+    offer("B", :percent_off(25), first: 109, last: 120),
+    Offer {
+      ..offer("C", :percent_off(5), first: 111, last: 115),
+      skus: ["talc"],
+      shows_regular_price: true,
+    },
+  ]
+  tab = open_plan(Plan { products: [product("soap"), product("talc")], offers })
+  tab.click("Preview 2-day trim")
+  expect tab.count(css(".trimmed")) == 1
+  expect tab.texts(css(".caution")) == ["It would then be too soon for C to say “Antes”."]
+}
+
+test "another tab's change ends a preview here, and can't be undone from here" {
+  (tab, other) = (open_tab("/"), open_tab("/"))
+  tab.click("Preview 3-day trim")
+  tab.click("Apply")
+  tab.click("Preview 4-day trim")
+  other.click("Stop combining…")
+  other.click("Apply")
+  expect verdict_of(tab) == "Nothing sells below cost" and tab.is_disabled("Undo")
+  expect tab.is_visible("Cupón de la app, $30 off, 22 Mar – 1 Apr")
+}
