@@ -3,5 +3,6 @@
 @import "./styles/board.css";
 @import "./styles/prices.css";
 @import "./styles/findings.css";
+@import "./styles/forms.css";
 
 @palette { color: #0b6b5d }

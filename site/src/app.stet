@@ -1,11 +1,15 @@
 import icons { Icon }
+import widgets/dialog
 import widgets/shortcuts { Command }
 import widgets/toasts
 import widgets/tooltips
+import ./state/editing
 import ./state/preview
 import ./state/saved
+import ./state/viewing
 import ./views/board { Board }
 import ./views/findings { Findings }
+import ./views/offer_editor { OfferEditor }
 import ./views/remedies { PreviewCard }
 
 type Shortcut = undo | redo | cancel_preview
@@ -33,6 +37,8 @@ view Page() {
       <Actions/>
     </header>
     <main><CalendarScreen/></main>
+    if editing.opened is some(offer) { <OfferEditor key={offer.id} opened={offer}/> }
+    <dialog.ConfirmDialog/>
     <toasts.ToastList/>
     <tooltips.Tooltips/>
   </div>
@@ -57,6 +63,9 @@ view Actions() {
       on.click={saved.redo()}
     >
       <Icon name={icons.redo_2}/>
+    </button>
+    <button class="primary" on.click={editing.open_new(viewing.first_week())}>
+      <Icon name={icons.plus}/>"New offer"
     </button>
   </div>
 }

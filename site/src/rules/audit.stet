@@ -51,6 +51,12 @@ pub fn Clash.product_names(self) -> List<Text> {
   Map.of(@losses, loss => (loss.product.sku, loss.product.name)).values()
 }
 
+// The part of a clash that's on an offer's products and in its regions.
+pub fn Clash.within(self, offer: Offer) -> Clash? {
+  losses = @losses.filter(loss => offer.covers(loss.product.sku, loss.region))
+  if losses.is_empty() { none } else { Clash { id: @id, culprits: @culprits, losses } }
+}
+
 // The sale that loses most on each unit.
 pub fn Clash.worst(self) -> Loss {
   var worst = 0

@@ -7,10 +7,10 @@ pub type Quantity = Int where 1 <= it <= 999
 
 // The till applies discounts in the order of these rows.
 pub table Kind  | label: Str      | plural: Str {
-  special_price | "Special price" | "special prices"
-  percent_off   | "Percent off"   | "percents off"
-  pesos_off     | "Pesos off"     | "pesos off"
-  multibuy      | "Multibuy"      | "multibuys"
+  special_price | "Special price" | "Special prices"
+  percent_off   | "Percent off"   | "Percents off"
+  pesos_off     | "Pesos off"     | "Pesos off"
+  multibuy      | "Multibuy"      | "Multibuys"
 }
 
 // Such as 3×2, where the shopper takes three and pays for two.

@@ -36,3 +36,8 @@ pub fn Plan.with_offers(self, changed: [Offer]) -> Plan {
   for offer in changed { plan.put_offer(offer) }
   plan
 }
+
+pub fn Plan.remove_offer(edit self, id: Str) {
+  @offers.retain(offer => offer.id != id)
+  for edit offer in @offers { offer.never_with.retain(other => other != id) }
+}

@@ -23,6 +23,9 @@ pub fn hand_over_on(day: Int) {
 pub fn apply() {
   offers = @changes.map(change => change.after)
   @remedy = none
-  saved.change(plan => plan = plan.with_offers(offers))
+  saved.change(plan => {
+    for offer in offers { plan.put_offer(offer) }
+  })
+
   toasts.show("Changed {offers.map(offer => offer.name).join(" and ")}.", kind: :success)
 }

@@ -38,7 +38,13 @@ pub fn move_weeks(weeks: Int) { @start = nearest_day(@start + 7 * weeks) }
 pub fn go_to(day: Day) { @start = monday_of(day) }
 
 // Moves the calendar, and drops the region filter, only if they hide what's to be seen.
-pub fn bring_into_view(day: Day, regions: [Region]) {
-  if not @period.has(day) { go_to(nearest_day(day - 4)) }
+pub fn bring_into_view(span: Span, regions: [Region]) {
+  if @period.overlap(span) is none { go_to(nearest_day(span.first - 4)) }
   if @region is some(chosen) and not regions.has(chosen) { @region = none }
+}
+
+// The dates that a new offer starts out with, unless it's drawn.
+pub fn first_week() -> Span {
+  first = if @period.has(@today) { @today } else { @period.first }
+  Span { first, last: nearest_day(first + 6) }
 }

@@ -1,6 +1,7 @@
 // A lane for each offer, with its bar.
 import icons { Icon }
 import ../rules/offer { Offer }
+import ../state/editing
 import ../state/preview
 import ../state/shown
 import ../state/viewing
@@ -35,6 +36,7 @@ view OfferLane(offer: Offer) {
       <Placed span={offer.span} class="bar">
         <button
           class="plain"
+          on.click={editing.open(offer.id)}
           aria-label="{offer.name}, {offer.deal.headline()}, {span_text(offer.span)}"
         >
           <b>{offer.deal.headline()}</b>

@@ -13,7 +13,7 @@ import ./words { days_text, listed, span_text }
 pub view RemedyButtons(clash: Clash) {
   fn show(remedy: Remedy) {
     preview.show(remedy)
-    viewing.bring_into_view(clash.spans()[0].first, clash.regions())
+    viewing.bring_into_view(clash.spans()[0], clash.regions())
     Window.scroll_into_view("lane-{clash.culprits[0].id}")
   }
 

@@ -1,0 +1,47 @@
+// The offer that's open in the editor.
+import uuid
+import widgets/toasts
+import ../rules/days { Span }
+import ../rules/deal { Kind }
+import ../rules/offer { Offer }
+import ./preview
+import ./saved
+import ./viewing
+
+// It stays as it was when the editor opened.
+pub var opened: Offer? = none
+var last_owner = ""
+
+pub fn open(id: Str) {
+  preview.cancel()
+  @opened = saved.plan.offer(id)
+}
+
+pub fn open_new(span: Span) {
+  preview.cancel()
+  @opened = Offer {
+    id: "{uuid.v4(Random.bytes(16))}",
+    name: "",
+    owner: @last_owner,
+    span,
+    deal: :percent_off(10),
+    skus: [],
+    regions: viewing.regions,
+    stacks_with: Kind.all,
+  }
+}
+
+pub fn close() { @opened = none }
+
+pub fn save(offer: Offer) {
+  saved.change(plan => plan.put_offer(offer))
+  viewing.bring_into_view(offer.span, offer.regions)
+  @last_owner = offer.owner
+  close()
+}
+
+pub fn delete(offer: Offer) {
+  saved.change(plan => plan.remove_offer(offer.id))
+  toasts.show("Deleted {offer.name}. Undo brings it back.")
+  close()
+}

@@ -1,0 +1,38 @@
+// Small parts that the forms share.
+import text_search
+import widgets/combobox { Option }
+import widgets/dialog
+
+// A checkbox that says whether a list has an item.
+pub view Tick<T: Equal + Owned + Copy>(label: Str, item: T, edit items: List<T>) {
+  <label>
+    <input
+      type="checkbox"
+      checked={@items.has(item)}
+      on.change={if checked { @items.push(item) } else { @items.retain(it => it != item) }}
+    />
+    {label}
+  </label>
+}
+
+// Chips for some of the options, which are found by typing.
+pub view Picker(id: HtmlName, label: Str, options: [Option], edit values: List<Text>) {
+  var typed = ""
+
+  <div class="picker">
+    <label for={id}>{label}</label>
+    <combobox.MultiSelect
+      id={id}
+      placeholder="Type to search"
+      chosen={@values.filter_map(chosen => options.first_where(it => it.value == chosen))}
+      options={options.filter(it => text_search.contains(it.label, @typed))}
+      on.search={@typed = value}
+      on.change={@values = value.map(option => option.value)}
+    />
+  </div>
+}
+
+pub fn may_discard(has_changes: Bool) -> Bool {
+  if not has_changes { return true }
+  await dialog.confirm("Discard your changes?", accept: "Discard", decline: "Keep editing")
+}

@@ -1,0 +1,179 @@
+// The form for an offer, which says what the offer would run into before it's saved.
+import widgets/combobox { Option }
+import widgets/dialog
+import ../forms/offer_form { DealForm, OfferForm, Style }
+import ../rules/audit { clashes, early_offers }
+import ../rules/deal { Kind }
+import ../rules/offer { Offer, Region }
+import ../rules/product { Category }
+import ../state/editing
+import ../state/saved
+import ./controls { Picker, Tick, may_discard }
+import ./words { days_text, listed, span_text }
+
+pub view OfferEditor(opened: Offer) {
+  var draft = OfferForm(opened)
+  var was_refused = false
+  var original = saved.plan.offer(opened.id)
+  live title = if @original is none { "New offer" } else { "Edit offer" }
+
+  fn save() {
+    offer = @draft.read() catch _ {
+      @was_refused = true
+      return
+    }
+
+    editing.save(offer)
+  }
+
+  <dialog.AlertDialog
+    class="editor"
+    aria-label={@title}
+    on.close={if await may_discard(@draft != OfferForm(opened)) { editing.close() }}
+  >
+    <form on.submit={save()}>
+      <h2>{@title}</h2>
+      <div class="fields">
+        <label>"Name" <input autofocus value={edit @draft.offer.name}/></label>
+        <label>"Scheduled by" <input value={edit @draft.offer.owner}/></label>
+        <label>"First day" <input type="date" value={edit @draft.first}/></label>
+        <label>"Last day" <input type="date" value={edit @draft.last}/></label>
+        <DealFields deal={edit @draft.deal}/>
+      </div>
+      <Reach offer={edit @draft.offer}/>
+      <Combining offer={edit @draft.offer}/>
+      <label>
+        <input type="checkbox" checked={edit @draft.offer.shows_regular_price}/>
+        "Advertise the regular price (“Antes”)"
+      </label>
+      <div class="editor-foot">
+        if saved.plan.offer(opened.id) != @original {
+          <p class="alert warning">
+            "Another tab has changed this offer. Saving replaces its change."
+          </p>
+        }
+        <Check draft={@draft} shows_mistake={@was_refused}/>
+        <div class="row">
+          if @original is not none {
+            <button type="button" class="ghost danger" on.click={editing.delete(opened)}>
+              "Delete"
+            </button>
+          }
+          <button type="button" class="ghost end" on.click={editing.close()}>"Cancel"</button>
+          <button class="primary">"Save offer"</button>
+        </div>
+      </div>
+    </form>
+  </dialog.AlertDialog>
+}
+
+view DealFields(edit deal: DealForm) {
+  <label>
+    "Discount"
+    <select value={edit @deal.style}>
+      for style in Style.all { <option value={style.name}>{style.label}</option> }
+    </select>
+  </label>
+  match @deal.style {
+    :percent_off => <label>"Percent" <input inputmode="numeric" value={edit @deal.percent}/></label>
+    :pesos_off => <label>
+      "Pesos off each" <input inputmode="decimal" value={edit @deal.pesos_off}/>
+    </label>
+    :special_price => <label>
+      "Price for each" <input inputmode="decimal" value={edit @deal.special_price}/>
+    </label>
+    :free_units | :bundle => <div class="fields">
+      <label>"Take" <input inputmode="numeric" value={edit @deal.size}/></label>
+      if @deal.style == :bundle {
+        <label>"For, in pesos" <input inputmode="decimal" value={edit @deal.bundle_price}/></label>
+      } else {
+        <label>"Pay for" <input inputmode="numeric" value={edit @deal.paid}/></label>
+      }
+    </div>
+  }
+}
+
+view Reach(edit offer: Offer) {
+  live products = saved.plan.products.map(it => Option { value: it.sku, label: it.name })
+
+  fn add_all(category: Category) {
+    for product in saved.plan.products {
+      if product.category == category and not @offer.skus.has(product.sku) {
+        @offer.skus.push(product.sku)
+      }
+    }
+  }
+
+  <div>
+    <Picker id="products" label="Products" options={@products} values={edit @offer.skus}/>
+    <div class="row quick-adds">
+      for category in Category.all {
+        <button type="button" class="link" on.click={add_all(category)}>
+          "Add all {category.label}"
+        </button>
+      }
+    </div>
+  </div>
+  <fieldset class="ticks">
+    <legend>"Regions"</legend>
+    for region in Region.all {
+      <Tick label={region.label} item={region} items={edit @offer.regions}/>
+    }
+  </fieldset>
+}
+
+view Combining(edit offer: Offer) {
+  live others = saved.plan.offers.filter(it => it.id != @offer.id)
+  live refusers = @others.filter(it => it.never_with.has(@offer.id)).map(it => it.name)
+
+  <fieldset class="ticks">
+    <legend>"Combines with"</legend>
+    for kind in Kind.all {
+      <Tick label={kind.plural} item={kind} items={edit @offer.stacks_with}/>
+    }
+  </fieldset>
+  if not @offer.stacks_with.is_empty() {
+    <Picker
+      id="never-with"
+      label="But never with"
+      options={@others.map(it => Option { value: it.id, label: it.name })}
+      values={edit @offer.never_with}
+    />
+    if not @refusers.is_empty() {
+      <small class="muted">"{listed(@refusers)} won't combine with it."</small>
+    }
+  }
+}
+
+view Check(draft: OfferForm, shows_mistake: Bool) {
+  live ready: Offer? = draft.read() catch _ { none }
+
+  <div class="check" role="status">
+    if @ready is some(offer) {
+      <Forecast offer={offer}/>
+    } else if shows_mistake and draft.mistake() is some(message) {
+      <p class="alert danger">{message}</p>
+    }
+  </div>
+}
+
+view Forecast(offer: Offer) {
+  live plan = saved.plan.with_offers([offer])
+  live found = clashes(@plan, offer.span).filter_map(clash => clash.within(offer))
+
+  for clash in @found {
+    others = clash.culprits.filter(it => it.id != offer.id).map(it => it.name)
+    <p class="alert danger">
+      if others.is_empty() { "Sells " } else { "With {listed(others)}, sells " }
+      "{listed(clash.product_names(), most: 2)} below cost, {listed(clash.spans().map(span_text), most: 2)}."
+    </p>
+  }
+  if @found.is_empty() {
+    <p class="alert success">"None of its sales is below cost."</p>
+  }
+  if early_offers(@plan, offer.span).any(it => it.offer.id == offer.id) {
+    <p class="alert warning">
+      "Some tags can't say “Antes”, as the price won't have stood for {days_text(@plan.standing_days)}."
+    </p>
+  }
+}

@@ -1,0 +1,96 @@
+import test_tabs { BrowserTab, css, open_tab, role }
+import ./helpers { verdict_of }
+
+with test_tabs
+
+const quincena = "Quincena del bebé, 20% off, 15–26 Mar"
+
+fn check(tab: BrowserTab) -> List<Text> { tab.texts(css(".check p")) }
+
+test "a new offer is checked against everyone else's as it's typed" {
+  tab = open_tab("/")
+  tab.click("New offer")
+  tab.type("Name", "Piel suave")
+  tab.type("First day", "2027-03-25")
+  tab.type("Last day", "2027-03-28")
+  tab.type("Discount", "Pesos off")
+  tab.type("Pesos off each", "21.10")
+  tab.type(css("#products"), "pomada")
+  tab.click(role(:option, "Pomada de zinc"))
+  expect check(tab) == ["None of its sales is below cost."]
+  tab.type("Pesos off each", "21.11")
+  expect check(tab) == ["With Quincena del bebé, sells Pomada de zinc below cost, 25–26 Mar."]
+  tab.click("Save offer")
+  expect tab.is_visible("Piel suave, $21.11 off, 25–28 Mar")
+  expect verdict_of(tab) == "4 products sell below cost on 9 days"
+}
+
+test "a form that's half filled says what's missing, and saves nothing" {
+  tab = open_tab("/")
+  tab.click("New offer")
+  expect check(tab).is_empty()
+  tab.click("Save offer")
+  expect check(tab) == ["Give the offer a name."]
+  tab.type("Name", "Lleva más")
+  tab.type("Last day", "2027-02-28")
+  expect check(tab) == ["The last day can't be before the first."]
+  tab.type("Last day", "0027-03-05")
+  expect check(tab) == ["Enter the last day, in a year from 2000 to 2099."]
+  tab.type("Last day", "2027-03-01")
+  tab.type("Discount", "Multibuy, like 3×2")
+  tab.type("Pay for", "3")
+  expect check(tab) == ["Shoppers have to pay for at least one unit, and fewer than they take."]
+  tab.type("Take", "4")
+  tab.click("Save offer")
+  expect check(tab) == ["Choose at least one product."] and tab.stored(:local, "plan") is none
+  tab.click("Add all Baby")
+  tab.click("Add all Baby")
+  expect tab.count(css(".chip")) == 4
+  tab.click("Save offer")
+  expect tab.is_visible("Lleva más, 4×3, 1 Mar")
+}
+
+test "regions and rules for combining decide where a clash is" {
+  tab = open_tab("/")
+  tab.click(quincena)
+  tab.click(role(:checkbox, "Centro"))
+  tab.click("Save offer")
+  expect tab.texts(css(".clash .reach"))[0] == "Pañales etapa 3 and Toallitas húmedas · Occidente"
+  tab.click(quincena)
+  tab.click("Multibuys")
+  tab.click("Save offer")
+  expect verdict_of(tab) == "1 product sells below cost on 4 days" and tab.count(css(".bar")) == 7
+}
+
+test "the warning about the regular price goes on the day that it has stood long enough" {
+  tab = open_tab("/")
+  tab.click("Adiós caspa, Now $79, 27 Mar – 5 Apr")
+  tab.type("First day", "2027-04-01")
+  expect check(tab)[1] == "Some tags can't say “Antes”, as the price won't have stood for 14 days."
+  tab.type("First day", "2027-04-02")
+  expect check(tab) == ["None of its sales is below cost."]
+}
+
+test "Escape asks before it throws away what was typed" {
+  tab = open_tab("/")
+  tab.click(quincena)
+  tab.type("Percent", "5")
+  tab.press("escape")
+  tab.click("Keep editing")
+  expect tab.value("Percent") == "5"
+  tab.press("escape")
+  tab.click("Discard")
+  tab.click(quincena)
+  expect tab.value("Percent") == "20"
+}
+
+test "a deleted offer can be brought back, and another tab that has it open is told" {
+  (tab, other) = (open_tab("/"), open_tab("/"))
+  other.click(quincena)
+  tab.click(quincena)
+  tab.click("Delete")
+  expect not tab.is_visible(quincena)
+  expect other.is_visible("Another tab has changed this offer. Saving replaces its change.")
+  tab.press("ctrl+z")
+  expect tab.is_visible(quincena)
+}
