@@ -4,6 +4,7 @@ import widgets/shortcuts { Command }
 import widgets/toasts
 import widgets/tooltips
 import ./state/editing
+import ./state/gesture
 import ./state/preview
 import ./state/saved
 import ./state/viewing
@@ -12,19 +13,22 @@ import ./views/findings { Findings }
 import ./views/offer_editor { OfferEditor }
 import ./views/remedies { PreviewCard }
 
-type Shortcut = undo | redo | cancel_preview
+type Shortcut = undo | redo | cancel
 
 const commands: List<Command<Shortcut>> = [
   Command { id: :undo, label: "Undo", keys: "mod+z" },
   Command { id: :redo, label: "Redo", keys: "mod+shift+z" },
-  Command { id: :cancel_preview, label: "Cancel the preview", keys: "escape" },
+  Command { id: :cancel, label: "Cancel a drag or a preview", keys: "escape" },
 ]
 
 fn run(shortcut: Shortcut) {
   match shortcut {
     :undo => saved.undo()
     :redo => saved.redo()
-    :cancel_preview => preview.cancel()
+    :cancel => {
+      gesture.cancel()
+      preview.cancel()
+    }
   }
 }
 

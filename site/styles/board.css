@@ -1,5 +1,5 @@
 /* Every lane is a label and a track, and all the tracks have the same days. */
-.board { --label: 12.5rem; position: relative; isolation: isolate; user-select: none }
+.board { --label: 12.5rem; margin-inline-end: 0.5rem; position: relative; isolation: isolate; user-select: none }
 .lane { display: grid; grid-template-columns: var(--label) minmax(0, 1fr) }
 .track { position: relative; min-height: 1.8rem }
 
@@ -30,6 +30,7 @@
 .bar button {
   display: flex;
   align-items: center;
+  justify-content: start;
   gap: 0.35rem;
   width: 100%;
   height: 100%;
@@ -46,6 +47,25 @@
 @container (max-width: 11.5rem) { .bar button span { display: none } }
 @container (max-width: 4rem) { .bar button { padding: 0 0.2rem; font-size: 0.66rem } }
 
+.bar button { cursor: grab }
+.bar:hover { filter: brightness(1.1) }
+.grip { position: absolute; inset-block: 0; width: min(0.6rem, 25%); cursor: ew-resize }
+.grip-start { left: 0 }
+.grip-end { right: 0 }
+.bar:hover .grip { background: linear-gradient(#fffb 0 0) center / 2px 45% no-repeat }
+.cut-start .grip-start, .cut-end .grip-end { display: none }
+
+.flag { margin-inline-end: 0.3rem }
+.flag.blamed { color: var(--loss) }
+.flag.too-soon { color: var(--early) }
+
+.blank-lane .track, .sketch { display: flex; align-items: center; justify-content: center; gap: 0.4rem; border-radius: 6px; white-space: nowrap }
+.blank-lane .track { margin-block: 0.25rem 0.45rem; outline: 1px dashed #8888; outline-offset: -1px; background: var(--card); color: var(--muted-foreground); font-size: 0.76rem; cursor: crosshair }
+.blank-lane .track:hover { outline-color: var(--primary); color: var(--primary-text) }
+.sketch { background: var(--deal-fill); color: var(--foreground); font-weight: 700 }
+@media (pointer: coarse) { .for-mouse { display: none } }
+@media not (pointer: coarse) { .for-touch { display: none } }
+
 /* In a preview, the days that an offer gives up are hatched, and the other offers step back. */
 .trimmed {
   inset-block: 0.3rem;
@@ -56,7 +76,7 @@
 .bystander .bar { opacity: 0.3 }
 
 @media (max-width: 700px) {
-  .board { --label: 0rem }
+  .board { --label: 0rem; margin-inline: 0.25rem }
   .lane { grid-template-columns: minmax(0, 1fr) }
   .lane-label { display: flex; align-items: baseline; gap: 0.5rem; padding: 0.35rem 0.5rem 0 }
   .lane-label:empty, .zoom-six_weeks .date:not(.today) span { display: none }

@@ -23,9 +23,7 @@ pub fn hand_over_on(day: Int) {
 pub fn apply() {
   offers = @changes.map(change => change.after)
   @remedy = none
-  saved.change(plan => {
-    for offer in offers { plan.put_offer(offer) }
-  })
+  saved.put_offers(offers)
 
   toasts.show("Changed {offers.map(offer => offer.name).join(" and ")}.", kind: :success)
 }

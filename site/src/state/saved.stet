@@ -2,6 +2,7 @@
 import storage
 import extra/undo as undoing
 import ../rules/days { monday_of }
+import ../rules/offer { Offer }
 import ../rules/plan { Plan }
 import ../rules/sample { sample_plan }
 import ./viewing
@@ -20,6 +21,10 @@ pub fn change(make_change: fn(edit Plan)) {
   var next = latest()
   @history.change(edit next, make_change)
   @slot.set(next)
+}
+
+pub fn put_offers(offers: [Offer]) {
+  change(plan => for offer in offers { plan.put_offer(offer) })
 }
 
 pub fn undo() {

@@ -2,11 +2,12 @@
 import ../rules/audit
 import ../rules/days { Span, last_day }
 import ../rules/pieces as cutting
+import ./gesture
 import ./preview
 import ./saved
 import ./viewing
 
-pub live plan = saved.plan.with_offers(preview.changes.map(change => change.after))
+pub live plan = saved.plan.with_offers(preview.changes.map(change => change.after) + gesture.moved)
 
 // Days that have passed can't be mended, so they're only checked while they're in view.
 pub live checked = Span { first: min(viewing.today, viewing.period.first), last: last_day }

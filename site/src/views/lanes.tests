@@ -1,0 +1,73 @@
+import test_tabs { BrowserTab, css, open_tab, role }
+import ./helpers { verdict_of }
+
+with test_tabs
+
+const quincena = "#lane-sample-2 .track"
+
+// Points at a place on a lane, where 15.5 is the middle of 15 March.
+fn point(tab: BrowserTab, lane: Str, day: F64) {
+  box = tab.bounding_box(css(lane))
+  tab.point_at(css(lane), (day - 1.0) * box.width / 42.0, box.height / 2.0)
+}
+
+fn hold(tab: BrowserTab, lane: Str, from: F64, to: F64) {
+  point(tab, lane, from)
+  tab.pointer_down()
+  point(tab, lane, to)
+}
+
+test "prices follow a bar while it's dragged, and the drag is one step to undo" {
+  tab = open_tab("/")
+  hold(tab, quincena, 20.5, 21.5)
+  expect verdict_of(tab) == "3 products sell below cost on 6 days"
+  point(tab, quincena, 23.5)
+  tab.pointer_up()
+  expect tab.is_visible("Quincena del bebé, 20% off, 18–29 Mar") and tab.count(role(:dialog)) == 0
+  expect verdict_of(tab) == "1 product sells below cost on 4 days"
+  tab.click("Undo")
+  expect tab.is_visible("Quincena del bebé, 20% off, 15–26 Mar") and tab.is_disabled("Undo")
+}
+
+test "each end of a bar can be dragged, but not past the other" {
+  tab = open_tab("/")
+  hold(tab, quincena, 15.1, 17.5)
+  tab.pointer_up()
+  expect tab.is_visible("Quincena del bebé, 20% off, 17–26 Mar")
+  hold(tab, quincena, 26.9, 4.5)
+  tab.pointer_up()
+  expect tab.is_visible("Quincena del bebé, 20% off, 17 Mar")
+}
+
+test "Escape puts a dragged bar back" {
+  tab = open_tab("/")
+  hold(tab, quincena, 20.5, 25.5)
+  tab.press("escape")
+  tab.pointer_up()
+  expect tab.is_visible("Quincena del bebé, 20% off, 15–26 Mar") and tab.is_disabled("Undo")
+}
+
+test "drawing on the blank lane, even backward, starts an offer on those days" {
+  tab = open_tab("/")
+  hold(tab, "#blank", 12.5, 9.5)
+  expect tab.texts(css(".sketch")) == ["9–12 Mar"]
+  tab.pointer_up()
+  expect (tab.value("First day"), tab.value("Last day")) == ("2027-03-09", "2027-03-12")
+  tab.click("Cancel")
+  expect tab.count(css(".bar")) == 7 and tab.count(css(".sketch")) == 0
+}
+
+test "the arrows move a bar, and with Shift they move its end" {
+  tab = open_tab("/")
+  tab.press_in(css("{quincena} button"), "right")
+  tab.press("shift+left")
+  tab.press("shift+left")
+  expect tab.is_visible("Quincena del bebé, 20% off, 16–25 Mar")
+}
+
+test "the offers at fault are flagged" {
+  tab = open_tab("/")
+  expect tab.texts(css("strong:has(.blamed)"))
+    == ["Maratón de pañales", "Quincena del bebé", "Cupón de la app", "Días de playa"]
+  expect tab.texts(css("strong:has(.too-soon)")) == ["Adiós caspa"]
+}
