@@ -11,6 +11,7 @@ import ./state/viewing
 import ./views/board { Board }
 import ./views/findings { Findings }
 import ./views/offer_editor { OfferEditor }
+import ./views/price_table { PriceTable }
 import ./views/remedies { PreviewCard }
 
 type Shortcut = undo | redo | cancel
@@ -80,5 +81,6 @@ view CalendarScreen() {
     <aside class="findings" aria-label="Findings" tabindex="-1">
       if preview.remedy is some(remedy) { <PreviewCard remedy={remedy}/> } else { <Findings/> }
     </aside>
+    <PriceTable/>
   </div>
 }

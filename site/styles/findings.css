@@ -1,6 +1,6 @@
 /* The column of findings, and receipts. */
-.calendar-screen { display: grid; grid-template-columns: minmax(0, 1fr) 21.5rem; gap: 1rem; align-items: start }
-.findings { display: grid; gap: 0.6rem; min-width: 0; outline: none }
+.calendar-screen { display: grid; grid-template-columns: minmax(0, 1fr) 21.5rem; grid-template-rows: auto 1fr; gap: 1rem; align-items: start }
+.findings { grid-row: span 2; display: grid; gap: 0.6rem; min-width: 0; outline: none }
 
 .verdict {
   display: flex;
@@ -49,7 +49,7 @@
 
 @media (max-width: 1100px) {
   .calendar-screen { grid-template-columns: minmax(0, 1fr) }
-  .findings { grid-template-columns: repeat(auto-fill, minmax(min(20rem, 100%), 1fr)) }
+  .findings { grid-row: auto; grid-template-columns: repeat(auto-fill, minmax(min(20rem, 100%), 1fr)) }
   .verdict { grid-column: 1 / -1 }
 }
 

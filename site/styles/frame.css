@@ -48,6 +48,7 @@ main { padding: 1rem 1.25rem 3rem; max-width: 120rem; margin-inline: auto }
 .toolbar { display: flex; flex-wrap: wrap; align-items: center; gap: 0.5rem; padding: 0.7rem 1rem }
 .toolbar > :first-child { margin-inline-end: auto }
 .toolbar select { width: auto }
+.table-foot { padding: 0.6rem 1rem }
 .stepper { --gap: 0 }
 
 @media (max-width: 700px) {

@@ -36,3 +36,25 @@
 .swatch { display: inline-block; flex: none; width: 0.7rem; height: 0.7rem; border-radius: 3px; background: var(--kind) }
 .swatch.on-offer { --kind: var(--deal-fill) }
 .swatch.below-cost { --kind: var(--loss-fill) }
+
+.pieces { margin-bottom: 0.15rem }
+.piece { padding: 0.3rem 1px }
+.piece button {
+  justify-content: center;
+  width: 100%;
+  height: 100%;
+  min-height: 0;
+  padding: 0;
+  overflow: hidden;
+  border: 1px solid #8886;
+  border-radius: 4px;
+  background: var(--card);
+  color: var(--muted-foreground);
+  font-size: 0.66rem;
+  text-align: center;
+  white-space: nowrap;
+}
+.piece.losing button { border-color: var(--loss); color: var(--loss) }
+.pieces .piece button[aria-pressed="true"] { border-color: var(--foreground); background: var(--foreground); color: var(--card) }
+.loss { color: var(--loss); font-weight: 700 }
+tr:has(.loss) { --row-background: var(--loss-wash) }

@@ -17,6 +17,11 @@ pub live early_offers = audit.early_offers(@plan, @checked)
 pub live offers = @plan.offers.filter(offer => offer.regions.any(it => viewing.regions.has(it)))
 pub live pieces = cutting.pieces(@offers, @plan.products, viewing.period)
 
+// The piece whose prices are listed. Until one in view is picked, it's the first that loses money.
+pub live piece = @pieces.first_where(it => viewing.picked_day is some(day) and it.has(day))
+  else @pieces.first_where(it => is_losing(it))
+  else @pieces[0]
+
 pub fn is_losing(piece: Span) -> Bool {
   @clashes.any(
     clash => clash.losses.any(it => it.span.has(piece.first) and viewing.regions.has(it.region))

@@ -14,6 +14,7 @@ const phone_width = 700
 pub var today = local_today()
 pub var zoom = if Window.size().0 < phone_width { Zoom.two_weeks } else { Zoom.six_weeks }
 pub var region: Region? = none
+pub var picked_day: Day? = none
 var start = monday_of(local_today())
 
 pub live regions: List<Region> = if @region is some(chosen) { [chosen] } else { Region.all }
@@ -34,6 +35,7 @@ task follow_today {
 
 pub fn set_zoom(chosen: Zoom) { @zoom = chosen }
 pub fn set_region(chosen: Region?) { @region = chosen }
+pub fn pick_day(day: Day) { @picked_day = day }
 pub fn move_weeks(weeks: Int) { @start = nearest_day(@start + 7 * weeks) }
 pub fn go_to(day: Day) { @start = monday_of(day) }
 

@@ -7,6 +7,7 @@ import ../state/viewing { Zoom }
 import ./lanes { OfferLanes }
 import ./placed { Placed }
 import ./price_map { Cuts, PriceLanes }
+import ./price_table { PiecePicker }
 import ./words { day_text, span_with_year }
 
 pub view Board() {
@@ -16,6 +17,7 @@ pub view Board() {
       <Dates/>
       <Cuts/>
       <OfferLanes/>
+      <PiecePicker/>
       <div id="price-lanes"><PriceLanes/></div>
     </div>
     <Legend/>
