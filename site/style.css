@@ -4,5 +4,6 @@
 @import "./styles/prices.css";
 @import "./styles/findings.css";
 @import "./styles/forms.css";
+@import "./styles/price_check.css";
 
 @palette { color: #0b6b5d }

@@ -1,6 +1,6 @@
 /* Every lane is a label and a track, and all the tracks have the same days. */
-.board { --label: 12.5rem; margin-inline-end: 0.5rem; position: relative; isolation: isolate; user-select: none }
-.lane { display: grid; grid-template-columns: var(--label) minmax(0, 1fr) }
+.board { --label: 12.5rem; margin-inline-end: 0.5rem; position: relative; isolation: isolate }
+.lane { display: grid; grid-template-columns: var(--label) minmax(0, 1fr); user-select: none }
 .track { position: relative; min-height: 1.8rem }
 
 .placed {

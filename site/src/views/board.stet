@@ -18,7 +18,7 @@ pub view Board() {
       <Cuts/>
       <OfferLanes/>
       <PiecePicker/>
-      <div id="price-lanes"><PriceLanes/></div>
+      <PriceLanes/>
     </div>
     <Legend/>
   </section>
@@ -75,5 +75,6 @@ view Legend() {
     <li><Icon name={icons.lock}/>"Never combines"</li>
     <li><i class="swatch on-offer"></i>"On offer"</li>
     <li><i class="swatch below-cost"></i>"Below cost"</li>
+    <li class="end">"Click a price for its receipt"</li>
   </ul>
 }

@@ -5,7 +5,7 @@ import ../forms/entry { Pesos }
 import ../rules/money { pesos }
 import ../rules/prices { Price, prices }
 import ../rules/product { Product }
-import ../rules/receipt { savings }
+import ../rules/savings { savings }
 import ../state/shown
 import ../state/viewing
 import ./placed { Placed }

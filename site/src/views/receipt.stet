@@ -1,6 +1,6 @@
 // A sale, line by line, as the till would print it.
 import ../rules/money { Centavos, pesos }
-import ../rules/receipt { savings }
+import ../rules/savings { savings }
 import ../rules/shelf { Sale }
 
 pub view Receipt(name: Str, list_price: Centavos, sale: Sale) {
