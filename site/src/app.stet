@@ -1,6 +1,7 @@
 import icons { Icon }
 import widgets/dialog
 import widgets/shortcuts { Command }
+import widgets/tabs
 import widgets/toasts
 import widgets/tooltips
 import ./state/editing
@@ -12,7 +13,13 @@ import ./views/board { Board }
 import ./views/findings { Findings }
 import ./views/offer_editor { OfferEditor }
 import ./views/price_table { PriceTable }
+import ./views/products { ProductsScreen }
 import ./views/remedies { PreviewCard }
+
+table Screen | label: Str {
+  calendar   | "Calendar"
+  products   | "Products"
+}
 
 type Shortcut = undo | redo | cancel
 
@@ -34,14 +41,31 @@ fn run(shortcut: Shortcut) {
 }
 
 view Page() {
+  var screen = Screen.calendar
   var listener = shortcuts.Listener()
 
   <div class="app" on.keydown={if @listener.press(event, commands) is some(id) { run(id) }}>
     <header class="top">
       <h1><Icon name={icons.layers}/>"Empalme" <small>"Promotions calendar"</small></h1>
+      <tabs.Tabs
+        id="screens"
+        aria-label="Screens"
+        items={Screen.all}
+        selected={@screen}
+        on.select={@screen = value}
+      >
+        view label(screen) { {screen.label} }
+      </tabs.Tabs>
       <Actions/>
     </header>
-    <main><CalendarScreen/></main>
+    <main>
+      <tabs.Panel id="screens">
+        match @screen {
+          :calendar => <CalendarScreen/>
+          :products => <ProductsScreen/>
+        }
+      </tabs.Panel>
+    </main>
     if editing.opened is some(offer) { <OfferEditor key={offer.id} opened={offer}/> }
     <dialog.ConfirmDialog/>
     <toasts.ToastList/>

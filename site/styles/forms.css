@@ -7,6 +7,7 @@ dialog.editor { width: min(38rem, 100vw - 1rem); max-width: none; padding-bottom
 .picker { display: grid; gap: 0.35rem }
 .quick-adds { --gap: 1rem; margin-top: 0.3rem }
 .quick-adds button { font-size: 0.78rem }
+.price-entry { display: grid; grid-template-columns: minmax(0, 2fr) auto minmax(0, 3fr) auto; gap: 0.5rem; align-items: center }
 .ticks { display: flex; flex-flow: row wrap; gap: 0.3rem 1.1rem }
 
 /* The check and the buttons stay in sight while a long form scrolls. */

@@ -40,9 +40,12 @@ main { padding: 1rem 1.25rem 3rem; max-width: 120rem; margin-inline: auto }
 }
 .top h1 { display: flex; align-items: center; gap: 0.5rem; margin: 0; font-size: 1.25rem; color: var(--primary-text) }
 .top h1 small { font-size: 0.8rem; font-weight: 400; color: var(--muted-foreground) }
+.top [role="tablist"] { border: 0; box-shadow: none }
+main > [role="tabpanel"] { margin: 0; padding: 0 }
 .actions { --gap: 0.25rem; margin-inline-start: auto }
 
 .panel { min-width: 0; background: var(--card); border: 1px solid var(--border); border-radius: 12px }
+.narrow-screen { max-width: 62rem; margin-inline: auto }
 .panel h2 { margin: 0; font-size: 1.05rem }
 
 .toolbar { display: flex; flex-wrap: wrap; align-items: center; gap: 0.5rem; padding: 0.7rem 1rem }
@@ -55,4 +58,5 @@ main { padding: 1rem 1.25rem 3rem; max-width: 120rem; margin-inline: auto }
   main { padding: 0.75rem 0.5rem 2rem }
   .top { padding-inline: 0.75rem; column-gap: 0.5rem }
   .top h1 small { display: none }
+  .top [role="tablist"] { order: 1; width: 100% }
 }

@@ -41,3 +41,21 @@ pub fn Plan.remove_offer(edit self, id: Str) {
   @offers.retain(offer => offer.id != id)
   for edit offer in @offers { offer.never_with.retain(other => other != id) }
 }
+
+pub fn Plan.put_product(edit self, product: Product) {
+  match @products.find_where(it => it.sku == product.sku) {
+    some(at) => @products[at] = product
+    none => @products.push(product)
+  }
+}
+
+pub fn Plan.offers_only_on(self, sku: Str) -> List<Offer> {
+  @offers.filter(offer => offer.skus.all(it => it == sku))
+}
+
+// An offer that's left with no product goes too.
+pub fn Plan.remove_product(edit self, sku: Str) {
+  for offer in @offers_only_on(sku) { @remove_offer(offer.id) }
+  for edit offer in @offers { offer.skus.retain(it => it != sku) }
+  @products.retain(product => product.sku != sku)
+}

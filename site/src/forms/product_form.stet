@@ -1,0 +1,73 @@
+// A product as it's being filled in.
+import time { Date }
+import ../rules/days { Day, date_of }
+import ../rules/product { Category, ListPrice, Product, is_history }
+import ./entry { Mistake, Pesos, read_amount, read_day }
+
+pub data PriceEntry { key id: Int, from: Date?, amount: Pesos? }
+
+pub data ProductForm {
+  sku: Text = "",
+  name: Text = "",
+  category: Category = :baby,
+  cost: Pesos? = none,
+  prices: List<PriceEntry> = [],
+}
+
+pub fn ProductForm.new(opened: Product?, today: Day) -> ProductForm {
+  product = opened
+    else return ProductForm { prices: [PriceEntry { id: 0, from: date_of(today), amount: none }] }
+  var form = ProductForm {
+    sku: product.sku,
+    name: product.name,
+    category: product.category,
+    cost: Pesos.units(product.cost),
+  }
+
+  for id, price in product.prices {
+    form.prices.push(PriceEntry {
+      id,
+      from: date_of(price.from),
+      amount: Pesos.units(price.amount),
+    })
+  }
+
+  form
+}
+
+pub fn ProductForm.add_price(edit self) {
+  @prices.push(PriceEntry { id: (@prices.last()?.id else 0) + 1, from: none, amount: none })
+}
+
+// `taken` has the SKUs of the other products.
+pub fn ProductForm.read(self, taken: [Text]) -> Product {
+  sku = @sku.trim().upper_ascii()
+  if @name.is_blank() { fail Mistake { message: "Give the product a name." } }
+  if sku.is_empty() { fail Mistake { message: "Give the product a SKU." } }
+  if taken.has(sku) {
+    fail Mistake { message: "Another product has the SKU {sku}." }
+  }
+
+  cost = read_amount(@cost, "the cost")
+  Product { sku, name: @name.trim(), category: @category, cost, prices: @read_prices() }
+}
+
+fn ProductForm.read_prices(self) -> List<ListPrice> {
+  var prices = @prices.map(entry => ListPrice {
+    from: read_day(entry.from, "the day that each price starts"),
+    amount: read_amount(entry.amount, "each list price"),
+  })
+
+  prices.sort_by(price => price.from)
+  if not is_history(prices) {
+    fail Mistake { message: "Two prices can't start on the same day." }
+  }
+
+  // A price that's entered again hasn't changed, and so goes on standing.
+  var changes = List<ListPrice>()
+  for price in prices {
+    if changes.last()?.amount != price.amount { changes.push(price) }
+  }
+
+  changes
+}
