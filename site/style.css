@@ -5,5 +5,6 @@
 @import "./styles/findings.css";
 @import "./styles/forms.css";
 @import "./styles/price_check.css";
+@import "./styles/rules.css";
 
 @palette { color: #0b6b5d }

@@ -15,10 +15,12 @@ import ./views/offer_editor { OfferEditor }
 import ./views/price_table { PriceTable }
 import ./views/products { ProductsScreen }
 import ./views/remedies { PreviewCard }
+import ./views/rules_screen { RulesScreen }
 
 table Screen | label: Str {
   calendar   | "Calendar"
   products   | "Products"
+  rules      | "Rules"
 }
 
 type Shortcut = undo | redo | cancel
@@ -63,6 +65,7 @@ view Page() {
         match @screen {
           :calendar => <CalendarScreen/>
           :products => <ProductsScreen/>
+          :rules => <RulesScreen/>
         }
       </tabs.Panel>
     </main>
