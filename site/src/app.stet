@@ -12,6 +12,7 @@ import ./state/viewing
 import ./views/board { Board }
 import ./views/findings { Findings }
 import ./views/offer_editor { OfferEditor }
+import ./views/plan_menu { PlanMenu }
 import ./views/price_table { PriceTable }
 import ./views/products { ProductsScreen }
 import ./views/remedies { PreviewCard }
@@ -61,6 +62,9 @@ view Page() {
       <Actions/>
     </header>
     <main>
+      if saved.is_unreadable {
+        <p class="alert warning">"The saved plan couldn't be read, so this is the sample."</p>
+      }
       <tabs.Panel id="screens">
         match @screen {
           :calendar => <CalendarScreen/>
@@ -96,8 +100,13 @@ view Actions() {
     >
       <Icon name={icons.redo_2}/>
     </button>
-    <button class="primary" on.click={editing.open_new(viewing.first_week())}>
-      <Icon name={icons.plus}/>"New offer"
+    <PlanMenu/>
+    <button
+      class="primary"
+      aria-label="New offer"
+      on.click={editing.open_new(viewing.first_week())}
+    >
+      <Icon name={icons.plus}/><span class="wide-only">"New offer"</span>
     </button>
   </div>
 }

@@ -28,6 +28,7 @@
 
 html, body { background: var(--paper) }
 main { padding: 1rem 1.25rem 3rem; max-width: 120rem; margin-inline: auto }
+main > .alert { margin-bottom: 1rem }
 
 .top {
   display: flex;

@@ -5,15 +5,18 @@ import ../rules/days { monday_of }
 import ../rules/offer { Offer }
 import ../rules/plan { Plan }
 import ../rules/sample { sample_plan }
+import ../rules/sharing { read_plan }
 import ./viewing
 
 var sample = sample_plan(monday_of(viewing.local_today()))
 var history = undoing.History<Plan>.new(max_steps: 200)
 
 // Undo mustn't erase what another tab has done.
-live slot = storage.slot("plan", @sample, on.outside_change: @history.clear())
+live slot = storage.slot("plan", @sample, from_text: read_plan, on.outside_change: @history.clear())
 
 pub live plan = @slot.value
+pub live is_sample = @slot.found is none
+pub live is_unreadable = @slot.is_unreadable
 pub live can_undo = @history.can_undo()
 pub live can_redo = @history.can_redo()
 

@@ -3,6 +3,7 @@ import icons { Icon }
 import ../rules/days { Span, date_of, nearest_day }
 import ../rules/deal { Kind }
 import ../rules/offer { Region }
+import ../state/saved
 import ../state/viewing { Zoom }
 import ./lanes { OfferLanes }
 import ./placed { Placed }
@@ -20,13 +21,20 @@ pub view Board() {
       <PiecePicker/>
       <PriceLanes/>
     </div>
-    <Legend/>
+    if saved.plan.products.is_empty() {
+      <p class="empty">"Begin by adding what you sell, under Products."</p>
+    } else {
+      <Legend/>
+    }
   </section>
 }
 
 view Toolbar() {
   <div class="toolbar">
-    <h2 id="period">{span_with_year(viewing.period)}</h2>
+    <div class="row">
+      <h2 id="period">{span_with_year(viewing.period)}</h2>
+      if saved.is_sample { <span class="badge">"Sample plan"</span> }
+    </div>
     <div class="row stepper">
       <button class="ghost icon" aria-label="A week earlier" on.click={viewing.move_weeks(-1)}>
         <Icon name={icons.chevron_left}/>

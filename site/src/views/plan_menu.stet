@@ -1,0 +1,123 @@
+// With no server, colleagues see each other's plans by passing files.
+import browser
+import icons { Icon }
+import json
+import uploads
+import widgets/dialog
+import widgets/menus
+import ../rules/audit { clashes }
+import ../rules/days { date_of, monday_of }
+import ../rules/plan { Plan }
+import ../rules/sample { sample_plan }
+import ../rules/sharing { disagreements, merged, read_plan }
+import ../state/saved
+import ../state/shown
+import ../state/viewing
+import ./findings { verdict }
+import ./words { listed }
+
+pub view PlanMenu() {
+  var is_merging = false
+
+  <menus.Menu class="ghost" aria-label="Plan">
+    view label() { "Plan" <Icon name={icons.chevron_down}/> }
+    <menus.MenuItem on.click={download_plan()}>"Download it for a colleague"</menus.MenuItem>
+    <menus.MenuItem on.click={@is_merging = true}>"Add a colleague's plan…"</menus.MenuItem>
+    <hr/>
+    <menus.MenuItem on.click={start_over(Plan {})}>"Start an empty plan…"</menus.MenuItem>
+    <menus.MenuItem on.click={start_over(sample_plan(monday_of(viewing.today)))}>
+      "Load the sample…"
+    </menus.MenuItem>
+  </menus.Menu>
+  if @is_merging { <MergeDialog on.close={@is_merging = false}/> }
+}
+
+fn download_plan() {
+  Files.download(File([json.encode(saved.plan)], "promotions-{date_of(viewing.today)}.json"))
+}
+
+action start_over(fresh: Plan) {
+  skip if running
+
+  detail =
+    "All of its offers and products will go. Undo brings them back, until you leave the page."
+  if await dialog.confirm(
+    "Replace this plan?",
+    detail: detail,
+    accept: "Replace",
+    is_destructive: true,
+  ) {
+    saved.change(plan => plan = copy fresh)
+  }
+}
+
+view MergeDialog(on.close) {
+  var theirs: Plan? = none
+  var file_name: Text? = none
+
+  action open(file: File) {
+    restart if running
+
+    @theirs = read_plan(await Files.read_text(file) else "")
+    @file_name = Files.name(file)
+  }
+
+  <dialog.Dialog aria-label="Add a colleague's plan" on.close={on.close()}>
+    <div class="stack">
+      <h2>"Add a colleague's plan"</h2>
+      <uploads.DropZone class="empty" on.files={if value.first() is some(file) { open(file) }}>
+        <p>{@file_name else "Drop the file that they downloaded here."}</p>
+        <uploads.FileButton
+          accept=".json"
+          multiple={false}
+          on.files={for file in value { open(file) }}
+        >
+          "Choose a file"
+        </uploads.FileButton>
+      </uploads.DropZone>
+      if @theirs is some(theirs) and not theirs.products.is_empty() {
+        <Merge key={@file_name else ""} theirs={theirs} on.close={on.close()}/>
+      } else {
+        if @file_name is not none {
+          <p class="alert danger" role="alert">"There's no plan in that file."</p>
+        }
+        <div class="row"><button class="ghost end" on.click={on.close()}>"Cancel"</button></div>
+      }
+    </div>
+  </dialog.Dialog>
+}
+
+view Merge(theirs: Plan, on.close) {
+  var takes_theirs = false
+  live differing = disagreements(saved.plan, theirs)
+  live together = merged(saved.plan, theirs, @takes_theirs)
+  live new_offers = @together.offers.size - saved.plan.offers.size
+  live new_products = @together.products.size - saved.plan.products.size
+
+  fn add() {
+    takes_all = @takes_theirs
+    saved.change(plan => plan = merged(plan, theirs, takes_all))
+    on.close()
+  }
+
+  <dl class="outcome">
+    <dt>"Adds"</dt>
+    <dd>
+      "{@new_offers.with_noun("offer", "offers")} and {@new_products.with_noun("product", "products")}"
+    </dd>
+    <dt>"After"</dt>
+    <dd>{verdict(clashes(@together, shown.checked))}</dd>
+  </dl>
+  if not @differing.is_empty() {
+    <label>
+      <input type="checkbox" checked={edit @takes_theirs}/>
+      "Also take their version of {listed(@differing, most: 12)}"
+    </label>
+  }
+  <div class="row">
+    <button class="ghost end" on.click={on.close()}>"Cancel"</button>
+    <button class="primary" disabled={@together == saved.plan} on.click={add()}>
+      "Add to my plan"
+    </button>
+  </div>
+}

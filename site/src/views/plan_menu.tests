@@ -1,0 +1,81 @@
+import json
+import test_tabs { BrowserTab, css, open_tab }
+import ../rules/fixtures { offer, product }
+import ./helpers { open_plan, verdict_of }
+
+with test_tabs
+
+fn bring(tab: BrowserTab, text: Str) {
+  tab.click("Plan")
+  tab.click("Add a colleague's plan…")
+  tab.add_file("theirs.json", "application/json", text.bytes)
+  tab.drop_files(css(".drop-zone"), ["theirs.json"])
+}
+
+test "two plans that are each safe can clash once they're put together" {
+  theirs = Plan {
+    products: [product("talc"), product("soap")],
+    offers: [offer("B", :percent_off(25), first: 9)],
+  }
+
+  tab = open_plan(Plan { products: [product("soap")], offers: [offer("A", :percent_off(30))] })
+  expect verdict_of(tab) == "Nothing sells below cost"
+  bring(tab, json.encode(theirs))
+  expect tab.texts(css(".outcome dd"))
+    == ["1 offer and 1 product", "1 product sells below cost on 2 days"]
+  tab.click("Add to my plan")
+  expect verdict_of(tab) == "1 product sells below cost on 2 days"
+  bring(tab, json.encode(theirs))
+  expect tab.is_disabled("Add to my plan")
+}
+
+test "an older copy doesn't undo a trim, unless it's asked to" {
+  tab = open_tab("/")
+  tab.click("Plan")
+  tab.click("Download it for a colleague")
+  tab.click("Preview 3-day trim")
+  tab.click("Apply")
+  bring(tab, tab.downloads()[0].text())
+  expect tab.is_disabled("Add to my plan")
+  tab.click("Also take their version of Maratón de pañales")
+  tab.click("Add to my plan")
+  expect verdict_of(tab) == "3 products sell below cost on 7 days"
+}
+
+test "a file that isn't a sound plan is refused" {
+  tab = open_tab("/")
+  half = offer("A", :percent_off(50))
+  sound = json.encode(Plan { products: [product("soap")], offers: [half] })
+  unsound: List<Text> = [
+    "hello",
+    `{"name":"something else"}`,
+    sound.replace(`"percent_off":50`, `"percent_off":150`),
+    json.encode(Plan { products: [product("talc")], offers: [half] }),
+    json.encode(Plan { products: [product("soap")], offers: [half, half] }),
+    json.encode(Plan { products: [product("soap"), product("soap")] }),
+  ]
+  for text in unsound {
+    bring(tab, text)
+    expect tab.is_visible("There's no plan in that file.")
+    tab.click("Cancel")
+  }
+}
+
+test "an empty plan says how to begin" {
+  tab = open_tab("/")
+  tab.click("Plan")
+  tab.click("Start an empty plan…")
+  tab.click("Replace")
+  tab.reload()
+  expect tab.count(css(".bar")) == 0 and verdict_of(tab) == "Nothing sells below cost"
+  expect tab.is_visible("Begin by adding what you sell, under Products.")
+}
+
+test "a saved plan that can't be read isn't passed off as the sample" {
+  tab = open_tab("/")
+  expect tab.count(css("main > .alert")) == 0
+  tab.store(:local, "plan", "damaged")
+  tab.reload()
+  expect tab.texts(css("main > .alert"))
+    == ["The saved plan couldn't be read, so this is the sample."]
+}
