@@ -14,7 +14,7 @@
 .lane-label > * { overflow: hidden; text-overflow: ellipsis; white-space: nowrap }
 .lane-label small { font-size: 0.7rem; color: var(--muted-foreground) }
 
-.dates { border-block: 1px solid var(--border) }
+.dates { position: sticky; top: 0; z-index: 1; background: var(--card); border-block: 1px solid var(--border) }
 .dates .track { height: 2.7rem; overflow: hidden }
 .date { display: grid; place-items: end center; padding-bottom: 0.2rem; font-size: 0.66rem }
 .date b { position: absolute; top: 0.2rem; left: 0.2rem; font-size: 0.72rem; white-space: nowrap }
@@ -23,6 +23,7 @@
 .date.today span { background: var(--primary); color: var(--primary-foreground); font-weight: 700 }
 .zoom-quarter .date:not(.today) span { display: none }
 
+.offer-lane { scroll-margin-block: 8rem }
 .offer-lane .track { height: 2.35rem }
 .bar { inset-block: 0.3rem; border-radius: 6px; background: var(--kind); color: white; container-type: inline-size }
 .bar.cut-start { border-start-start-radius: 0; border-end-start-radius: 0 }

@@ -30,6 +30,7 @@
 .finding .row { --gap: 0.3rem; margin-top: 0.3rem }
 .clash h3 { color: var(--loss) }
 .early h3 { color: var(--early) }
+.culprit button { color: inherit; font: inherit; font-weight: 700; text-align: start; white-space: normal }
 .culprit .swatch { margin-inline-end: 0.4rem }
 
 .receipt {
@@ -48,12 +49,13 @@
 .receipt .losing { color: var(--loss); font-weight: 700 }
 
 @media (max-width: 1100px) {
-  .calendar-screen { grid-template-columns: minmax(0, 1fr) }
-  .findings { grid-row: auto; grid-template-columns: repeat(auto-fill, minmax(min(20rem, 100%), 1fr)) }
-  .verdict { grid-column: 1 / -1 }
+  .calendar-screen { grid-template: none / repeat(auto-fill, minmax(min(20rem, 100%), 1fr)); gap: 0.6rem }
+  .findings { display: contents }
+  .verdict { order: -1 }
+  .verdict, .calendar-screen > .panel { grid-column: 1 / -1 }
 }
 
-.findings:has(.preview) { position: sticky; top: 1rem; z-index: 5 }
+.findings:has(.preview) { position: sticky; top: 1rem }
 .preview { gap: 0.7rem; border: 2px solid var(--primary) }
 .preview h3 { color: var(--primary-text); font-size: 1rem }
 .change strong { display: block }
@@ -64,7 +66,7 @@
 
 /* With no room beside the calendar, a preview floats over the foot of it. */
 @media (max-width: 1100px) {
-  .preview { position: fixed; inset: auto 0.5rem 0.5rem auto; gap: 0.4rem; width: min(24rem, 100% - 1rem); box-shadow: 0 4px 30px #0005 }
+  .preview { position: fixed; z-index: 5; inset: auto 0.5rem 0.5rem auto; gap: 0.4rem; width: min(24rem, 100% - 1rem); box-shadow: 0 4px 30px #0005 }
   .change strong { display: inline }
   .offer-lane { scroll-margin-block: 8rem 26rem }
 }

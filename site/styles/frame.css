@@ -52,7 +52,10 @@ main > [role="tabpanel"] { margin: 0; padding: 0 }
 .toolbar { display: flex; flex-wrap: wrap; align-items: center; gap: 0.5rem; padding: 0.7rem 1rem }
 .toolbar > :first-child { margin-inline-end: auto }
 .toolbar select { width: auto }
-.table-foot { padding: 0.6rem 1rem }
+.table-panel { padding-inline: 1rem }
+.table-panel .toolbar { padding-inline: 0 }
+.table-panel table { font-size: 0.8rem }
+.table-foot { padding-block: 0.6rem }
 .stepper { --gap: 0 }
 
 @media (max-width: 700px) {

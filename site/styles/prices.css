@@ -29,14 +29,18 @@
 .cell.losing > * { background: var(--loss-fill); color: white }
 
 /* Half a price would mislead, so a cell that's too narrow has only its color. */
-@container (max-width: 3.1rem) { .cell > * > * { opacity: 0 } }
+.cell span { overflow: hidden; text-overflow: ellipsis }
+@container (max-width: 3.2rem) { .cell span { font-size: 0.64rem } }
+@container (max-width: 2.5rem) { .cell > * > * { opacity: 0 } }
 
 .legend { display: flex; flex-wrap: wrap; gap: 0.25rem 1rem; margin: 0; padding: 0.7rem 1rem; list-style: none }
+.legend .end { margin-inline-start: auto }
 .legend li { display: flex; align-items: center; gap: 0.35rem; margin: 0; font-size: 0.72rem; color: var(--muted-foreground) }
 .swatch { display: inline-block; flex: none; width: 0.7rem; height: 0.7rem; border-radius: 3px; background: var(--kind) }
 .swatch.on-offer { --kind: var(--deal-fill) }
 .swatch.below-cost { --kind: var(--loss-fill) }
 
+#piece-title { scroll-margin-block: 1rem 18rem }
 .pieces { margin-bottom: 0.15rem }
 .piece { padding: 0.3rem 1px }
 .piece button {

@@ -4,6 +4,7 @@ import ../rules/audit { Clash, EarlyOffer, EarlyTag, losing_days, losing_product
 import ../rules/days { last_day }
 import ../rules/money { pesos }
 import ../rules/offer { Offer }
+import ../state/editing
 import ../state/shown
 import ./receipt { Receipt }
 import ./remedies { RemedyButtons }
@@ -53,7 +54,7 @@ view ClashCard(clash: Clash) {
 view Culprit(offer: Offer) {
   <p class="culprit">
     <i class="swatch kind-{offer.deal.kind().name}"></i>
-    <strong>{offer.name}</strong>
+    <button class="link" on.click={editing.open(offer.id)}>{offer.name}</button>
     if not offer.owner.is_empty() { <span class="muted">" by {offer.owner}"</span> }
   </p>
 }

@@ -56,3 +56,9 @@ test "a loss far ahead is listed, and one that's past only while it's in view" {
   tab.click("A week earlier")
   expect tab.texts(css(".verdict")) == ["1 product sells below cost on 3 days"]
 }
+
+test "an offer that's named can be opened from its card" {
+  tab = open_tab("/")
+  tab.click(css(".early button"))
+  expect tab.value("Name") == "Adiós caspa"
+}

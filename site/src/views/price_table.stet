@@ -75,7 +75,7 @@ pub view PriceTable() {
   })
 
   live columns = [
-    column("product", "Product", cell_class: "wrap"),
+    column("product", "Product"),
     column("regions", "Regions", cell_class: "wrap"),
     column("offers", "Offers used", cell_class: "wrap"),
     column("units", "Units"),
@@ -85,7 +85,7 @@ pub view PriceTable() {
   ]
   live table = data_table.table(@rows, row => row.id, @columns)
 
-  <section class="panel">
+  <section class="panel table-panel">
     <div class="toolbar">
       <h2 id="piece-title">"Every price, {span_text(shown.piece)}"</h2>
       <data_table.Search table={@table}/>

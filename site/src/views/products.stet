@@ -39,7 +39,7 @@ pub view ProductsScreen() {
   ]
   live table = data_table.table(@rows, row => row.sku, @columns)
 
-  <section class="panel narrow-screen">
+  <section class="panel table-panel narrow-screen">
     <div class="toolbar">
       <h2>{@rows.size.with_noun("product", "products")}</h2>
       <data_table.Search table={@table}/>
