@@ -3,6 +3,7 @@ import time { Date }
 import ../rules/days { Span, date_of }
 import ../rules/deal { Bundle, Deal, FreeUnits, Percent, Quantity }
 import ../rules/offer { Offer }
+import ../rules/product { Product }
 import ./entry { Mistake, Pesos, read_amount, read_day }
 
 pub table Style | label: Str {
@@ -46,7 +47,7 @@ fn deal_form(deal: Deal) -> DealForm {
   }
 }
 
-pub fn OfferForm.read(self) -> Offer {
+pub fn OfferForm.read(self, catalog: [Product]) -> Offer {
   if @offer.name.is_blank() { fail Mistake { message: "Give the offer a name." } }
   (first, last) = (read_day(@first, "the first day"), read_day(@last, "the last day"))
   if last < first {
@@ -54,7 +55,10 @@ pub fn OfferForm.read(self) -> Offer {
   }
 
   deal = @deal.read()
-  if @offer.skus.is_empty() { fail Mistake { message: "Choose at least one product." } }
+
+  // A product may have been deleted in another tab since it was chosen.
+  skus = @offer.skus.filter(sku => catalog.any(product => product.sku == sku))
+  if skus.is_empty() { fail Mistake { message: "Choose at least one product." } }
   if @offer.regions.is_empty() { fail Mistake { message: "Choose at least one region." } }
   Offer {
     ..@offer,
@@ -62,11 +66,12 @@ pub fn OfferForm.read(self) -> Offer {
     owner: @offer.owner.trim(),
     span: Span { first, last },
     deal,
+    skus,
   }
 }
 
-pub fn OfferForm.mistake(self) -> Text? {
-  _ = @read() catch mistake { return mistake.message }
+pub fn OfferForm.mistake(self, catalog: [Product]) -> Text? {
+  _ = @read(catalog) catch mistake { return mistake.message }
   none
 }
 

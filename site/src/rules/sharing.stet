@@ -2,18 +2,23 @@
 import json
 import ./plan { Plan }
 
-// Returns none unless the text is a plan whose ids are distinct and whose offers' products exist.
+// Returns none unless the text is a plan whose SKUs and ids are distinct.
 pub fn read_plan(text: Str) -> Plan? {
   plan = try json.try_decode<Plan>(text)
   skus = Set.of(plan.products.map(product => product.sku))
   ids = Set.of(plan.offers.map(offer => offer.id))
-  if skus.size < plan.products.size or ids.size < plan.offers.size { return none }
+  if skus.size < plan.products.size or ids.size < plan.offers.size { none } else { plan }
+}
+
+// A file also has to have products, and all that's needed to price each of its offers.
+pub fn read_plan_file(text: Str) -> Plan? {
+  plan = try read_plan(text)
   for offer in plan.offers {
     if offer.regions.is_empty() or offer.skus.is_empty() { return none }
-    if not offer.skus.all(sku => skus.has(sku)) { return none }
+    if offer.skus.any(sku => plan.product(sku) is none) { return none }
   }
 
-  plan
+  if plan.products.is_empty() { none } else { plan }
 }
 
 // Adds what's only in their plan. With `takes_theirs`, their version also replaces what's in both.

@@ -2,14 +2,14 @@
 import widgets/combobox { Option }
 import widgets/dialog
 import ../forms/offer_form { DealForm, OfferForm, Style }
-import ../rules/audit { clashes, early_offers }
 import ../rules/deal { Kind }
 import ../rules/offer { Offer, Region }
 import ../rules/product { Category }
 import ../state/editing
 import ../state/saved
 import ./controls { Picker, Tick, may_discard }
-import ./words { days_text, listed, span_text }
+import ./forecast { Forecast }
+import ./words { listed }
 
 pub view OfferEditor(opened: Offer) {
   var draft = OfferForm(opened)
@@ -18,7 +18,7 @@ pub view OfferEditor(opened: Offer) {
   live title = if @original is none { "New offer" } else { "Edit offer" }
 
   fn save() {
-    offer = @draft.read() catch _ {
+    offer = @draft.read(saved.plan.products) catch _ {
       @was_refused = true
       return
     }
@@ -146,34 +146,13 @@ view Combining(edit offer: Offer) {
 }
 
 view Check(draft: OfferForm, shows_mistake: Bool) {
-  live ready: Offer? = draft.read() catch _ { none }
+  live ready: Offer? = draft.read(saved.plan.products) catch _ { none }
 
   <div class="check" role="status">
     if @ready is some(offer) {
       <Forecast offer={offer}/>
-    } else if shows_mistake and draft.mistake() is some(message) {
+    } else if shows_mistake and draft.mistake(saved.plan.products) is some(message) {
       <p class="alert danger">{message}</p>
     }
   </div>
-}
-
-view Forecast(offer: Offer) {
-  live plan = saved.plan.with_offers([offer])
-  live found = clashes(@plan, offer.span).filter_map(clash => clash.within(offer))
-
-  for clash in @found {
-    others = clash.culprits.filter(it => it.id != offer.id).map(it => it.name)
-    <p class="alert danger">
-      if others.is_empty() { "Sells " } else { "With {listed(others)}, sells " }
-      "{listed(clash.product_names(), most: 2)} below cost, {listed(clash.spans().map(span_text), most: 2)}."
-    </p>
-  }
-  if @found.is_empty() {
-    <p class="alert success">"None of its sales is below cost."</p>
-  }
-  if early_offers(@plan, offer.span).any(it => it.offer.id == offer.id) {
-    <p class="alert warning">
-      "Some tags can't say “Antes”, as the price won't have stood for {days_text(@plan.standing_days)}."
-    </p>
-  }
 }

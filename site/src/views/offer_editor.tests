@@ -19,7 +19,7 @@ test "a new offer is checked against everyone else's as it's typed" {
   tab.click(role(:option, "Pomada de zinc"))
   expect check(tab) == ["None of its sales is below cost."]
   tab.type("Pesos off each", "21.11")
-  expect check(tab) == ["With Quincena del bebé, sells Pomada de zinc below cost, 25–26 Mar."]
+  expect check(tab) == ["Below cost with Quincena del bebé: Pomada de zinc, 25–26 Mar."]
   tab.click("Save offer")
   expect tab.is_visible("Piel suave, $21.11 off, 25–28 Mar")
   expect verdict_of(tab) == "4 products sell below cost on 9 days"
@@ -93,4 +93,25 @@ test "a deleted offer can be brought back, and another tab that has it open is t
   expect other.is_visible("Another tab has changed this offer. Saving replaces its change.")
   tab.press("ctrl+z")
   expect tab.is_visible(quincena)
+}
+
+test "an offer can't be saved on just a product that another tab has deleted" {
+  (tab, other) = (open_tab("/"), open_tab("/"))
+  tab.click("Días de playa, 25% off, 29 Mar – 9 Apr")
+  for button in ["Products", "Protector solar FPS 50", "Delete", "Delete it"] {
+    other.click(button)
+  }
+
+  tab.click("Save offer")
+  expect check(tab) == ["Choose at least one product."]
+}
+
+test "an offer isn't blamed for a loss that others cause on its products" {
+  tab = open_tab("/")
+  tab.click("New offer")
+  tab.type("Name", "Un peso")
+  tab.type("Last day", "2027-03-29")
+  tab.type("Percent", "1")
+  tab.click("Add all Toiletries")
+  expect check(tab) == ["Below cost already: Protector solar FPS 50, 29 Mar."]
 }

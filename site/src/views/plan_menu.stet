@@ -9,7 +9,7 @@ import ../rules/audit { clashes }
 import ../rules/days { date_of, monday_of }
 import ../rules/plan { Plan }
 import ../rules/sample { sample_plan }
-import ../rules/sharing { disagreements, merged, read_plan }
+import ../rules/sharing { disagreements, merged, read_plan_file }
 import ../state/saved
 import ../state/shown
 import ../state/viewing
@@ -58,7 +58,7 @@ view MergeDialog(on.close) {
   action open(file: File) {
     restart if running
 
-    @theirs = read_plan(await Files.read_text(file) else "")
+    @theirs = read_plan_file(await Files.read_text(file) else "")
     @file_name = Files.name(file)
   }
 
@@ -75,7 +75,7 @@ view MergeDialog(on.close) {
           "Choose a file"
         </uploads.FileButton>
       </uploads.DropZone>
-      if @theirs is some(theirs) and not theirs.products.is_empty() {
+      if @theirs is some(theirs) {
         <Merge key={@file_name else ""} theirs={theirs} on.close={on.close()}/>
       } else {
         if @file_name is not none {

@@ -1,0 +1,30 @@
+// What an offer would run into, if it were saved as it is.
+import ../rules/audit { Clash, clashes, early_offers }
+import ../rules/offer { Offer }
+import ../state/saved
+import ./words { days_text, listed, span_text }
+
+pub view Forecast(offer: Offer) {
+  live plan = saved.plan.with_offers([offer])
+  live found = clashes(@plan, offer.span).filter_map(clash => clash.within(offer))
+
+  for clash in @found {
+    products = listed(clash.product_names(), most: 2)
+    days = listed(clash.spans().map(span_text), most: 2)
+    <p class="alert danger">"Below cost {share_of_blame(clash, offer)}: {products}, {days}."</p>
+  }
+  if @found.is_empty() {
+    <p class="alert success">"None of its sales is below cost."</p>
+  }
+  if early_offers(@plan, offer.span).any(it => it.offer.id == offer.id) {
+    <p class="alert warning">
+      "Some tags can't say “Antes”, as the price won't have stood for {days_text(@plan.standing_days)}."
+    </p>
+  }
+}
+
+fn share_of_blame(clash: Clash, offer: Offer) -> Text {
+  others = clash.culprits.filter(it => it.id != offer.id).map(it => it.name)
+  if others.size == clash.culprits.size { return "already" }
+  if others.is_empty() { "by itself" } else { "with {listed(others)}" }
+}
