@@ -1,15 +1,12 @@
 // Goes through a whole plan, and gathers what's wrong with it.
 import ./days { Day, Span, joined }
-import ./losses { culprits, sales_below_cost }
+import ./losses { culprits }
 import ./offer { Offer, Region }
 import ./pieces { pieces }
 import ./plan { Plan }
 import ./product { Product }
 import ./regular { Standing, regular_price, standing }
-import ./shelf { Sale }
-
-// A sale below cost, which a shopper can have on each day of `span`.
-pub data Loss { product: Product, region: Region, span: Span, sale: Sale }
+import ./sweep { Loss, product_losses }
 
 // The losses that have the same offers to blame. There are none to blame for a list price.
 pub data Clash { key id: Text, culprits: List<Offer>, losses: List<Loss> }
@@ -18,22 +15,16 @@ pub data Clash { key id: Text, culprits: List<Offer>, losses: List<Loss> }
 pub fn clashes(plan: Plan, period: Span) -> List<Clash> {
   var found = Map<Text, Clash>()
   for product in plan.products {
-    for span in product_pieces(plan, product, period) {
-      for region in Region.all {
-        shelf = plan.shelf(product, region, span.first)
-        for sale in sales_below_cost(shelf) {
-          blame(edit found, culprits(shelf, sale), Loss { product, region, span, sale })
-        }
-      }
+    for loss in product_losses(plan, product, period) {
+      blame(
+        edit found,
+        culprits(plan.shelf(product, loss.region, loss.span.first), loss.sale),
+        loss,
+      )
     }
   }
 
   found.values().sorted_by(clash => clash.spans()[0].first)
-}
-
-// Cuts the period only where something changes for this product.
-pub fn product_pieces(plan: Plan, product: Product, period: Span) -> List<Span> {
-  pieces(plan.offers.filter(offer => offer.skus.has(product.sku)), [product], period)
 }
 
 fn blame(edit found: Map<Text, Clash>, offers: [Offer], take loss: Loss) {

@@ -1,9 +1,9 @@
 // The calendar's pieces, and a lane of prices for each product.
-import ../rules/audit { product_pieces }
 import ../rules/days { Span }
 import ../rules/money { pesos }
 import ../rules/prices { lowest_price }
 import ../rules/product { Product }
+import ../rules/sweep { product_pieces }
 import ../state/shown
 import ../state/viewing
 import ./placed { Placed }

@@ -1,0 +1,77 @@
+// Finds a product's sales below cost on every day and in every region, by pricing each piece once.
+import ./days { Span }
+import ./losses { never_loses, sales_below_cost }
+import ./offer { Region }
+import ./pieces { is_uniform, pieces }
+import ./plan { Plan }
+import ./product { Product }
+import ./shelf { Sale }
+
+part proofs/sweep
+
+// A sale below cost, which a shopper can have on each day of `span`.
+pub data Loss { product: Product, region: Region, span: Span, sale: Sale }
+
+// Cuts the period only where something changes for this product.
+pub fn product_pieces(plan: Plan, product: Product, period: Span) -> List<Span> {
+  claim every day in period.first..=period.last { result.any(piece => piece.has(day)) }
+  claim every piece in result { is_steady(plan, product, piece) }
+
+  found = pieces(plan.offers.filter(offer => offer.skus.has(product.sku)), [product], period)
+  prove every day in period.first..=period.last { found.any(piece => piece.has(day)) } by {
+    in_some_piece(found, day)
+  }
+
+  found
+}
+
+pub spec fn is_steady(plan: Plan, product: Product, piece: Span) -> Bool {
+  is_uniform(plan.offers.filter(offer => offer.skus.has(product.sku)), [product], piece)
+}
+
+// On each of these days and in each region, either there's a loss in the list or no basket loses.
+pub spec fn misses_nothing(losses: [Loss], plan: Plan, product: Product, days: Span) -> Bool {
+  every region: Region {
+    every day in days.first..=days.last {
+      losses.any(loss => loss.region == region and loss.span.has(day))
+        or is_safe(plan, product, region, day)
+    }
+  }
+}
+
+pub spec fn is_safe(plan: Plan, product: Product, region: Region, day: Int) -> Bool {
+  never_loses(plan.shelf(product, region, day))
+}
+
+pub fn product_losses(plan: Plan, product: Product, period: Span) -> List<Loss> {
+  claim misses_nothing(result, plan, product, period)
+
+  spans = product_pieces(plan, product, period)
+  var found = List<Loss>()
+  for i, span in spans {
+    invariant every j in 0..i { misses_nothing(found, plan, product, spans[j]) }
+
+    found.append(piece_losses(plan, product, span))
+  }
+
+  found
+}
+
+fn piece_losses(plan: Plan, product: Product, span: Span) -> List<Loss> {
+  proved require is_steady(plan, product, span)
+  claim misses_nothing(result, plan, product, span)
+
+  var found = List<Loss>()
+  for i, region in Region.all {
+    invariant every done in Region.all[..i] {
+      found.any(loss => loss.region == done and loss.span == span)
+        or is_safe(plan, product, done, span.first)
+    }
+
+    sales = sales_below_cost(plan.shelf(product, region, span.first))
+    found.append(sales.map(sale => Loss { product, region, span, sale }))
+  }
+
+  proof first_day_tells(plan, product, span)
+  found
+}
