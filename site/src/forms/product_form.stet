@@ -15,28 +15,22 @@ pub data ProductForm {
 }
 
 pub fn ProductForm.new(opened: Product?, today: Day) -> ProductForm {
-  product = opened
-    else return ProductForm { prices: [PriceEntry { id: 0, from: date_of(today), amount: none }] }
-  var form = ProductForm {
-    sku: product.sku,
-    name: product.name,
-    category: product.category,
-    cost: Pesos.units(product.cost),
-  }
+  if opened is some(product) { return ProductForm.of(product) }
+  ProductForm { prices: [PriceEntry { id: 1, from: date_of(today), amount: none }] }
+}
 
-  for id, price in product.prices {
-    form.prices.push(PriceEntry {
-      id,
-      from: date_of(price.from),
-      amount: Pesos.units(price.amount),
-    })
+pub fn ProductForm.of(product: Product) -> ProductForm {
+  cost = Pesos.units(product.cost)
+  var form = ProductForm { sku: product.sku, name: product.name, category: product.category, cost }
+  for price in product.prices {
+    form.add_price(from: date_of(price.from), amount: Pesos.units(price.amount))
   }
 
   form
 }
 
-pub fn ProductForm.add_price(edit self) {
-  @prices.push(PriceEntry { id: (@prices.last()?.id else 0) + 1, from: none, amount: none })
+pub fn ProductForm.add_price(edit self, from: Date? = none, amount: Pesos? = none) {
+  @prices.push(PriceEntry { id: (@prices.last()?.id else 0) + 1, from, amount })
 }
 
 // `taken` has the SKUs of the other products.

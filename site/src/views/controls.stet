@@ -1,5 +1,6 @@
 // Small parts that the forms share.
 import text_search
+import uploads
 import widgets/combobox { Option }
 import widgets/dialog
 
@@ -35,4 +36,17 @@ pub view Picker(id: HtmlName, label: Str, options: [Option], edit values: List<T
 pub fn may_discard(has_changes: Bool) -> Bool {
   if not has_changes { return true }
   await dialog.confirm("Discard your changes?", accept: "Discard", decline: "Keep editing")
+}
+
+pub view FileDrop(accept: Str, prompt: Str, on.file: File) {
+  fn choose(files: [File]) {
+    if files.first() is some(file) { on.file(file) }
+  }
+
+  <uploads.DropZone class="empty" on.files={choose(value)}>
+    <p>{prompt}</p>
+    <uploads.FileButton accept={accept} multiple={false} on.files={choose(value)}>
+      "Choose a file"
+    </uploads.FileButton>
+  </uploads.DropZone>
 }

@@ -2,7 +2,6 @@
 import browser
 import icons { Icon }
 import json
-import uploads
 import widgets/dialog
 import widgets/menus
 import ../rules/audit { clashes }
@@ -13,6 +12,7 @@ import ../rules/sharing { disagreements, merged, read_plan_file }
 import ../state/saved
 import ../state/shown
 import ../state/viewing
+import ./controls { FileDrop }
 import ./findings { verdict }
 import ./words { listed }
 
@@ -65,16 +65,11 @@ view MergeDialog(on.close) {
   <dialog.Dialog aria-label="Add a colleague's plan" on.close={on.close()}>
     <div class="stack">
       <h2>"Add a colleague's plan"</h2>
-      <uploads.DropZone class="empty" on.files={if value.first() is some(file) { open(file) }}>
-        <p>{@file_name else "Drop the file that they downloaded here."}</p>
-        <uploads.FileButton
-          accept=".json"
-          multiple={false}
-          on.files={for file in value { open(file) }}
-        >
-          "Choose a file"
-        </uploads.FileButton>
-      </uploads.DropZone>
+      <FileDrop
+        accept=".json"
+        prompt={@file_name else "Drop the file that they downloaded here."}
+        on.file={open(value)}
+      />
       if @theirs is some(theirs) {
         <Merge key={@file_name else ""} theirs={theirs} on.close={on.close()}/>
       } else {

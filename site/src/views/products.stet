@@ -7,6 +7,7 @@ import ../rules/money { pesos }
 import ../rules/product { Product }
 import ../state/saved
 import ../state/viewing
+import ./catalog_import { CatalogImport }
 import ./product_editor { ProductEditor }
 import ./words { day_text }
 
@@ -27,6 +28,7 @@ fn row_for(product: Product, today: Day) -> ProductRow {
 
 pub view ProductsScreen() {
   var is_adding = false
+  var is_importing = false
   var opened: Product? = none
   live rows = saved.plan.products.map(product => row_for(product, viewing.today))
   live columns = [
@@ -43,6 +45,7 @@ pub view ProductsScreen() {
     <div class="toolbar">
       <h2>{@rows.size.with_noun("product", "products")}</h2>
       <data_table.Search table={@table}/>
+      <button class="ghost" on.click={@is_importing = true}>"Import…"</button>
       <button on.click={@is_adding = true}>"Add a product"</button>
     </div>
     <data_table.Table
@@ -63,6 +66,7 @@ pub view ProductsScreen() {
     </data_table.Table>
     <data_table.Footer table={@table} class="table-foot"/>
   </section>
+  if @is_importing { <CatalogImport on.close={@is_importing = false}/> }
   if @is_adding {
     <ProductEditor key="new" opened={none} on.close={@is_adding = false}/>
   }
