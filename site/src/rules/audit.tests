@@ -32,11 +32,11 @@ test "only an offer that asks for the regular price is warned that it's too new"
 }
 
 fn random_offer(edit rng: random.Rng, id: Int) -> Offer {
-  deal: Deal = match rng.below(5) {
+  deal: Deal = match rng.below(7) {
     0 => :special_price(7000 + rng.below(4000))
-    1 => :percent_off(1 + rng.below(35))
-    2 => :pesos_off(rng.below(2500))
-    3 => free_units(3 + rng.below(2), 2)
+    1..=3 => :percent_off(1 + rng.below(35))
+    4 => :pesos_off(rng.below(2500))
+    5 => free_units(3 + rng.below(2), 2)
     else => bundle(2, 11_500 + rng.below(8000))
   }
 
@@ -99,7 +99,7 @@ fn model_cheapest(list_price: Int, running: [Offer], quantity: Int) -> Int {
 
 test "prices and losses match those from trying every combination on every day" {
   set_time_limit(120s)
-  for seed in 0..60 {
+  for seed in 0..200 {
     var rng = random.new(seed)
     plan = Plan {
       products: [product("soap", changes: [(4, 9190)]), product("talc")],

@@ -1,4 +1,4 @@
-import test_tabs { BrowserTab, css, open_tab, role }
+import test_tabs { BrowserTab, css, open_blank_tab, open_tab, role, wait }
 import ./helpers { verdict_of }
 
 with test_tabs
@@ -70,4 +70,17 @@ test "the offers at fault are flagged" {
   expect tab.texts(css("strong:has(.blamed)"))
     == ["Maratón de pañales", "Quincena del bebé", "Cupón de la app", "Días de playa"]
   expect tab.texts(css("strong:has(.too-soon)")) == ["Adiós caspa"]
+}
+
+test "a finger lifts a bar by resting on it, and a touch that's interrupted changes nothing" {
+  tab = open_blank_tab()
+  tab.add_touch_screen()
+  tab.visit("/")
+  day = tab.bounding_box(css(quincena)).width / 42.0
+  tab.finger_down(css(quincena), 19.5 * day, 18.0)
+  wait(1s)
+  tab.finger_move(css(quincena), 22.5 * day, 18.0)
+  expect tab.is_visible("Quincena del bebé, 20% off, 18–29 Mar")
+  tab.cancel_touch()
+  expect tab.is_visible("Quincena del bebé, 20% off, 15–26 Mar") and tab.is_disabled("Undo")
 }

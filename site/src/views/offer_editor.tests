@@ -115,3 +115,14 @@ test "an offer isn't blamed for a loss that others cause on its products" {
   tab.click("Add all Toiletries")
   expect check(tab) == ["Below cost already: Protector solar FPS 50, 29 Mar."]
 }
+
+test "an offer can refuse another by name, and the other's form says so" {
+  tab = open_tab("/")
+  tab.click(quincena)
+  tab.type(css("#never-with"), "maraton")
+  tab.click(role(:option, "Maratón de pañales"))
+  expect check(tab) == ["None of its sales is below cost."]
+  tab.click("Save offer")
+  tab.click("Maratón de pañales, 3×2, 3–17 Mar")
+  expect tab.is_visible("Quincena del bebé won't combine with it.")
+}
