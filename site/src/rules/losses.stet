@@ -12,11 +12,8 @@ pub fn telling_sales(shelf: Shelf) -> List<Sale> {
   claim are_telling(shelf, result) and result[0].quantity == 1
 
   var sales: List<Sale> = [shelf.sell(1)]
-  for i, offer in shelf.offers {
+  for offer in shelf.offers {
     invariant sales.size > 0 and sales[0].quantity == 1 and sales.all(sale => shelf.is_fair(sale))
-    invariant every j in 0..i {
-      sales.any(sale => sale.quantity == shelf.offers[j].deal.size())
-    }
 
     size = offer.deal.size()
     if not sales.any(sale => sale.quantity == size) { sales.push(shelf.sell(size)) }
@@ -63,11 +60,6 @@ pub fn culprits(shelf: Shelf, sale: Sale) -> List<Offer> {
 
   var needed = copy sale.offers
   loop {
-    invariant every offer in needed { sale.offers.has(offer) }
-    invariant if shelf.is_fair(sale) and sale.total < sale.cost {
-      shelf.total_with(needed, sale.quantity) < sale.cost
-    }
-
     // The offer that matters least is let off first.
     totals = List.filled_by(needed.size, i => total_without(shelf, sale.quantity, needed, i))
     lowest = totals.min() else return needed

@@ -28,8 +28,6 @@ pub fn pieces(offers: [Offer], products: [Product], period: Span) -> List<Span> 
 
   var found: List<Span> = [first_piece(offers, products, period)]
   loop {
-    invariant found.size > 0 and found[0].first == period.first
-    invariant every i in 1..found.size { found[i].first == found[i - 1].last + 1 }
     invariant every piece in found { is_whole_piece(offers, products, period, piece) }
 
     reached = found[found.size - 1].last

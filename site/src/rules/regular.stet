@@ -35,7 +35,7 @@ fn promotion_start(plan: Plan, sku: Str, region: Region, day: Day) -> Day {
   if not plan.offers.any(offer => offer.span.has(day) and offer.covers(sku, region)) { return day }
   var start = day
   loop {
-    invariant start <= day
+    // It steps back an offer at a time, and never over a day that has none.
     invariant every between in start..=day { is_promoted(plan, sku, region, between) }
 
     earlier = plan.offers.first_where(

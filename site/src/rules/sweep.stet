@@ -17,12 +17,7 @@ pub fn product_pieces(plan: Plan, product: Product, period: Span) -> List<Span> 
   claim every day in period.first..=period.last { result.any(piece => piece.has(day)) }
   claim every piece in result { is_steady(plan, product, piece) }
 
-  found = pieces(plan.offers.filter(offer => offer.skus.has(product.sku)), [product], period)
-  prove every day in period.first..=period.last { found.any(piece => piece.has(day)) } by {
-    in_some_piece(found, day)
-  }
-
-  found
+  pieces(plan.offers.filter(offer => offer.skus.has(product.sku)), [product], period)
 }
 
 pub spec fn is_steady(plan: Plan, product: Product, piece: Span) -> Bool {

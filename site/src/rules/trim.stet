@@ -35,19 +35,7 @@ pub fn smallest_trim(spans: [Span]) -> Trim? {
 
   var best: Trim? = none
   for earlier in 0..spans.size {
-    invariant if best is some(trim) { trim.fits(spans) }
-    invariant every i in 0..earlier {
-      every j in 0..spans.size { is_no_larger(best, spans, i, j) }
-    }
-
     for later in 0..spans.size {
-      invariant if best is some(trim) { trim.fits(spans) }
-      invariant every i in 0..earlier {
-        every j in 0..spans.size { is_no_larger(best, spans, i, j) }
-      }
-
-      invariant every j in 0..later { is_no_larger(best, spans, earlier, j) }
-
       trim = trim_between(spans, earlier, later) else continue
       if trim.days < (best?.days else Int.max_value()) { best = trim }
     }

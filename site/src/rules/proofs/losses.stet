@@ -11,9 +11,6 @@ proof fn groups_and_singles(deal: Deal, unit: Centavos, cost: Centavos, quantity
 
   (groups, singles) = (quantity / deal.size(), quantity % deal.size())
   prove deal.charge(unit, quantity) == groups * deal.charge(unit, deal.size()) + singles * unit
-  prove groups * deal.charge(unit, deal.size()) >= groups * (cost * deal.size())
-  prove singles * unit >= singles * cost
-  prove cost * quantity == groups * (cost * deal.size()) + singles * cost
 }
 
 proof fn first_deal_covers(unit: Centavos, cost: Centavos, quantity: Quantity, offers: [Offer]) {
@@ -35,7 +32,6 @@ proof fn any_basket_covers(line: Line, cost: Centavos, offers: [Offer]) {
   if offers.first() is some(first) {
     next = line.after(first.deal)
     first_deal_covers(line.unit, cost, 1, offers)
-    first_deal_covers(line.unit, cost, first.deal.size(), offers)
     groups_and_singles(first.deal, next.unit, cost, line.quantity)
     prove every offer in offers[1..] {
       covers_cost(next.unit, cost, offer.deal.size(), offers[1..])

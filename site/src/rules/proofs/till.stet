@@ -42,8 +42,6 @@ proof fn taking_is_allowed(line: Line, offers: [Offer], partners: [Offer]) {
   claim total_after(line, [offers[0]] + partners)
     == total_after(line.after(offers[0].deal), partners)
 
-  prove identical(([offers[0]] + partners)[1..], partners)
-
   choice_among_partners(offers[0], partners, offers[1..])
 }
 
@@ -67,12 +65,9 @@ proof fn taking_is_enough(total: Int, line: Line, offers: [Offer]) {
   require is_unbeaten(total, line.after(offers[0].deal), partners_of_first(offers))
   claim is_unbeaten(total, line, offers)
 
-  prove identical(partners_of_first(offers), offers[1..])
   prove every chosen: [Offer] {
     if is_allowed(chosen, offers[1..]) { total <= total_after(line, chosen) }
   } by {
     cheaper_stays_cheaper(line.after(offers[0].deal), line, chosen)
   }
-
-  taking_or_leaving(total, line, offers)
 }

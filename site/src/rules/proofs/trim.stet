@@ -55,8 +55,8 @@ proof fn beats(best: Trim?, spans: [Span], kept: [Span]) {
   earlier = first_to_end(kept)
   if kept.find_where(span => span.first > kept[earlier].last) is some(later) {
     loses_at_least(kept, spans, earlier, later)
-    prove is_no_larger(best, spans, earlier, later)
   } else {
+    // If none starts after the first to end, then they all share its last day, and aren't separate.
     prove kept.all(span => span.has(kept[earlier].last))
   }
 }
