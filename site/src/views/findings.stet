@@ -6,9 +6,10 @@ import ../rules/money { pesos }
 import ../rules/offer { Offer }
 import ../state/editing
 import ../state/shown
+import ../state/viewing
 import ./receipt { Receipt }
 import ./remedies { RemedyButtons }
-import ./words { day_text, days_text, listed, regions_text, span_text }
+import ./words { dated, day_text, days_text, listed, regions_text }
 
 pub view Findings() {
   <p class="verdict" class.losing={not shown.clashes.is_empty()} role="status">
@@ -37,7 +38,9 @@ view ClashCard(clash: Clash) {
   live worst = clash.worst()
 
   <article class="finding clash">
-    <h3>"{cause(clash.culprits.size)}, {listed(clash.spans().map(span_text), most: 2)}"</h3>
+    <h3>
+      "{cause(clash.culprits.size)}, {listed(clash.spans().map(span => dated(span, viewing.today)), most: 2)}"
+    </h3>
     for offer in clash.culprits { <Culprit offer={offer}/> }
     <p class="reach">
       "{listed(clash.product_names(), most: 4)} · {regions_text(clash.regions())}"

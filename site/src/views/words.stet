@@ -31,6 +31,15 @@ pub fn span_with_year(span: Span) -> Text {
   if date_of(span.first).year == year { "{span_text(span)} {year}" } else { span_text(span) }
 }
 
+// The year is left out only if the span starts in this one.
+pub fn dated(span: Span, today: Day) -> Text {
+  if date_of(span.first).year == date_of(today).year {
+    span_text(span)
+  } else {
+    span_with_year(span)
+  }
+}
+
 // A list that's longer than `most` ends with a count of the rest.
 pub fn listed(items: [Text], most: Size = 99) -> Text {
   if items.size > most {
