@@ -10,11 +10,23 @@
   width: calc(var(--length) * 100% / var(--days));
 }
 
-.lane-label { display: grid; align-content: center; padding-inline: 1rem 0.5rem; font-size: 0.8rem; line-height: 1.25 }
+.lane-label {
+  display: grid;
+  align-content: center;
+  padding-inline: 1rem 0.5rem;
+  font-size: 0.8rem;
+  line-height: 1.25;
+}
 .lane-label > * { overflow: hidden; text-overflow: ellipsis; white-space: nowrap }
 .lane-label small { font-size: 0.7rem; color: var(--muted-foreground) }
 
-.dates { position: sticky; top: 0; z-index: 1; background: var(--card); border-block: 1px solid var(--border) }
+.dates {
+  position: sticky;
+  top: 0;
+  z-index: 1;
+  background: var(--card);
+  border-block: 1px solid var(--border);
+}
 .dates .track { height: 2.7rem; overflow: hidden }
 .date { display: grid; place-items: end center; padding-bottom: 0.2rem; font-size: 0.66rem }
 .date b { position: absolute; top: 0.2rem; left: 0.2rem; font-size: 0.72rem; white-space: nowrap }
@@ -25,7 +37,13 @@
 
 .offer-lane { scroll-margin-block: 8rem }
 .offer-lane .track { height: 2.35rem }
-.bar { inset-block: 0.3rem; border-radius: 6px; background: var(--kind); color: white; container-type: inline-size }
+.bar {
+  inset-block: 0.3rem;
+  border-radius: 6px;
+  background: var(--kind);
+  color: white;
+  container-type: inline-size;
+}
 .bar.cut-start { border-start-start-radius: 0; border-end-start-radius: 0 }
 .bar.cut-end { border-start-end-radius: 0; border-end-end-radius: 0 }
 .bar button {
@@ -60,8 +78,23 @@
 .flag.blamed { color: var(--loss) }
 .flag.too-soon { color: var(--early) }
 
-.blank-lane .track, .sketch { display: flex; align-items: center; justify-content: center; gap: 0.4rem; border-radius: 6px; white-space: nowrap }
-.blank-lane .track { margin-block: 0.25rem 0.45rem; outline: 1px dashed #8888; outline-offset: -1px; background: var(--card); color: var(--muted-foreground); font-size: 0.76rem; cursor: crosshair }
+.blank-lane .track, .sketch {
+  display: flex;
+  align-items: center;
+  justify-content: center;
+  gap: 0.4rem;
+  border-radius: 6px;
+  white-space: nowrap;
+}
+.blank-lane .track {
+  margin-block: 0.25rem 0.45rem;
+  outline: 1px dashed #8888;
+  outline-offset: -1px;
+  background: var(--card);
+  color: var(--muted-foreground);
+  font-size: 0.76rem;
+  cursor: crosshair;
+}
 .blank-lane .track:hover { outline-color: var(--primary); color: var(--primary-text) }
 .sketch { background: var(--deal-fill); color: var(--foreground); font-weight: 700 }
 @media (pointer: coarse) { .for-mouse { display: none } }

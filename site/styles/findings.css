@@ -1,5 +1,11 @@
 /* The column of findings, and receipts. */
-.calendar-screen { display: grid; grid-template-columns: minmax(0, 1fr) 21.5rem; grid-template-rows: auto 1fr; gap: 1rem; align-items: start }
+.calendar-screen {
+  display: grid;
+  grid-template-columns: minmax(0, 1fr) 21.5rem;
+  grid-template-rows: auto 1fr;
+  gap: 1rem;
+  align-items: start;
+}
 .findings { grid-row: span 2; display: grid; gap: 0.6rem; min-width: 0; outline: none }
 
 .verdict {
@@ -30,7 +36,13 @@
 .finding .row { --gap: 0.3rem; margin-top: 0.3rem }
 .clash h3 { color: var(--loss) }
 .early h3 { color: var(--early) }
-.culprit button { color: inherit; font: inherit; font-weight: 700; text-align: start; white-space: normal }
+.culprit button {
+  color: inherit;
+  font: inherit;
+  font-weight: 700;
+  text-align: start;
+  white-space: normal;
+}
 .culprit .swatch { margin-inline-end: 0.4rem }
 
 .receipt {
@@ -45,11 +57,19 @@
 .receipt { flex-direction: column }
 .receipt :is(dt, dd) { margin: 0; font: inherit; color: inherit }
 .receipt dd { white-space: nowrap }
-.receipt .total { margin-top: 0.25rem; padding-top: 0.25rem; border-top: 1px dashed #8888; font-weight: 700 }
+.receipt .total {
+  margin-top: 0.25rem;
+  padding-top: 0.25rem;
+  border-top: 1px dashed #8888;
+  font-weight: 700;
+}
 .receipt .losing { color: var(--loss); font-weight: 700 }
 
 @media (max-width: 1100px) {
-  .calendar-screen { grid-template: none / repeat(auto-fill, minmax(min(20rem, 100%), 1fr)); gap: 0.6rem }
+  .calendar-screen {
+    grid-template: none / repeat(auto-fill, minmax(min(20rem, 100%), 1fr));
+    gap: 0.6rem;
+  }
   .findings { display: contents }
   .verdict { order: -1 }
   .verdict, .calendar-screen > .panel { grid-column: 1 / -1 }
@@ -59,14 +79,30 @@
 .preview { gap: 0.7rem; border: 2px solid var(--primary) }
 .preview h3 { color: var(--primary-text); font-size: 1rem }
 .change strong { display: block }
-.outcome { display: grid; grid-template-columns: auto 1fr; gap: 0.2rem 0.6rem; margin: 0; padding: 0.6rem; border-radius: 8px; background: var(--paper); font-size: 0.8rem }
+.outcome {
+  display: grid;
+  grid-template-columns: auto 1fr;
+  gap: 0.2rem 0.6rem;
+  margin: 0;
+  padding: 0.6rem;
+  border-radius: 8px;
+  background: var(--paper);
+  font-size: 0.8rem;
+}
 .outcome dd { margin: 0 }
 .outcome dd:last-child { font-weight: 700 }
 .caution { color: var(--early) }
 
 /* With no room beside the calendar, a preview floats over the foot of it. */
 @media (max-width: 1100px) {
-  .preview { position: fixed; z-index: 5; inset: auto 0.5rem 0.5rem auto; gap: 0.4rem; width: min(24rem, 100% - 1rem); box-shadow: 0 4px 30px #0005 }
+  .preview {
+    position: fixed;
+    z-index: 5;
+    inset: auto 0.5rem 0.5rem auto;
+    gap: 0.4rem;
+    width: min(24rem, 100% - 1rem);
+    box-shadow: 0 4px 30px #0005;
+  }
   .change strong { display: inline }
   .offer-lane { scroll-margin-block: 8rem 26rem }
 }

@@ -1,13 +1,28 @@
 /* The dialogs that edit an offer or a product. */
-dialog.editor { width: min(38rem, 100vw - 1rem); max-width: none; padding-bottom: 0; scroll-padding-bottom: 9rem }
+dialog.editor {
+  width: min(38rem, 100vw - 1rem);
+  max-width: none;
+  padding-bottom: 0;
+  scroll-padding-bottom: 9rem;
+}
 .editor form { display: grid; grid-template-columns: minmax(0, 1fr); gap: 0.8rem; max-width: none }
 .editor h2 { margin: 0 }
-.fields { display: grid; grid-template-columns: repeat(2, minmax(0, 1fr)); gap: 0.7rem; align-items: start }
+.fields {
+  display: grid;
+  grid-template-columns: repeat(2, minmax(0, 1fr));
+  gap: 0.7rem;
+  align-items: start;
+}
 .fields :is(input, select) { width: 100%; min-width: 0 }
 .picker { display: grid; gap: 0.35rem }
 .quick-adds { --gap: 1rem; margin-top: 0.3rem }
 .quick-adds button { font-size: 0.78rem }
-.price-entry { display: grid; grid-template-columns: minmax(0, 2fr) auto minmax(0, 3fr) auto; gap: 0.5rem; align-items: center }
+.price-entry {
+  display: grid;
+  grid-template-columns: minmax(0, 2fr) auto minmax(0, 3fr) auto;
+  gap: 0.5rem;
+  align-items: center;
+}
 .ticks { display: flex; flex-flow: row wrap; gap: 0.3rem 1.1rem }
 
 /* The check and the buttons stay in sight while a long form scrolls. */

@@ -39,13 +39,25 @@ main > .alert { margin-bottom: 1rem }
   background: var(--card);
   border-bottom: 1px solid var(--border);
 }
-.top h1 { display: flex; align-items: center; gap: 0.5rem; margin: 0; font-size: 1.25rem; color: var(--primary-text) }
+.top h1 {
+  display: flex;
+  align-items: center;
+  gap: 0.5rem;
+  margin: 0;
+  font-size: 1.25rem;
+  color: var(--primary-text);
+}
 .top h1 small { font-size: 0.8rem; font-weight: 400; color: var(--muted-foreground) }
 .top [role="tablist"] { border: 0; box-shadow: none }
 main > [role="tabpanel"] { margin: 0; padding: 0 }
 .actions { --gap: 0.25rem; margin-inline-start: auto }
 
-.panel { min-width: 0; background: var(--card); border: 1px solid var(--border); border-radius: 12px }
+.panel {
+  min-width: 0;
+  background: var(--card);
+  border: 1px solid var(--border);
+  border-radius: 12px;
+}
 .narrow-screen { max-width: 62rem; margin-inline: auto }
 .panel h2 { margin: 0; font-size: 1.05rem }
 

@@ -33,10 +33,31 @@
 @container (max-width: 3.2rem) { .cell span { font-size: 0.64rem } }
 @container (max-width: 2.5rem) { .cell > * > * { opacity: 0 } }
 
-.legend { display: flex; flex-wrap: wrap; gap: 0.25rem 1rem; margin: 0; padding: 0.7rem 1rem; list-style: none }
+.legend {
+  display: flex;
+  flex-wrap: wrap;
+  gap: 0.25rem 1rem;
+  margin: 0;
+  padding: 0.7rem 1rem;
+  list-style: none;
+}
 .legend .end { margin-inline-start: auto }
-.legend li { display: flex; align-items: center; gap: 0.35rem; margin: 0; font-size: 0.72rem; color: var(--muted-foreground) }
-.swatch { display: inline-block; flex: none; width: 0.7rem; height: 0.7rem; border-radius: 3px; background: var(--kind) }
+.legend li {
+  display: flex;
+  align-items: center;
+  gap: 0.35rem;
+  margin: 0;
+  font-size: 0.72rem;
+  color: var(--muted-foreground);
+}
+.swatch {
+  display: inline-block;
+  flex: none;
+  width: 0.7rem;
+  height: 0.7rem;
+  border-radius: 3px;
+  background: var(--kind);
+}
 .swatch.on-offer { --kind: var(--deal-fill) }
 .swatch.below-cost { --kind: var(--loss-fill) }
 
@@ -59,6 +80,10 @@
   white-space: nowrap;
 }
 .piece.losing button { border-color: var(--loss); color: var(--loss) }
-.pieces .piece button[aria-pressed="true"] { border-color: var(--foreground); background: var(--foreground); color: var(--card) }
+.pieces .piece button[aria-pressed="true"] {
+  border-color: var(--foreground);
+  background: var(--foreground);
+  color: var(--card);
+}
 .loss { color: var(--loss); font-weight: 700 }
 tr:has(.loss) { --row-background: var(--loss-wash) }

@@ -1,10 +1,21 @@
-.rules { display: grid; grid-template-columns: repeat(auto-fit, minmax(min(22rem, 100%), 1fr)); gap: 1rem }
+.rules {
+  display: grid;
+  grid-template-columns: repeat(auto-fit, minmax(min(22rem, 100%), 1fr));
+  gap: 1rem;
+}
 .rules .panel { display: grid; gap: 0.7rem; align-content: start; padding: 1.25rem }
 .rules p { margin: 0; color: var(--muted-foreground) }
 .rules input { width: 6rem }
 
 .order { grid-column: 1 / -1 }
-.order ol { display: grid; grid-template-columns: repeat(auto-fit, minmax(11rem, 1fr)); gap: 0.8rem; margin: 0; padding: 0; list-style: none }
+.order ol {
+  display: grid;
+  grid-template-columns: repeat(auto-fit, minmax(11rem, 1fr));
+  gap: 0.8rem;
+  margin: 0;
+  padding: 0;
+  list-style: none;
+}
 .order li { margin: 0; counter-increment: step }
 .order strong {
   display: block;
