@@ -61,9 +61,11 @@
   font-size: 0.78rem;
   white-space: nowrap;
 }
+.bar b { overflow: hidden; text-overflow: ellipsis }
 .bar svg { flex: none; width: 0.75rem; height: 0.75rem }
 .bar button span { margin-inline-start: auto; font-size: 0.7rem; opacity: 0.9 }
 @container (max-width: 11.5rem) { .bar button span { display: none } }
+@container (max-width: 6rem) { .bar svg { display: none } }
 @container (max-width: 4rem) { .bar button { padding: 0 0.2rem; font-size: 0.66rem } }
 
 .bar button { cursor: grab }
