@@ -68,6 +68,12 @@ fn less_percent(price: Centavos, percent: Percent) -> Centavos {
 // What one unit costs after the deal. A multibuy leaves that alone.
 pub fn Deal.unit_price(self, price: Centavos) -> Centavos {
   claim result <= price
+  claim match self {
+    :special_price(special) => result == if special < price { special } else { price }
+    :percent_off(percent) => -50 <= result * 100 - price * (100 - percent) < 50
+    :pesos_off(amount) => if amount < price { price - result == amount } else { result == 0 }
+    :free_units(_) | :bundle(_) => result == price
+  }
 
   match self {
     :special_price(special) => min(price, special)
@@ -80,6 +86,13 @@ pub fn Deal.unit_price(self, price: Centavos) -> Centavos {
 // What several units cost. Those left over after a multibuy's full groups pay the unit price.
 pub fn Deal.charge(self, unit: Centavos, quantity: Quantity) -> Int {
   claim result >= 0
+
+  // Each full group saves what the poster says, and nothing else is taken off.
+  claim unit * quantity - result == match self {
+    :free_units(group) => quantity / group.size * (group.size - group.paid) * unit
+    :bundle(group) => quantity / group.size * (group.size * unit - group.price)
+    else => 0
+  }
 
   group_price: Int = match self {
     :free_units(group) => unit * group.paid
