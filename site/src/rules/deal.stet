@@ -30,6 +30,13 @@ pub Kind is Json
 pub Deal is Json
 
 pub fn Deal.kind(self) -> Kind {
+  claim match result {
+    :special_price => self is :special_price(_)
+    :percent_off => self is :percent_off(_)
+    :pesos_off => self is :pesos_off(_)
+    :multibuy => self is :free_units(_) | :bundle(_)
+  }
+
   match self {
     :special_price(_) => :special_price
     :percent_off(_) => :percent_off

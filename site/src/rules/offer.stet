@@ -44,6 +44,14 @@ pub fn can_combine(a: Offer, b: Offer) -> Bool {
   claim if a.stacks_with.is_empty() or b.stacks_with.is_empty() { not result }
   claim if a.never_with.has(b.id) or b.never_with.has(a.id) { not result }
 
+  // A shopper is denied a combination for these reasons, and for no other.
+  claim (not result)
+    == (not a.stacks_with.has(b.deal.kind())
+      or not b.stacks_with.has(a.deal.kind())
+      or a.never_with.has(b.id)
+      or b.never_with.has(a.id)
+      or (a.deal.kind() == :multibuy and b.deal.kind() == :multibuy))
+
   are_multibuys = a.deal.kind() == :multibuy and b.deal.kind() == :multibuy
   a.accepts(b) and b.accepts(a) and not are_multibuys
 }

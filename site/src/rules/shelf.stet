@@ -2,7 +2,10 @@
 import ./deal { Quantity }
 import ./money { Centavos }
 import ./offer { Offer }
-import ./till { Line, cheapest, is_allowed, is_unbeaten, place_at_till, ring_up, total_after }
+import ./till {
+  Line, cheapest, each_is_allowed_alone, is_allowed, is_unbeaten, place_at_till, ring_up,
+  total_after,
+}
 
 pub type Shelf {
   pub readonly list_price: Centavos,
@@ -50,6 +53,12 @@ pub fn Shelf.sell(self, quantity: Quantity) -> Sale {
   // Nobody pays more than the list price, or is paid to take the goods.
   claim 0 <= result.total <= @list_price * quantity
 
+  // Nobody pays more than any one poster promises, whatever else is running.
+  claim every offer in @offers {
+    result.total <= offer.deal.charge(offer.deal.unit_price(@list_price), quantity)
+  }
+
   offers = cheapest(Line(@list_price, quantity), @offers)
+  proof each_is_allowed_alone(@offers)
   Sale { quantity, total: @total_with(offers, quantity), cost: @cost * quantity, offers }
 }

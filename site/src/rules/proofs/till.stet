@@ -71,3 +71,9 @@ proof fn taking_is_enough(total: Int, line: Line, offers: [Offer]) {
     cheaper_stays_cheaper(line.after(offers[0].deal), line, chosen)
   }
 }
+
+pub proof fn each_is_allowed_alone(offers: [Offer]) {
+  claim every offer in offers { is_allowed([offer], offers) }
+
+  if offers.size > 0 { each_is_allowed_alone(offers[1..]) }
+}
