@@ -2,20 +2,21 @@
 import ./deal { Quantity }
 import ./money { Centavos }
 import ./offer { Offer }
+import ./stated { is_in_stated_order, stated_total }
 import ./till {
-  Line, cheapest, each_is_allowed_alone, is_allowed, is_unbeaten, place_at_till, ring_up,
-  total_after,
+  Line, all_combine, is_choice, cheapest, each_is_allowed_alone, is_allowed, is_unbeaten,
+  place_at_till, ring_up, total_after,
 }
+
+part proofs/shelf
 
 pub type Shelf {
   pub readonly list_price: Centavos,
   pub readonly cost: Centavos,
   pub readonly offers: List<Offer>,
 }
-  // The offers are always in the till's order, whichever was scheduled first.
-  claim every i in 1..@offers.size {
-    place_at_till(@offers[i - 1].deal) <= place_at_till(@offers[i].deal)
-  }
+  // The offers are always in the stated order, whichever was scheduled first.
+  claim is_in_stated_order(@offers)
 
 pub fn Shelf.new(list_price: Centavos, cost: Centavos, running: [Offer]) -> Shelf {
   claim is_permutation(result.offers, running)
@@ -50,6 +51,10 @@ pub spec fn Shelf.is_fair(self, sale: Sale) -> Bool {
 pub fn Shelf.sell(self, quantity: Quantity) -> Sale {
   claim result.quantity == quantity and @is_fair(result)
 
+  // The total is what the stated rules come to, and the receipt lists its offers in their order.
+  claim result.total == stated_total(@list_price, result.offers, quantity)
+  claim is_in_stated_order(result.offers)
+
   // Nobody pays more than the list price, or is paid to take the goods.
   claim 0 <= result.total <= @list_price * quantity
 
@@ -59,6 +64,8 @@ pub fn Shelf.sell(self, quantity: Quantity) -> Sale {
   }
 
   offers = cheapest(Line(@list_price, quantity), @offers)
+  proof choice_keeps_order(offers, @offers)
+  proof till_follows_rules(@list_price, offers, quantity)
   proof each_is_allowed_alone(@offers)
   Sale { quantity, total: @total_with(offers, quantity), cost: @cost * quantity, offers }
 }
