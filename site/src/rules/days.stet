@@ -15,6 +15,10 @@ pub Span is Json
 pub fn Span.has(self, day: Int) -> Bool { @first <= day <= @last }
 pub fn Span.size(self) -> Int { @last - @first + 1 }
 
+pub spec fn Span.is_within(self, other: Span) -> Bool {
+  other.first <= @first and @last <= other.last
+}
+
 pub fn Span.overlap(self, other: Span) -> Span? {
   claim every day: Day {
     (@has(day) and other.has(day)) == (result?.has(day) else false)

@@ -19,6 +19,15 @@ pub fn Plan.offer(self, id: Str) -> Offer? { @offers.first_where(offer => offer.
 pub fn Plan.product(self, sku: Str) -> Product? { @products.first_where(it => it.sku == sku) }
 
 pub fn Plan.shelf(self, product: Product, region: Region, day: Int) -> Shelf {
+  claim result.list_price == product.price_on(day).amount and result.cost == product.cost
+
+  // It has each offer that runs there on that day, its first and last days included, and no other.
+  spec scheduled = @offers.filter(it => {
+    it.span.first <= day <= it.span.last and it.skus.has(product.sku) and it.regions.has(region)
+  })
+
+  claim is_permutation(result.offers, scheduled)
+
   running = @offers.filter(offer => offer.span.has(day) and offer.covers(product.sku, region))
   Shelf(product.price_on(day).amount, product.cost, running)
 }

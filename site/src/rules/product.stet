@@ -34,5 +34,11 @@ pub fn is_history(prices: [ListPrice]) -> Bool {
 
 // Before its history begins, a product is taken to have had its first price.
 pub fn Product.price_on(self, day: Int) -> ListPrice {
+  claim @prices.has(result)
+  claim if day < @prices[0].from { result == @prices[0] } else { result.from <= day }
+
+  // No other price has started since.
+  claim every price in @prices { not (result.from < price.from <= day) }
+
   @prices.last_where(price => price.from <= day) else @prices[0]
 }

@@ -19,6 +19,7 @@ pub type Shelf {
   claim is_in_stated_order(@offers)
 
 pub fn Shelf.new(list_price: Centavos, cost: Centavos, running: [Offer]) -> Shelf {
+  claim result.list_price == list_price and result.cost == cost
   claim is_permutation(result.offers, running)
 
   Shelf { list_price, cost, offers: running.sorted_by(offer => place_at_till(offer.deal)) }

@@ -12,10 +12,17 @@ part proofs/sweep
 // A sale below cost, which a shopper can have on each day of `span`.
 pub data Loss { product: Product, region: Region, span: Span, sale: Sale }
 
+pub spec fn Loss.is_real(self, plan: Plan) -> Bool {
+  opaque
+
+  @sale.total < @product.cost * @sale.quantity
+    and every day in @span.first..=@span.last { plan.shelf(@product, @region, day).is_fair(@sale) }
+}
+
 // Cuts the period only where something changes for this product.
 pub fn product_pieces(plan: Plan, product: Product, period: Span) -> List<Span> {
   claim every day in period.first..=period.last { result.any(piece => piece.has(day)) }
-  claim every piece in result { is_steady(plan, product, piece) }
+  claim every piece in result { is_steady(plan, product, piece) and piece.is_within(period) }
 
   pieces(plan.offers.filter(offer => offer.skus.has(product.sku)), [product], period)
 }
@@ -38,8 +45,13 @@ pub spec fn is_safe(plan: Plan, product: Product, region: Region, day: Int) -> B
   never_loses(plan.shelf(product, region, day))
 }
 
+pub spec fn are_real(losses: [Loss], plan: Plan, product: Product, days: Span) -> Bool {
+  losses.all(loss => loss.product == product and loss.span.is_within(days) and loss.is_real(plan))
+}
+
 pub fn product_losses(plan: Plan, product: Product, period: Span) -> List<Loss> {
   claim misses_nothing(result, plan, product, period)
+  claim are_real(result, plan, product, period)
 
   spans = product_pieces(plan, product, period)
   var found = List<Loss>()
@@ -55,6 +67,7 @@ pub fn product_losses(plan: Plan, product: Product, period: Span) -> List<Loss> 
 fn piece_losses(plan: Plan, product: Product, span: Span) -> List<Loss> {
   proved require is_steady(plan, product, span)
   claim misses_nothing(result, plan, product, span)
+  claim are_real(result, plan, product, span)
 
   var found = List<Loss>()
   for i, region in Region.all {
@@ -63,7 +76,13 @@ fn piece_losses(plan: Plan, product: Product, span: Span) -> List<Loss> {
         or is_safe(plan, product, done, span.first)
     }
 
+    invariant are_real(found, plan, product, span)
+
     sales = sales_below_cost(plan.shelf(product, region, span.first))
+    prove every sale in sales { (Loss { product, region, span, sale }).is_real(plan) } by {
+      loss_lasts(plan, Loss { product, region, span, sale })
+    }
+
     found.append(sales.map(sale => Loss { product, region, span, sale }))
   }
 

@@ -3,7 +3,7 @@ part of sweep
 
 proof fn same_shelf(plan: Plan, product: Product, span: Span, region: Region, day: Int) {
   require is_steady(plan, product, span) and span.has(day)
-  claim if is_safe(plan, product, region, span.first) { is_safe(plan, product, region, day) }
+  claim identical(plan.shelf(product, region, day), plan.shelf(product, region, span.first))
 }
 
 proof fn first_day_tells(plan: Plan, product: Product, span: Span) {
@@ -14,5 +14,17 @@ proof fn first_day_tells(plan: Plan, product: Product, span: Span) {
     }
   } by {
     same_shelf(plan, product, span, region, day)
+  }
+}
+
+proof fn loss_lasts(plan: Plan, loss: Loss) {
+  require is_steady(plan, loss.product, loss.span) and loss.sale.is_below_cost()
+  require plan.shelf(loss.product, loss.region, loss.span.first).is_fair(loss.sale)
+  claim loss.is_real(plan)
+
+  prove every day in loss.span.first..=loss.span.last {
+    plan.shelf(loss.product, loss.region, day).is_fair(loss.sale)
+  } by {
+    same_shelf(plan, loss.product, loss.span, loss.region, day)
   }
 }
