@@ -15,6 +15,11 @@ pub data Plan {
 
 pub Plan is Json
 
+// A saved plan won't load again unless this holds.
+pub spec fn Plan.has_distinct_keys(self) -> Bool {
+  @products.all_distinct(product => product.sku) and @offers.all_distinct(offer => offer.id)
+}
+
 pub fn Plan.offer(self, id: Str) -> Offer? { @offers.first_where(offer => offer.id == id) }
 pub fn Plan.product(self, sku: Str) -> Product? { @products.first_where(it => it.sku == sku) }
 
@@ -34,6 +39,11 @@ pub fn Plan.shelf(self, product: Product, region: Region, day: Int) -> Shelf {
 
 // Replaces the offer that has this id, or else adds it.
 pub fn Plan.put_offer(edit self, offer: Offer) {
+  claim @offers.has(offer) and identical(self, Plan { ..old self, offers: @offers })
+  claim every other in old @offers { other.id == offer.id or @offers.has(other) }
+  claim every other in @offers { other == offer or old @offers.has(other) }
+  claim if old @has_distinct_keys() { @has_distinct_keys() }
+
   match @offers.find_where(it => it.id == offer.id) {
     some(at) => @offers[at] = offer
     none => @offers.push(offer)
@@ -52,6 +62,11 @@ pub fn Plan.remove_offer(edit self, id: Str) {
 }
 
 pub fn Plan.put_product(edit self, product: Product) {
+  claim @products.has(product) and identical(self, Plan { ..old self, products: @products })
+  claim every other in old @products { other.sku == product.sku or @products.has(other) }
+  claim every other in @products { other == product or old @products.has(other) }
+  claim if old @has_distinct_keys() { @has_distinct_keys() }
+
   match @products.find_where(it => it.sku == product.sku) {
     some(at) => @products[at] = product
     none => @products.push(product)

@@ -12,3 +12,18 @@ test "where two plans disagree, mine stands unless I take theirs" {
   expect merged(mine, theirs, false) == mine
   expect merged(mine, theirs, true) == theirs
 }
+
+test "what only one plan has is kept, whichever version is taken" {
+  (mine, theirs) = (offer("A", :percent_off(5)), offer("B", :percent_off(6)))
+  both = merged(
+    Plan { products: [product("soap")], offers: [mine] },
+    Plan { products: [product("talc")], offers: [theirs] },
+    each(false, true),
+  )
+  expect both == Plan { products: [product("soap"), product("talc")], offers: [mine, theirs] }
+}
+
+test "any plan reads back as it was saved" (generated: Plan) {
+  plan = merged(Plan {}, generated, true)  // This keeps one of each SKU and id, as the page does.
+  expect read_plan(json.encode(plan)) == plan
+}
