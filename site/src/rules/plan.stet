@@ -20,6 +20,10 @@ pub spec fn Plan.has_distinct_keys(self) -> Bool {
   @products.all_distinct(product => product.sku) and @offers.all_distinct(offer => offer.id)
 }
 
+pub spec fn Plan.has_each_once(self, offers: [Offer]) -> Bool {
+  offers.all(offer => @offers.has(offer)) and offers.all_distinct(offer => offer.id)
+}
+
 pub fn Plan.offer(self, id: Str) -> Offer? { @offers.first_where(offer => offer.id == id) }
 pub fn Plan.product(self, sku: Str) -> Product? { @products.first_where(it => it.sku == sku) }
 
@@ -51,7 +55,16 @@ pub fn Plan.put_offer(edit self, offer: Offer) {
 }
 
 pub fn Plan.with_offers(self, changed: [Offer]) -> Plan {
-  var plan = self
+  claim identical(result, Plan { ..self, offers: result.offers })
+  claim if changed.all_distinct(it => it.id) { changed.all(it => result.offers.has(it)) }
+  claim every offer in @offers {
+    result.offers.has(offer) or changed.any(it => it.id == offer.id)
+  }
+
+  claim every offer in result.offers { @offers.has(offer) or changed.has(offer) }
+  claim if @has_distinct_keys() { result.has_distinct_keys() }
+
+  var plan = copy self
   for offer in changed { plan.put_offer(offer) }
   plan
 }

@@ -1,45 +1,150 @@
 // The two ways to stop some offers from stacking.
-import ./days { Day }
-import ./offer { Offer }
-import ./trim { Trim, smallest_trim }
+import ./days { Day, Span }
+import ./offer { Offer, Region, can_combine }
+import ./plan { Plan }
+import ./product { Product }
+import ./shelf { Sale }
+import ./trim { Trim, all_meet, days_lost, separates, smallest_trim }
+
+part proofs/remedy
 
 pub type Method = trim(trim: Trim, handover: Day) | keep_apart
 
 pub type Remedy { pub readonly culprits: List<Offer>, pub readonly method: Method }
+  // Wherever its handover is moved, a trim is the smallest for these offers.
+  claim match @method {
+    :trim(trim, handover) =>
+      smallest_trim(dates(@culprits)) == trim and trim.handovers.has(handover)
+    :keep_apart => @culprits.size >= 2
+  }
+
 pub data Change { before: Offer, after: Offer }
 
+fn dates(offers: [Offer]) -> List<Span> { offers.map(offer => offer.span) }
+
 pub fn trimming(culprits: [Offer]) -> Remedy? {
-  spans = culprits.map(offer => offer.span)
+  claim (result is none) == (smallest_trim(dates(culprits)) is none)
+  claim if result is some(remedy) { remedy.culprits == culprits and remedy.method is :trim(_, _) }
+
+  spans = dates(culprits)
   trim = try smallest_trim(spans)
   Remedy { culprits, method: :trim(trim, trim.usual_handover(spans)) }
 }
 
 // The dates stay, and the first of them no longer combines with the second.
 pub fn keeping_apart(culprits: [Offer]) -> Remedy? {
+  claim (result is none) == (culprits.size < 2)
+  claim if result is some(remedy) { remedy.culprits == culprits and remedy.method == :keep_apart }
+
   if culprits.size < 2 { return none }
   Remedy { culprits, method: :keep_apart }
 }
 
 pub fn Remedy.hand_over_on(edit self, day: Int) {
+  claim @culprits == old @culprits
+  claim if old @method is :trim(trim, _) and trim.handovers.has(day) { @method == :trim(trim, day) }
+
   :trim(trim, _) = @method else return
   @method = :trim(trim, day.clamp(trim.handovers.first, trim.handovers.last))
 }
 
-pub fn Remedy.changes(self) -> List<Change> {
-  var changes = @culprits.map(offer => Change { before: offer, after: offer })
-  match @method {
-    :trim(trim, handover) => {
-      spans = trim.applied(@culprits.map(offer => offer.span), handover)
-      for i, span in spans { changes[i].after.span = span }
-    }
-    :keep_apart => changes[0].after.never_with.push(@culprits[1].id)
+// The culprits as they'll be afterward.
+pub fn Remedy.mended(self) -> List<Offer> {
+  claim result.size == @culprits.size
+  claim match @method {
+    :trim(trim, _) => is_trimmed(result, @culprits, trim.days)
+    :keep_apart => is_kept_apart(result, @culprits)
   }
 
+  var offers = @culprits
+  match @method {
+    :trim(trim, handover) => {
+      for i, span in trim.applied(dates(@culprits), handover) { offers[i].span = span }
+    }
+    :keep_apart => offers[0].never_with.push(@culprits[1].id)
+  }
+
+  offers
+}
+
+// They never all run together, they've lost just `days`, and only their dates have changed.
+pub spec fn is_trimmed(after: [Offer], before: [Offer], days: Int) -> Bool {
+  separates(dates(after), dates(before))
+    and days_lost(dates(after), dates(before)) == days
+    and every i, offer in before { after[i] == Offer { ..offer, span: after[i].span } }
+}
+
+// The first refuses the second, and nothing else has changed.
+pub spec fn is_kept_apart(after: [Offer], before: [Offer]) -> Bool {
+  after.size == before.size
+    and after.size >= 2
+    and not can_combine(after[0], after[1])
+    and after[0].never_with == before[0].never_with + [before[1].id]
+    and after[0] == Offer { ..before[0], never_with: after[0].never_with }
+    and after[1..] == before[1..]
+}
+
+// What the preview draws.
+pub fn Remedy.changes(self) -> List<Change> {
+  claim every i, offer in @culprits {
+    offer == @mended()[i] or result.has(Change { before: offer, after: @mended()[i] })
+  }
+
+  claim every change in result {
+    @culprits.has(change.before)
+      and @mended().has(change.after)
+      and change.before.id == change.after.id
+  }
+
+  mended = @mended()
+  changes = List.filled_by(mended.size, i => Change { before: @culprits[i], after: mended[i] })
   changes.filter(change => change.before != change.after)
+}
+
+// The plan that's previewed, and that Apply saves.
+pub fn Remedy.applied(self, plan: Plan) -> Plan {
+  spec suits = plan.has_distinct_keys() and plan.has_each_once(@culprits)
+  claim if suits {
+    result.has_distinct_keys() and result.has_each_once(@mended())
+  }
+
+  // Nothing else changes.
+  claim identical(result, Plan { ..plan, offers: result.offers })
+  claim if suits {
+    plan.offers.all(offer => @culprits.has(offer) or result.offers.has(offer))
+  }
+
+  claim result.offers.all(offer => plan.offers.has(offer) or @mended().has(offer))
+
+  plan.with_offers(@mended())
+}
+
+// Once a remedy is applied, no shopper gets all of its offers in one sale.
+pub proof fn stacking_stops(
+  remedy: Remedy,
+  plan: Plan,
+  product: Product,
+  region: Region,
+  day: Day,
+  sale: Sale,
+) {
+  require plan.has_distinct_keys() and plan.has_each_once(remedy.culprits)
+
+  require sale == remedy.applied(plan).shelf(product, region, day).sell(sale.quantity)
+  claim not remedy.culprits.all(offer => sale.offers.any(used => used.id == offer.id))
+
+  (mended, after) = (remedy.mended(), remedy.applied(plan))
+  prove every i in 0..mended.size { mended[i].id == remedy.culprits[i].id }
+  never_all_used(after, mended, sale.offers, day)
 }
 
 // Whether it takes away days that are already over.
 pub fn Change.rewrites_past(self, today: Day) -> Bool {
+  claim if @after.span.is_within(@before.span) {
+    result
+      == any day in @before.span.first..today { @before.span.has(day) and not @after.span.has(day) }
+  }
+
   (before, after) = (@before.span, @after.span)
   (after.first > before.first and before.first < today)
     or (after.last < before.last and after.last + 1 < today)

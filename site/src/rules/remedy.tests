@@ -1,4 +1,4 @@
-import ./fixtures { march, offer }
+import ./fixtures { march, offer, product, span }
 
 fn trimmed_to(first: Int, last: Int) -> Change {
   Change {
@@ -12,4 +12,21 @@ test "taking away today doesn't rewrite the past, and taking away yesterday does
   expect trimmed_to(3, 10).rewrites_past(march(2))
   expect not trimmed_to(1, 7).rewrites_past(march(8))
   expect trimmed_to(1, 7).rewrites_past(march(9))
+}
+
+const early = offer("early", :percent_off(30), first: 1, last: 10)
+const late = offer("late", :percent_off(25), first: 8, last: 20)
+const bystander = offer("bystander", :pesos_off(100))
+const clashing = Plan { products: [product("soap")], offers: [late, bystander, early] }
+
+test "a handover that's slid too far stops at the last day that the trim allows" {
+  var remedy = trimming([early, late]) else panic("they overlap")
+  remedy.hand_over_on(march(30))
+  expect remedy.applied(clashing).offers == [Offer { ..late, span: span(11, 20) }, bystander, early]
+}
+
+test "offers that are kept apart keep their dates and their lanes" {
+  remedy = keeping_apart([early, late]) else panic("there are two")
+  expect remedy.applied(clashing).offers
+    == [late, bystander, Offer { ..early, never_with: ["late"] }]
 }

@@ -1,7 +1,7 @@
 // One product in one region on one day, and what a shopper pays for it there.
 import ./deal { Quantity }
 import ./money { Centavos }
-import ./offer { Offer }
+import ./offer { Offer, can_combine }
 import ./stated { is_in_stated_order, stated_total }
 import ./till {
   Line, all_combine, is_choice, cheapest, each_is_allowed_alone, is_allowed, is_unbeaten,
@@ -56,6 +56,10 @@ pub fn Shelf.sell(self, quantity: Quantity) -> Sale {
   claim result.total == stated_total(@list_price, result.offers, quantity)
   claim is_in_stated_order(result.offers)
 
+  // Nobody gets an offer that isn't running, or two that can't combine.
+  claim every offer in result.offers { @offers.has(offer) }
+  claim every a in result.offers { result.offers.all(b => a == b or can_combine(a, b)) }
+
   // Nobody pays more than the list price, or is paid to take the goods.
   claim 0 <= result.total <= @list_price * quantity
 
@@ -67,6 +71,7 @@ pub fn Shelf.sell(self, quantity: Quantity) -> Sale {
   offers = cheapest(Line(@list_price, quantity), @offers)
   proof choice_keeps_order(offers, @offers)
   proof till_follows_rules(@list_price, offers, quantity)
+  proof every_two_combine(offers)
   proof each_is_allowed_alone(@offers)
   Sale { quantity, total: @total_with(offers, quantity), cost: @cost * quantity, offers }
 }

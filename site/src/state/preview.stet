@@ -21,9 +21,10 @@ pub fn hand_over_on(day: Int) {
 }
 
 pub fn apply() {
-  offers = @changes.map(change => change.after)
+  chosen = @remedy else return
+  names = @changes.map(change => change.after.name)
   @remedy = none
-  saved.put_offers(offers)
+  saved.change(plan => plan = chosen.applied(plan))
 
-  toasts.show("Changed {offers.map(offer => offer.name).join(" and ")}.", kind: :success)
+  toasts.show("Changed {names.join(" and ")}.", kind: :success)
 }

@@ -7,7 +7,7 @@ import ./preview
 import ./saved
 import ./viewing
 
-pub live plan = saved.plan.with_offers(preview.changes.map(change => change.after) + gesture.moved)
+pub live plan = (preview.remedy?.applied(saved.plan) else saved.plan).with_offers(gesture.moved)
 
 // Days that have passed can't be mended, so they're only checked while they're in view.
 pub live checked = Span { first: min(viewing.today, viewing.period.first), last: last_day }

@@ -54,3 +54,10 @@ proof fn till_follows_rules(unit: Centavos, offers: [Offer], quantity: Quantity)
     }
   }
 }
+
+proof fn every_two_combine(offers: [Offer]) {
+  require all_combine(offers)
+  claim every a in offers { offers.all(b => a == b or can_combine(a, b)) }
+
+  if offers.size > 0 { every_two_combine(offers[1..]) }
+}
