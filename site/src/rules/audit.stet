@@ -1,35 +1,102 @@
 // Goes through a whole plan, and gathers what's wrong with it.
 import ./days { Day, Span, joined }
-import ./losses { culprits }
+import ./losses { are_to_blame, culprits }
 import ./offer { Offer, Region }
 import ./pieces { pieces }
 import ./plan { Plan }
 import ./product { Product }
 import ./regular { Standing, regular_price, standing }
-import ./sweep { Loss, product_losses }
+import ./sweep { Loss, is_safe, misses_nothing, plan_losses }
+import ./till { is_choice }
+
+part proofs/audit
 
 // The losses that have the same offers to blame. There are none to blame for a list price.
-pub data Clash { key id: Text, culprits: List<Offer>, losses: List<Loss> }
+pub data Clash { key id: List<Text>, culprits: List<Offer>, losses: List<Loss> }
 
 // Returns them in the order that they begin.
 pub fn clashes(plan: Plan, period: Span) -> List<Clash> {
-  var found = Map<Text, Clash>()
-  for product in plan.products {
-    for loss in product_losses(plan, product, period) {
-      blame(
-        edit found,
-        culprits(plan.shelf(product, loss.region, loss.span.first), loss.sale),
-        loss,
-      )
+  // Wherever and whenever a basket loses money, a card has that product, region and day.
+  claim every product in plan.products { shows_every_loss(result, plan, product, period) }
+
+  // No card is a false alarm, or blames the wrong offers.
+  claim every clash in result { clash.is_true(plan, period) }
+
+  losses = plan_losses(plan, period)
+  found = gathered(plan, losses)
+  proof cards_miss_nothing(found, losses, plan, period)
+  found
+}
+
+pub spec fn shows_every_loss(found: [Clash], plan: Plan, product: Product, period: Span) -> Bool {
+  every region: Region {
+    every day in period.first..=period.last {
+      is_safe(plan, product, region, day) or found.any(clash => {
+        clash.losses.any(it => it.product == product and it.region == region and it.span.has(day))
+      })
     }
+  }
+}
+
+pub spec fn Clash.is_true(self, plan: Plan, period: Span) -> Bool {
+  @blames_rightly(plan) and @losses.size > 0 and every loss in @losses {
+    plan.products.has(loss.product) and loss.span.is_within(period) and loss.is_real(plan)
+  }
+}
+
+pub spec fn Clash.blames_rightly(self, plan: Plan) -> Bool {
+  not plan.has_distinct_keys()
+    or (plan.has_each_once(@culprits) and every loss in @losses {
+      are_to_blame(@culprits, loss.product.price_on(loss.span.first).amount, loss.sale)
+    })
+}
+
+fn gathered(plan: Plan, losses: [Loss]) -> List<Clash> {
+  proved require every loss in losses { loss.is_real(plan) }
+  claim every loss in losses { result.any(clash => clash.losses.has(loss)) }
+  claim every clash in result {
+    clash.losses.size > 0 and clash.losses.all(loss => losses.has(loss))
+  }
+
+  claim every clash in result { clash.blames_rightly(plan) }
+
+  var found = Map<List<Text>, Clash>()
+  for i, loss in losses {
+    invariant every done in losses[..i] {
+      any _, clash in found { clash.losses.has(done) }
+    }
+
+    invariant every _, clash in found {
+      clash.losses.size > 0 and clash.losses.all(it => losses.has(it))
+    }
+
+    invariant every id, clash in found {
+      id == clash.culprits.map(offer => offer.id) and clash.blames_rightly(plan)
+    }
+
+    offers = blamed(plan, loss)
+    id = offers.map(offer => offer.id)
+    prove every other, clash in found {
+      if plan.has_distinct_keys() and other == id { clash.culprits == offers }
+    } by {
+      same_ids_same_offers(plan, clash.culprits, offers)
+    }
+
+    found.get_or_insert(id, Clash { id, culprits: offers, losses: [] }).losses.push(loss)
   }
 
   found.values().sorted_by(clash => clash.spans()[0].first)
 }
 
-fn blame(edit found: Map<Text, Clash>, offers: [Offer], take loss: Loss) {
-  id = offers.map(offer => offer.id).join("+")
-  found.get_or_insert(id, Clash { id, culprits: offers, losses: [] }).losses.push(loss)
+fn blamed(plan: Plan, loss: Loss) -> List<Offer> {
+  proved require loss.is_real(plan)
+  claim are_to_blame(result, loss.product.price_on(loss.span.first).amount, loss.sale)
+  claim if plan.has_distinct_keys() { plan.has_each_once(result) }
+
+  shelf = plan.shelf(loss.product, loss.region, loss.span.first)
+  prove shelf.is_fair(loss.sale)
+  proof choice_has_each_once(plan, loss.sale.offers, shelf.offers)
+  culprits(shelf, loss.sale)
 }
 
 pub fn Clash.spans(self) -> List<Span> { joined(@losses.map(loss => loss.span)) }

@@ -22,6 +22,19 @@ test "losses are gathered under the offers that cause them" {
   expect clashes(plan, span(11, 31)).is_empty()
 }
 
+// A colleague's file may have any text for an id.
+test "different causes get different cards, whatever the offers' ids are" {
+  offers = [
+    offer("a", :percent_off(30), last: 2),
+    offer("b", :percent_off(25), last: 2),
+    offer("a+b", :percent_off(50), first: 4, last: 5),
+    offer("", :percent_off(50), first: 7, last: 8),
+  ]
+  plan = Plan { products: [product("soap", changes: [(20, 5000)])], offers }
+  expect clashes(plan, span(1, 31)).map(clash => names(clash.culprits))
+    == [["a", "b"], ["a+b"], [""], []]
+}
+
 test "only an offer that asks for the regular price is warned that it's too new" {
   quiet = offer("quiet", :percent_off(5))
   loud = Offer { ..offer("loud", :percent_off(5)), shows_regular_price: true, regions: [:centro] }

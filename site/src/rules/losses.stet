@@ -48,14 +48,24 @@ pub spec fn never_loses(shelf: Shelf) -> Bool {
   }
 }
 
-// The offers that a loss needs. They lose money by themselves, and wouldn't without any one of
-// them.
+// The offers were used in the sale, lose money by themselves, and wouldn't without any one of them.
+pub spec fn are_to_blame(offers: [Offer], list_price: Centavos, sale: Sale) -> Bool {
+  opaque
+
+  line = Line(list_price, sale.quantity)
+  offers.all(offer => sale.offers.has(offer))
+    and total_after(line, offers) < sale.cost
+    and every i in 0..offers.size { total_after(line, offers.without(i)) >= sale.cost }
+}
+
+// The offers that a loss needs.
 pub fn culprits(shelf: Shelf, sale: Sale) -> List<Offer> {
   claim every offer in result { sale.offers.has(offer) }
   claim if shelf.is_fair(sale) and sale.total < sale.cost {
-    shelf.total_with(result, sale.quantity) < sale.cost
+    are_to_blame(result, shelf.list_price, sale)
   }
 
+  claim if sale.offers.all_distinct(it => it.id) { result.all_distinct(it => it.id) }
   claim every i in 0..result.size { total_without(shelf, sale.quantity, result, i) >= sale.cost }
 
   var needed = copy sale.offers

@@ -36,6 +36,7 @@ pub fn Plan.shelf(self, product: Product, region: Region, day: Int) -> Shelf {
   })
 
   claim is_permutation(result.offers, scheduled)
+  claim if @has_distinct_keys() { @has_each_once(result.offers) }
 
   running = @offers.filter(offer => offer.span.has(day) and offer.covers(product.sku, region))
   Shelf(product.price_on(day).amount, product.cost, running)

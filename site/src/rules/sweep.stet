@@ -35,7 +35,7 @@ pub spec fn is_steady(plan: Plan, product: Product, piece: Span) -> Bool {
 pub spec fn misses_nothing(losses: [Loss], plan: Plan, product: Product, days: Span) -> Bool {
   every region: Region {
     every day in days.first..=days.last {
-      losses.any(loss => loss.region == region and loss.span.has(day))
+      losses.any(loss => loss.product == product and loss.region == region and loss.span.has(day))
         or is_safe(plan, product, region, day)
     }
   }
@@ -49,7 +49,23 @@ pub spec fn are_real(losses: [Loss], plan: Plan, product: Product, days: Span) -
   losses.all(loss => loss.product == product and loss.span.is_within(days) and loss.is_real(plan))
 }
 
-pub fn product_losses(plan: Plan, product: Product, period: Span) -> List<Loss> {
+pub fn plan_losses(plan: Plan, period: Span) -> List<Loss> {
+  claim every product in plan.products { misses_nothing(result, plan, product, period) }
+  claim every loss in result {
+    plan.products.has(loss.product) and loss.span.is_within(period) and loss.is_real(plan)
+  }
+
+  var found = List<Loss>()
+  for i, product in plan.products {
+    invariant every j in 0..i { misses_nothing(found, plan, plan.products[j], period) }
+
+    found.append(product_losses(plan, product, period))
+  }
+
+  found
+}
+
+fn product_losses(plan: Plan, product: Product, period: Span) -> List<Loss> {
   claim misses_nothing(result, plan, product, period)
   claim are_real(result, plan, product, period)
 
