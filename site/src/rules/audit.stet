@@ -99,9 +99,19 @@ fn blamed(plan: Plan, loss: Loss) -> List<Offer> {
   culprits(shelf, loss.sale)
 }
 
-pub fn Clash.spans(self) -> List<Span> { joined(@losses.map(loss => loss.span)) }
+pub fn Clash.spans(self) -> List<Span> {
+  claim every day: Day {
+    result.any(span => span.has(day)) == @losses.any(it => it.span.has(day))
+  }
+
+  joined(@losses.map(loss => loss.span))
+}
 
 pub fn Clash.regions(self) -> List<Region> {
+  claim every region: Region {
+    result.has(region) == @losses.any(loss => loss.region == region)
+  }
+
   Region.all.filter(region => @losses.any(loss => loss.region == region))
 }
 
@@ -111,6 +121,12 @@ pub fn Clash.product_names(self) -> List<Text> {
 
 // The part of a clash that's on an offer's products and in its regions.
 pub fn Clash.within(self, offer: Offer) -> Clash? {
+  // The editor never says that an offer is safe while one of its sales is on a card.
+  claim every loss in @losses {
+    (result?.losses.has(loss) else false)
+      == (offer.skus.has(loss.product.sku) and offer.regions.has(loss.region))
+  }
+
   losses = @losses.filter(loss => offer.covers(loss.product.sku, loss.region))
   if losses.is_empty() { none } else { Clash { id: @id, culprits: @culprits, losses } }
 }
@@ -130,6 +146,9 @@ pub fn losing_spans(found: [Clash]) -> List<Span> { joined(found.flat_map(clash 
 pub fn losing_days(found: [Clash]) -> Int { losing_spans(found).sum(span => span.size()) }
 
 pub fn losing_products(found: [Clash]) -> Int {
+  // The verdict says "Nothing sells below cost" when this is 0.
+  claim (result == 0) == found.all(clash => clash.losses.is_empty())
+
   Set.of(found.flat_map(clash => clash.losses.map(loss => loss.product.sku))).size
 }
 

@@ -30,8 +30,21 @@ pub fn Span.overlap(self, other: Span) -> Span? {
 
 // The same days as the fewest spans, in order.
 pub fn joined(spans: [Span]) -> List<Span> {
+  claim every day: Day {
+    result.any(run => run.has(day)) == spans.any(span => span.has(day))
+  }
+
+  claim every i in 1..result.size { result[i - 1].last + 1 < result[i].first }
+
+  sorted = spans.sorted_by(it => it.first)
   var runs = List<Span>()
-  for span in spans.sorted_by(it => it.first) {
+  for at, span in sorted {
+    invariant every day: Day {
+      runs.any(run => run.has(day)) == sorted[..at].any(it => it.has(day))
+    }
+
+    invariant if runs.last() is some(run) { sorted[at..].all(it => run.first <= it.first) }
+
     if edit runs.last() is some(run) and span.first <= run.last + 1 {
       run.last = max(run.last, span.last)
     } else {

@@ -56,7 +56,7 @@ proof fn chosen_are_offered(chosen: [Offer], offers: [Offer]) {
   }
 }
 
-proof fn telling_sales_are_enough(shelf: Shelf, sales: [Sale]) {
+pub proof fn telling_sales_are_enough(shelf: Shelf, sales: [Sale]) {
   require are_telling(shelf, sales)
   claim sales.any(sale => sale.is_below_cost()) or never_loses(shelf)
 
