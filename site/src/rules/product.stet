@@ -42,3 +42,21 @@ pub fn Product.price_on(self, day: Int) -> ListPrice {
 
   @prices.last_where(price => price.from <= day) else @prices[0]
 }
+
+// When this day's list price last changed. Listing the same amount again isn't a change.
+pub fn Product.listed_since(self, day: Int) -> Day {
+  spec amount = @price_on(day).amount
+  claim @prices[0].from <= result <= max(day, @prices[0].from)
+  claim every between in result..=day { @price_on(between).amount == amount }
+  claim result == @prices[0].from or @price_on(result - 1).amount != amount
+
+  var price = @price_on(day)
+  loop {
+    invariant @prices[0].from <= price.from <= max(day, @prices[0].from) and price.amount == amount
+    invariant every between in price.from..=day { @price_on(between).amount == amount }
+
+    before = @price_on(price.from - 1)
+    if before.from >= price.from or before.amount != price.amount { return price.from }
+    price = before
+  }
+}

@@ -28,6 +28,26 @@ spec fn has_stood(plan: Plan, product: Product, region: Region, amount: Int, sta
   }
 }
 
+// This day's list price had stood when the promotion began, and hasn't changed since.
+pub spec fn is_regular(plan: Plan, product: Product, region: Region, day: Day) -> Bool {
+  opaque
+
+  any start: Day { is_regular_from(plan, product, region, day, start) }
+}
+
+spec fn is_regular_from(
+  plan: Plan,
+  product: Product,
+  region: Region,
+  day: Day,
+  start: Day,
+) -> Bool {
+  amount = product.price_on(day).amount
+  is_promotion_start(plan, product.sku, region, day, start)
+    and has_stood(plan, product, region, amount, start)
+    and every between in start..=day { product.price_on(between).amount == amount }
+}
+
 // Returns the day itself if no offer runs on it.
 fn promotion_start(plan: Plan, sku: Str, region: Region, day: Day) -> Day {
   claim is_promotion_start(plan, sku, region, day, result)
@@ -52,14 +72,14 @@ pub fn standing(plan: Plan, product: Product, region: Region, day: Day) -> Stand
   spec since = result.until - result.days
   claim is_promotion_start(plan, product.sku, region, day, result.until) and result.days >= 0
   claim every stood in since..result.until {
-    stood >= product.price_on(day).from and not is_promoted(plan, product.sku, region, stood)
+    stood >= product.listed_since(day) and not is_promoted(plan, product.sku, region, stood)
   }
 
   // No day that should count is left out.
-  claim since <= product.price_on(day).from or is_promoted(plan, product.sku, region, since - 1)
+  claim since <= product.listed_since(day) or is_promoted(plan, product.sku, region, since - 1)
 
   until = promotion_start(plan, product.sku, region, day)
-  listed = product.price_on(day).from
+  listed = product.listed_since(day)
   earlier =
     plan.offers.filter(offer => offer.span.first < until and offer.covers(product.sku, region))
   if earlier.max_by(offer => offer.span.last) is some(latest) and latest.span.last >= listed {
@@ -73,12 +93,20 @@ pub fn standing(plan: Plan, product: Product, region: Region, day: Day) -> Stand
 pub fn regular_price(plan: Plan, product: Product, region: Region, day: Day) -> Centavos? {
   spec stood = standing(plan, product, region, day)
   claim (result is none) == (stood.days < plan.standing_days)
+  claim (result is not none) == is_regular(plan, product, region, day)
 
   // A shopper is never shown a regular price that wasn't really being paid.
   claim if result is some(amount) {
     amount == product.price_on(day).amount and has_stood(plan, product, region, amount, stood.until)
   }
 
-  if standing(plan, product, region, day).days < plan.standing_days { return none }
+  counted = standing(plan, product, region, day)
+  prove every start: Day {
+    if is_regular_from(plan, product, region, day, start) { start == counted.until }
+  }
+
+  prove is_regular_from(plan, product, region, day, counted.until)
+    == (counted.days >= plan.standing_days)
+  if counted.days < plan.standing_days { return none }
   product.price_on(day).amount
 }

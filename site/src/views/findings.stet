@@ -84,7 +84,7 @@ fn reason(tag: EarlyTag) -> Text {
   price = tag.product.price_on(tag.day)
   since = match tag.standing.after {
     some(offer) => "{offer.name} ends on {day_text(offer.span.last)}"
-    none => "it starts on {day_text(price.from)}"
+    none => "it starts on {day_text(tag.product.listed_since(tag.day))}"
   }
 
   stood = "{tag.standing.days} of {days_text(shown.plan.standing_days)}"
