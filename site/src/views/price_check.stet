@@ -9,6 +9,7 @@ import ../rules/product { Product }
 import ../rules/savings { savings }
 import ../rules/regular { regular_price, standing }
 import ../rules/shelf { Sale, Shelf }
+import ../rules/tag as tags { Tag, shelf_tag }
 import ../state/shown
 import ./receipt { Receipt }
 import ./words { day_text, days_text, listed }
@@ -50,23 +51,15 @@ pub view PriceCheck(basket: Basket, on.close) {
 
 view Answer(product: Product, basket: Basket) {
   live shelf = shown.plan.shelf(product, basket.region, basket.day)
-  live sale = @shelf.sell(basket.quantity)
+  live tag = shelf_tag(shown.plan, product, basket.region, basket.day, basket.quantity)
+  live sale = @tag.sale
   live used = savings(@shelf.list_price, @sale).map(saving => saving.offer)
   live regular = regular_price(shown.plan, product, basket.region, basket.day)
   live stood = standing(shown.plan, product, basket.region, basket.day)
 
   <div class="answer">
     <Receipt name={product.name} list_price={@shelf.list_price} sale={@sale}/>
-    <figure class="tag" class.on-offer={not @used.is_empty()} lang="es" aria-label="Shelf tag">
-      <figcaption>
-        if @used.is_empty() { "Precio" } else { "Oferta" }
-      </figcaption>
-      if @sale.quantity > 1 { <span>"{@sale.quantity} por"</span> }
-      <strong>{pesos(@sale.total)}</strong>
-      if @used.any(offer => offer.shows_regular_price) and @regular is some(amount) {
-        <span>"Antes " <del>{pesos(amount * @sale.quantity)}</del></span>
-      }
-    </figure>
+    <ShelfTag tag={@tag}/>
   </div>
   <ul class="notes">
     for offer in @shelf.offers {
@@ -82,6 +75,17 @@ view Answer(product: Product, basket: Basket) {
       }
     </li>
   </ul>
+}
+
+view ShelfTag(tag: Tag) {
+  <figure class="tag" class.on-offer={tag.is_offer} lang="es" aria-label="Shelf tag">
+    <figcaption>
+      if tag.is_offer { "Oferta" } else { "Precio" }
+    </figcaption>
+    if tag.sale.quantity > 1 { <span>"{tag.sale.quantity} por"</span> }
+    <strong>{pesos(tag.sale.total)}</strong>
+    if tag.regular_total is some(amount) { <span>"Antes " <del>{pesos(amount)}</del></span> }
+  </figure>
 }
 
 fn why_unused(offer: Offer, shelf: Shelf, sale: Sale) -> Text {
