@@ -2,10 +2,8 @@
 import ./days { Day, Span, joined }
 import ./losses { are_to_blame, culprits }
 import ./offer { Offer, Region }
-import ./pieces { pieces }
 import ./plan { Plan }
 import ./product { Product }
-import ./regular { Standing, regular_price, standing }
 import ./sweep { Loss, is_safe, misses_nothing, plan_losses }
 import ./till { is_choice }
 
@@ -150,29 +148,4 @@ pub fn losing_products(found: [Clash]) -> Int {
   claim (result == 0) == found.all(clash => clash.losses.is_empty())
 
   Set.of(found.flat_map(clash => clash.losses.map(loss => loss.product.sku))).size
-}
-
-// A shelf tag that can't have the "Antes" that its offer asks for, from `day` on.
-pub data EarlyTag { product: Product, region: Region, day: Day, standing: Standing }
-pub data EarlyOffer { offer: Offer, tags: List<EarlyTag> }
-
-pub fn early_offers(plan: Plan, period: Span) -> List<EarlyOffer> {
-  asking = plan.offers.filter(offer => offer.shows_regular_price)
-  found = asking.map(offer => EarlyOffer { offer, tags: early_tags(plan, offer, period) })
-  found.filter(it => not it.tags.is_empty()).sorted_by(it => it.offer.span.first)
-}
-
-fn early_tags(plan: Plan, offer: Offer, period: Span) -> List<EarlyTag> {
-  running = offer.span.overlap(period) else return []
-  var tags = List<EarlyTag>()
-  for product in plan.products.filter(it => offer.skus.has(it.sku)) {
-    // While an offer runs, only a new list price can change the answer.
-    days = pieces([], [product], running).map(piece => piece.first)
-    for region in offer.regions {
-      day = days.first_where(it => regular_price(plan, product, region, it) is none) else continue
-      tags.push(EarlyTag { product, region, day, standing: standing(plan, product, region, day) })
-    }
-  }
-
-  tags
 }

@@ -21,6 +21,10 @@ pub fn pieces(offers: [Offer], products: [Product], period: Span) -> List<Span> 
   // Every day of the period is in exactly one piece.
   claim result.first()?.first == period.first and result.last()?.last == period.last
   claim every i in 1..result.size { result[i].first == result[i - 1].last + 1 }
+  claim every day in period.first..=period.last { result.any(piece => piece.has(day)) }
+  claim every i, piece in result {
+    piece.is_within(period) and every j in 0..i { result[j].last < piece.first }
+  }
 
   // The calendar is cut wherever something changes, and nowhere else.
   claim every piece in result { is_uniform(offers, products, piece) }

@@ -110,3 +110,20 @@ pub fn regular_price(plan: Plan, product: Product, region: Region, day: Day) -> 
   if counted.days < plan.standing_days { return none }
   product.price_on(day).amount
 }
+
+// A regular price lasts for as long as the promotion and the list price do.
+pub proof fn stays_regular(plan: Plan, product: Product, region: Region, day: Day, later: Day) {
+  require day <= later and is_regular(plan, product, region, day)
+  require every between in day..=later {
+    is_promoted(plan, product.sku, region, between)
+      and product.price_on(between) == product.price_on(day)
+  }
+
+  claim is_regular(plan, product, region, later)
+
+  prove every start: Day {
+    if is_regular_from(plan, product, region, day, start) {
+      is_regular_from(plan, product, region, later, start)
+    }
+  }
+}

@@ -1,6 +1,7 @@
 // The plan that the calendar draws, and what follows from it.
 import ../rules/audit
 import ../rules/days { Span, last_day }
+import ../rules/early
 import ../rules/pieces as cutting
 import ./gesture
 import ./preview
@@ -12,7 +13,7 @@ pub live plan = (preview.remedy?.applied(saved.plan) else saved.plan).with_offer
 // Days that have passed can't be mended, so they're only checked while they're in view.
 pub live checked = Span { first: min(viewing.today, viewing.period.first), last: last_day }
 pub live clashes = audit.clashes(@plan, @checked)
-pub live early_offers = audit.early_offers(@plan, @checked)
+pub live early_offers = early.early_offers(@plan, @checked)
 
 pub live offers = @plan.offers.filter(offer => offer.regions.any(it => viewing.regions.has(it)))
 pub live pieces = cutting.pieces(@offers, @plan.products, viewing.period)

@@ -1,7 +1,8 @@
 // What's wrong with the plan, with a card for each cause.
 import icons { Icon }
-import ../rules/audit { Clash, EarlyOffer, EarlyTag, losing_days, losing_products, losing_spans }
+import ../rules/audit { Clash, losing_days, losing_products, losing_spans }
 import ../rules/days { last_day }
+import ../rules/early { EarlyOffer, EarlyTag }
 import ../rules/money { pesos }
 import ../rules/offer { Offer }
 import ../state/editing

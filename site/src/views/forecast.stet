@@ -1,5 +1,6 @@
 // What an offer would run into, if it were saved as it is.
-import ../rules/audit { Clash, clashes, early_offers }
+import ../rules/audit { Clash, clashes }
+import ../rules/early { early_offers }
 import ../rules/offer { Offer }
 import ../state/saved
 import ./words { days_text, listed, span_text }

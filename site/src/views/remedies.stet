@@ -1,6 +1,7 @@
 // Offers the remedies for a clash, and previews the one that's chosen.
 import icons { Icon }
-import ../rules/audit { Clash, clashes, early_offers }
+import ../rules/audit { Clash, clashes }
+import ../rules/early { early_offers }
 import ../rules/offer { Offer }
 import ../rules/remedy { Remedy, keeping_apart, trimming }
 import ../state/preview

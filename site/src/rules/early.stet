@@ -1,0 +1,117 @@
+// Finds the offers that ask for an "Antes" that their tags can't have.
+import ./days { Day, Span }
+import ./offer { Offer, Region }
+import ./pieces { is_uniform, pieces }
+import ./plan { Plan }
+import ./product { Product }
+import ./regular { Standing, is_regular, regular_price, standing, stays_regular }
+
+part proofs/early
+
+// A shelf tag that can't have the "Antes" that its offer asks for, from `day` on.
+pub data EarlyTag { product: Product, region: Region, day: Day, standing: Standing }
+pub data EarlyOffer { offer: Offer, tags: List<EarlyTag> }
+
+pub fn early_offers(plan: Plan, period: Span) -> List<EarlyOffer> {
+  // No offer goes without an "Antes" that it asked for, unless there's a warning.
+  claim every offer in plan.offers {
+    not offer.shows_regular_price
+      or warns_of_all([], plan, offer, period)
+      or result.any(early => early.offer == offer and warns_of_all(early.tags, plan, offer, period))
+  }
+
+  // There are no false alarms.
+  claim every early in result {
+    plan.offers.has(early.offer)
+      and early.offer.shows_regular_price
+      and early.tags.size > 0
+      and early.tags.all(tag => tag.is_true(plan, early.offer, period))
+  }
+
+  var found = List<EarlyOffer>()
+  for offer in plan.offers {
+    if not offer.shows_regular_price { continue }
+    tags = early_tags(plan, offer, period)
+    if not tags.is_empty() { found.push(EarlyOffer { offer, tags }) }
+  }
+
+  found.sorted_by(it => it.offer.span.first)
+}
+
+pub spec fn EarlyTag.is_true(self, plan: Plan, offer: Offer, period: Span) -> Bool {
+  plan.products.has(@product)
+    and offer.covers(@product.sku, @region)
+    and offer.span.has(@day)
+    and period.has(@day)
+    and not is_regular(plan, @product, @region, @day)
+    and @standing == standing(plan, @product, @region, @day)
+}
+
+// On each of the offer's days, each of its prices is regular, or else has been warned of by then.
+pub spec fn warns_of_all(tags: [EarlyTag], plan: Plan, offer: Offer, period: Span) -> Bool {
+  every product in plan.products {
+    not offer.skus.has(product.sku)
+      or offer.regions.all(region => warns_of(tags, plan, product, region, offer.span, period))
+  }
+}
+
+spec fn warns_of(
+  tags: [EarlyTag],
+  plan: Plan,
+  product: Product,
+  region: Region,
+  days: Span,
+  period: Span,
+) -> Bool {
+  every day: Day {
+    if days.has(day) and period.has(day) and not is_regular(plan, product, region, day) {
+      tags.any(tag => tag.product == product and tag.region == region and tag.day <= day)
+    }
+  }
+}
+
+fn early_tags(plan: Plan, offer: Offer, period: Span) -> List<EarlyTag> {
+  proved require plan.offers.has(offer)
+  claim warns_of_all(result, plan, offer, period)
+  claim every tag in result { tag.is_true(plan, offer, period) }
+
+  running = offer.span.overlap(period) else return []
+  var tags = List<EarlyTag>()
+  for i, product in plan.products {
+    invariant every done in plan.products[..i] {
+      not offer.skus.has(done.sku)
+        or offer.regions.all(region => warns_of(tags, plan, done, region, offer.span, period))
+    }
+
+    if offer.skus.has(product.sku) { tags.append(product_tags(plan, offer, product, running)) }
+  }
+
+  tags
+}
+
+fn product_tags(plan: Plan, offer: Offer, product: Product, running: Span) -> List<EarlyTag> {
+  proved require plan.offers.has(offer) and running.is_within(offer.span)
+  proved require plan.products.has(product) and offer.skus.has(product.sku)
+  claim every region in offer.regions {
+    warns_of(result, plan, product, region, offer.span, running)
+  }
+
+  claim every tag in result { tag.is_true(plan, offer, running) }
+
+  // While an offer runs, only a new list price can change the answer.
+  spans = pieces([], [product], running)
+  var tags = List<EarlyTag>()
+  for i, region in offer.regions {
+    invariant every done in offer.regions[..i] {
+      warns_of(tags, plan, product, done, offer.span, running)
+    }
+
+    proof first_days_tell(plan, offer, product, region, spans)
+    early =
+      spans.first_where(it => regular_price(plan, product, region, it.first) is none) else continue
+    day = early.first
+    tags.push(EarlyTag { product, region, day, standing: standing(plan, product, region, day) })
+  }
+
+  tags
+}

@@ -1,0 +1,25 @@
+// Why it's enough to check an offer's first day at each list price.
+part of early
+
+proof fn first_days_tell(
+  plan: Plan,
+  offer: Offer,
+  product: Product,
+  region: Region,
+  spans: [Span],
+) {
+  require plan.offers.has(offer) and offer.covers(product.sku, region)
+  require every span in spans {
+    span.is_within(offer.span) and is_uniform([], [product], span)
+  }
+
+  claim every span in spans {
+    every day: Day {
+      if span.has(day) and is_regular(plan, product, region, span.first) {
+        is_regular(plan, product, region, day)
+      }
+    }
+  } by {
+    stays_regular(plan, product, region, span.first, day)
+  }
+}
