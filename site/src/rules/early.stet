@@ -115,3 +115,15 @@ fn product_tags(plan: Plan, offer: Offer, product: Product, running: Span) -> Li
 
   tags
 }
+
+// The offers that a change would cost an "Antes": on another product, in another region, or sooner.
+pub fn newly_early(before: [EarlyOffer], after: [EarlyOffer]) -> List<EarlyOffer> {
+  after.filter(early => {
+    known = before.first_where(it => it.offer.id == early.offer.id) else return true
+    not early.tags.all(tag => known.tags.any(it => it.includes(tag)))
+  })
+}
+
+fn EarlyTag.includes(self, other: EarlyTag) -> Bool {
+  @product.sku == other.product.sku and @region == other.region and @day <= other.day
+}

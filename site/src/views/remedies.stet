@@ -1,7 +1,7 @@
 // Offers the remedies for a clash, and previews the one that's chosen.
 import icons { Icon }
 import ../rules/audit { Clash, clashes }
-import ../rules/early { early_offers }
+import ../rules/early { early_offers, newly_early }
 import ../rules/offer { Offer }
 import ../rules/remedy { Remedy, keeping_apart, trimming }
 import ../state/preview
@@ -84,17 +84,15 @@ view TrimmedOffer(offer: Offer) {
 view Outcome() {
   live verdict_now = verdict(clashes(saved.plan, shown.checked))
   live early_now = early_offers(saved.plan, shown.checked)
-  live newly_early = shown.early_offers.filter(after => {
-    not @early_now.any(now => now.offer.id == after.offer.id and now.tags.size >= after.tags.size)
-  })
+  live harmed = newly_early(@early_now, shown.early_offers)
 
   <dl class="outcome">
     <dt>"Now"</dt><dd>{@verdict_now}</dd>
     <dt>"After"</dt><dd>{verdict(shown.clashes)}</dd>
   </dl>
-  if not @newly_early.is_empty() {
+  if not @harmed.is_empty() {
     <p class="caution">
-      "It would then be too soon for {listed(@newly_early.map(it => it.offer.name))} to say “Antes”."
+      "It would then be too soon for {listed(@harmed.map(it => it.offer.name))} to say “Antes”."
     </p>
   }
   if preview.changes.any(change => change.rewrites_past(viewing.today)) {

@@ -1,5 +1,5 @@
 import test_tabs { css, open_tab }
-import ../rules/fixtures { offer, product }
+import ../rules/fixtures { offer, product, with_antes }
 import ../rules/plan { Plan }
 import ./helpers { open_plan, verdict_of }
 
@@ -68,6 +68,20 @@ test "a trim goes to its days, and warns if it would cost another offer its regu
   tab.click("Preview 2-day trim")
   expect tab.count(css(".trimmed")) == 1
   expect tab.texts(css(".caution")) == ["It would then be too soon for C to say “Antes”."]
+}
+
+test "a trim warns of a lost regular price even if that offer has another warning already" {
+  offers = [
+    Offer { ..offer("A", :percent_off(30)), skus: ["soap", "talc"] },
+    offer("B", :percent_off(25), first: 9, last: 20),
+    with_antes(Offer { ..offer("C", :percent_off(5), first: 11, last: 20), skus: ["talc"] }),
+  ]
+  talc = product("talc", changes: [(20, 11_000)])
+  tab = open_plan(Plan { products: [product("soap"), talc], offers })
+  tab.click("Preview 2-day trim")
+  expect tab.texts(css(".caution")) == ["It would then be too soon for C to say “Antes”."]
+  tab.type("Share the days between them", "2")
+  expect tab.count(css(".caution")) == 0
 }
 
 test "another tab's change ends a preview here, and can't be undone from here" {
