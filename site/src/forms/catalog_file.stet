@@ -22,8 +22,14 @@ pub fn with_catalog(take plan: Plan, text: Str) -> Plan {
     fail Mistake { message: "There are no products in that file." }
   }
 
+  // A product keeps one form for all its rows. Reading a form drops a price that repeats the one
+  // before, and a later row may come between the two.
+  var forms = Map<Text, ProductForm>()
   for row in rows {
-    product = form_for(plan, row).read([]) catch mistake {
+    sku = row.sku.trim().upper_ascii()
+    edit form = forms.get_or_insert(sku, form_for(plan, sku))
+    fill_in(edit form, row)
+    product = form.read([]) catch mistake {
       fail Mistake { message: "{row.sku} {row.name}: {mistake.message}" }
     }
 
@@ -33,11 +39,14 @@ pub fn with_catalog(take plan: Plan, text: Str) -> Plan {
   plan
 }
 
-fn form_for(plan: Plan, row: Row) -> ProductForm {
-  known = plan.product(row.sku.trim().upper_ascii())
-  var form = ProductForm { sku: row.sku, name: row.name, category: row.category, cost: row.cost }
-  if known is some(product) { form.prices = ProductForm.of(product).prices }
+fn form_for(plan: Plan, sku: Str) -> ProductForm {
+  if plan.product(sku) is some(known) { ProductForm.of(known) } else { ProductForm { sku } }
+}
+
+fn fill_in(edit form: ProductForm, row: Row) {
+  form.name = row.name
+  form.category = row.category
+  form.cost = row.cost
   form.prices.retain(entry => entry.from != row.since)
   form.add_price(from: row.since, amount: row.price)
-  form
 }
