@@ -24,6 +24,8 @@ pub spec fn Plan.has_each_once(self, offers: [Offer]) -> Bool {
   offers.all(offer => @offers.has(offer)) and offers.all_distinct(offer => offer.id)
 }
 
+pub spec fn Plan.has_offer(self, id: Str) -> Bool { @offers.any(offer => offer.id == id) }
+
 pub fn Plan.offer(self, id: Str) -> Offer? { @offers.first_where(offer => offer.id == id) }
 pub fn Plan.product(self, sku: Str) -> Product? { @products.first_where(it => it.sku == sku) }
 
@@ -71,6 +73,10 @@ pub fn Plan.with_offers(self, changed: [Offer]) -> Plan {
 }
 
 pub fn Plan.remove_offer(edit self, id: Str) {
+  claim identical(self, Plan { ..old self, offers: @offers })
+  claim every other: Text { @has_offer(other) == (other != id and old @has_offer(other)) }
+  claim if old @has_distinct_keys() { @has_distinct_keys() }
+
   @offers.retain(offer => offer.id != id)
   for edit offer in @offers { offer.never_with.retain(other => other != id) }
 }
@@ -93,6 +99,14 @@ pub fn Plan.offers_only_on(self, sku: Str) -> List<Offer> {
 
 // An offer that's left with no product goes too.
 pub fn Plan.remove_product(edit self, sku: Str) {
+  claim @products == (old @products).filter(product => product.sku != sku)
+  claim every offer in @offers { not offer.skus.has(sku) }
+  claim if old @has_distinct_keys() {
+    @has_distinct_keys() and every offer in old @offers {
+      @has_offer(offer.id) == offer.skus.any(other => other != sku)
+    }
+  }
+
   for offer in @offers_only_on(sku) { @remove_offer(offer.id) }
   for edit offer in @offers { offer.skus.retain(it => it != sku) }
   @products.retain(product => product.sku != sku)
