@@ -1,6 +1,8 @@
 import random
 import ./deal { Deal, Kind }
 import ./fixtures { bundle, free_units, march, names, offer, product, span }
+import ./prices { lowest_price }
+import ./remedy { keeping_apart, trimming }
 
 test "losses are gathered under the offers that cause them" {
   fifth = Offer {
@@ -54,6 +56,63 @@ fn random_offer(edit rng: random.Rng, id: Int) -> Offer {
   }
 }
 
+fn random_plan(seed: Int) -> Plan {
+  var rng = random.new(seed)
+  Plan {
+    products: [product("soap", changes: [(4, 9190)]), product("talc")],
+    offers: List.filled_by(5, id => random_offer(edit rng, id)),
+  }
+}
+
+fn marked(plan: Plan) -> Set<(Text, Region, Int)> {
+  var places = Set<(Text, Region, Int)>()
+  for loss in clashes(plan, span(1, 8)).flat_map(clash => clash.losses) {
+    for day in loss.span.first..=loss.span.last { places.add((loss.product.sku, loss.region, day)) }
+  }
+
+  places
+}
+
+test "the verdict counts each losing day and product once, and cards go by their first day" {
+  for seed in 0..200 {
+    plan = random_plan(seed)
+    (found, places) = (clashes(plan, span(1, 8)), marked(plan))
+    expect losing_days(found) == Set.of(places.map(place => place.2)).size
+    expect losing_products(found) == Set.of(places.map(place => place.0)).size
+    starts = found.map(clash => clash.spans()[0].first)
+    expect starts == starts.sorted()
+  }
+}
+
+test "a card's receipt is the sale that loses most on each unit" {
+  for seed in 0..200 {
+    for clash in clashes(random_plan(seed), span(1, 8)) {
+      expect unit_margin(clash.worst()) == clash.losses.map(unit_margin).min()
+    }
+  }
+}
+
+// In twelfths of a centavo, since these baskets have from one to four units.
+fn unit_margin(loss: Loss) -> Int {
+  loss.sale.total * 12 / loss.sale.quantity - loss.product.cost * 12
+}
+
+test "a remedy takes its card away, and never makes a safe day lose money" {
+  for seed in 0..200 {
+    plan = random_plan(seed)
+    before = marked(plan)
+    for clash in clashes(plan, span(1, 8)) {
+      for proposed in [trimming(clash.culprits), keeping_apart(clash.culprits)] {
+        var chosen = copy proposed else continue
+        chosen.hand_over_on(march(seed % 8))
+        mended = chosen.applied(plan)
+        expect not clashes(mended, span(1, 8)).any(it => it.id == clash.id)
+        expect marked(mended).all(place => before.has(place))
+      }
+    }
+  }
+}
+
 // The rest of this file is a slow model, written from the rules, that shares no code with the till.
 fn model_allows(offers: [Offer]) -> Bool {
   offers.count(it => it.deal is :free_units(_) | :bundle(_)) <= 1
@@ -104,12 +163,7 @@ fn model_cheapest(list_price: Int, running: [Offer], quantity: Int) -> Int {
 test "prices and losses match those from trying every combination on every day" {
   set_time_limit(120s)
   for seed in 0..200 {
-    var rng = random.new(seed)
-    plan = Plan {
-      products: [product("soap", changes: [(4, 9190)]), product("talc")],
-      offers: List.filled_by(5, id => random_offer(edit rng, id)),
-    }
-
+    plan = random_plan(seed)
     losses = clashes(plan, span(1, 8)).flat_map(clash => clash.losses)
     for item in plan.products {
       for region in Region.all {
@@ -123,16 +177,20 @@ test "prices and losses match those from trying every combination on every day" 
   }
 }
 
-// It also checks the till's total for each basket.
+// It also checks the till's total for each basket, and that none beats the price in its lane.
 fn loses_in_model(plan: Plan, item: Product, region: Region, day: Int) -> Bool {
   list_price = if item.sku == "soap" and day >= march(4) { 9190 } else { 10_000 }
   running = plan.offers.filter(
     it => it.span.first <= day <= it.span.last and it.skus.has(item.sku) and it.regions.has(region)
   )
+  lowest = lowest_price(plan, item, [region], day).sale
+  lowest_anywhere = lowest_price(plan, item, Region.all, day).sale
   var loses = false
   for quantity in 1..=9 {
     total = model_cheapest(list_price, running, quantity)
     expect plan.shelf(item, region, day).sell(quantity).total == total
+    expect lowest.total * quantity <= total * lowest.quantity
+    expect lowest_anywhere.total * quantity <= total * lowest_anywhere.quantity
     loses = loses or total < 6000 * quantity
   }
 

@@ -13,6 +13,12 @@ expect pesos(123_450) == "$1,234.50"
 expect pesos(0) == "$0.00"
 expect pesos(-5) == "−$0.05"
 
+test "an amount that's written has every centavo" (centavos: i32) {
+  written = pesos(centavos)
+  digits = written.replace("−", "-").replace("$", "").replace(",", "").replace(".", "")
+  expect digits.to_int() == Int(centavos) and written.find('.') == written.size - 3
+}
+
 // The same without ".00", for an offer's headline.
 pub fn short_pesos(centavos: Int) -> Text {
   full = pesos(centavos)
