@@ -21,8 +21,9 @@ pub fn clashes(plan: Plan, period: Span) -> List<Clash> {
   claim every clash in result { clash.is_true(plan, period) }
 
   losses = plan_losses(plan, period)
+  spec all_losses = losses
   found = gathered(plan, losses)
-  proof cards_miss_nothing(found, losses, plan, period)
+  proof cards_miss_nothing(found, all_losses, plan, period)
   found
 }
 
@@ -49,23 +50,23 @@ pub spec fn Clash.blames_rightly(self, plan: Plan) -> Bool {
     })
 }
 
-fn gathered(plan: Plan, losses: [Loss]) -> List<Clash> {
+fn gathered(plan: Plan, take losses: List<Loss>) -> List<Clash> {
   proved require every loss in losses { loss.is_real(plan) }
-  claim every loss in losses { result.any(clash => clash.losses.has(loss)) }
+  claim every loss in old losses { result.any(clash => clash.losses.has(loss)) }
   claim every clash in result {
-    clash.losses.size > 0 and clash.losses.all(loss => losses.has(loss))
+    clash.losses.size > 0 and clash.losses.all(loss => (old losses).has(loss))
   }
 
   claim every clash in result { clash.blames_rightly(plan) }
 
   var found = Map<List<Text>, Clash>()
-  for i, loss in losses {
-    invariant every done in losses[..i] {
+  for i, loss in take losses {
+    invariant every done in (old losses)[..i] {
       any _, clash in found { clash.losses.has(done) }
     }
 
     invariant every _, clash in found {
-      clash.losses.size > 0 and clash.losses.all(it => losses.has(it))
+      clash.losses.size > 0 and clash.losses.all(it => (old losses).has(it))
     }
 
     invariant every id, clash in found {
