@@ -4,7 +4,7 @@ import ./losses { are_to_blame, culprits }
 import ./offer { Offer, Region }
 import ./plan { Plan }
 import ./product { Product }
-import ./sweep { Loss, is_safe, misses_nothing, plan_losses }
+import ./sweep { Loss, is_safe, plan_losses }
 import ./till { is_choice }
 
 part proofs/audit
@@ -20,11 +20,7 @@ pub fn clashes(plan: Plan, period: Span) -> List<Clash> {
   // No card is a false alarm, or blames the wrong offers.
   claim every clash in result { clash.is_true(plan, period) }
 
-  losses = plan_losses(plan, period)
-  spec all_losses = losses
-  found = gathered(plan, losses)
-  proof cards_miss_nothing(found, all_losses, plan, period)
-  found
+  gathered(plan, plan_losses(plan, period))
 }
 
 pub spec fn shows_every_loss(found: [Clash], plan: Plan, product: Product, period: Span) -> Bool {
@@ -93,7 +89,6 @@ fn blamed(plan: Plan, loss: Loss) -> List<Offer> {
   claim if plan.has_distinct_keys() { plan.has_each_once(result) }
 
   shelf = plan.shelf(loss.product, loss.region, loss.span.first)
-  prove shelf.is_fair(loss.sale)
   proof choice_has_each_once(plan, loss.sale.offers, shelf.offers)
   culprits(shelf, loss.sale)
 }

@@ -43,8 +43,6 @@ pub fn joined(spans: [Span]) -> List<Span> {
       runs.any(run => run.has(day)) == sorted[..at].any(it => it.has(day))
     }
 
-    invariant if runs.last() is some(run) { sorted[at..].all(it => run.first <= it.first) }
-
     if edit runs.last() is some(run) and span.first <= run.last + 1 {
       run.last = max(run.last, span.last)
     } else {

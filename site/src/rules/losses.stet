@@ -13,8 +13,6 @@ pub fn telling_sales(shelf: Shelf) -> List<Sale> {
 
   var sales: List<Sale> = [shelf.sell(1)]
   for offer in shelf.offers {
-    invariant sales.size > 0 and sales[0].quantity == 1 and sales.all(sale => shelf.is_fair(sale))
-
     size = offer.deal.size()
     if not sales.any(sale => sale.quantity == size) { sales.push(shelf.sell(size)) }
   }

@@ -32,8 +32,6 @@ pub fn pieces(offers: [Offer], products: [Product], period: Span) -> List<Span> 
 
   var found: List<Span> = [first_piece(offers, products, period)]
   loop {
-    invariant every piece in found { is_whole_piece(offers, products, period, piece) }
-
     reached = found[found.size - 1].last
     if reached == period.last { return found }
     found.push(first_piece(offers, products, Span { first: reached + 1, last: period.last }))

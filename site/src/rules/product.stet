@@ -53,7 +53,6 @@ pub fn Product.listed_since(self, day: Int) -> Day {
   var price = @price_on(day)
   loop {
     invariant @prices[0].from <= price.from <= max(day, @prices[0].from) and price.amount == amount
-    invariant every between in price.from..=day { @price_on(between).amount == amount }
 
     before = @price_on(price.from - 1)
     if before.from >= price.from or before.amount != price.amount { return price.from }

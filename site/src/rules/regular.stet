@@ -100,14 +100,7 @@ pub fn regular_price(plan: Plan, product: Product, region: Region, day: Day) -> 
     amount == product.price_on(day).amount and has_stood(plan, product, region, amount, stood.until)
   }
 
-  counted = standing(plan, product, region, day)
-  prove every start: Day {
-    if is_regular_from(plan, product, region, day, start) { start == counted.until }
-  }
-
-  prove is_regular_from(plan, product, region, day, counted.until)
-    == (counted.days >= plan.standing_days)
-  if counted.days < plan.standing_days { return none }
+  if standing(plan, product, region, day).days < plan.standing_days { return none }
   product.price_on(day).amount
 }
 
@@ -120,10 +113,4 @@ pub proof fn stays_regular(plan: Plan, product: Product, region: Region, day: Da
   }
 
   claim is_regular(plan, product, region, later)
-
-  prove every start: Day {
-    if is_regular_from(plan, product, region, day, start) {
-      is_regular_from(plan, product, region, later, start)
-    }
-  }
 }

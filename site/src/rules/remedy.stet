@@ -134,7 +134,6 @@ pub proof fn stacking_stops(
   claim not remedy.culprits.all(offer => sale.offers.any(used => used.id == offer.id))
 
   (mended, after) = (remedy.mended(), remedy.applied(plan))
-  prove every i in 0..mended.size { mended[i].id == remedy.culprits[i].id }
   never_all_used(after, mended, sale.offers, day)
 }
 

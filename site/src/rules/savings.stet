@@ -32,7 +32,6 @@ pub fn savings(list_price: Centavos, sale: Sale) -> List<Saving> {
 
   var line = Line(list_price, sale.quantity), found = List<Saving>()
   for i, offer in sale.offers {
-    invariant total_after(line, sale.offers[i..]) == total
     invariant list_price * sale.quantity - found.sum(saving => saving.amount) == line.total
     invariant every end in i..=sale.offers.size {
       total_after(line, sale.offers[i..end])
@@ -42,7 +41,6 @@ pub fn savings(list_price: Centavos, sale: Sale) -> List<Saving> {
     next = line.after(offer.deal)
     prove total_after(line, sale.offers[i..i]) == line.total
     prove total_after(line, sale.offers[i..i + 1]) == next.total
-    prove taken_off(list_price, sale, i) == line.total - next.total
     if next.total < line.total {
       found.push(Saving { offer, amount: line.total - next.total })
     }

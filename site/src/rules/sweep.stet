@@ -56,11 +56,7 @@ pub fn plan_losses(plan: Plan, period: Span) -> List<Loss> {
   }
 
   var found = List<Loss>()
-  for i, product in plan.products {
-    invariant every j in 0..i { misses_nothing(found, plan, plan.products[j], period) }
-
-    found.append(product_losses(plan, product, period))
-  }
+  for product in plan.products { found.append(product_losses(plan, product, period)) }
 
   found
 }

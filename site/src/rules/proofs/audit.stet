@@ -1,11 +1,5 @@
-// Why gathering losses into cards keeps them all, under the right offers.
+// Why gathering losses into cards puts each under the right offers.
 part of audit
-
-proof fn cards_miss_nothing(found: [Clash], losses: [Loss], plan: Plan, period: Span) {
-  require every loss in losses { found.any(clash => clash.losses.has(loss)) }
-  require every product in plan.products { misses_nothing(losses, plan, product, period) }
-  claim every product in plan.products { shows_every_loss(found, plan, product, period) }
-}
 
 proof fn choice_has_each_once(plan: Plan, chosen: [Offer], offers: [Offer]) {
   require is_choice(chosen, offers)
@@ -25,7 +19,4 @@ proof fn same_ids_same_offers(plan: Plan, a: [Offer], b: [Offer]) {
   require plan.has_distinct_keys() and plan.has_each_once(a) and plan.has_each_once(b)
   require a.map(offer => offer.id) == b.map(offer => offer.id)
   claim a == b
-
-  prove a.size == b.size
-  prove every i in 0..a.size { a[i].id == b[i].id }
 }

@@ -20,6 +20,7 @@ proof fn first_days_tell(
       }
     }
   } by {
+    // The offer itself keeps the promotion going, and a span has one list price.
     stays_regular(plan, product, region, span.first, day)
   }
 }

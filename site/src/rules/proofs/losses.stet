@@ -31,6 +31,8 @@ proof fn any_basket_covers(line: Line, cost: Centavos, offers: [Offer]) {
 
   if offers.first() is some(first) {
     next = line.after(first.deal)
+
+    // The units that are left over cover their cost, since a single one does.
     first_deal_covers(line.unit, cost, 1, offers)
     groups_and_singles(first.deal, next.unit, cost, line.quantity)
     prove every offer in offers[1..] {

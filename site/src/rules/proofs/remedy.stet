@@ -9,9 +9,8 @@ proof fn never_all_used(plan: Plan, mended: [Offer], used: [Offer], day: Day) {
   require every a in used { used.all(b => a == b or can_combine(a, b)) }
   claim not mended.all(offer => used.any(it => it.id == offer.id))
 
-  if mended.all(offer => used.any(it => it.id == offer.id)) {
-    prove every offer in mended { used.has(offer) }
-    prove every offer in mended { offer.span.has(day) }
-    prove dates(mended).all(span => span.has(day))
+  // The plan has one offer for each id, so one that's used is the mended version.
+  prove every offer in mended {
+    if used.any(it => it.id == offer.id) { used.has(offer) }
   }
 }

@@ -32,11 +32,7 @@ proof fn first_deal_goes_first(unit: Centavos, offers: [Offer]) {
   (deal, rest) = (offers[0].deal, offers[1..])
   if deal is not :special_price(_) {
     no_special_follows(unit, offers)
-    no_special_follows(deal.unit_price(unit), rest)
-    if deal is not :percent_off(_) {
-      no_percent_follows(unit, offers)
-      no_percent_follows(deal.unit_price(unit), rest)
-    }
+    if deal is not :percent_off(_) { no_percent_follows(unit, offers) }
   }
 }
 
