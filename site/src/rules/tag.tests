@@ -22,3 +22,11 @@ test "a special price that's no lower than the list price isn't shown as an offe
   tag = tag_with([with_antes(offer("same", :special_price(10_000)))], 1)
   expect not tag.is_offer and tag.regular_total is none
 }
+
+test "of two offers that tie, the earlier kind is used, and then the first in the plan" {
+  loud = with_antes(exclusive("loud", :percent_off(10)))
+  (twin, coupon) = (offer("twin", :percent_off(10)), offer("coupon", :pesos_off(1000)))
+  expect tag_with([coupon, loud], 1).regular_total == 10_000
+  expect tag_with([loud, twin], 1).regular_total == 10_000
+  expect tag_with([twin, loud], 1).regular_total is none
+}
