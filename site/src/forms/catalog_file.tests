@@ -15,3 +15,10 @@ test "a row replaces the price that starts on its day, and no other" {
   expect with_catalog(Plan { products: [known] }, "{header}\n{rows}").products
     == [product("SOAP", changes: [(5, 12_000), (10, 9000), (20, 12_000)])]
 }
+
+test "a price that comes back is kept, even if its file comes before the cut's" {
+  (cut, back) = ("SOAP,SOAP,toiletries,60,80,2027-03-05", "SOAP,SOAP,toiletries,60,100,2027-03-20")
+  plan = with_catalog(Plan { products: [product("SOAP")] }, "{header}\n{back}")
+  expect with_catalog(plan, "{header}\n{cut}").products
+    == [product("SOAP", changes: [(5, 8000), (20, 10_000)])]
+}

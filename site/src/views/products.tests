@@ -52,3 +52,14 @@ test "deleting a product deletes only the offers that have no other" {
   tab.click("Calendar")
   expect tab.count(css(".bar")) == 6 and verdict_of(tab) == "2 products sell below cost on 3 days"
 }
+
+test "a price that's entered again is kept, though it isn't listed as a change" {
+  tab = open_tab("/")
+  for step in ["Products", "Pasta dental", "Add a price change"] { tab.click(step) }
+  tab.type("Price 2", "42.50")
+  tab.type("Start of price 2", "2027-03-20")
+  tab.click("Save product")
+  expect tab.texts(css("tbody tr:nth-child(6) > *")).last() == ""
+  tab.click("Pasta dental")
+  expect tab.count(css(".price-entry")) == 2 and tab.value("Start of price 2") == "2027-03-20"
+}
