@@ -47,6 +47,15 @@ pub fn ProductForm.read(self, taken: [Text]) -> Product {
 }
 
 fn ProductForm.read_prices(self) -> List<ListPrice> {
+  // Every price that's entered is kept, with its own day, and no other is made up.
+  claim if succeeds {
+    result.size == @prices.size and every entry in @prices {
+      result.any(
+        it => entry.from?.day_number() == Int(it.from) and entry.amount?.units == Int(it.amount)
+      )
+    }
+  }
+
   var prices = @prices.map(entry => ListPrice {
     from: read_day(entry.from, "the day that each price starts"),
     amount: read_amount(entry.amount, "each list price"),
