@@ -22,12 +22,8 @@ pub fn with_catalog(take plan: Plan, text: Str) -> Plan {
     fail Mistake { message: "There are no products in that file." }
   }
 
-  // A product keeps one form for all its rows. Reading a form drops a price that repeats the one
-  // before, and a later row may come between the two.
-  var forms = Map<Text, ProductForm>()
   for row in rows {
-    sku = row.sku.trim().upper_ascii()
-    edit form = forms.get_or_insert(sku, form_for(plan, sku))
+    var form = form_for(plan, row.sku.trim().upper_ascii())
     fill_in(edit form, row)
     product = form.read([]) catch mistake {
       fail Mistake { message: "{row.sku} {row.name}: {mistake.message}" }

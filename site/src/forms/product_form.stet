@@ -66,11 +66,5 @@ fn ProductForm.read_prices(self) -> List<ListPrice> {
     fail Mistake { message: "Two prices can't start on the same day." }
   }
 
-  // A price that's entered again hasn't changed, and so goes on standing.
-  var changes = List<ListPrice>()
-  for price in prices {
-    if changes.last()?.amount != price.amount { changes.push(price) }
-  }
-
-  changes
+  prices
 }

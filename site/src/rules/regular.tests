@@ -37,7 +37,6 @@ test "offers with no gap between them are one promotion" {
 
 test "no price is regular before its history begins" { expect regular_on(-400, []) is none }
 
-// The form drops such a price, but a colleague's file may have one.
 test "a price that's listed again goes on standing" {
   expect regular_on(20, [sale], soap: product("soap", changes: [(15, 10_000)])) == 10_000
   expect regular_on(23, [sale], soap: product("soap", changes: [(22, 10_000)])) == 10_000

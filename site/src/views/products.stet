@@ -15,13 +15,14 @@ data ProductRow { name: Text, sku: Text, category: Text, cost: Pesos, price: Pes
 pub ProductRow is fields.Fields
 
 fn row_for(product: Product, today: Day) -> ProductRow {
-  next = product.prices[1..].first_where(price => price.from > today)
+  amount = product.price_on(today).amount
+  next = product.prices.first_where(price => price.from > today and price.amount != amount)
   ProductRow {
     name: product.name,
     sku: product.sku,
     category: product.category.label,
     cost: Pesos.units(product.cost),
-    price: Pesos.units(product.price_on(today).amount),
+    price: Pesos.units(amount),
     next: next.map(price => "{pesos(price.amount)} from {day_text(price.from)}") else "",
   }
 }
