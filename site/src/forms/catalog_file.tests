@@ -22,3 +22,19 @@ test "a price that comes back is kept, even if its file comes before the cut's" 
   expect with_catalog(plan, "{header}\n{cut}").products
     == [product("SOAP", changes: [(5, 8000), (20, 10_000)])]
 }
+
+test "a product's cost and name come from its newest row, even if that's first" {
+  rows = "SOAP,New,toiletries,80,110,2027-02-01\nSOAP,Old,toiletries,50,100,2026-06-01"
+  soap = with_catalog(Plan {}, "{header}\n{rows}").products[0]
+  expect (soap.name, soap.cost) == ("New", 8000)
+}
+
+test "two rows that disagree about one day are refused, and an exact repeat isn't" {
+  (soap, talc) = ("B1,Soap,baby,80,110,2027-02-01", "B1,Talc,baby,5,10,2027-02-01")
+  expect with_catalog(Plan {}, "{header}\n{soap}\n{talc}") fails Mistake {
+    message: "B1 has two different rows for 2027-02-01.",
+  }
+
+  expect with_catalog(Plan {}, "{header}\n{soap}\n{soap}")
+    == with_catalog(Plan {}, "{header}\n{soap}")
+}
