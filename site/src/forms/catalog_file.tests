@@ -1,4 +1,6 @@
+import random
 import ../rules/fixtures { product }
+import ../rules/product as products { Product }
 
 const header = "sku,name,category,cost,price,since"
 
@@ -37,4 +39,31 @@ test "two rows that disagree about one day are refused, and an exact repeat isn'
 
   expect with_catalog(Plan {}, "{header}\n{soap}\n{soap}")
     == with_catalog(Plan {}, "{header}\n{soap}")
+}
+
+// There are few choices, so that rows often share a product, a day or a price.
+fn random_row(edit rng: random.Rng) -> Text {
+  (sku, category) = (["SOAP", "soap", "TALC"][rng.below(3)], Category.all[rng.below(2)].name)
+  amounts = "{50 + rng.below(2)},{100 + rng.below(2)}"
+  "{sku},Name {rng.below(2)},{category},{amounts},2027-03-0{1 + rng.below(6)}"
+}
+
+fn imported(rows: [Text]) -> List<Product>? {
+  known = Plan { products: [product("SOAP", changes: [(3, 8000)])] }
+  plan = with_catalog(known, "{header}\n{rows.join("\n")}") catch _ { return none }
+  plan.products
+}
+
+test "the order of a file's rows makes no difference" {
+  var accepted = 0
+  for seed in 0..500 {
+    var rng = random.new(seed)
+    var rows = List.filled_by(4, _ => random_row(edit rng))
+    before = imported(rows)
+    rng.shuffle(edit rows)
+    expect imported(rows) == before
+    if before is not none { accepted += 1 }
+  }
+
+  expect accepted > 200
 }
