@@ -2,7 +2,7 @@
 import csv
 import time { Date }
 import ../rules/plan { Plan }
-import ../rules/product { Category }
+import ../rules/product { Category, Product }
 import ./entry { Mistake, Pesos }
 import ./product_form { ProductForm }
 
@@ -22,27 +22,39 @@ pub fn with_catalog(take plan: Plan, text: Str) -> Plan {
     fail Mistake { message: "There are no products in that file." }
   }
 
+  var by_sku = Map<Text, List<Row>>()
   for row in rows {
-    var form = form_for(plan, row.sku.trim().upper_ascii())
-    fill_in(edit form, row)
-    product = form.read([]) catch mistake {
-      fail Mistake { message: "{row.sku} {row.name}: {mistake.message}" }
-    }
+    sku = row.sku.trim().upper_ascii()
+    by_sku.get_or_insert(sku, []).push(Row { ..row, sku })
+  }
 
-    plan.put_product(product)
+  // Each row gives a list price, and the newest also gives the name, the category and the cost.
+  for sku, own in by_sku {
+    for row in own.sorted_by(it => it.since) {
+      if own.any(other => other.since == row.since and other != row) {
+        fail Mistake { message: "{sku} has two different rows for {row.since}." }
+      }
+
+      plan.put_product(with_row(plan.product(sku), row))
+    }
   }
 
   plan
 }
 
-fn form_for(plan: Plan, sku: Str) -> ProductForm {
-  if plan.product(sku) is some(known) { ProductForm.of(known) } else { ProductForm { sku } }
-}
+fn with_row(known: Product?, row: Row) -> Product {
+  var form = if known is some(product) {
+    ProductForm.of(product)
+  } else {
+    ProductForm { sku: row.sku }
+  }
 
-fn fill_in(edit form: ProductForm, row: Row) {
   form.name = row.name
   form.category = row.category
   form.cost = row.cost
   form.prices.retain(entry => entry.from != row.since)
   form.add_price(from: row.since, amount: row.price)
+  form.read([]) catch mistake {
+    fail Mistake { message: "{row.sku} {row.name}: {mistake.message}" }
+  }
 }

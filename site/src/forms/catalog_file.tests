@@ -1,6 +1,5 @@
 import random
 import ../rules/fixtures { product }
-import ../rules/product as products { Product }
 
 const header = "sku,name,category,cost,price,since"
 
