@@ -66,3 +66,17 @@ test "the order of a file's rows makes no difference" {
 
   expect accepted > 200
 }
+
+test "a row finds its product, however either spells the SKU" {
+  known = product(each("PAÑAL", "PAñAL", "pañal"))
+  sku = each("PAÑAL", "pañal", "PAN\u{303}AL", "PAÑAL\u{a0}")
+  row = "{sku},{known.name},toiletries,90,80,2027-03-05"
+  expect with_catalog(Plan { products: [known] }, "{header}\n{row}").products
+    == [Product { ..product(known.sku, changes: [(5, 8000)]), cost: 9000 }]
+}
+
+test "a new SKU is spelled one way, and its accents count" {
+  rows = ["pan\u{303}al\u{a0}", "PAÑAL", "panal"].map(sku => "{sku},Pañal,baby,60,80,2027-03-05")
+  expect with_catalog(Plan {}, "{header}\n{rows.join("\n")}").products.map(it => it.sku)
+    == ["PAÑAL", "PANAL"]
+}

@@ -1,5 +1,7 @@
 import test_tabs { css, open_tab }
-import ./helpers { verdict_of }
+import ../rules/fixtures { product }
+import ../rules/plan { Plan }
+import ./helpers { open_plan, verdict_of }
 
 with test_tabs
 
@@ -62,4 +64,17 @@ test "a price that's entered again is kept, though it isn't listed as a change" 
   expect tab.texts(css("tbody tr:nth-child(6) > *")).last() == ""
   tab.click("Pasta dental")
   expect tab.count(css(".price-entry")) == 2 and tab.value("Start of price 2") == "2027-03-20"
+}
+
+test "a SKU can't be taken again in other capitals, but twins that were saved can still be edited" {
+  tab = open_plan(Plan { products: [product("PAñAL"), product("PAÑAL"), product("NIÑO")] })
+  for step in ["Products", "Add a product"] { tab.click(step) }
+  tab.type("Name", "Talco")
+  tab.type("SKU code", "niño")
+  tab.click("Save product")
+  expect tab.is_visible("Another product has the SKU NIÑO.")
+  for step in ["Cancel", "PAñAL"] { tab.click(step) }
+  tab.type("Name", "Viejo")
+  tab.click("Save product")
+  expect tab.texts(css("tbody tr:nth-child(1) > *"))[..2] == ["Viejo", "PAñAL"]
 }
