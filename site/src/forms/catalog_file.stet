@@ -4,7 +4,7 @@ import time { Date }
 import ../rules/plan { Plan }
 import ../rules/product { Category, Product }
 import ./entry { Mistake, Pesos }
-import ./product_form { ProductForm }
+import ./product_form { ProductForm, usual_spelling }
 
 pub const example_catalog =
   "sku,name,category,cost,price,since\nB200,Talco,baby,20.00,35.50,2026-06-01"
@@ -22,9 +22,11 @@ pub fn with_catalog(take plan: Plan, text: Str) -> Plan {
     fail Mistake { message: "There are no products in that file." }
   }
 
+  known = Map.of(plan.products, product => (usual_spelling(product.sku), product.sku))
   var by_sku = Map<Text, List<Row>>()
   for row in rows {
-    sku = row.sku.trim().upper_ascii()
+    usual = usual_spelling(row.sku)
+    sku = plan.product(usual)?.sku else known.get(usual) else usual
     by_sku.get_or_insert(sku, []).push(Row { ..row, sku })
   }
 
@@ -54,7 +56,10 @@ fn with_row(known: Product?, row: Row) -> Product {
   form.cost = row.cost
   form.prices.retain(entry => entry.from != row.since)
   form.add_price(from: row.since, amount: row.price)
-  form.read([]) catch mistake {
+  product = form.read([]) catch mistake {
     fail Mistake { message: "{row.sku} {row.name}: {mistake.message}" }
   }
+
+  // Offers refer to a product by its SKU, so a known one keeps its spelling.
+  Product { ..product, sku: row.sku }
 }

@@ -1,5 +1,6 @@
 // A product as it's being filled in.
 import time { Date }
+import unicode
 import ../rules/days { Day, date_of }
 import ../rules/product { Category, ListPrice, Product, is_history }
 import ./entry { Mistake, Pesos, read_amount, read_day }
@@ -33,12 +34,15 @@ pub fn ProductForm.add_price(edit self, from: Date? = none, amount: Pesos? = non
   @prices.push(PriceEntry { id: (@prices.last()?.id else 0) + 1, from, amount })
 }
 
-// `taken` has the SKUs of the other products.
+// SKUs that come out the same name one product. A plan that was saved may spell one another way.
+pub fn usual_spelling(sku: Str) -> Text { unicode.nfc(unicode.upper(unicode.trim(sku))) }
+
+// `taken` has the SKUs that it can't have.
 pub fn ProductForm.read(self, taken: [Text]) -> Product {
-  sku = @sku.trim().upper_ascii()
+  sku = usual_spelling(@sku)
   if @name.is_blank() { fail Mistake { message: "Give the product a name." } }
   if sku.is_empty() { fail Mistake { message: "Give the product a SKU." } }
-  if taken.has(sku) {
+  if taken.any(other => usual_spelling(other) == sku) {
     fail Mistake { message: "Another product has the SKU {sku}." }
   }
 

@@ -15,7 +15,7 @@ pub view ProductEditor(opened: Product?, on.close) {
   live has_changes = @draft != ProductForm(opened, viewing.today)
 
   fn save() {
-    taken = saved.plan.products.map(it => it.sku).filter(sku => sku != opened?.sku)
+    taken: List<Text> = if opened is none { saved.plan.products.map(it => it.sku) } else { [] }
     product = @draft.read(taken) catch problem {
       @mistake = problem.message
       return
