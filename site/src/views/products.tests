@@ -78,3 +78,15 @@ test "a SKU can't be taken again in other capitals, but twins that were saved ca
   tab.click("Save product")
   expect tab.texts(css("tbody tr:nth-child(1) > *"))[..2] == ["Viejo", "PAñAL"]
 }
+
+test "a product's form says when saving it would undo another tab's change" {
+  (tab, other) = (open_tab("/"), open_tab("/"))
+  for step in ["Products", "Pasta dental"] {
+    tab.click(step)
+    other.click(step)
+  }
+
+  other.type("Our cost, in pesos", "40")
+  other.click("Save product")
+  expect tab.is_visible("Another tab has changed this product. Saving replaces its change.")
+}
