@@ -62,6 +62,11 @@ pub view ProductEditor(opened: Product?, on.close) {
       </div>
       <PriceEntries draft={edit @draft}/>
       <div class="editor-foot">
+        if opened is some(product) and saved.plan.product(product.sku) != product {
+          <p class="alert warning">
+            "Another tab has changed this product. Saving replaces its change."
+          </p>
+        }
         if @mistake is some(message) { <p class="alert danger" role="alert">{message}</p> }
         <div class="row">
           if opened is some(product) {
