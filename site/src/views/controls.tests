@@ -52,3 +52,12 @@ test "a form warns just if another tab has changed or deleted what it has open" 
     expect tab.has_text(css("dialog.editor"), "Another tab has changed this") == is_outdated
   }
 }
+
+test "the browser asks before a reload just if a form has something unsaved" {
+  tab = tab_editing(each(Edited.an_offer, Edited.a_product))
+  ending = each("untouched", "typed", "saved")
+  if ending != "untouched" { tab.type("Name", "Otro") }
+  if ending == "saved" { tab.press("enter") }
+  tab.reload()
+  expect tab.browser_messages().has("Leave site?") == (ending == "typed")
+}
