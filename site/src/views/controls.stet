@@ -1,4 +1,5 @@
 // Small parts that the forms share.
+import router
 import text_search
 import uploads
 import widgets/combobox { Option }
@@ -33,9 +34,28 @@ pub view Picker(id: HtmlName, label: Str, options: [Option], edit values: List<T
   </div>
 }
 
-pub fn may_discard(has_changes: Bool) -> Bool {
+// A form's dialog, which asks before Escape or leaving the page throws away what was entered.
+pub view EditorDialog(title: Str, has_changes: Bool, children: view(), on.close) {
+  task ask_before_leaving {
+    run while has_changes
+
+    await router.ask_before_leaving(discard_question)
+  }
+
+  <dialog.AlertDialog
+    class="editor"
+    aria-label={title}
+    on.close={if await may_discard(has_changes) { await on.close() }}
+  >
+    children()
+  </dialog.AlertDialog>
+}
+
+const discard_question = "Discard your changes?"
+
+fn may_discard(has_changes: Bool) -> Bool {
   if not has_changes { return true }
-  await dialog.confirm("Discard your changes?", accept: "Discard", decline: "Keep editing")
+  await dialog.confirm(discard_question, accept: "Discard", decline: "Keep editing")
 }
 
 pub view FileDrop(accept: Str, prompt: Str, on.file: File) {

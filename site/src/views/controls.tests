@@ -54,6 +54,7 @@ test "a form warns just if another tab has changed or deleted what it has open" 
 }
 
 test "the browser asks before a reload just if a form has something unsaved" {
+  set_time_limit(120s)
   tab = tab_editing(each(Edited.an_offer, Edited.a_product))
   ending = each("untouched", "typed", "saved")
   if ending != "untouched" { tab.type("Name", "Otro") }

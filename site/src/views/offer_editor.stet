@@ -1,13 +1,12 @@
 // The form for an offer, which says what the offer would run into before it's saved.
 import widgets/combobox { Option }
-import widgets/dialog
 import ../forms/offer_form { DealForm, OfferForm, Style }
 import ../rules/deal { Kind }
 import ../rules/offer { Offer, Region }
 import ../rules/product { Category }
 import ../state/editing
 import ../state/saved
-import ./controls { Picker, Tick, may_discard }
+import ./controls { EditorDialog, Picker, Tick }
 import ./forecast { Forecast }
 import ./words { listed }
 
@@ -26,11 +25,7 @@ pub view OfferEditor(opened: Offer) {
     editing.save(offer)
   }
 
-  <dialog.AlertDialog
-    class="editor"
-    aria-label={@title}
-    on.close={if await may_discard(@draft != OfferForm(opened)) { editing.close() }}
-  >
+  <EditorDialog title={@title} has_changes={@draft != OfferForm(opened)} on.close={editing.close()}>
     <form on.submit={save()}>
       <h2>{@title}</h2>
       <div class="fields">
@@ -64,7 +59,7 @@ pub view OfferEditor(opened: Offer) {
         </div>
       </div>
     </form>
-  </dialog.AlertDialog>
+  </EditorDialog>
 }
 
 view DealFields(edit deal: DealForm) {

@@ -5,7 +5,7 @@ import ../forms/product_form { ProductForm }
 import ../rules/product { Category, Product }
 import ../state/saved
 import ../state/viewing
-import ./controls { may_discard }
+import ./controls { EditorDialog }
 import ./words { listed }
 
 pub view ProductEditor(opened: Product?, on.close) {
@@ -42,11 +42,7 @@ pub view ProductEditor(opened: Product?, on.close) {
     }
   }
 
-  <dialog.AlertDialog
-    class="editor"
-    aria-label={@title}
-    on.close={if await may_discard(@has_changes) { await on.close() }}
-  >
+  <EditorDialog title={@title} has_changes={@has_changes} on.close={on.close()}>
     <form on.submit={save()}>
       <h2>{@title}</h2>
       <div class="fields">
@@ -77,7 +73,7 @@ pub view ProductEditor(opened: Product?, on.close) {
         </div>
       </div>
     </form>
-  </dialog.AlertDialog>
+  </EditorDialog>
 }
 
 view PriceEntries(edit draft: ProductForm) {
