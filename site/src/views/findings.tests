@@ -1,5 +1,5 @@
 import test_tabs { css, open_tab }
-import ../rules/fixtures { offer, product }
+import ../rules/fixtures { offer, product, with_antes }
 import ../rules/plan { Plan }
 import ./helpers { open_plan }
 
@@ -61,4 +61,15 @@ test "an offer that's named can be opened from its card" {
   tab = open_tab("/")
   tab.click(css(".early button"))
   expect tab.value("Name") == "Adiós caspa"
+}
+
+test "a price that starts in another year isn't taken for this year's" {
+  soap = product("soap", changes: [(370, 5000)])
+  sale = with_antes(offer("A", :percent_off(5), first: 372, last: 375))
+  tab = open_plan(Plan { products: [soap], offers: [sale] })
+  expect tab.texts(css(".clash h3")) == ["List price under cost, from 4 Mar 2028 on"]
+  expect tab.texts(css(".early .reach"))
+    == ["soap: $50.00 stands for only 2 of 14 days, as it starts on 4 Mar 2028. All regions."]
+  tab.click("Products")
+  expect tab.texts(css("tbody tr > *")).last() == "$50.00 from 4 Mar 2028"
 }
