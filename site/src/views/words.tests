@@ -9,3 +9,11 @@ expect dated(span(369, 370), march(1)) == "3–4 Mar 2028"
 
 expect listed([]) == "" and listed(["a"]) == "a" and listed(["a", "b", "c"]) == "a, b and c"
 expect listed(["a", "b", "c", "d"], most: 2) == "a, b and 2 more"
+
+test "no span reads like the same days of another year" (a: Day, b: Day, today: Day) {
+  // A list price runs to the end of the calendar, which a drawn day seldom is.
+  days = Span { first: min(a, b), last: each(min(a, b), max(a, b), last_day) }
+  year = date_of(days.first).year
+  expect span_with_year(days).contains("{year}")
+  expect dated(days, today).contains("{year}") or year == date_of(today).year
+}
