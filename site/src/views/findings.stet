@@ -10,7 +10,7 @@ import ../state/shown
 import ../state/viewing
 import ./receipt { Receipt }
 import ./remedies { RemedyButtons }
-import ./words { dated, day_text, days_text, listed, regions_text }
+import ./words { dated, dated_day, days_text, listed, regions_text }
 
 pub view Findings() {
   <p class="verdict" class.losing={not shown.clashes.is_empty()} role="status">
@@ -84,8 +84,8 @@ view EarlyCard(early: EarlyOffer) {
 fn reason(tag: EarlyTag) -> Text {
   price = tag.product.price_on(tag.day)
   since = match tag.standing.after {
-    some(offer) => "{offer.name} ends on {day_text(offer.span.last)}"
-    none => "it starts on {day_text(tag.product.listed_since(tag.day))}"
+    some(offer) => "{offer.name} ends on {dated_day(offer.span.last, viewing.today)}"
+    none => "it starts on {dated_day(tag.product.listed_since(tag.day), viewing.today)}"
   }
 
   stood = "{tag.standing.days} of {days_text(shown.plan.standing_days)}"

@@ -9,7 +9,7 @@ import ../state/saved
 import ../state/viewing
 import ./catalog_import { CatalogImport }
 import ./product_editor { ProductEditor }
-import ./words { day_text }
+import ./words { dated_day }
 
 data ProductRow { name: Text, sku: Text, category: Text, cost: Pesos, price: Pesos, next: Text }
 pub ProductRow is fields.Fields
@@ -23,7 +23,7 @@ fn row_for(product: Product, today: Day) -> ProductRow {
     category: product.category.label,
     cost: Pesos.units(product.cost),
     price: Pesos.units(amount),
-    next: next.map(price => "{pesos(price.amount)} from {day_text(price.from)}") else "",
+    next: next.map(price => "{pesos(price.amount)} from {dated_day(price.from, today)}") else "",
   }
 }
 

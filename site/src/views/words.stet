@@ -27,8 +27,9 @@ pub fn span_text(span: Span) -> Text {
 }
 
 pub fn span_with_year(span: Span) -> Text {
-  year = date_of(span.last).year
-  if date_of(span.first).year == year { "{span_text(span)} {year}" } else { span_text(span) }
+  year = date_of(span.first).year
+  if span.last == last_day and span.size() > 1 { return "from {day_text(span.first)} {year} on" }
+  if date_of(span.last).year == year { "{span_text(span)} {year}" } else { span_text(span) }
 }
 
 // The year is left out only if the span starts in this one.
@@ -39,6 +40,8 @@ pub fn dated(span: Span, today: Day) -> Text {
     span_with_year(span)
   }
 }
+
+pub fn dated_day(day: Day, today: Day) -> Text { dated(Span { first: day, last: day }, today) }
 
 // A list that's longer than `most` ends with a count of the rest.
 pub fn listed(items: [Text], most: Size = 99) -> Text {
