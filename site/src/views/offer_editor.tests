@@ -126,3 +126,17 @@ test "an offer can refuse another by name, and the other's form says so" {
   tab.click("Maratón de pañales, 3×2, 3–17 Mar")
   expect tab.is_visible("Quincena del bebé won't combine with it.")
 }
+
+test "an offer's form warns if it would cost a colleague's offer its regular price" {
+  tab = open_tab("/")
+  tab.click("New offer")
+  tab.type("Name", "Un poco")
+  tab.type("Percent", "1")
+  tab.click("Add all Baby")
+  expect check(tab) == [
+    "None of its sales is below cost.",
+    "It would then be too soon for Quincena del bebé to say “Antes”.",
+  ]
+  tab.type("Last day", "2027-03-14")
+  expect check(tab) == ["None of its sales is below cost."]
+}
