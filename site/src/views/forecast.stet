@@ -1,13 +1,16 @@
 // What an offer would run into, if it were saved as it is.
 import ../rules/audit { Clash, clashes }
-import ../rules/early { early_offers }
+import ../rules/early { early_offers, newly_early }
 import ../rules/offer { Offer }
 import ../state/saved
-import ./words { days_text, listed, span_text }
+import ../state/shown
+import ./words { days_text, listed, lost_antes_text, span_text }
 
 pub view Forecast(offer: Offer) {
   live plan = saved.plan.with_offers([offer])
   live found = clashes(@plan, offer.span).filter_map(clash => clash.within(offer))
+  live others_early = early_offers(@plan, shown.checked).filter(it => it.offer.id != offer.id)
+  live harmed = newly_early(shown.early_offers, @others_early)
 
   for clash in @found {
     products = listed(clash.product_names(), most: 2)
@@ -22,6 +25,7 @@ pub view Forecast(offer: Offer) {
       "Some tags can't say “Antes”, as the price won't have stood for {days_text(@plan.standing_days)}."
     </p>
   }
+  if not @harmed.is_empty() { <p class="alert warning">{lost_antes_text(@harmed)}</p> }
 }
 
 fn share_of_blame(clash: Clash, offer: Offer) -> Text {

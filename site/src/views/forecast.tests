@@ -11,7 +11,7 @@ with test_tabs
 // Any two of the offers lose money together.
 fn random_plan(edit rng: random.Rng) -> Plan {
   offers = ["Mine", "Ana's", "Beto's"].map(name => {
-    first = 1 + rng.below(35)
+    first = 1 + rng.below(22)
     with_antes(offer(name, :percent_off(25), first: first, last: first + rng.below(5)))
   })
 
@@ -27,7 +27,7 @@ test "each colleague's offer that's newly flagged after a save was named in the 
     flags = ["strong:has(.blamed)", "strong:has(.too-soon)"]
     before = flags.map(flag => tab.texts(css(flag)))
     tab.press_in(css("#lane-Mine button"), "enter")
-    first = 1 + rng.below(35)
+    first = 1 + rng.below(22)
     tab.type("First day", "{date_of(march(first))}")
     tab.type("Last day", "{date_of(march(first + rng.below(5)))}")
     warnings = [".check .danger", ".check .warning"].map(it => tab.texts(css(it)).join(" "))

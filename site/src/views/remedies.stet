@@ -9,7 +9,7 @@ import ../state/saved
 import ../state/shown
 import ../state/viewing
 import ./findings { verdict }
-import ./words { days_text, listed, span_text }
+import ./words { days_text, lost_antes_text, span_text }
 
 pub view RemedyButtons(clash: Clash) {
   fn show(remedy: Remedy) {
@@ -91,9 +91,7 @@ view Outcome() {
     <dt>"After"</dt><dd>{verdict(shown.clashes)}</dd>
   </dl>
   if not @harmed.is_empty() {
-    <p class="caution">
-      "It would then be too soon for {listed(@harmed.map(it => it.offer.name))} to say “Antes”."
-    </p>
+    <p class="caution">{lost_antes_text(@harmed)}</p>
   }
   if preview.changes.any(change => change.rewrites_past(viewing.today)) {
     <p class="caution">"Some of the days that this takes away have already passed."</p>

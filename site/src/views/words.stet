@@ -1,5 +1,6 @@
 // Dates and lists, as the page writes them.
 import ../rules/days { Day, Span, date_of, last_day }
+import ../rules/early { EarlyOffer }
 import ../rules/offer { Region }
 
 const months: List<Text> = [
@@ -56,4 +57,8 @@ pub fn listed(items: [Text], most: Size = 99) -> Text {
 pub fn regions_text(regions: [Region]) -> Text {
   named = Region.all.filter(region => regions.has(region))
   if named.size == Region.all.size { "All regions" } else { listed(named.map(it => "{it.label}")) }
+}
+
+pub fn lost_antes_text(harmed: [EarlyOffer]) -> Text {
+  "It would then be too soon for {listed(harmed.map(it => it.offer.name))} to say “Antes”."
 }
