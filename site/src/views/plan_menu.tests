@@ -79,3 +79,12 @@ test "a saved plan that can't be read isn't passed off as the sample" {
   expect tab.texts(css("main > .alert"))
     == ["The saved plan couldn't be read, so this is the sample."]
 }
+
+test "starting over keeps the team's number of days" {
+  tab = open_plan(Plan { products: [product("soap")], standing_days: 30 })
+  for step in ["Plan", each("Start an empty plan…", "Load the sample…"), "Replace", "Rules"] {
+    tab.click(step)
+  }
+
+  expect tab.value("Days that it has to stand") == "30"
+}
