@@ -47,7 +47,7 @@ action start_over(fresh: Plan) {
     accept: "Replace",
     is_destructive: true,
   ) {
-    saved.change(plan => plan = copy fresh)
+    saved.change(plan => plan = Plan { ..fresh, standing_days: plan.standing_days })
   }
 }
 
