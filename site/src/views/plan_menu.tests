@@ -1,5 +1,5 @@
 import json
-import test_tabs { BrowserTab, css, open_tab }
+import test_tabs { BrowserTab, css, open_tab, role }
 import ../rules/fixtures { offer, product }
 import ./helpers { open_plan, verdict_of }
 
@@ -40,6 +40,17 @@ test "an older copy doesn't undo a trim, unless it's asked to" {
   tab.click("Also take their version of Maratón de pañales")
   tab.click("Add to my plan")
   expect verdict_of(tab) == "3 products sell below cost on 7 days"
+}
+
+test "when we've each changed our own offer, I can take their change and keep mine" {
+  (a, b) = (offer("A", :percent_off(10)), offer("B", :percent_off(10)))
+  tab = open_plan(Plan { products: [product("soap")], offers: [offer("A", :percent_off(30)), b] })
+  theirs = Plan { products: [product("soap")], offers: [a, offer("B", :percent_off(25))] }
+  bring(tab, json.encode(theirs))
+  tab.click(role(:checkbox, "B by Ana"))
+  tab.click("Add to my plan")
+  expect tab.texts(css(".bar b")) == ["30% off", "25% off"]
+  expect verdict_of(tab) == "1 product sells below cost on 10 days"
 }
 
 test "a file that isn't a sound plan is refused" {
