@@ -25,21 +25,25 @@ pub fn read_plan_file(text: Str) -> Plan? {
   if plan.products.is_empty() { none } else { plan }
 }
 
-// Adds what's only in their plan. With `takes_theirs`, their version also replaces what's in both.
-pub fn merged(take mine: Plan, theirs: Plan, takes_theirs: Bool) -> Plan {
+// Something that two plans may each have a version of.
+pub type Part = offer(id: Text) | product(sku: Text) | standing_days
+
+// Adds what's only in their plan. Where both have a part, mine stays unless it's one of `taken`.
+pub fn merged(take mine: Plan, theirs: Plan, taken: [Part]) -> Plan {
   spec are_sound = old mine.has_distinct_keys() and theirs.has_distinct_keys()
   claim if are_sound { result.has_distinct_keys() }
   claim if are_sound {
-    are_merged(result.offers, old mine.offers, theirs.offers, takes_theirs, it => it.id)
+    are_merged(result.offers, old mine.offers, theirs.offers, taken, it => :offer(it.id))
   }
 
   claim if are_sound {
-    are_merged(result.products, old mine.products, theirs.products, takes_theirs, it => it.sku)
+    are_merged(result.products, old mine.products, theirs.products, taken, it => :product(it.sku))
   }
 
   claim result.standing_days
-    == if takes_theirs { theirs.standing_days } else { old mine.standing_days }
+    == if taken.has(:standing_days) { theirs.standing_days } else { old mine.standing_days }
 
+  takes_theirs = not taken.is_empty()
   for product in theirs.products {
     if takes_theirs or mine.product(product.sku) is none { mine.put_product(product) }
   }
@@ -52,43 +56,52 @@ pub fn merged(take mine: Plan, theirs: Plan, takes_theirs: Bool) -> Plan {
   mine
 }
 
-// Nothing is made up, and nothing is left out unless it gives way to the other plan's version.
+// Nothing is made up, and nothing is left out unless the other plan's version of it was chosen.
 pub spec fn are_merged<T: Equal>(
   both: [T],
   mine: [T],
   theirs: [T],
-  takes_theirs: Bool,
-  key: fn(T) -> Text,
+  taken: [Part],
+  part: fn(T) -> Part,
 ) -> Bool {
   both.all(item => mine.has(item) or theirs.has(item))
     and mine.all(
-      item => both.has(item) or (takes_theirs and theirs.any(it => key(it) == key(item)))
+      item => both.has(item) or (taken.has(part(item)) and theirs.any(it => part(it) == part(item)))
     )
     and theirs.all(
-      item => both.has(item) or (not takes_theirs and mine.any(it => key(it) == key(item)))
+      item => both.has(item)
+        or (not taken.has(part(item)) and mine.any(it => part(it) == part(item)))
     )
 }
 
-// Names what both plans have, but differently.
-pub fn disagreements(mine: Plan, theirs: Plan) -> List<Text> {
-  // Taking their version replaces nothing of yours that wasn't named.
+pub data Disagreement { key part: Part, name: Text, owner: Text = "" }
+
+// What both plans have, but differently.
+pub fn disagreements(mine: Plan, theirs: Plan) -> List<Disagreement> {
+  // Each of their versions can be chosen, under the name that it has in mine.
   claim if theirs.has_distinct_keys() {
     every offer in mine.offers {
-      if theirs.offers.any(it => it.id == offer.id and it != offer) { result.has(offer.name) }
+      if theirs.offers.any(it => it.id == offer.id and it != offer) {
+        result.any(it => it.part == :offer(offer.id) and it.name == offer.name)
+      }
     }
   }
 
   claim if theirs.has_distinct_keys() {
     every product in mine.products {
       if theirs.products.any(it => it.sku == product.sku and it != product) {
-        result.has(product.name)
+        result.any(it => it.part == :product(product.sku) and it.name == product.name)
       }
     }
   }
 
   offers = mine.offers.filter(it => theirs.offer(it.id) is some(other) and other != it)
   products = mine.products.filter(it => theirs.product(it.sku) is some(other) and other != it)
-  var names = offers.map(it => it.name) + products.map(it => it.name)
-  if mine.standing_days != theirs.standing_days { names.push("the days that a price has to stand") }
-  names
+  var found = offers.map(it => Disagreement { part: :offer(it.id), name: it.name, owner: it.owner })
+    + products.map(it => Disagreement { part: :product(it.sku), name: it.name })
+  if mine.standing_days != theirs.standing_days {
+    found.push(Disagreement { part: :standing_days, name: "The days that a price has to stand" })
+  }
+
+  found
 }

@@ -8,22 +8,25 @@ test "where two plans disagree, mine stands unless I take theirs" {
     standing_days: 30,
   }
 
-  expect disagreements(mine, theirs) == ["A", "soap", "the days that a price has to stand"]
-  expect merged(mine, theirs, false) == mine
-  expect merged(mine, theirs, true) == theirs
+  differing = disagreements(mine, theirs)
+  expect differing.map(it => it.name) == ["A", "soap", "The days that a price has to stand"]
+  expect merged(mine, theirs, []) == mine
+  expect merged(mine, theirs, differing.map(it => it.part)) == theirs
 }
 
 test "what only one plan has is kept, whichever version is taken" {
   (mine, theirs) = (offer("A", :percent_off(5)), offer("B", :percent_off(6)))
+  parts: List<Part> = [:offer("A"), :offer("B"), :product("soap"), :product("talc")]
   both = merged(
     Plan { products: [product("soap")], offers: [mine] },
     Plan { products: [product("talc")], offers: [theirs] },
-    each(false, true),
+    parts[..each(0, parts.size)],
   )
   expect both == Plan { products: [product("soap"), product("talc")], offers: [mine, theirs] }
 }
 
 test "any plan reads back as it was saved" (generated: Plan) {
-  plan = merged(Plan {}, generated, true)  // This keeps one of each SKU and id, as the page does.
+  // This keeps one of each SKU and id, as the page does.
+  plan = merged(Plan {}, generated, [:standing_days])
   expect read_plan(json.encode(plan)) == plan
 }

@@ -85,13 +85,14 @@ view MergeDialog(on.close) {
 view Merge(theirs: Plan, on.close) {
   var takes_theirs = false
   live differing = disagreements(saved.plan, theirs)
-  live together = merged(saved.plan, theirs, @takes_theirs)
+  live taken = @differing.filter(_ => @takes_theirs).map(it => it.part)
+  live together = merged(saved.plan, theirs, @taken)
   live new_offers = @together.offers.size - saved.plan.offers.size
   live new_products = @together.products.size - saved.plan.products.size
 
   fn add() {
-    takes_all = @takes_theirs
-    saved.change(plan => plan = merged(plan, theirs, takes_all))
+    parts = @taken
+    saved.change(plan => plan = merged(plan, theirs, parts))
     on.close()
   }
 
@@ -106,7 +107,7 @@ view Merge(theirs: Plan, on.close) {
   if not @differing.is_empty() {
     <label>
       <input type="checkbox" checked={edit @takes_theirs}/>
-      "Also take their version of {listed(@differing, most: 12)}"
+      "Also take their version of {listed(@differing.map(it => it.name), most: 12)}"
     </label>
   }
   <div class="row">
