@@ -43,16 +43,17 @@ pub fn merged(take mine: Plan, theirs: Plan, taken: [Part]) -> Plan {
   claim result.standing_days
     == if taken.has(:standing_days) { theirs.standing_days } else { old mine.standing_days }
 
-  takes_theirs = not taken.is_empty()
   for product in theirs.products {
-    if takes_theirs or mine.product(product.sku) is none { mine.put_product(product) }
+    if taken.has(:product(product.sku)) or mine.product(product.sku) is none {
+      mine.put_product(product)
+    }
   }
 
   for offer in theirs.offers {
-    if takes_theirs or mine.offer(offer.id) is none { mine.put_offer(offer) }
+    if taken.has(:offer(offer.id)) or mine.offer(offer.id) is none { mine.put_offer(offer) }
   }
 
-  if takes_theirs { mine.standing_days = theirs.standing_days }
+  if taken.has(:standing_days) { mine.standing_days = theirs.standing_days }
   mine
 }
 

@@ -8,13 +8,12 @@ import ../rules/audit { clashes }
 import ../rules/days { date_of, monday_of }
 import ../rules/plan { Plan }
 import ../rules/sample { sample_plan }
-import ../rules/sharing { disagreements, merged, read_plan_file }
+import ../rules/sharing { Part, disagreements, merged, read_plan_file }
 import ../state/saved
 import ../state/shown
 import ../state/viewing
-import ./controls { FileDrop }
+import ./controls { FileDrop, Tick }
 import ./findings { verdict }
-import ./words { listed }
 
 pub view PlanMenu() {
   var is_merging = false
@@ -83,9 +82,8 @@ view MergeDialog(on.close) {
 }
 
 view Merge(theirs: Plan, on.close) {
-  var takes_theirs = false
+  var taken: List<Part> = []
   live differing = disagreements(saved.plan, theirs)
-  live taken = @differing.filter(_ => @takes_theirs).map(it => it.part)
   live together = merged(saved.plan, theirs, @taken)
   live new_offers = @together.offers.size - saved.plan.offers.size
   live new_products = @together.products.size - saved.plan.products.size
@@ -105,10 +103,20 @@ view Merge(theirs: Plan, on.close) {
     <dd>{verdict(clashes(@together, shown.checked))}</dd>
   </dl>
   if not @differing.is_empty() {
-    <label>
-      <input type="checkbox" checked={edit @takes_theirs}/>
-      "Also take their version of {listed(@differing.map(it => it.name), most: 12)}"
-    </label>
+    <fieldset class="disagreements">
+      <legend>"Also take their version of"</legend>
+      for item in @differing {
+        label = if item.owner.is_empty() { item.name } else { "{item.name} by {item.owner}" }
+        <Tick label={label} item={item.part} items={edit @taken}/>
+      }
+    </fieldset>
+    if @differing.size > 1 {
+      <div>
+        <button class="link" on.click={@taken = @differing.map(it => it.part)}>
+          "Tick them all"
+        </button>
+      </div>
+    }
   }
   <div class="row">
     <button class="ghost end" on.click={on.close()}>"Cancel"</button>

@@ -37,7 +37,7 @@ test "an older copy doesn't undo a trim, unless it's asked to" {
   tab.click("Apply")
   bring(tab, tab.downloads()[0].text())
   expect tab.is_disabled("Add to my plan")
-  tab.click("Also take their version of Maratón de pañales")
+  tab.click(role(:checkbox, "Maratón de pañales by Lucía"))
   tab.click("Add to my plan")
   expect verdict_of(tab) == "3 products sell below cost on 7 days"
 }
@@ -51,6 +51,18 @@ test "when we've each changed our own offer, I can take their change and keep mi
   tab.click("Add to my plan")
   expect tab.texts(css(".bar b")) == ["30% off", "25% off"]
   expect verdict_of(tab) == "1 product sells below cost on 10 days"
+}
+
+test "every disagreement is listed, and all of theirs can be taken at once" {
+  mine = Plan { products: List.filled_by(15, i => product("P{i}")) }
+  dearer = mine.products.map(it => product(it.sku, changes: [(5, 12_000)]))
+  theirs = Plan { products: dearer, standing_days: 30 }
+  tab = open_plan(mine)
+  bring(tab, json.encode(theirs))
+  expect tab.texts(css(".disagreements label"))
+    == mine.products.map(it => it.name) + ["The days that a price has to stand"]
+  for step in ["Tick them all", "Add to my plan"] { tab.click(step) }
+  expect tab.stored(:local, "plan") == json.encode(theirs)
 }
 
 test "a file that isn't a sound plan is refused" {
