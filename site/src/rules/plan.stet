@@ -77,6 +77,13 @@ pub fn Plan.remove_offer(edit self, id: Str) {
   claim every other: Text { @has_offer(other) == (other != id and old @has_offer(other)) }
   claim if old @has_distinct_keys() { @has_distinct_keys() }
 
+  // The others keep every detail, and every refusal but of this one.
+  claim every offer in @offers {
+    (old @offers).any(
+      it => offer == Offer { ..it, never_with: it.never_with.filter(other => other != id) }
+    )
+  }
+
   @offers.retain(offer => offer.id != id)
   for edit offer in @offers { offer.never_with.retain(other => other != id) }
 }
@@ -107,7 +114,22 @@ pub fn Plan.remove_product(edit self, sku: Str) {
     }
   }
 
-  for offer in @offers_only_on(sku) { @remove_offer(offer.id) }
+  // The offers that stay keep their other products, their dates, their deal and their regions.
+  claim every offer in @offers {
+    (old @offers).any(
+      it => offer
+        == Offer { ..it, skus: it.skus.filter(other => other != sku), never_with: offer.never_with }
+    )
+  }
+
+  for offer in @offers_only_on(sku) {
+    invariant every kept in @offers {
+      (old @offers).any(it => kept == Offer { ..it, never_with: kept.never_with })
+    }
+
+    @remove_offer(offer.id)
+  }
+
   for edit offer in @offers { offer.skus.retain(it => it != sku) }
   @products.retain(product => product.sku != sku)
 }
