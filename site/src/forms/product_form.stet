@@ -39,6 +39,15 @@ pub fn usual_spelling(sku: Str) -> Text { unicode.nfc(unicode.upper(unicode.trim
 
 // `taken` has the SKUs that it can't have.
 pub fn ProductForm.read(self, taken: [Text]) -> Product {
+  // Every price that's entered is kept, with its own day, and no other is made up.
+  claim if succeeds {
+    result.prices.size == @prices.size and every entry in @prices {
+      result.prices.any(
+        it => entry.from?.day_number() == Int(it.from) and entry.amount?.units == Int(it.amount)
+      )
+    }
+  }
+
   sku = usual_spelling(@sku)
   if @name.is_blank() { fail Mistake { message: "Give the product a name." } }
   if sku.is_empty() { fail Mistake { message: "Give the product a SKU." } }
@@ -51,15 +60,6 @@ pub fn ProductForm.read(self, taken: [Text]) -> Product {
 }
 
 fn ProductForm.read_prices(self) -> List<ListPrice> {
-  // Every price that's entered is kept, with its own day, and no other is made up.
-  claim if succeeds {
-    result.size == @prices.size and every entry in @prices {
-      result.any(
-        it => entry.from?.day_number() == Int(it.from) and entry.amount?.units == Int(it.amount)
-      )
-    }
-  }
-
   var prices = @prices.map(entry => ListPrice {
     from: read_day(entry.from, "the day that each price starts"),
     amount: read_amount(entry.amount, "each list price"),
