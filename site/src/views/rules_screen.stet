@@ -36,7 +36,7 @@ pub view RulesScreen() {
         "named lose money together, and wouldn't with one fewer. An offer that only deepens the "
         "loss is on the receipt, but isn't blamed."
       </p>
-      <p>"Enter costs and prices alike, either both with IVA or both without."</p>
+      <p>"Costs and prices both include IVA."</p>
     </section>
     <section class="panel">
       <h2>"The smallest trim"</h2>

@@ -9,6 +9,12 @@ test "the order of discounts is stated" {
     == ["Special price", "Percent off", "Pesos off", "Multibuy"]
 }
 
+test "it says that amounts include IVA" {
+  tab = open_tab("/")
+  tab.click("Rules")
+  expect tab.is_visible("Costs and prices both include IVA.")
+}
+
 test "the team's number of days decides what a tag may say, and can't be zero" {
   tab = open_tab("/")
   tab.click("Rules")
