@@ -28,6 +28,7 @@ pub fn offer(name: Str, deal: Deal, first: Int = 1, last: Int = 10) -> Offer {
 
 pub fn exclusive(name: Str, deal: Deal) -> Offer { Offer { ..offer(name, deal), stacks_with: [] } }
 pub fn with_antes(plain: Offer) -> Offer { Offer { ..plain, shows_regular_price: true } }
+pub fn refusing(plain: Offer, id: Str) -> Offer { Offer { ..plain, never_with: [id] } }
 pub fn names(offers: [Offer]) -> List<Text> { offers.map(it => it.name) }
 
 // A product that costs $60, and has long sold for $100. Each change is a day and a new list price.

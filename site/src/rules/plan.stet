@@ -104,6 +104,11 @@ pub fn Plan.offers_only_on(self, sku: Str) -> List<Offer> {
   @offers.filter(offer => offer.skus.all(it => it == sku))
 }
 
+// No refusal of an offer that's still in the plan is lost, and none is made up.
+spec fn Plan.keeps_refusals(self, after: [Text], before: [Text]) -> Bool {
+  before.all(id => after.has(id) or not @has_offer(id)) and after.all(id => before.has(id))
+}
+
 // An offer that's left with no product goes too.
 pub fn Plan.remove_product(edit self, sku: Str) {
   claim @products == (old @products).filter(product => product.sku != sku)
@@ -114,17 +119,21 @@ pub fn Plan.remove_product(edit self, sku: Str) {
     }
   }
 
-  // The offers that stay keep their other products, their dates, their deal and their regions.
+  // The offers that stay keep their other products, their details and their refusals of each other.
   claim every offer in @offers {
     (old @offers).any(
       it => offer
         == Offer { ..it, skus: it.skus.filter(other => other != sku), never_with: offer.never_with }
+        and @keeps_refusals(offer.never_with, it.never_with)
     )
   }
 
   for offer in @offers_only_on(sku) {
     invariant every kept in @offers {
-      (old @offers).any(it => kept == Offer { ..it, never_with: kept.never_with })
+      (old @offers).any(
+        it => kept == Offer { ..it, never_with: kept.never_with }
+          and @keeps_refusals(kept.never_with, it.never_with)
+      )
     }
 
     @remove_offer(offer.id)

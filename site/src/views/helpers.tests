@@ -10,3 +10,7 @@ pub fn open_plan(plan: Plan) -> BrowserTab {
 }
 
 pub fn verdict_of(tab: BrowserTab) -> Text { tab.texts(css(".verdict")).join("") }
+
+pub fn stored_plan(tab: BrowserTab) -> Plan {
+  json.try_decode<Plan>(tab.stored(:local, "plan") else "") else panic("no plan is saved")
+}

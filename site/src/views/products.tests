@@ -1,7 +1,7 @@
 import test_tabs { css, open_tab }
-import ../rules/fixtures { product }
+import ../rules/fixtures { offer, product, refusing }
 import ../rules/plan { Plan }
-import ./helpers { open_plan, verdict_of }
+import ./helpers { open_plan, stored_plan, verdict_of }
 
 with test_tabs
 
@@ -89,4 +89,13 @@ test "a product's form says when saving it would undo another tab's change" {
   other.type("Our cost, in pesos", "40")
   other.click("Save product")
   expect tab.is_visible("Another tab has changed this product. Saving replaces its change.")
+}
+
+test "deleting a product keeps a refusal by name between the offers that stay" {
+  a = refusing(offer("A", :percent_off(25), first: 2, last: 9), "B")
+  b = offer("B", :percent_off(25), first: 2, last: 9)
+  tab = open_plan(Plan { products: [product("soap"), product("talc")], offers: [a, b] })
+  for step in ["Products", "talc", "Delete", "Delete it", "Calendar"] { tab.click(step) }
+  expect stored_plan(tab) == Plan { products: [product("soap")], offers: [a, b] }
+  expect tab.is_visible("soap, 2–9 Mar: $75.00") and verdict_of(tab) == "Nothing sells below cost"
 }
