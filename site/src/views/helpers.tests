@@ -14,3 +14,9 @@ pub fn verdict_of(tab: BrowserTab) -> Text { tab.texts(css(".verdict")).join("")
 pub fn stored_plan(tab: BrowserTab) -> Plan {
   json.try_decode<Plan>(tab.stored(:local, "plan") else "") else panic("no plan is saved")
 }
+
+// The shelf tag of a price on the calendar.
+pub fn tag_of(tab: BrowserTab, price: Str) -> Text {
+  tab.click(price)
+  tab.texts(css(".tag > *")).join(" ")
+}

@@ -1,7 +1,7 @@
 import test_tabs { css, open_tab }
-import ../rules/fixtures { offer, product, with_antes }
+import ../rules/fixtures { offer, product, span, with_antes }
 import ../rules/plan { Plan }
-import ./helpers { open_plan, verdict_of }
+import ./helpers { open_plan, stored_plan, tag_of, verdict_of }
 
 with test_tabs
 
@@ -52,6 +52,37 @@ test "a trim warns of days that have passed" {
   tab.click("Preview 3-day trim")
   expect tab.texts(css(".caution"))
     == ["Some of the days that this takes away have already passed."]
+}
+
+test "a trim leaves the start of a running offer alone, wherever the slider is" {
+  mes = with_antes(offer("Mes", :percent_off(25), first: -8, last: 31))
+  flash = offer("Flash", :percent_off(25), first: 5, last: 6)
+  soap = product("soap", changes: [(-200, 9000), (-10, 10_000)])
+  tab = open_plan(Plan { products: [soap], offers: [mes, flash] })
+  expect tab.is_visible("soap, 5–6 Mar: $56.25, below cost")
+  expect tab.texts(css(".clash .row button")) == ["Preview 27-day trim", "Stop combining…"]
+  tab.click("Preview 27-day trim")
+  slid = each(0, 1)
+  tab.type("Share the days between them", "{slid}")
+  tab.click("Apply")
+  expect stored_plan(tab).offers.map(it => it.span) == [span(-8, 4 + slid), span(5 + slid, 6)]
+  expect tag_of(tab, "soap, 1–{4 + slid} Mar: $75.00") == "Oferta $75.00"
+}
+
+test "of two running offers one ends yesterday, and their past loss gets no remedy" {
+  offers = [
+    offer("A", :percent_off(25), first: -20, last: 3),
+    offer("B", :percent_off(25), first: -5, last: 20),
+  ]
+  tab = open_plan(Plan { products: [product("soap")], offers })
+  expect tab.texts(css(".clash .row button")) == ["Preview 3-day trim", "Stop combining…"]
+  tab.click("Preview 3-day trim")
+  expect tab.texts(css(".change")) == ["A 8 Feb – 3 Mar → 8–28 Feb", "B stays 23 Feb – 20 Mar"]
+  expect tab.count(css("input[type=range]")) == 0
+  tab.click("Apply")
+  for _ in 0..4 { tab.click("A week earlier") }
+  expect tab.texts(css(".clash h3")) == ["Offers stack, 23–28 Feb"]
+  expect tab.count(css(".clash .row")) == 0
 }
 
 test "a trim goes to its days, and warns if it would cost another offer its regular price" {
