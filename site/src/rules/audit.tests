@@ -102,7 +102,10 @@ test "a remedy takes its card away, and never makes a safe day lose money" {
     plan = random_plan(seed)
     before = marked(plan)
     for clash in clashes(plan, span(1, 8)) {
-      for proposed in [trimming(clash.culprits), keeping_apart(clash.culprits)] {
+      for proposed in [
+        trimming(clash.culprits, march(1)),
+        keeping_apart(clash.culprits, march(1)),
+      ] {
         var chosen = copy proposed else continue
         chosen.hand_over_on(march(seed % 8))
         mended = chosen.applied(plan)

@@ -122,9 +122,11 @@ pub fn Plan.remove_product(edit self, sku: Str) {
   // The offers that stay keep their other products, their details and their refusals of each other.
   claim every offer in @offers {
     (old @offers).any(
-      it => offer
-        == Offer { ..it, skus: it.skus.filter(other => other != sku), never_with: offer.never_with }
-        and @keeps_refusals(offer.never_with, it.never_with)
+      it => offer == Offer {
+        ..it,
+        skus: it.skus.filter(other => other != sku),
+        never_with: offer.never_with,
+      } and @keeps_refusals(offer.never_with, it.never_with)
     )
   }
 

@@ -14,7 +14,7 @@ pub type Remedy { pub readonly culprits: List<Offer>, pub readonly method: Metho
   // Wherever its handover is moved, a trim is the smallest for these offers.
   claim match @method {
     :trim(trim, handover) =>
-      smallest_trim(dates(@culprits)) == trim and trim.handovers.has(handover)
+      smallest_trim(dates(@culprits), trim.today) == trim and trim.handovers.has(handover)
     :keep_apart => @culprits.size >= 2
   }
 
@@ -22,18 +22,20 @@ pub data Change { before: Offer, after: Offer }
 
 fn dates(offers: [Offer]) -> List<Span> { offers.map(offer => offer.span) }
 
-pub fn trimming(culprits: [Offer]) -> Remedy? {
-  claim (result is none) == (smallest_trim(dates(culprits)) is none)
-  claim if result is some(remedy) { remedy.culprits == culprits and remedy.method is :trim(_, _) }
+pub fn trimming(culprits: [Offer], today: Day) -> Remedy? {
+  claim (result is none) == (smallest_trim(dates(culprits), today) is none)
+  claim if result is some(remedy) {
+    remedy.culprits == culprits and remedy.method is :trim(trim, _) and trim.today == today
+  }
 
   spans = dates(culprits)
-  trim = try smallest_trim(spans)
+  trim = try smallest_trim(spans, today)
   Remedy { culprits, method: :trim(trim, trim.usual_handover(spans)) }
 }
 
 // The dates stay, and the first of them no longer combines with the second.
-pub fn keeping_apart(culprits: [Offer]) -> Remedy? {
-  claim (result is none) == (culprits.size < 2)
+pub fn keeping_apart(culprits: [Offer], today: Day) -> Remedy? {
+  claim (result is none) == (culprits.size < 2 or not all_meet(dates(culprits), today))
   claim if result is some(remedy) { remedy.culprits == culprits and remedy.method == :keep_apart }
 
   if culprits.size < 2 { return none }
@@ -52,7 +54,7 @@ pub fn Remedy.hand_over_on(edit self, day: Int) {
 pub fn Remedy.mended(self) -> List<Offer> {
   claim result.size == @culprits.size
   claim match @method {
-    :trim(trim, _) => is_trimmed(result, @culprits, trim.days)
+    :trim(trim, _) => is_trimmed(result, @culprits, trim)
     :keep_apart => is_kept_apart(result, @culprits)
   }
 
@@ -67,10 +69,10 @@ pub fn Remedy.mended(self) -> List<Offer> {
   offers
 }
 
-// They never all run together, they've lost just `days`, and only their dates have changed.
-pub spec fn is_trimmed(after: [Offer], before: [Offer], days: Int) -> Bool {
-  separates(dates(after), dates(before))
-    and days_lost(dates(after), dates(before)) == days
+// They're parted from today on, they've lost just the trim's days, and only dates have changed.
+pub spec fn is_trimmed(after: [Offer], before: [Offer], trim: Trim) -> Bool {
+  separates(dates(after), dates(before), trim.today)
+    and days_lost(dates(after), dates(before)) == trim.days
     and every i, offer in before { after[i] == Offer { ..offer, span: after[i].span } }
 }
 
@@ -119,7 +121,7 @@ pub fn Remedy.applied(self, plan: Plan) -> Plan {
   plan.with_offers(@mended())
 }
 
-// Once a remedy is applied, no shopper gets all of its offers in one sale.
+// Once a remedy is applied, no shopper gets all of its offers in one sale from today on.
 pub proof fn stacking_stops(
   remedy: Remedy,
   plan: Plan,
@@ -129,6 +131,7 @@ pub proof fn stacking_stops(
   sale: Sale,
 ) {
   require plan.has_distinct_keys() and plan.has_each_once(remedy.culprits)
+  require if remedy.method is :trim(trim, _) { trim.today <= day }
 
   require sale == remedy.applied(plan).shelf(product, region, day).sell(sale.quantity)
   claim not remedy.culprits.all(offer => sale.offers.any(used => used.id == offer.id))

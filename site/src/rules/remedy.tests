@@ -20,13 +20,13 @@ const bystander = offer("bystander", :pesos_off(100))
 const clashing = Plan { products: [product("soap")], offers: [late, bystander, early] }
 
 test "a handover that's slid too far stops at the last day that the trim allows" {
-  var remedy = trimming([early, late]) else panic("they overlap")
+  var remedy = trimming([early, late], march(1)) else panic("they overlap")
   remedy.hand_over_on(march(30))
   expect remedy.applied(clashing).offers == [Offer { ..late, span: span(11, 20) }, bystander, early]
 }
 
 test "offers that are kept apart keep their dates and their lanes" {
-  remedy = keeping_apart([early, late]) else panic("there are two")
+  remedy = keeping_apart([early, late], march(1)) else panic("there are two")
   expect remedy.applied(clashing).offers
     == [late, bystander, Offer { ..early, never_with: ["late"] }]
 }

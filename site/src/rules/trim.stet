@@ -1,21 +1,26 @@
-// The smallest change of dates after which some offers never all run on the same day.
+// The smallest change of dates after which some offers never all run together from today on.
 import ./days { Day, Span }
 
 part proofs/trim
 
 // One span ends the day before another begins. `earlier` and `later` are their positions. The later
 // one may begin on any of the `handovers`, since those all take the same `days` off the two.
-pub data Trim { earlier: Size, later: Size, handovers: Span, days: Int }
+pub data Trim { earlier: Size, later: Size, handovers: Span, days: Int, today: Day }
 
-pub spec fn all_meet(spans: [Span]) -> Bool {
-  any day: Day { spans.all(span => span.has(day)) }
+pub spec fn all_meet(spans: [Span], today: Day) -> Bool {
+  any day: Day { day >= today and spans.all(span => span.has(day)) }
 }
 
-// Each span keeps at least one of its own days and gains none, and no day is left in all of them.
-pub spec fn separates(kept: [Span], spans: [Span]) -> Bool {
-  kept.size == spans.size and not all_meet(kept) and every i in 0..spans.size {
-    spans[i].first <= kept[i].first and kept[i].last <= spans[i].last
+// Each span keeps at least one of its own days and all of its past, and gains none. From today on,
+// no day is left in all of them.
+pub spec fn separates(kept: [Span], spans: [Span], today: Day) -> Bool {
+  kept.size == spans.size and not all_meet(kept, today) and every i in 0..spans.size {
+    kept[i].is_within(spans[i]) and keeps_past(kept[i], spans[i], today)
   }
+}
+
+spec fn keeps_past(kept: Span, span: Span, today: Day) -> Bool {
+  every day in span.first..today { kept.has(day) or not span.has(day) }
 }
 
 pub spec fn days_lost(kept: [Span], spans: [Span]) -> Int {
@@ -23,12 +28,13 @@ pub spec fn days_lost(kept: [Span], spans: [Span]) -> Int {
 }
 
 // Returns none if there's no such trim, as for a single offer, or two that run for just one day.
-pub fn smallest_trim(spans: [Span]) -> Trim? {
-  claim if result is some(trim) { trim.fits(spans) }
+pub fn smallest_trim(spans: [Span], today: Day) -> Trim? {
+  claim if result is some(trim) { trim.today == today and trim.fits(spans) }
+  claim all_meet(spans, today) or result is none
 
   // No other way of shortening them, at either end of any number of them, loses fewer days.
   claim every kept: [Span] {
-    if all_meet(spans) and separates(kept, spans) {
+    if spans.size >= 2 and all_meet(spans, today) and separates(kept, spans, today) {
       result is some(trim) and trim.days <= days_lost(kept, spans)
     }
   }
@@ -36,23 +42,25 @@ pub fn smallest_trim(spans: [Span]) -> Trim? {
   var best: Trim? = none
   for earlier in 0..spans.size {
     for later in 0..spans.size {
-      trim = trim_between(spans, earlier, later) else continue
+      trim = trim_between(spans, earlier, later, today) else continue
       if trim.days < (best?.days else Int.max_value()) { best = trim }
     }
   }
 
-  proof pairs_are_enough(best, spans)
+  proof pairs_are_enough(best, spans, today)
   best
 }
 
-fn trim_between(spans: [Span], earlier: Size, later: Size) -> Trim? {
+fn trim_between(spans: [Span], earlier: Size, later: Size, today: Day) -> Trim? {
   (a, b) = (try spans.get(earlier), try spans.get(later))
   if earlier == later or a.last < b.first or b.last <= a.first { return none }
   handovers = Span { first: max(b.first, a.first + 1), last: min(a.last + 1, b.last) }
-  Trim { earlier, later, handovers, days: a.last - b.first + 1 }
+  Trim { earlier, later, handovers, days: a.last - b.first + 1, today }
 }
 
-pub fn Trim.fits(self, spans: [Span]) -> Bool { trim_between(spans, @earlier, @later) == self }
+pub fn Trim.fits(self, spans: [Span]) -> Bool {
+  trim_between(spans, @earlier, @later, @today) == self
+}
 
 // Changes just one offer if it can, and then the one that ends. Otherwise they share the days.
 pub fn Trim.usual_handover(self, spans: [Span]) -> Day {
@@ -66,7 +74,7 @@ pub fn Trim.usual_handover(self, spans: [Span]) -> Day {
 
 pub fn Trim.applied(self, spans: [Span], handover: Day) -> List<Span> {
   require @fits(spans) and @handovers.has(handover)
-  claim separates(result, spans) and days_lost(result, spans) == @days
+  claim separates(result, spans, @today) and days_lost(result, spans) == @days
 
   var kept: List<Span> = copy spans
   kept[@earlier] = Span { first: spans[@earlier].first, last: handover - 1 }

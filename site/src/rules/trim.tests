@@ -1,7 +1,7 @@
 import ./fixtures { march, span }
 
 fn trimmed(spans: [Span]) -> List<Span>? {
-  trim = try smallest_trim(spans)
+  trim = try smallest_trim(spans, march(1))
   trim.applied(spans, trim.usual_handover(spans))
 }
 
@@ -11,7 +11,7 @@ test "where two offers overlap at their ends, the earlier one stops sooner" {
 
 test "either offer can give up those days, or they can share them" {
   spans = [span(1, 10), span(8, 20)]
-  trim = smallest_trim(spans) else panic("they overlap")
+  trim = smallest_trim(spans, march(1)) else panic("they overlap")
   expect trim.days == 3 and trim.handovers == span(8, 11)
   expect trim.applied(spans, march(9)) == [span(1, 8), span(9, 20)]
   expect trim.applied(spans, march(11)) == [span(1, 10), span(11, 20)]

@@ -18,10 +18,10 @@ pub view RemedyButtons(clash: Clash) {
     Window.scroll_into_view("lane-{clash.culprits[0].id}")
   }
 
-  apart = keeping_apart(clash.culprits) else return
+  apart = keeping_apart(clash.culprits, viewing.today) else return
 
   <div class="row">
-    if trimming(clash.culprits) is some(remedy) and remedy.method is :trim(trim, _) {
+    if trimming(clash.culprits, viewing.today) is some(remedy) and remedy.method is :trim(trim, _) {
       <button class="small" on.click={show(remedy)}>
         <Icon name={icons.scissors}/>"Preview {trim.days}-day trim"
       </button>

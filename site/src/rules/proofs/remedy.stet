@@ -3,7 +3,7 @@ part of remedy
 
 proof fn never_all_used(plan: Plan, mended: [Offer], used: [Offer], day: Day) {
   require plan.has_distinct_keys() and plan.has_each_once(mended)
-  require not all_meet(dates(mended))
+  require not all_meet(dates(mended), day)
     or (mended.size >= 2 and not can_combine(mended[0], mended[1]))
   require every offer in used { plan.offers.has(offer) and offer.span.has(day) }
   require every a in used { used.all(b => a == b or can_combine(a, b)) }

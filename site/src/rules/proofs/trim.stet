@@ -1,8 +1,8 @@
 // Why it's enough to try pairs. If some spans have no day in common, then two of them have none.
 part of trim
 
-spec fn is_no_larger(best: Trim?, spans: [Span], earlier: Size, later: Size) -> Bool {
-  other = trim_between(spans, earlier, later) else return true
+spec fn is_no_larger(best: Trim?, spans: [Span], earlier: Size, later: Size, today: Day) -> Bool {
+  other = trim_between(spans, earlier, later, today) else return true
   best is some(trim) and trim.days <= other.days
 }
 
@@ -30,26 +30,26 @@ spec fn lost_at(kept: [Span], spans: [Span], i: Int) -> Int {
   if 0 <= i < spans.size and i < kept.size { spans[i].size() - kept[i].size() } else { 0 }
 }
 
-proof fn pairs_are_enough(best: Trim?, spans: [Span]) {
+proof fn pairs_are_enough(best: Trim?, spans: [Span], today: Day) {
   require every i in 0..spans.size {
-    every j in 0..spans.size { is_no_larger(best, spans, i, j) }
+    every j in 0..spans.size { is_no_larger(best, spans, i, j, today) }
   }
 
   claim every kept: [Span] {
-    if all_meet(spans) and separates(kept, spans) {
+    if spans.size >= 2 and all_meet(spans, today) and separates(kept, spans, today) {
       best is some(trim) and trim.days <= days_lost(kept, spans)
     }
   } by {
-    beats(best, spans, kept)
+    beats(best, spans, kept, today)
   }
 }
 
-proof fn beats(best: Trim?, spans: [Span], kept: [Span]) {
+proof fn beats(best: Trim?, spans: [Span], kept: [Span], today: Day) {
   require every i in 0..spans.size {
-    every j in 0..spans.size { is_no_larger(best, spans, i, j) }
+    every j in 0..spans.size { is_no_larger(best, spans, i, j, today) }
   }
 
-  require all_meet(spans) and separates(kept, spans)
+  require spans.size >= 2 and all_meet(spans, today) and separates(kept, spans, today)
   claim best is some(trim) and trim.days <= days_lost(kept, spans)
 
   earlier = first_to_end(kept)
