@@ -4,7 +4,7 @@ import ./offer { Offer, Region, can_combine }
 import ./plan { Plan }
 import ./product { Product }
 import ./shelf { Sale }
-import ./trim { Trim, all_meet, days_lost, separates, smallest_trim }
+import ./trim { Trim, all_meet, days_lost, separates, share_a_day, smallest_trim }
 
 part proofs/remedy
 
@@ -38,7 +38,7 @@ pub fn keeping_apart(culprits: [Offer], today: Day) -> Remedy? {
   claim (result is none) == (culprits.size < 2 or not all_meet(dates(culprits), today))
   claim if result is some(remedy) { remedy.culprits == culprits and remedy.method == :keep_apart }
 
-  if culprits.size < 2 { return none }
+  if culprits.size < 2 or not share_a_day(dates(culprits), today) { return none }
   Remedy { culprits, method: :keep_apart }
 }
 
@@ -138,16 +138,4 @@ pub proof fn stacking_stops(
 
   (mended, after) = (remedy.mended(), remedy.applied(plan))
   never_all_used(after, mended, sale.offers, day)
-}
-
-// Whether it takes away days that are already over.
-pub fn Change.rewrites_past(self, today: Day) -> Bool {
-  claim if @after.span.is_within(@before.span) {
-    result
-      == any day in @before.span.first..today { @before.span.has(day) and not @after.span.has(day) }
-  }
-
-  (before, after) = (@before.span, @after.span)
-  (after.first > before.first and before.first < today)
-    or (after.last < before.last and after.last + 1 < today)
 }

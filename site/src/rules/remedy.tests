@@ -1,19 +1,5 @@
 import ./fixtures { march, offer, product, span }
 
-fn trimmed_to(first: Int, last: Int) -> Change {
-  Change {
-    before: offer("A", :percent_off(5), first: 1, last: 10),
-    after: offer("A", :percent_off(5), first: first, last: last),
-  }
-}
-
-test "taking away today doesn't rewrite the past, and taking away yesterday does" {
-  expect not trimmed_to(3, 10).rewrites_past(march(1))
-  expect trimmed_to(3, 10).rewrites_past(march(2))
-  expect not trimmed_to(1, 7).rewrites_past(march(8))
-  expect trimmed_to(1, 7).rewrites_past(march(9))
-}
-
 const early = offer("early", :percent_off(30), first: 1, last: 10)
 const late = offer("late", :percent_off(25), first: 8, last: 20)
 const bystander = offer("bystander", :pesos_off(100))
@@ -29,4 +15,11 @@ test "offers that are kept apart keep their dates and their lanes" {
   remedy = keeping_apart([early, late], march(1)) else panic("there are two")
   expect remedy.applied(clashing).offers
     == [late, bystander, Offer { ..early, never_with: ["late"] }]
+}
+
+test "offers that share no day from today on get no remedy" {
+  expect trimming([early, late], march(10)) is not none
+  expect keeping_apart([early, late], march(10)) is not none
+  expect trimming([early, late], march(11)) is none
+  expect keeping_apart([early, late], march(11)) is none
 }

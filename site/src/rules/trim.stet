@@ -3,12 +3,19 @@ import ./days { Day, Span }
 
 part proofs/trim
 
-// One span ends the day before another begins. `earlier` and `later` are their positions. The later
-// one may begin on any of the `handovers`, since those all take the same `days` off the two.
+// One span ends the day before another takes over. `earlier` and `later` are their positions. That
+// may be on any of the `handovers`, since those all take the same `days` off the two.
 pub data Trim { earlier: Size, later: Size, handovers: Span, days: Int, today: Day }
 
 pub spec fn all_meet(spans: [Span], today: Day) -> Bool {
   any day: Day { day >= today and spans.all(span => span.has(day)) }
+}
+
+pub fn share_a_day(spans: [Span], today: Day) -> Bool {
+  claim result == all_meet(spans, today)
+
+  day = max(today, spans.map(span => span.first).max() else today)
+  spans.all(span => span.has(day))
 }
 
 // Each span keeps at least one of its own days and all of its past, and gains none. From today on,
@@ -39,6 +46,7 @@ pub fn smallest_trim(spans: [Span], today: Day) -> Trim? {
     }
   }
 
+  if not share_a_day(spans, today) { return none }
   var best: Trim? = none
   for earlier in 0..spans.size {
     for later in 0..spans.size {
@@ -53,9 +61,14 @@ pub fn smallest_trim(spans: [Span], today: Day) -> Trim? {
 
 fn trim_between(spans: [Span], earlier: Size, later: Size, today: Day) -> Trim? {
   (a, b) = (try spans.get(earlier), try spans.get(later))
-  if earlier == later or a.last < b.first or b.last <= a.first { return none }
-  handovers = Span { first: max(b.first, a.first + 1), last: min(a.last + 1, b.last) }
-  Trim { earlier, later, handovers, days: a.last - b.first + 1, today }
+  from = max(b.first, today)
+  if earlier == later or a.last < from { return none }
+
+  // A span that has begun can't start later, so the other has to end yesterday.
+  (first, last) =
+    (max(from, a.first + 1), min(a.last + 1, if b.first < today { today } else { b.last }))
+  if last < first { return none }
+  Trim { earlier, later, handovers: Span { first, last }, days: a.last - from + 1, today }
 }
 
 pub fn Trim.fits(self, spans: [Span]) -> Bool {
@@ -78,6 +91,9 @@ pub fn Trim.applied(self, spans: [Span], handover: Day) -> List<Span> {
 
   var kept: List<Span> = copy spans
   kept[@earlier] = Span { first: spans[@earlier].first, last: handover - 1 }
-  kept[@later] = Span { first: handover, last: spans[@later].last }
+  if spans[@later].first >= @today {
+    kept[@later] = Span { first: handover, last: spans[@later].last }
+  }
+
   kept
 }

@@ -1,7 +1,7 @@
 import ./fixtures { march, span }
 
-fn trimmed(spans: [Span]) -> List<Span>? {
-  trim = try smallest_trim(spans, march(1))
+fn trimmed(spans: [Span], today: Int = 1) -> List<Span>? {
+  trim = try smallest_trim(spans, march(today))
   trim.applied(spans, trim.usual_handover(spans))
 }
 
@@ -29,6 +29,13 @@ test "offers with the same dates take half each" {
 test "of three offers, the two that overlap least are parted" {
   expect trimmed([span(1, 10), span(2, 20), span(10, 30)])
     == [span(1, 9), span(2, 20), span(10, 30)]
+}
+
+test "an offer that starts today may start later, and one that began yesterday may only end sooner" {
+  spans = [span(1, 30), span(4, 6)]
+  expect trimmed(spans, today: 1) == [span(7, 30), span(4, 6)]
+  expect trimmed(spans, today: 2) == [span(1, 3), span(4, 6)]
+  expect trimmed(spans, today: 5) == [span(1, 30), span(4, 4)]
 }
 
 test "no trim takes all of an offer's days" {

@@ -2,6 +2,7 @@
 import widgets/toasts
 import ../rules/remedy { Change, Remedy }
 import ./saved
+import ./viewing
 
 pub var remedy: Remedy? = none
 pub live changes: List<Change> = @remedy?.changes() else []
@@ -24,6 +25,12 @@ pub fn apply() {
   chosen = @remedy else return
   names = @changes.map(change => change.after.name)
   @remedy = none
+  viewing.check_today()
+  if chosen.method is :trim(trim, _) and trim.today != viewing.today {
+    toasts.show("The date has changed, so preview the trim again.")
+    return
+  }
+
   saved.change(plan => plan = chosen.applied(plan))
 
   toasts.show("Changed {names.join(" and ")}.", kind: :success)

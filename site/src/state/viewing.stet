@@ -29,9 +29,12 @@ pub fn local_today() -> Day {
 task follow_today {
   loop {
     await Window.wait_for(["focus"])
-    @today = local_today()
+    check_today()
   }
 }
+
+// A page that keeps the focus isn't told of midnight, so call this before relying on `today`.
+pub fn check_today() { @today = local_today() }
 
 pub fn set_zoom(chosen: Zoom) { @zoom = chosen }
 pub fn set_region(chosen: Region?) { @region = chosen }

@@ -93,7 +93,4 @@ view Outcome() {
   if not @harmed.is_empty() {
     <p class="caution">{lost_antes_text(@harmed)}</p>
   }
-  if preview.changes.any(change => change.rewrites_past(viewing.today)) {
-    <p class="caution">"Some of the days that this takes away have already passed."</p>
-  }
 }

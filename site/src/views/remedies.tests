@@ -1,4 +1,4 @@
-import test_tabs { css, open_tab }
+import test_tabs { css, open_tab, wait }
 import ../rules/fixtures { offer, product, span, with_antes }
 import ../rules/plan { Plan }
 import ./helpers { open_plan, stored_plan, tag_of, verdict_of }
@@ -43,15 +43,26 @@ test "offers that no trim can part can still be stopped from combining" {
   expect tab.texts(css(".cell")) == ["$70.00", "$100.00"]
 }
 
-test "a trim warns of days that have passed" {
+test "a trim leaves an overlap that has passed" {
   offers = [
     offer("A", :percent_off(30), first: -9, last: 2),
     offer("B", :percent_off(25), first: 0),
   ]
   tab = open_plan(Plan { products: [product("soap")], offers })
-  tab.click("Preview 3-day trim")
-  expect tab.texts(css(".caution"))
-    == ["Some of the days that this takes away have already passed."]
+  for step in ["Preview 2-day trim", "Apply"] { tab.click(step) }
+  expect stored_plan(tab).offers.map(it => it.span) == [span(-9, 0), span(0, 10)]
+}
+
+test "a trim that was previewed yesterday isn't applied" {
+  offers = [offer("A", :percent_off(30), first: -9, last: 2), offer("B", :percent_off(25))]
+  tab = open_plan(Plan { products: [product("soap")], offers })
+  tab.click("Preview 2-day trim")
+  wait(24h)
+  tab.click("Apply")
+  expect stored_plan(tab).offers == offers
+  expect tab.is_visible("The date has changed, so preview the trim again.")
+  for step in ["Preview 1-day trim", "Apply"] { tab.click(step) }
+  expect stored_plan(tab).offers.map(it => it.span) == [span(-9, 1), span(1, 10)]
 }
 
 test "a trim leaves the start of a running offer alone, wherever the slider is" {

@@ -41,8 +41,8 @@ pub view RulesScreen() {
     <section class="panel">
       <h2>"The smallest trim"</h2>
       <p>
-        "It takes the fewest days off the ends of those offers so that they never all run together, "
-        "and leaves each at least one day."
+        "It takes the fewest days off the ends of those offers so that they never all run together "
+        "from today on, and leaves each at least one day. It never takes a day before today."
       </p>
       <p>
         "To change dates by hand, drag a bar or either of its ends. The arrow keys move a bar too, "

@@ -53,7 +53,10 @@ proof fn beats(best: Trim?, spans: [Span], kept: [Span], today: Day) {
   claim best is some(trim) and trim.days <= days_lost(kept, spans)
 
   earlier = first_to_end(kept)
-  if kept.find_where(span => span.first > kept[earlier].last) is some(later) {
+  if kept[earlier].last < today {
+    // It has lost every day from today on, which parts it from any other.
+    loses_at_least(kept, spans, earlier, if earlier == 0 { 1 } else { 0 })
+  } else if kept.find_where(span => span.first > kept[earlier].last) is some(later) {
     loses_at_least(kept, spans, earlier, later)
   } else {
     // If none starts after the first to end, then they all share its last day, and aren't separate.
