@@ -20,3 +20,8 @@ pub fn tag_of(tab: BrowserTab, price: Str) -> Text {
   tab.click(price)
   tab.texts(css(".tag > *")).join(" ")
 }
+
+pub fn choose_file(tab: BrowserTab, name: Str, text: Str) {
+  tab.add_file(name, "text/plain", text.bytes)
+  tab.type(css("input[type=file]"), name)
+}
