@@ -17,6 +17,11 @@ pub spec fn is_uniform(offers: [Offer], products: [Product], piece: Span) -> Boo
   }
 }
 
+// Even a product's first price makes a cut, though it's taken to apply before its day too.
+pub spec fn starts_no_price(products: [Product], piece: Span) -> Bool {
+  products.all(product => product.prices.all(price => not (piece.first < price.from <= piece.last)))
+}
+
 pub fn pieces(offers: [Offer], products: [Product], period: Span) -> List<Span> {
   // Every day of the period is in exactly one piece.
   claim result.first()?.first == period.first and result.last()?.last == period.last
@@ -28,6 +33,7 @@ pub fn pieces(offers: [Offer], products: [Product], period: Span) -> List<Span> 
 
   // The calendar is cut wherever something changes, and nowhere else.
   claim every piece in result { is_uniform(offers, products, piece) }
+  claim every piece in result { starts_no_price(products, piece) }
   claim every i in 1..result.size { is_cut(offers, products, result[i].first) }
 
   var found: List<Span> = [first_piece(offers, products, period)]
@@ -41,6 +47,7 @@ pub fn pieces(offers: [Offer], products: [Product], period: Span) -> List<Span> 
 spec fn is_whole_piece(offers: [Offer], products: [Product], period: Span, piece: Span) -> Bool {
   piece.last <= period.last
     and is_uniform(offers, products, piece)
+    and starts_no_price(products, piece)
     and (piece.last == period.last or is_cut(offers, products, piece.last + 1))
 }
 

@@ -44,7 +44,11 @@ pub fn random_offer(edit rng: random.Rng, name: Str) -> Offer {
   Offer {
     ..offer(name, :percent_off(5)),
     span: random_span(edit rng),
-    skus: match rng.below(4) { 0 => ["TALC"]; 1 => ["SOAP", "TALC"]; else => ["SOAP"] },
+    skus: match rng.below(4) {
+      0 => ["TALC"]
+      1 => ["SOAP", "TALC"]
+      else => ["SOAP"]
+    },
     regions: Region.all[rng.below(4) / 3..].list(),
   }
 }

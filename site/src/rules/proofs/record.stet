@@ -1,0 +1,52 @@
+// Why it's enough to compare two records on the first day of each piece.
+part of record
+
+spec fn is_steady(before: Plan, after: Plan, part: Part, span: Span) -> Bool {
+  every day: Day {
+    if span.has(day) {
+      is_changed(before, after, part, day) == is_changed(before, after, part, span.first)
+    }
+  }
+}
+
+proof fn prices_are_steady(
+  before: Plan,
+  after: Plan,
+  sku: Str,
+  was: Product,
+  now: Product,
+  span: Span,
+) {
+  require before.product(sku) == was and after.product(sku) == now
+  require is_uniform([], [was, now], span) and starts_no_price([was, now], span)
+  claim is_steady(before, after, :product(sku), span)
+}
+
+proof fn runs_are_steady(before: Plan, after: Plan, id: Str, span: Span) {
+  require is_uniform(versions(before, id) + versions(after, id), [], span)
+  claim is_steady(before, after, :offer(id), span)
+}
+
+proof fn first_days_tell(
+  changed: [Span],
+  spans: [Span],
+  before: Plan,
+  after: Plan,
+  part: Part,
+  past: Span,
+) {
+  require every day in past.first..=past.last { spans.any(span => span.has(day)) }
+  require every span in spans {
+    span.is_within(past) and is_steady(before, after, part, span)
+  }
+
+  require every span in spans {
+    changed.has(span) or not is_changed(before, after, part, span.first)
+  }
+
+  require every span in changed {
+    spans.has(span) and is_changed(before, after, part, span.first)
+  }
+
+  claim are_changed_days(changed, before, after, part, past)
+}
