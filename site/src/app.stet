@@ -4,6 +4,7 @@ import widgets/shortcuts { Command }
 import widgets/tabs
 import widgets/toasts
 import widgets/tooltips
+import ./state/asking
 import ./state/editing
 import ./state/gesture
 import ./state/preview
@@ -12,6 +13,7 @@ import ./state/viewing
 import ./views/board { Board }
 import ./views/findings { Findings }
 import ./views/offer_editor { OfferEditor }
+import ./views/past_question { PastQuestion }
 import ./views/plan_menu { PlanMenu }
 import ./views/price_table { PriceTable }
 import ./views/products { ProductsScreen }
@@ -74,6 +76,7 @@ view Page() {
       </tabs.Panel>
     </main>
     if editing.opened is some(offer) { <OfferEditor key={offer.id} opened={offer}/> }
+    if asking.question is some(question) { <PastQuestion key={asking.times_asked} question={question}/> }
     <dialog.ConfirmDialog/>
     <toasts.ToastList/>
     <tooltips.Tooltips/>

@@ -3,6 +3,7 @@ import json
 import random
 import test_tabs { BrowserTab, css, role }
 import ./rules/days { date_of }
+import ./rules/offer { Offer }
 import ./rules/plan { Plan }
 import ./rules/record_model {
   changed_facts, random_offer, random_plan, random_product, random_span,
@@ -55,7 +56,9 @@ fn make_change(tab: BrowserTab, route: Route, seed: Int) -> Plan {
     :colleague => {
       var theirs = Plan { ..plan, standing_days: 7 }
       if rng.below(3) == 0 { theirs.put_product(random_product(edit rng, "SOAP")) }
-      theirs.put_offer(random_offer(edit rng, ["A", "C"][rng.below(2)]))
+      theirs.put_product(random_product(edit rng, "OIL"))
+      drawn = random_offer(edit rng, ["A", "C"][rng.below(2)])
+      theirs.put_offer(if rng.below(2) == 0 { drawn } else { Offer { ..drawn, skus: ["OIL"] } })
       for step in ["Plan", "Add a colleague's plan…"] { tab.click(step) }
       choose_file(tab, "theirs.json", json.encode(theirs))
       if tab.is_visible("Tick them all") { tab.click("Tick them all") }

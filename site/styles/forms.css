@@ -38,3 +38,9 @@ dialog.editor {
 }
 .check { display: grid; gap: 0.3rem; max-height: 22vh; overflow: auto }
 .editor-foot .alert { display: block; margin: 0; padding: 0.45rem 0.7rem; font-size: 0.8rem }
+
+/* The question that's asked before the record changes. A file may change thousands of prices. */
+dialog.past-question { width: min(32rem, 100vw - 1rem); max-width: none }
+.past-question :is(h2, p, ul) { margin: 0 }
+.past-question ul { max-height: 35vh; overflow: auto; overflow-wrap: anywhere; font-weight: 600 }
+.past-question .row { justify-content: end }

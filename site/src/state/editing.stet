@@ -34,14 +34,14 @@ pub fn open_new(span: Span) {
 pub fn close() { @opened = none }
 
 pub fn save(offer: Offer) {
-  saved.put_offers([offer])
+  if not await saved.change(plan => plan.put_offer(offer)) { return }
   viewing.bring_into_view(offer.span, offer.regions)
   @last_owner = offer.owner
   close()
 }
 
 pub fn delete(offer: Offer) {
-  saved.change(plan => plan.remove_offer(offer.id))
+  if not await saved.change(plan => plan.remove_offer(offer.id)) { return }
   toasts.show("Deleted {offer.name}. Undo brings it back.")
   close()
 }

@@ -4,6 +4,7 @@ import extra/sortable/dragging
 import ../rules/days { Day, Span, nearest_day }
 import ../rules/grip { Grip }
 import ../rules/offer { Offer }
+import ../rules/plan { Plan }
 import ./editing
 import ./preview
 import ./saved
@@ -26,7 +27,7 @@ live drag = dragging.drag<Hold>(
 pub live is_lifted = @held is not none
 
 pub live moved: List<Offer> = match @held {
-  some(:bar(id, grip)) => pulled(id, grip, @pointed_day - @pressed_day)
+  some(:bar(id, grip)) => pulled(saved.plan, id, grip, @pointed_day - @pressed_day)
   else => []
 }
 
@@ -39,8 +40,8 @@ pub live drawn: Span? = match @held {
 }
 
 // It's empty if another tab has deleted the offer.
-fn pulled(id: Str, grip: Grip, days: Int) -> List<Offer> {
-  offer = saved.plan.offer(id) else return []
+fn pulled(plan: Plan, id: Str, grip: Grip, days: Int) -> List<Offer> {
+  offer = plan.offer(id) else return []
   [Offer { ..offer, span: grip.pull(offer.span, days) }]
 }
 
@@ -66,9 +67,11 @@ fn lift(hold: Hold) {
 
 fn follow() { @pointed_day = day_at(@drag.pointer.x) }
 
-fn drop() {
-  if @drawn is some(span) { editing.open_new(span) } else { saved.put_offers(@moved) }
-  @held = none
+action drop() {
+  overlap if running
+
+  if @drawn is some(span) { editing.open_new(span) }
+  if @held.take() is some(:bar(id, grip)) { await pull(id, grip, @pointed_day - @pressed_day) }
 }
 
 pub fn cancel() {
@@ -82,8 +85,14 @@ pub fn click(id: Str, event: PointerEvent) {
 }
 
 // The keys do what a drag of one day would.
-pub fn nudge(id: Str, grip: Grip, days: Int) {
-  offers = pulled(id, grip, days)
-  saved.put_offers(offers)
-  for offer in offers { viewing.bring_into_view(offer.span, offer.regions) }
+pub action nudge(id: Text, grip: Grip, days: Int) {
+  overlap if running
+
+  if await pull(id, grip, days) and saved.plan.offer(id) is some(offer) {
+    viewing.bring_into_view(offer.span, offer.regions)
+  }
+}
+
+fn pull(id: Str, grip: Grip, days: Int) -> ignorable Bool {
+  await saved.change(plan => for offer in pulled(plan, id, grip, days) { plan.put_offer(offer) })
 }

@@ -31,7 +31,6 @@ pub fn apply() {
     return
   }
 
-  saved.change(plan => plan = chosen.applied(plan))
-
+  if not await saved.change(plan => plan = chosen.applied(plan)) { return }
   toasts.show("Changed {names.join(" and ")}.", kind: :success)
 }

@@ -2,10 +2,11 @@
 import storage
 import extra/undo as undoing
 import ../rules/days { monday_of }
-import ../rules/offer { Offer }
 import ../rules/plan { Plan }
+import ../rules/record { rewrites }
 import ../rules/sample { sample_plan }
 import ../rules/sharing { read_plan }
+import ./asking { Question }
 import ./viewing
 
 var sample = sample_plan(monday_of(viewing.local_today()))
@@ -20,14 +21,35 @@ pub live is_unreadable = @slot.is_unreadable
 pub live can_undo = @history.can_undo()
 pub live can_redo = @history.can_redo()
 
-pub fn change(make_change: fn(edit Plan)) {
-  var next = latest()
-  @history.change(edit next, make_change)
-  @slot.set(next)
+// Asks first if the change would alter the record. Returns false if it's canceled.
+pub fn change<E>(make_change: fn(edit Plan) fails E) -> ignorable Bool fails E {
+  var answered: Question? = none
+
+  // Another tab may save, or midnight pass, while the question is open. So the change is worked
+  // out again afterward, and the answer only counts if the question is still the same.
+  loop {
+    viewing.check_today()
+    before = latest()
+    var after = copy before
+    make_change(edit after)
+    question = Question { rewrites: rewrites(before, after, viewing.today) }
+    if question.rewrites.is_empty() or answered == question {
+      keep(after)
+      return true
+    }
+
+    if await asking.ask(question) == :cancel { return false }
+    answered = question
+  }
 }
 
-pub fn put_offers(offers: [Offer]) {
-  change(plan => for offer in offers { plan.put_offer(offer) })
+// Every product goes, and its record with it, even if `fresh` has one with the same SKU.
+pub fn start_over(fresh: Plan) { keep(Plan { ..fresh, standing_days: latest().standing_days }) }
+
+fn keep(changed: Plan) {
+  var next = latest()
+  @history.change(edit next, plan => plan = changed)
+  @slot.set(next)
 }
 
 pub fn undo() {

@@ -15,13 +15,18 @@ pub view CatalogImport(on.close) {
       return
     }
 
-    updated = with_catalog(saved.plan, text) catch mistake {
+    @refusal = none
+    var count = 0
+    is_saved = await saved.change(plan => {
+      updated = with_catalog(plan, text)
+      count = updated.products.count(product => plan.product(product.sku) != product)
+      plan = updated
+    }) catch mistake {
       @refusal = mistake.message
       return
     }
 
-    count = updated.products.count(product => saved.plan.product(product.sku) != product)
-    saved.change(plan => for product in updated.products { plan.put_product(product) })
+    if not is_saved { return }
     toasts.show("Added or changed {count.with_noun("product", "products")}.", kind: :success)
     await on.close()
   }

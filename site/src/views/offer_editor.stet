@@ -22,11 +22,11 @@ pub view OfferEditor(opened: Offer) {
       return
     }
 
-    editing.save(offer)
+    await editing.save(offer)
   }
 
   <EditorDialog title={@title} has_changes={@draft != OfferForm(opened)} on.close={editing.close()}>
-    <form on.submit={save()}>
+    <form on.submit={await save()}>
       <h2>{@title}</h2>
       <div class="fields">
         <label>"Name" <input autofocus value={edit @draft.offer.name}/></label>
@@ -50,7 +50,7 @@ pub view OfferEditor(opened: Offer) {
         <Check draft={@draft} shows_mistake={@was_refused}/>
         <div class="row">
           if @original is not none {
-            <button type="button" class="ghost danger" on.click={editing.delete(opened)}>
+            <button type="button" class="ghost danger" on.click={await editing.delete(opened)}>
               "Delete"
             </button>
           }

@@ -1,7 +1,9 @@
-import test_tabs { BrowserTab, css }
+import json
+import test_tabs { BrowserTab, css, role, wait }
 import ../rules/fixtures { offer, product, span, with_antes }
+import ../rules/offer as offers { Offer }
 import ../rules/plan { Plan }
-import ./helpers { open_plan, stored_plan, tag_of }
+import ./helpers { choose_file, open_plan, stored_plan, tag_of }
 
 with test_tabs
 
@@ -62,4 +64,159 @@ test "deleting a running offer ends it yesterday, unless the past is corrected" 
 
   for step in ["Close", "Marzo, 10% off, 8–14 Mar", "Delete"] { tab.click(step) }
   expect stored_plan(tab).offer("Marzo") is none
+}
+
+const running = Plan { products: [product("soap")], offers: [febrero] }
+const header = "sku,name,category,cost,price,since"
+
+fn edit_febrero(tab: BrowserTab, field: Str, text: Str) {
+  tab.press_in(css("#lane-Febrero button"), "enter")
+  tab.type(field, text)
+  tab.press_in("Name", "enter")
+}
+
+fn import_row(tab: BrowserTab, row: Str) {
+  for step in ["Products", "Import…"] { tab.click(step) }
+  choose_file(tab, "list.csv", "{header}\n{row}")
+}
+
+// The question has just two choices, Enter picks Cancel, and that saves nothing.
+fn expect_question(tab: BrowserTab, changes: [Text], plan: Plan = running) {
+  expect named(tab) == changes and choices(tab) == ["Correct the past", "Cancel"]
+  tab.press("enter")
+  expect choices(tab).is_empty() and stored_plan(tab) == plan and tab.is_disabled("Undo")
+}
+
+test "a running offer can be renamed, or end on any day from yesterday on, unasked" {
+  tab = open_plan(running)
+  edit_febrero(tab, "Name", "Otro")
+  edit_febrero(tab, "Last day", "2027-03-05")
+  expect tab.is_visible("Otro, 10% off, 15 Feb – 5 Mar")
+  edit_febrero(tab, "Last day", "2027-02-28")
+  expect stored_plan(tab).offers.map(it => it.span) == [span(-13, 0)]
+}
+
+test "an offer's form asks before it takes a past day or a region" {
+  tab = open_plan(running)
+  edit_febrero(tab, "Last day", "2027-02-27")
+  expect_question(tab, ["Febrero: 28 Feb"])
+  expect tab.value("Last day") == "2027-02-27"
+  tab.type("Last day", "2027-03-02")
+  tab.press_in(role(:checkbox, "Centro"), "space")
+  tab.click("Save offer")
+  expect_question(tab, ["Febrero: 15–28 Feb"])
+}
+
+test "a new offer asks if it begins before today" {
+  tab = open_plan(running)
+  tab.click("New offer")
+  tab.type("Name", "Nueva")
+  tab.type("First day", "2027-02-25")
+  tab.type("Last day", "2027-03-04")
+  for step in ["Add all Toiletries", "Save offer"] { tab.click(step) }
+  expect_question(tab, ["Nueva: 25–28 Feb"])
+}
+
+test "moving a running bar by a key asks, and a correction is one step that undoes unasked" {
+  tab = open_plan(running)
+  tab.press_in(febrero_bar, "right")
+  expect_question(tab, ["Febrero: 15 Feb"])
+  tab.press("left")
+  tab.click("Correct the past")
+  expect tab.is_visible("Febrero, 10% off, 14 Feb – 1 Mar")
+  tab.click("Undo")
+  expect stored_plan(tab) == running and tab.is_disabled("Undo")
+  tab.click("Redo")
+  expect tab.is_visible("Febrero, 10% off, 14 Feb – 1 Mar")
+}
+
+test "dragging a running bar asks" {
+  tab = open_plan(running)
+  lane = css("#lane-Febrero .track")
+  box = tab.bounding_box(lane)
+  tab.point_at(lane, 0.8 * box.width / 42.0, box.height / 2.0)
+  tab.pointer_down()
+  tab.point_at(lane, 1.8 * box.width / 42.0, box.height / 2.0)
+  tab.pointer_up()
+  expect_question(tab, ["Febrero: 15 Feb"])
+  expect tab.is_visible(febrero_bar) and tab.count(css("dialog")) == 0
+}
+
+test "dating a price from earlier asks, since the product had none then" {
+  tab = open_plan(running)
+  for step in ["Products", "soap"] { tab.click(step) }
+  tab.type("Start of price 1", "2026-04-01")
+  tab.click("Save product")
+  expect_question(tab, ["List price of soap: 1 Apr – 3 May 2026"])
+}
+
+test "a CSV file asks once for all its rows, and a new product brings its past unasked" {
+  tab = open_plan(running)
+  talc = "TALC,Talco,baby,20,35,2026-06-01"
+  import_row(tab, "soap,soap,toiletries,60,200,2027-01-01\n{talc}")
+  expect_question(tab, ["List price of soap: 1 Jan – 28 Feb"])
+  choose_file(tab, "talc.csv", "{header}\n{talc}")
+  expect tab.is_visible("Added or changed 1 product.")
+  import_row(tab, "soap,soap,toiletries,60,200,2027-01-01\nTALC,Talco,baby,20,36,2027-02-28")
+  expect named(tab) == ["List price of soap: 1 Jan – 28 Feb", "List price of Talco: 28 Feb"]
+  tab.click("Correct the past")
+  expect tab.is_visible("Added or changed 2 products.") and tab.count(css("dialog")) == 0
+}
+
+test "a colleague's plan asks about past days on my products, and not on new ones" {
+  talcs = Offer { ..febrero, id: "Talco", name: "Talco", skus: ["talc"] }
+  theirs = Plan {
+    products: [product("soap"), product("talc")],
+    offers: [talcs, offer("Suya", :percent_off(5), first: -1)],
+  }
+
+  tab = open_plan(running)
+  for step in ["Plan", "Add a colleague's plan…"] { tab.click(step) }
+  choose_file(tab, "theirs.json", json.encode(theirs))
+  tab.click("Add to my plan")
+  expect_question(tab, ["Suya: 27–28 Feb"])
+  expect tab.is_enabled("Add to my plan")
+}
+
+test "deleting an offer that's over asks, and deleting its product doesn't" {
+  over = Plan { ..running, offers: [Offer { ..febrero, span: span(-13, 0) }] }
+  tab = open_plan(over)
+  tab.click("A week earlier")
+  tab.press_in(css("#lane-Febrero button"), "enter")
+  tab.click("Delete")
+  expect_question(tab, ["Febrero: 15–28 Feb"], plan: over)
+  for step in ["Cancel", "Products", "soap", "Delete", "Delete it"] { tab.click(step) }
+  expect stored_plan(tab) == Plan {}
+}
+
+test "starting over asks nothing more, even if a SKU comes back with another past" {
+  tab = open_plan(Plan { products: [product("B101")] })
+  for step in ["Plan", "Load the sample…", "Replace"] { tab.click(step) }
+  expect stored_plan(tab).offers.size == 7
+}
+
+test "a day becomes past at midnight, though the page has kept the focus" {
+  today_on = Plan { ..running, offers: [offer("A", :percent_off(5))] }
+  tab = open_plan(today_on)
+  wait(24h)
+  tab.press_in(css("#lane-A button"), "right")
+  expect_question(tab, ["A: 1 Mar"], plan: today_on)
+}
+
+test "an answer keeps what another tab saved meanwhile, and isn't stretched over more days" {
+  tab = open_plan(running)
+  tab.press_in(febrero_bar, "right")
+  longer = Offer { ..febrero, span: span(-20, 2) }
+  tab.store(
+    :local,
+    "plan",
+    json.encode(Plan { ..running, offers: [longer] }),
+    is_heard: each(true, false),
+  )
+  tab.click("Correct the past")
+  expect named(tab) == ["Febrero: 8 Feb"] and tab.is_focused("Cancel")
+  renamed = Offer { ..longer, owner: "Beto" }
+  tab.store(:local, "plan", json.encode(Plan { ..running, offers: [renamed] }))
+  tab.click("Correct the past")
+  expect stored_plan(tab).offers == [Offer { ..renamed, span: span(-19, 3) }]
 }

@@ -46,7 +46,7 @@ action start_over(fresh: Plan) {
     accept: "Replace",
     is_destructive: true,
   ) {
-    saved.change(plan => plan = Plan { ..fresh, standing_days: plan.standing_days })
+    saved.start_over(fresh)
   }
 }
 
@@ -90,8 +90,7 @@ view Merge(theirs: Plan, on.close) {
 
   fn add() {
     parts = @taken
-    saved.change(plan => plan = merged(plan, theirs, parts))
-    on.close()
+    if await saved.change(plan => plan = merged(plan, theirs, parts)) { await on.close() }
   }
 
   <dl class="outcome">
@@ -120,7 +119,7 @@ view Merge(theirs: Plan, on.close) {
   }
   <div class="row">
     <button class="ghost end" on.click={on.close()}>"Cancel"</button>
-    <button class="primary" disabled={@together == saved.plan} on.click={add()}>
+    <button class="primary" disabled={@together == saved.plan} on.click={await add()}>
       "Add to my plan"
     </button>
   </div>

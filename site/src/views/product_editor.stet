@@ -22,8 +22,9 @@ pub view ProductEditor(opened: Product?, on.close) {
     }
 
     // Offers refer to a product by its SKU, so that never changes.
-    saved.change(plan => plan.put_product(Product { ..product, sku: opened?.sku else product.sku }))
-    on.close()
+    edited = Product { ..product, sku: opened?.sku else product.sku }
+    @mistake = none
+    if await saved.change(plan => plan.put_product(edited)) { await on.close() }
   }
 
   action delete(product: Product) {
@@ -37,13 +38,13 @@ pub view ProductEditor(opened: Product?, on.close) {
       accept: "Delete it",
       is_destructive: true,
     ) {
-      saved.change(plan => plan.remove_product(product.sku))
+      await saved.change(plan => plan.remove_product(product.sku))
       await on.close()
     }
   }
 
   <EditorDialog title={@title} has_changes={@has_changes} on.close={on.close()}>
-    <form on.submit={save()}>
+    <form on.submit={await save()}>
       <h2>{@title}</h2>
       <div class="fields">
         <label>"Name" <input autofocus value={edit @draft.name}/></label>

@@ -61,7 +61,7 @@ pub view PreviewCard(remedy: Remedy) {
     }
     <Outcome/>
     <div class="row">
-      <button class="primary" autofocus on.click={preview.apply()}>"Apply"</button>
+      <button class="primary" autofocus on.click={await preview.apply()}>"Apply"</button>
       <button class="ghost" on.click={preview.cancel()}>"Cancel"</button>
       <small class="muted end">"Not saved yet"</small>
     </div>

@@ -53,7 +53,7 @@ pub view RulesScreen() {
 }
 
 view RegularPrices() {
-  fn choose(days: StandingDays) { saved.change(plan => plan.standing_days = days) }
+  fn choose(days: StandingDays) { await saved.change(plan => plan.standing_days = days) }
 
   <section class="panel">
     <h2>"A regular price has to stand first"</h2>
@@ -64,7 +64,7 @@ view RegularPrices() {
         min="1"
         max="365"
         value={saved.plan.standing_days}
-        on.change={choose(value)}
+        on.change={await choose(value)}
       />
     </label>
     <p>

@@ -1,0 +1,35 @@
+// Asks before a change to the record, and names what would change.
+import widgets/dialog
+import ../rules/record { Rewrite }
+import ../state/asking { Question }
+import ../state/viewing
+import ./words { dated, listed }
+
+pub view PastQuestion(question: Question) {
+  <dialog.AlertDialog
+    class="past-question"
+    aria-label="Change the past?"
+    on.close={asking.reply(:cancel)}
+  >
+    <div class="stack">
+      <h2>"Change the past?"</h2>
+      <p>
+        "What shoppers paid decides when a tag may say “Antes”. This would change the record of:"
+      </p>
+      <ul>
+        for rewrite in question.rewrites { <li>{rewrite_text(rewrite)}</li> }
+      </ul>
+      <div class="row">
+        <button class="danger" on.click={asking.reply(:correct_the_past)}>
+          "Correct the past"
+        </button>
+        <button autofocus on.click={asking.reply(:cancel)}>"Cancel"</button>
+      </div>
+    </div>
+  </dialog.AlertDialog>
+}
+
+fn rewrite_text(rewrite: Rewrite) -> Text {
+  subject = if rewrite.part is :product(_) { "List price of {rewrite.name}" } else { rewrite.name }
+  "{subject}: {listed(rewrite.spans.map(span => dated(span, viewing.today)))}"
+}
