@@ -1,8 +1,9 @@
 // The question that a change to the record has to pass.
+import ../rules/from_today { FromToday }
 import ../rules/record { Rewrite }
 
-pub data Question { rewrites: List<Rewrite> }
-pub type Answer = correct_the_past | cancel
+pub data Question { rewrites: List<Rewrite>, first_choice: FromToday? }
+pub type Answer = first_choice | correct_the_past | cancel
 
 pub var question: Question? = none
 pub var times_asked = 0

@@ -2,8 +2,9 @@
 import storage
 import extra/undo as undoing
 import ../rules/days { monday_of }
+import ../rules/from_today { FromToday }
 import ../rules/plan { Plan }
-import ../rules/record { rewrites }
+import ../rules/record { Rewrite, rewrites }
 import ../rules/sample { sample_plan }
 import ../rules/sharing { read_plan }
 import ./asking { Question }
@@ -21,25 +22,36 @@ pub live is_unreadable = @slot.is_unreadable
 pub live can_undo = @history.can_undo()
 pub live can_redo = @history.can_redo()
 
-// Asks first if the change would alter the record. Returns false if it's canceled.
-pub fn change<E>(make_change: fn(edit Plan) fails E) -> ignorable Bool fails E {
-  var answered: Question? = none
+// Asks first if the change would alter the record, and offers `instead` if that suits the plan.
+// Returns false if it's canceled.
+pub fn change<E>(make_change: fn(edit Plan) fails E, instead: FromToday? = none) -> ignorable Bool fails E {
+  var corrected: List<Rewrite> = []
+  var is_from_today = false
 
   // Another tab may save, or midnight pass, while the question is open. So the change is worked
-  // out again afterward, and the answer only counts if the question is still the same.
+  // out again afterward, and a correction only counts for the days that were named.
   loop {
     viewing.check_today()
-    before = latest()
+    (before, today) = (latest(), viewing.today)
     var after = copy before
     make_change(edit after)
-    question = Question { rewrites: rewrites(before, after, viewing.today) }
-    if question.rewrites.is_empty() or answered == question {
+    found = rewrites(before, after, today)
+    if found.is_empty() or found == corrected {
       keep(after)
       return true
     }
 
-    if await asking.ask(question) == :cancel { return false }
-    answered = question
+    spared = instead?.applied(before, today)
+    if is_from_today and spared is some(plan) {
+      keep(plan)
+      return true
+    }
+
+    first_choice = if spared is none { none } else { copy instead }
+    answer = await asking.ask(Question { rewrites: found, first_choice })
+    if answer == :cancel { return false }
+    is_from_today = answer == :first_choice
+    corrected = if is_from_today { [] } else { found }
   }
 }
 

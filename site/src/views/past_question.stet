@@ -1,5 +1,6 @@
 // Asks before a change to the record, and names what would change.
 import widgets/dialog
+import ../rules/from_today { FromToday }
 import ../rules/record { Rewrite }
 import ../state/asking { Question }
 import ../state/viewing
@@ -19,14 +20,27 @@ pub view PastQuestion(question: Question) {
       <ul>
         for rewrite in question.rewrites { <li>{rewrite_text(rewrite)}</li> }
       </ul>
+      // Enter picks the button that has the focus, which leaves the record alone.
       <div class="row">
+        if question.first_choice is some(choice) {
+          <button class="primary" autofocus on.click={asking.reply(:first_choice)}>
+            {label(choice)}
+          </button>
+        }
         <button class="danger" on.click={asking.reply(:correct_the_past)}>
           "Correct the past"
         </button>
-        <button autofocus on.click={asking.reply(:cancel)}>"Cancel"</button>
+        <button autofocus={question.first_choice is none} on.click={asking.reply(:cancel)}>
+          "Cancel"
+        </button>
       </div>
     </div>
   </dialog.AlertDialog>
+}
+
+table label(choice: FromToday) -> Str {
+  :new_price(_) => "Start the new price today"
+  :end_offer(_) => "End it yesterday"
 }
 
 fn rewrite_text(rewrite: Rewrite) -> Text {

@@ -27,6 +27,7 @@ test "a price that's typed over the one in force starts today, unless the past i
 
   tab.click("Save product")
   if each(true, false) {
+    expect tab.is_focused("Start the new price today")
     for step in ["Start the new price today", "Calendar"] { tab.click(step) }
     expect stored_plan(tab).products == [product("soap", changes: [(1, 20_000)])]
     expect tag_of(tab, "soap, 3–10 Mar: $180.00") == "Oferta $180.00"
@@ -51,7 +52,8 @@ test "deleting a running offer ends it yesterday, unless the past is corrected" 
 
   tab.click("Delete")
   if each(true, false) {
-    tab.click("End it yesterday")
+    tab.press("enter")
+    expect tab.is_visible("Febrero ended yesterday.")
     expect stored_plan(tab).offers.map(it => (it.name, it.span))
       == [("Febrero", span(-13, 0)), ("Marzo", marzo.span)]
     expect tag_of(tab, "soap, 8–14 Mar: $90.00") == "Oferta $90.00"

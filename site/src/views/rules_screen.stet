@@ -39,6 +39,13 @@ pub view RulesScreen() {
       <p>"Costs and prices both include IVA."</p>
     </section>
     <section class="panel">
+      <h2>"The past changes only on purpose"</h2>
+      <p>
+        "For each day before today, the plan records each product's list price, and which offers "
+        "ran on it in each region. A change to that asks first, since it can make an “Antes” false."
+      </p>
+    </section>
+    <section class="panel">
       <h2>"The smallest trim"</h2>
       <p>
         "It takes the fewest days off the ends of those offers so that they never all run together "
