@@ -1,4 +1,7 @@
 import test_tabs { BrowserTab, css, open_tab }
+import ../rules/fixtures { offer, product }
+import ../rules/plan { Plan }
+import ./helpers { choose_file, open_plan, stored_plan }
 
 with test_tabs
 
@@ -33,4 +36,34 @@ test "one bad row refuses the whole file" {
 test "a fraction of a centavo is refused, and not rounded" {
   tab = tab_after(example_catalog.replace("35.50", "35.505"))
   expect tab.has_text(css("dialog .alert"), "price") and tab.stored(:local, "plan") is none
+}
+
+// Soap costs $60, and an offer sells it for $55 this week.
+fn tab_with_loss_after(cost: Int, since: Str) -> BrowserTab {
+  sale = offer("A", :percent_off(45), first: 2, last: 9)
+  tab = open_plan(Plan { products: [product("soap")], offers: [sale] })
+  for step in ["Products", "Import…"] { tab.click(step) }
+  choose_file(
+    tab,
+    "list.csv",
+    "sku,name,category,cost,price,since\nsoap,soap,toiletries,{cost},95,{since}",
+  )
+  tab
+}
+
+test "next month's lower cost doesn't hide this week's loss" {
+  tab = tab_with_loss_after(50, "2027-04-01")
+  expect stored_plan(tab).products == [product("soap", changes: [(32, 9500)])]
+  expect tab.is_visible(
+    "Added or changed 1 product. Didn't take 1 product's lower cost, as it's dated after today."
+  )
+  tab.click("Calendar")
+  expect tab.texts(css(".clash dd")).last() == "−$5.00"
+}
+
+test "a higher cost is taken at once, and so is a lower one that's dated today" {
+  (cost, since) = each((65, "2027-04-01"), (50, "2027-03-01"))
+  tab = tab_with_loss_after(cost, since)
+  expect stored_plan(tab).products[0].cost == cost * 100
+  expect tab.is_visible("Added or changed 1 product.")
 }
