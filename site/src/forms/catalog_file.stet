@@ -1,6 +1,7 @@
 // Reads products from a spreadsheet's CSV, with the same checks as the product form.
 import csv
 import time { Date }
+import ../rules/days { Day }
 import ../rules/plan { Plan }
 import ../rules/product { Category, Product }
 import ./entry { Mistake, Pesos }
@@ -12,8 +13,11 @@ pub const example_catalog =
 data Row { sku: Text, name: Text, category: Category, cost: Pesos, price: Pesos, since: Date }
 Row is csv.Csv
 
+// `costs_held` counts the products that had a lower cost in a row dated after today.
+pub data Imported { plan: Plan, costs_held: Int }
+
 // A SKU that's already there keeps its earlier list prices. One bad row refuses the whole file.
-pub fn with_catalog(take plan: Plan, text: Str) -> Plan {
+pub fn with_catalog(take plan: Plan, text: Str, today: Day) -> Imported {
   rows = csv.decode<Row>(text, csv.guess_separator(text)) catch error {
     fail Mistake { message: "{error}" }
   }
@@ -37,14 +41,23 @@ pub fn with_catalog(take plan: Plan, text: Str) -> Plan {
         fail Mistake { message: "{sku} has two different rows for {row.since}." }
       }
 
-      plan.put_product(with_row(plan.product(sku), row))
+      plan.put_product(with_row(plan.product(sku), row, today))
     }
   }
 
-  plan
+  Imported { plan, costs_held: 0 }
 }
 
-fn with_row(known: Product?, row: Row) -> Product {
+fn with_row(known: Product?, row: Row, today: Day) -> Product {
+  // A row dated after today never hides a loss by lowering a cost. Any other cost is taken.
+  claim if succeeds {
+    if row.since.day_number() > today and known is some(before) {
+      result.cost == max(before.cost, row.cost.units)
+    } else {
+      result.cost == row.cost.units
+    }
+  }
+
   var form = if known is some(product) {
     ProductForm.of(product)
   } else {

@@ -2,6 +2,7 @@ import widgets/dialog
 import widgets/toasts
 import ../forms/catalog_file { example_catalog, with_catalog }
 import ../state/saved
+import ../state/viewing
 import ./controls { FileDrop }
 
 pub view CatalogImport(on.close) {
@@ -18,7 +19,7 @@ pub view CatalogImport(on.close) {
     @refusal = none
     var count = 0
     is_saved = await saved.change(plan => {
-      updated = with_catalog(plan, text)
+      updated = with_catalog(plan, text, viewing.today).plan
       count = updated.products.count(product => plan.product(product.sku) != product)
       plan = updated
     }) catch mistake {
