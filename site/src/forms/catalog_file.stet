@@ -34,18 +34,21 @@ pub fn with_catalog(take plan: Plan, text: Str, today: Day) -> Imported {
     by_sku.get_or_insert(sku, []).push(Row { ..row, sku })
   }
 
-  // Each row gives a list price, and the newest also gives the name, the category and the cost.
+  // Each row gives a list price, and the newest also gives the name and the category.
+  var held = Set<Text>()
   for sku, own in by_sku {
     for row in own.sorted_by(it => it.since) {
       if own.any(other => other.since == row.since and other != row) {
         fail Mistake { message: "{sku} has two different rows for {row.since}." }
       }
 
-      plan.put_product(with_row(plan.product(sku), row, today))
+      product = with_row(plan.product(sku), row, today)
+      if product.cost > row.cost.units { held.add(sku) }
+      plan.put_product(product)
     }
   }
 
-  Imported { plan, costs_held: 0 }
+  Imported { plan, costs_held: held.size }
 }
 
 fn with_row(known: Product?, row: Row, today: Day) -> Product {
@@ -73,6 +76,12 @@ fn with_row(known: Product?, row: Row, today: Day) -> Product {
     fail Mistake { message: "{row.sku} {row.name}: {mistake.message}" }
   }
 
+  cost = if row.since.day_number() > today and known is some(before) {
+    max(before.cost, product.cost)
+  } else {
+    product.cost
+  }
+
   // Offers refer to a product by its SKU, so a known one keeps its spelling.
-  Product { ..product, sku: row.sku }
+  Product { ..product, sku: row.sku, cost }
 }

@@ -17,18 +17,19 @@ pub view CatalogImport(on.close) {
     }
 
     @refusal = none
-    var count = 0
+    var count = 0, costs_held = 0
     is_saved = await saved.change(plan => {
-      updated = with_catalog(plan, text, viewing.today).plan
-      count = updated.products.count(product => plan.product(product.sku) != product)
-      plan = updated
+      imported = with_catalog(plan, text, viewing.today)
+      count = imported.plan.products.count(product => plan.product(product.sku) != product)
+      costs_held = imported.costs_held
+      plan = imported.plan
     }) catch mistake {
       @refusal = mistake.message
       return
     }
 
     if not is_saved { return }
-    toasts.show("Added or changed {count.with_noun("product", "products")}.", kind: :success)
+    report(count, costs_held)
     await on.close()
   }
 
@@ -36,7 +37,8 @@ pub view CatalogImport(on.close) {
     <div class="stack">
       <h2>"Import products"</h2>
       <p>
-        "Use a CSV file like this. The category is baby or toiletries, and “since” is the day that the price starts."
+        "Use a CSV file like this. The category is baby or toiletries, and “since” is the day that the price starts. "
+        "A row dated after today may raise a cost, but never lowers it."
       </p>
       <pre>{example_catalog}</pre>
       <FileDrop accept=".csv" prompt="Drop the file here." on.file={open(value)}/>
@@ -46,4 +48,16 @@ pub view CatalogImport(on.close) {
       <div class="row"><button class="ghost end" on.click={on.close()}>"Cancel"</button></div>
     </div>
   </dialog.Dialog>
+}
+
+// A cost that wasn't taken has to be imported again later, so that notice stays until it's closed.
+fn report(count: Int, costs_held: Int) {
+  changed = "Added or changed {count.with_noun("product", "products")}."
+  if costs_held == 0 {
+    toasts.show(changed, kind: :success)
+  } else {
+    held =
+      costs_held.with_noun("product's lower cost, as it's", "products' lower costs, as they're")
+    toasts.show("{changed} Didn't take {held} dated after today.", kind: :warning, duration: 0s)
+  }
 }
