@@ -1,7 +1,8 @@
 import json
 import test_tabs { BrowserTab, css, open_tab, role }
 import ../rules/fixtures { offer, product }
-import ./helpers { open_plan, verdict_of }
+import ../rules/offer as offers { Offer }
+import ./helpers { open_plan, stored_plan, verdict_of }
 
 with test_tabs
 
@@ -110,4 +111,23 @@ test "starting over keeps the team's number of days" {
   }
 
   expect tab.value("Days that it has to stand") == "30"
+}
+
+test "each offer that a file would add is listed, and one that's unticked stays out" {
+  canceled = Offer { ..offer("Cancelada", :percent_off(50), first: 2, last: 9), owner: "Diego" }
+  fresh = Offer { ..offer("Nueva", :percent_off(10), first: 12, last: 19), owner: "Diego" }
+  tab = open_plan(Plan { products: [product("soap")] })
+  bring(tab, json.encode(Plan { products: [product("soap")], offers: [canceled, fresh] }))
+  labels = tab.texts(css(".additions label"))
+  expect labels == ["Cancelada by Diego, 2–9 Mar", "Nueva by Diego, 12–19 Mar"]
+  expect labels.all(label => tab.is_checked(role(:checkbox, label)))
+  expect tab.texts(css(".outcome dd"))
+    == ["2 offers and 0 products", "1 product sells below cost on 8 days"]
+  tab.click(role(:checkbox, labels[0]))
+  expect tab.texts(css(".outcome dd")) == ["1 offer and 0 products", "Nothing sells below cost"]
+  tab.click(role(:checkbox, labels[1]))
+  expect tab.is_disabled("Add to my plan")
+  tab.click(role(:checkbox, labels[1]))
+  tab.click("Add to my plan")
+  expect stored_plan(tab).offers == [fresh]
 }
