@@ -76,7 +76,9 @@ view Page() {
       </tabs.Panel>
     </main>
     if editing.opened is some(offer) { <OfferEditor key={offer.id} opened={offer}/> }
-    if asking.question is some(question) { <PastQuestion key={asking.times_asked} question={question}/> }
+    if asking.question is some(question) {
+      <PastQuestion key={asking.times_asked} question={question}/>
+    }
     <dialog.ConfirmDialog/>
     <toasts.ToastList/>
     <tooltips.Tooltips/>

@@ -41,7 +41,10 @@ pub fn save(offer: Offer) {
 }
 
 pub fn delete(offer: Offer) {
-  if not await saved.change(plan => plan.remove_offer(offer.id), instead: :end_offer(offer.id)) { return }
+  if not await saved.change(plan => plan.remove_offer(offer.id), instead: :end_offer(offer.id)) {
+    return
+  }
+
   if saved.plan.offer(offer.id) is none {
     toasts.show("Deleted {offer.name}. Undo brings it back.")
   } else {

@@ -24,7 +24,8 @@ pub live can_redo = @history.can_redo()
 
 // Asks first if the change would alter the record, and offers `instead` if that suits the plan.
 // Returns false if it's canceled.
-pub fn change<E>(make_change: fn(edit Plan) fails E, instead: FromToday? = none) -> ignorable Bool fails E {
+pub fn change<E>(make_change: fn(edit Plan) fails E, instead: FromToday? = none) -> ignorable Bool
+    fails E {
   var corrected: List<Rewrite> = []
   var is_from_today = false
 
@@ -56,7 +57,9 @@ pub fn change<E>(make_change: fn(edit Plan) fails E, instead: FromToday? = none)
 }
 
 // Every product goes, and its record with it, even if `fresh` has one with the same SKU.
-pub fn start_over(fresh: Plan) { keep(Plan { ..fresh, standing_days: latest().standing_days }) }
+pub fn start_over(fresh: Plan) {
+  keep(Plan { ..fresh, standing_days: latest().standing_days })
+}
 
 fn keep(changed: Plan) {
   var next = latest()

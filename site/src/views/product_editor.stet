@@ -24,7 +24,9 @@ pub view ProductEditor(opened: Product?, on.close) {
     // Offers refer to a product by its SKU, so that never changes.
     edited = Product { ..product, sku: opened?.sku else product.sku }
     @mistake = none
-    if await saved.change(plan => plan.put_product(edited), instead: :new_price(edited)) { await on.close() }
+    if await saved.change(plan => plan.put_product(edited), instead: :new_price(edited)) {
+      await on.close()
+    }
   }
 
   action delete(product: Product) {
