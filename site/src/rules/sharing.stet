@@ -1,5 +1,6 @@
 // Reads a colleague's plan, and puts it together with one's own.
 import json
+import ./offer { Offer }
 import ./plan { Plan }
 
 // Returns none unless the text is a plan whose SKUs and ids are distinct.
@@ -28,16 +29,24 @@ pub fn read_plan_file(text: Str) -> Plan? {
 // Something that two plans may each have a version of.
 pub type Part = offer(id: Text) | product(sku: Text) | standing_days
 
-// Adds what's only in their plan. Where both have a part, mine stays unless it's one of `taken`.
-pub fn merged(take mine: Plan, theirs: Plan, taken: [Part]) -> Plan {
+// Adds what's only in their plan, apart from the offers whose ids are `left_out`. Where both have a
+// part, mine stays unless it's one of `taken`.
+pub fn merged(take mine: Plan, theirs: Plan, taken: [Part], left_out: [Text] = []) -> Plan {
   spec are_sound = old mine.has_distinct_keys() and theirs.has_distinct_keys()
+  spec wanted = theirs.offers.filter(it => (old mine).has_offer(it.id) or not left_out.has(it.id))
   claim if are_sound { result.has_distinct_keys() }
   claim if are_sound {
-    are_merged(result.offers, old mine.offers, theirs.offers, taken, it => :offer(it.id))
+    are_merged(result.offers, old mine.offers, wanted, taken, it => :offer(it.id))
   }
 
   claim if are_sound {
     are_merged(result.products, old mine.products, theirs.products, taken, it => :product(it.sku))
+  }
+
+  // No offer comes in unless it was on the list to choose from, and was left ticked.
+  claim every offer in result.offers {
+    (old mine).has_offer(offer.id)
+      or (additions(old mine, theirs).has(offer) and not left_out.has(offer.id))
   }
 
   claim result.standing_days
@@ -73,6 +82,11 @@ pub spec fn are_merged<T: Equal>(
       item => both.has(item)
         or (not taken.has(part(item)) and mine.any(it => part(it) == part(item)))
     )
+}
+
+// The offers that only their plan has.
+pub fn additions(mine: Plan, theirs: Plan) -> List<Offer> {
+  theirs.offers.filter(it => mine.offer(it.id) is none)
 }
 
 pub data Disagreement { key part: Part, name: Text, owner: Text = "" }
