@@ -24,7 +24,7 @@ dialog.editor {
   align-items: center;
 }
 .ticks { display: flex; flex-flow: row wrap; gap: 0.3rem 1.1rem }
-.disagreements { display: grid; gap: 0.3rem; max-height: 35vh; overflow: auto }
+.additions, .disagreements { display: grid; gap: 0.3rem; max-height: 35vh; overflow: auto }
 
 /* The check and the buttons stay in sight while a long form scrolls. */
 .editor-foot {

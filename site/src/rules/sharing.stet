@@ -52,13 +52,16 @@ pub fn merged(take mine: Plan, theirs: Plan, taken: [Part], left_out: [Text] = [
   claim result.standing_days
     == if taken.has(:standing_days) { theirs.standing_days } else { old mine.standing_days }
 
+  offered = theirs.offers.filter(it => mine.offer(it.id) is not none or not left_out.has(it.id))
+  prove offered == wanted
+  prove if are_sound { offered.all_distinct(it => it.id) }
   for product in theirs.products {
     if taken.has(:product(product.sku)) or mine.product(product.sku) is none {
       mine.put_product(product)
     }
   }
 
-  for offer in theirs.offers {
+  for offer in offered {
     if taken.has(:offer(offer.id)) or mine.offer(offer.id) is none { mine.put_offer(offer) }
   }
 

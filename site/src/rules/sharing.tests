@@ -1,4 +1,4 @@
-import ./fixtures { offer, product }
+import ./fixtures { offer, product, refusing }
 
 test "where two plans disagree, mine stands unless I take theirs" {
   mine = Plan { products: [product("soap")], offers: [offer("A", :percent_off(5))] }
@@ -23,6 +23,14 @@ test "what only one plan has is kept, whichever version is taken" {
     parts[..each(0, parts.size)],
   )
   expect both == Plan { products: [product("soap"), product("talc")], offers: [mine, theirs] }
+}
+
+test "an offer that's left out stays out, and is still refused if it's added later" {
+  (a, b) = (offer("A", :percent_off(5)), refusing(offer("B", :percent_off(6)), "A"))
+  theirs = Plan { products: [product("soap")], offers: [a, b] }
+  mine = merged(Plan {}, theirs, [:offer("A")], left_out: ["A"])
+  expect mine == Plan { ..theirs, offers: [b] } and additions(mine, theirs) == [a]
+  expect merged(mine, theirs, []).offers == [b, a]
 }
 
 test "any plan reads back as it was saved" (generated: Plan) {

@@ -5,13 +5,20 @@ import uploads
 import widgets/combobox { Option }
 import widgets/dialog
 
-// A checkbox that says whether a list has an item.
-pub view Tick<T: Equal + Owned + Copy>(label: Str, item: T, edit items: List<T>) {
+// A checkbox that says whether a list has an item, or with `lists_unticked`, whether it lacks it.
+pub view Tick<T: Equal + Owned + Copy>(
+  label: Str,
+  item: T,
+  edit items: List<T>,
+  lists_unticked: Bool = false,
+) {
   <label>
     <input
       type="checkbox"
-      checked={@items.has(item)}
-      on.change={if checked { @items.push(item) } else { @items.retain(it => it != item) }}
+      checked={@items.has(item) != lists_unticked}
+      on.change={
+        if checked != lists_unticked { @items.push(item) } else { @items.retain(it => it != item) }
+      }
     />
     {label}
   </label>

@@ -8,12 +8,13 @@ import ../rules/audit { clashes }
 import ../rules/days { date_of, monday_of }
 import ../rules/plan { Plan }
 import ../rules/sample { sample_plan }
-import ../rules/sharing { Part, disagreements, merged, read_plan_file }
+import ../rules/sharing { Part, additions, disagreements, merged, read_plan_file }
 import ../state/saved
 import ../state/shown
 import ../state/viewing
 import ./controls { FileDrop, Tick }
 import ./findings { verdict }
+import ./words { dated }
 
 pub view PlanMenu() {
   var is_merging = false
@@ -83,14 +84,18 @@ view MergeDialog(on.close) {
 
 view Merge(theirs: Plan, on.close) {
   var taken: List<Part> = []
+  var left_out: List<Text> = []
+  live added = additions(saved.plan, theirs)
   live differing = disagreements(saved.plan, theirs)
-  live together = merged(saved.plan, theirs, @taken)
+  live together = merged(saved.plan, theirs, @taken, left_out: @left_out)
   live new_offers = @together.offers.size - saved.plan.offers.size
   live new_products = @together.products.size - saved.plan.products.size
 
   fn add() {
-    parts = @taken
-    if await saved.change(plan => plan = merged(plan, theirs, parts)) { await on.close() }
+    (parts, unticked) = (@taken, @left_out)
+    if await saved.change(plan => plan = merged(plan, theirs, parts, left_out: unticked)) {
+      await on.close()
+    }
   }
 
   <dl class="outcome">
@@ -101,12 +106,20 @@ view Merge(theirs: Plan, on.close) {
     <dt>"After"</dt>
     <dd>{verdict(clashes(@together, shown.checked))}</dd>
   </dl>
+  if not @added.is_empty() {
+    <fieldset class="additions">
+      <legend>"Offers to add"</legend>
+      for offer in @added {
+        label = "{credited(offer.name, offer.owner)}, {dated(offer.span, viewing.today)}"
+        <Tick label={label} item={offer.id} items={edit @left_out} lists_unticked={true}/>
+      }
+    </fieldset>
+  }
   if not @differing.is_empty() {
     <fieldset class="disagreements">
       <legend>"Also take their version of"</legend>
       for item in @differing {
-        label = if item.owner.is_empty() { item.name } else { "{item.name} by {item.owner}" }
-        <Tick label={label} item={item.part} items={edit @taken}/>
+        <Tick label={credited(item.name, item.owner)} item={item.part} items={edit @taken}/>
       }
     </fieldset>
     if @differing.size > 1 {
@@ -123,4 +136,8 @@ view Merge(theirs: Plan, on.close) {
       "Add to my plan"
     </button>
   </div>
+}
+
+fn credited(name: Str, owner: Str) -> Text {
+  if owner.is_empty() { name } else { "{name} by {owner}" }
 }
