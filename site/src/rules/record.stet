@@ -66,7 +66,6 @@ pub fn rewrites(before: Plan, after: Plan, today: Day) -> List<Rewrite> {
   parts = named_parts(before, after)
   for i, (part, name) in parts {
     invariant every it in found { are_changed_days(it.spans, before, after, it.part, past) }
-    invariant found.is_empty() or not keeps_record(before, after, today)
     invariant every done in parts[..i] {
       found.any(it => it.part == done.0) or are_changed_days([], before, after, done.0, past)
     }

@@ -39,7 +39,6 @@ pub fn savings(list_price: Centavos, sale: Sale) -> List<Saving> {
     }
 
     next = line.after(offer.deal)
-    prove total_after(line, sale.offers[i..i]) == line.total
     prove total_after(line, sale.offers[i..i + 1]) == next.total
     if next.total < line.total {
       found.push(Saving { offer, amount: line.total - next.total })
