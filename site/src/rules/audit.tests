@@ -1,6 +1,8 @@
 import random
 import ./deal { Deal, Kind }
-import ./fixtures { bundle, free_units, march, names, offer, product, span }
+import ./fixtures {
+  bundle, free_units, march, names, offer, product, random_exceptions, runs_in_model, span,
+}
 import ./prices { lowest_price }
 import ./remedy { keeping_apart, trimming }
 
@@ -56,12 +58,19 @@ fn random_offer(edit rng: random.Rng, id: Int) -> Offer {
   }
 }
 
+// The first 200 have no exceptions.
+const plan_count = 400
+
 fn random_plan(seed: Int) -> Plan {
   var rng = random.new(seed)
-  Plan {
-    products: [product("soap", changes: [(4, 9190)]), product("talc")],
-    offers: List.filled_by(5, id => random_offer(edit rng, id)),
+  var offers = List.filled_by(5, id => random_offer(edit rng, id))
+  if seed >= 200 {
+    for edit it in offers {
+      it.exceptions = random_exceptions(edit rng, ["soap", "talc"], 0, 8)
+    }
   }
+
+  Plan { products: [product("soap", changes: [(4, 9190)]), product("talc")], offers }
 }
 
 fn marked(plan: Plan) -> Set<(Text, Region, Int)> {
@@ -74,7 +83,7 @@ fn marked(plan: Plan) -> Set<(Text, Region, Int)> {
 }
 
 test "the verdict counts each losing day and product once, and cards go by their first day" {
-  for seed in 0..200 {
+  for seed in 0..plan_count {
     plan = random_plan(seed)
     (found, places) = (clashes(plan, span(1, 8)), marked(plan))
     expect losing_days(found) == Set.of(places.map(place => place.2)).size
@@ -85,7 +94,7 @@ test "the verdict counts each losing day and product once, and cards go by their
 }
 
 test "a card's receipt is the sale that loses most on each unit" {
-  for seed in 0..200 {
+  for seed in 0..plan_count {
     for clash in clashes(random_plan(seed), span(1, 8)) {
       expect unit_margin(clash.worst()) == clash.losses.map(unit_margin).min()
     }
@@ -98,7 +107,7 @@ fn unit_margin(loss: Loss) -> Int {
 }
 
 test "a remedy takes its card away, and never makes a safe day lose money" {
-  for seed in 0..200 {
+  for seed in 0..plan_count {
     plan = random_plan(seed)
     before = marked(plan)
     for clash in clashes(plan, span(1, 8)) {
@@ -165,7 +174,7 @@ fn model_cheapest(list_price: Int, running: [Offer], quantity: Int) -> Int {
 
 test "prices and losses match those from trying every combination on every day" {
   set_time_limit(120s)
-  for seed in 0..200 {
+  for seed in 0..plan_count {
     plan = random_plan(seed)
     losses = clashes(plan, span(1, 8)).flat_map(clash => clash.losses)
     for item in plan.products {
@@ -183,9 +192,7 @@ test "prices and losses match those from trying every combination on every day" 
 // It also checks the till's total for each basket, and that none beats the price in its lane.
 fn loses_in_model(plan: Plan, item: Product, region: Region, day: Int) -> Bool {
   list_price = if item.sku == "soap" and day >= march(4) { 9190 } else { 10_000 }
-  running = plan.offers.filter(
-    it => it.span.first <= day <= it.span.last and it.skus.has(item.sku) and it.regions.has(region)
-  )
+  running = plan.offers.filter(it => runs_in_model(it, item.sku, region, day))
   lowest = lowest_price(plan, item, [region], day).sale
   lowest_anywhere = lowest_price(plan, item, Region.all, day).sale
   var loses = false

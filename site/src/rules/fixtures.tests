@@ -1,6 +1,8 @@
 // Short ways to write the values that the rules' tests need.
+import random
 import ./days { Day, Span }
 import ./deal { Bundle, Deal, FreeUnits, Kind, Quantity }
+import ./exception { Exception, Scope }
 import ./money { Centavos }
 import ./offer { Offer, Region }
 import ./product { ListPrice, Product }
@@ -30,6 +32,51 @@ pub fn exclusive(name: Str, deal: Deal) -> Offer { Offer { ..offer(name, deal), 
 pub fn with_antes(plain: Offer) -> Offer { Offer { ..plain, shows_regular_price: true } }
 pub fn refusing(plain: Offer, id: Str) -> Offer { Offer { ..plain, never_with: [id] } }
 pub fn names(offers: [Offer]) -> List<Text> { offers.map(it => it.name) }
+
+// With no products or no regions named, it's for all of them.
+pub fn exception(
+  first: Int,
+  last: Int,
+  skus: List<Text> = [],
+  regions: List<Region> = [],
+) -> Exception {
+  Exception {
+    span: span(first, last),
+    skus: if skus.is_empty() { :all } else { :only(skus) },
+    regions: if regions.is_empty() { :all } else { :only(regions) },
+  }
+}
+
+pub fn except(plain: Offer, exceptions: List<Exception>) -> Offer { Offer { ..plain, exceptions } }
+
+// Up to three short ones, which start on some of these days.
+pub fn random_exceptions(
+  edit rng: random.Rng,
+  skus: [Text],
+  from: Int,
+  to: Int,
+) -> List<Exception> {
+  List.filled_by(rng.below(4), _ => {
+    first = from + rng.below(to - from + 1)
+    named = skus.filter(_ => rng.below(2) == 0)
+    regions = Region.all.filter(_ => rng.below(3) == 0)
+    exception(first, first + rng.below(3), skus: named, regions: regions)
+  })
+}
+
+// Where an offer runs, for the slow models. It shares no code with the rules.
+pub fn runs_in_model(planned: Offer, sku: Str, region: Region, day: Int) -> Bool {
+  for left_out in planned.exceptions {
+    if day < left_out.span.first or day > left_out.span.last { continue }
+    if left_out.skus is :only(skus) and not skus.has(sku) { continue }
+    if left_out.regions is :only(regions) and not regions.has(region) { continue }
+    return false
+  }
+
+  planned.span.first <= day <= planned.span.last
+    and planned.skus.has(sku)
+    and planned.regions.has(region)
+}
 
 // A product that costs $60, and has long sold for $100. Each change is a day and a new list price.
 pub fn product(sku: Str, changes: List<(Int, Centavos)> = []) -> Product {

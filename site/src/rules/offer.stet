@@ -2,6 +2,7 @@
 import json { Json }
 import ./days { Span }
 import ./deal { Deal, Kind }
+import ./exception { Exception }
 
 pub table Region | label: Str {
   noroeste       | "Noroeste"
@@ -26,12 +27,18 @@ pub data Offer {
   never_with: List<Text> = [],
   // Whether its shelf tags should say "Antes" and the regular price.
   shows_regular_price: Bool = false,
+  // They have their own dates, which stay when the offer's change.
+  exceptions: List<Exception> = [],
 }
 
 pub Offer is Json
 
 pub fn Offer.covers(self, sku: Str, region: Region) -> Bool {
   @regions.has(region) and @skus.has(sku)
+}
+
+pub fn Offer.runs(self, sku: Str, region: Region, day: Int) -> Bool {
+  @span.has(day) and @covers(sku, region) and not @exceptions.any(it => it.covers(sku, region, day))
 }
 
 fn Offer.accepts(self, other: Offer) -> Bool {

@@ -3,16 +3,25 @@ import ./days { Day, Span }
 import ./offer { Offer }
 import ./product { Product }
 
-// Whether an offer runs on just one of this day and the day before, or a list price starts today.
+// Whether an offer, or an exception within its days, has just one of this day and the day before,
+// or a list price starts today.
 pub spec fn is_cut(offers: [Offer], products: [Product], day: Int) -> Bool {
   offers.any(offer => offer.span.has(day) != offer.span.has(day - 1))
+    or offers.any(offer => offer.span.has(day) and not has_same_exceptions(offer, day, day - 1))
     or products.any(product => product.prices.any(price => price.from == day))
 }
 
-// Whether each day of a piece has the same offers and list prices as its first.
+pub spec fn has_same_exceptions(offer: Offer, day: Int, other: Int) -> Bool {
+  offer.exceptions.all(it => it.span.has(day) == it.span.has(other))
+}
+
+// Whether each day of a piece has the same offers, exceptions and list prices as its first.
 pub spec fn is_uniform(offers: [Offer], products: [Product], piece: Span) -> Bool {
   every day in piece.first..=piece.last {
     offers.all(offer => offer.span.has(day) == offer.span.has(piece.first))
+      and offers.all(
+        offer => not offer.span.has(day) or has_same_exceptions(offer, day, piece.first)
+      )
       and products.all(product => product.price_on(day) == product.price_on(piece.first))
   }
 }
@@ -56,6 +65,7 @@ fn first_piece(offers: [Offer], products: [Product], period: Span) -> Span {
 
   cuts = offers.map(offer => Int(offer.span.first))
     + offers.map(offer => offer.span.last + 1)
+    + offers.flat_map(offer => exception_cuts(offer))
     + products.flat_map(product => product.prices.map(price => Int(price.from)))
   next = cuts.filter(cut => period.first < cut <= period.last).min() else (period.last + 1)
   prove every product in products {
@@ -63,4 +73,14 @@ fn first_piece(offers: [Offer], products: [Product], period: Span) -> Span {
   }
 
   Span { first: period.first, last: next - 1 }
+}
+
+fn exception_cuts(offer: Offer) -> List<Int> {
+  claim every day: Int {
+    result.has(day) == (offer.span.has(day) and not has_same_exceptions(offer, day, day - 1))
+  }
+
+  edges =
+    offer.exceptions.map(it => Int(it.span.first)) + offer.exceptions.map(it => it.span.last + 1)
+  edges.filter(day => offer.span.has(day))
 }

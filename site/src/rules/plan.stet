@@ -34,13 +34,16 @@ pub fn Plan.shelf(self, product: Product, region: Region, day: Int) -> Shelf {
 
   // It has each offer that runs there on that day, its first and last days included, and no other.
   spec scheduled = @offers.filter(it => {
-    it.span.first <= day <= it.span.last and it.skus.has(product.sku) and it.regions.has(region)
+    it.span.first <= day <= it.span.last
+      and it.skus.has(product.sku)
+      and it.regions.has(region)
+      and it.exceptions.all(exception => not exception.covers(product.sku, region, day))
   })
 
   claim is_permutation(result.offers, scheduled)
   claim if @has_distinct_keys() { @has_each_once(result.offers) }
 
-  running = @offers.filter(offer => offer.span.has(day) and offer.covers(product.sku, region))
+  running = @offers.filter(offer => offer.runs(product.sku, region, day))
   Shelf(product.price_on(day).amount, product.cost, running)
 }
 

@@ -1,7 +1,7 @@
 // Finds a product's sales below cost on every day and in every region, by pricing each piece once.
 import ./days { Span }
 import ./losses { never_loses, sales_below_cost }
-import ./offer { Region }
+import ./offer { Offer, Region }
 import ./pieces { is_uniform, pieces }
 import ./plan { Plan }
 import ./product { Product }
@@ -24,11 +24,23 @@ pub fn product_pieces(plan: Plan, product: Product, period: Span) -> List<Span> 
   claim every day in period.first..=period.last { result.any(piece => piece.has(day)) }
   claim every piece in result { is_steady(plan, product, piece) and piece.is_within(period) }
 
-  pieces(plan.offers.filter(offer => offer.skus.has(product.sku)), [product], period)
+  offers = plan.offers.filter(offer => offer.skus.has(product.sku))
+  pieces(offers.map(offer => narrowed(offer, product.sku)), [product], period)
+}
+
+// The offer without its exceptions for other products.
+fn narrowed(offer: Offer, sku: Str) -> Offer {
+  Offer { ..offer, skus: [sku], exceptions: offer.exceptions.filter(it => it.has_product(sku)) }
 }
 
 pub spec fn is_steady(plan: Plan, product: Product, piece: Span) -> Bool {
-  is_uniform(plan.offers.filter(offer => offer.skus.has(product.sku)), [product], piece)
+  every day in piece.first..=piece.last {
+    product.price_on(day) == product.price_on(piece.first) and every region: Region {
+      plan.offers.all(
+        it => it.runs(product.sku, region, day) == it.runs(product.sku, region, piece.first)
+      )
+    }
+  }
 }
 
 // On each of these days and in each region, either there's a loss in the list or no basket loses.

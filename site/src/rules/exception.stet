@@ -1,0 +1,31 @@
+// Some products, regions and days that an offer leaves out.
+import json { Json }
+import ./days { Span }
+import ./offer { Region }
+
+// `all` also covers those that join the offer later.
+pub type Scope<T> = all | only(List<T>)
+pub Scope<T: Json> is Json
+
+// One that has no last day lasts until the calendar's.
+pub data Exception { span: Span, skus: Scope<Text>, regions: Scope<Region> }
+  where skus is not :only([]) and regions is not :only([])
+
+pub Exception is Json
+
+pub fn Exception.has_product(self, sku: Str) -> Bool {
+  if @skus is :only(skus) { skus.has(sku) } else { true }
+}
+
+pub fn Exception.has_region(self, region: Region) -> Bool {
+  if @regions is :only(regions) { regions.has(region) } else { true }
+}
+
+pub fn Exception.covers(self, sku: Str, region: Region, day: Int) -> Bool {
+  claim result
+    == (@span.first <= day <= @span.last
+      and (@skus is :all or (@skus is :only(skus) and skus.has(sku)))
+      and (@regions is :all or (@regions is :only(regions) and regions.has(region))))
+
+  @span.has(day) and @has_region(region) and @has_product(sku)
+}
