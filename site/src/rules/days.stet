@@ -28,6 +28,18 @@ pub fn Span.overlap(self, other: Span) -> Span? {
   if first <= last { Span { first, last } } else { none }
 }
 
+// What's left on either side of the gap.
+pub fn Span.without(self, gap: Span) -> List<Span> {
+  claim every day: Int {
+    result.any(side => side.has(day)) == (@has(day) and not gap.has(day))
+  }
+
+  var sides = List<Span>()
+  if @first < gap.first { sides.push(Span { first: @first, last: min(@last, gap.first - 1) }) }
+  if gap.last < @last { sides.push(Span { first: max(@first, gap.last + 1), last: @last }) }
+  sides
+}
+
 // The same days as the fewest spans, in order.
 pub fn joined(spans: [Span]) -> List<Span> {
   claim every day: Day {

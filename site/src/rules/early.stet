@@ -8,8 +8,9 @@ import ./regular { Standing, is_regular, regular_price, standing, stays_regular 
 
 part proofs/early
 
-// A shelf tag that can't have the "Antes" that its offer asks for, from `day` on.
-pub data EarlyTag { product: Product, region: Region, day: Day, standing: Standing }
+// A shelf tag that can't have the "Antes" that its offer asks for, from `day` through `last`. After
+// an exception the count starts again, so an offer may have several for one product and region.
+pub data EarlyTag { product: Product, region: Region, day: Day, last: Day, standing: Standing }
 pub data EarlyOffer { offer: Offer, tags: List<EarlyTag> }
 
 pub fn early_offers(plan: Plan, period: Span) -> List<EarlyOffer> {
@@ -40,18 +41,20 @@ pub fn early_offers(plan: Plan, period: Span) -> List<EarlyOffer> {
 
 pub spec fn EarlyTag.is_true(self, plan: Plan, offer: Offer, period: Span) -> Bool {
   plan.products.has(@product)
-    and offer.covers(@product.sku, @region)
-    and offer.span.has(@day)
-    and period.has(@day)
-    and not is_regular(plan, @product, @region, @day)
+    and period.first <= @day <= @last <= period.last
     and @standing == standing(plan, @product, @region, @day)
+    and every day: Day {
+      if @day <= day <= @last {
+        offer.runs(@product.sku, @region, day) and not is_regular(plan, @product, @region, day)
+      }
+    }
 }
 
-// On each of the offer's days, each of its prices is regular, or else has been warned of by then.
+// On each of the offer's days, each of its prices is regular, or else is warned of.
 pub spec fn warns_of_all(tags: [EarlyTag], plan: Plan, offer: Offer, period: Span) -> Bool {
   every product in plan.products {
     not offer.skus.has(product.sku)
-      or offer.regions.all(region => warns_of(tags, plan, product, region, offer.span, period))
+      or offer.regions.all(region => warns_of(tags, plan, product, region, offer, period))
   }
 }
 
@@ -60,12 +63,16 @@ spec fn warns_of(
   plan: Plan,
   product: Product,
   region: Region,
-  days: Span,
+  offer: Offer,
   period: Span,
 ) -> Bool {
   every day: Day {
-    if days.has(day) and period.has(day) and not is_regular(plan, product, region, day) {
-      tags.any(tag => tag.product == product and tag.region == region and tag.day <= day)
+    if offer.runs(product.sku, region, day)
+        and period.has(day)
+        and not is_regular(plan, product, region, day) {
+      tags.any(
+        tag => tag.product == product and tag.region == region and tag.day <= day <= tag.last
+      )
     }
   }
 }
@@ -75,48 +82,61 @@ fn early_tags(plan: Plan, offer: Offer, period: Span) -> List<EarlyTag> {
   claim warns_of_all(result, plan, offer, period)
   claim every tag in result { tag.is_true(plan, offer, period) }
 
-  running = offer.span.overlap(period) else return []
+  if offer.span.overlap(period) is none { return [] }
   var tags = List<EarlyTag>()
   for i, product in plan.products {
     invariant every done in plan.products[..i] {
       not offer.skus.has(done.sku)
-        or offer.regions.all(region => warns_of(tags, plan, done, region, offer.span, period))
+        or offer.regions.all(region => warns_of(tags, plan, done, region, offer, period))
     }
 
-    if offer.skus.has(product.sku) { tags.append(product_tags(plan, offer, product, running)) }
+    if offer.skus.has(product.sku) { tags.append(product_tags(plan, offer, product, period)) }
   }
 
   tags
 }
 
-fn product_tags(plan: Plan, offer: Offer, product: Product, running: Span) -> List<EarlyTag> {
-  proved require plan.offers.has(offer) and running.is_within(offer.span)
-  proved require plan.products.has(product) and offer.skus.has(product.sku)
-  claim every region in offer.regions {
-    warns_of(result, plan, product, region, offer.span, running)
-  }
+fn product_tags(plan: Plan, offer: Offer, product: Product, period: Span) -> List<EarlyTag> {
+  proved require plan.offers.has(offer) and plan.products.has(product)
+  claim every region in offer.regions { warns_of(result, plan, product, region, offer, period) }
+  claim every tag in result { tag.is_true(plan, offer, period) }
 
-  claim every tag in result { tag.is_true(plan, offer, running) }
-
-  // While an offer runs, only a new list price can change the answer.
-  spans = pieces([], [product], running)
   var tags = List<EarlyTag>()
   for i, region in offer.regions {
     invariant every done in offer.regions[..i] {
-      warns_of(tags, plan, product, done, offer.span, running)
+      warns_of(tags, plan, product, done, offer, period)
     }
 
-    proof first_days_tell(plan, offer, product, region, spans)
-    early =
-      spans.first_where(it => regular_price(plan, product, region, it.first) is none) else continue
-    day = early.first
-    tags.push(EarlyTag { product, region, day, standing: standing(plan, product, region, day) })
+    for stretch in offer.stretches(product.sku, region) {
+      running = stretch.overlap(period) else continue
+      if stretch_tag(plan, offer, product, region, running) is some(tag) { tags.push(tag) }
+    }
   }
 
   tags
 }
 
-// The offers that a change would cost an "Antes": on another product, in another region, or sooner.
+fn stretch_tag(
+  plan: Plan,
+  offer: Offer,
+  product: Product,
+  region: Region,
+  running: Span,
+) -> EarlyTag? {
+  // While an offer runs without a gap, only a new list price can change the answer.
+  spans = pieces([], [product], running)
+  proof first_days_tell(plan, offer, product, region, spans)
+  day = (try spans.first_where(it => regular_price(plan, product, region, it.first) is none)).first
+  EarlyTag {
+    product,
+    region,
+    day,
+    last: running.last,
+    standing: standing(plan, product, region, day),
+  }
+}
+
+// The offers that a change would cost an "Antes": on another product, region or day.
 pub fn newly_early(before: [EarlyOffer], after: [EarlyOffer]) -> List<EarlyOffer> {
   after.filter(early => {
     known = before.first_where(it => it.offer.id == early.offer.id) else return true
@@ -125,5 +145,8 @@ pub fn newly_early(before: [EarlyOffer], after: [EarlyOffer]) -> List<EarlyOffer
 }
 
 fn EarlyTag.includes(self, other: EarlyTag) -> Bool {
-  @product.sku == other.product.sku and @region == other.region and @day <= other.day
+  @product.sku == other.product.sku
+    and @region == other.region
+    and @day <= other.day
+    and other.last <= @last
 }

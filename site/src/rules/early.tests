@@ -1,4 +1,7 @@
-import ./fixtures { march, offer, product, span, with_antes }
+import random
+import ./fixtures {
+  except, exception, march, offer, product, random_exceptions, runs_in_model, span, with_antes,
+}
 
 test "only an offer that asks for the regular price is warned that it's too new" {
   quiet = offer("quiet", :percent_off(5))
@@ -23,4 +26,86 @@ test "a warning is new if it has moved to another product or region" {
   expect newly_early([], before) == before
   expect newly_early(before, warnings_after("talc", :centro)).size == 1
   expect newly_early(before, warnings_after("soap", :sureste)).size == 1
+}
+
+test "an offer that's warned of its first days can still lose a later regular price" {
+  month = except(with_antes(offer("month", :percent_off(5), last: 31)), [exception(5, 20)])
+  plan = Plan { products: [product("soap", changes: [(-3, 9000)])], offers: [month] }
+  before = early_offers(plan, span(1, 31))
+  expect before[0].tags.all(tag => (tag.day, tag.last) == (march(1), march(4)))
+  after = plan.with_offers([offer("other", :percent_off(5), first: 10, last: 11)])
+  expect newly_early(before, early_offers(after, span(1, 31))).size == 1
+}
+
+fn random_plan(edit rng: random.Rng) -> Plan {
+  offers = ["A", "B", "C"].map(name => {
+    first = 1 + rng.below(12)
+    plain = offer(name, :percent_off(5), first: first, last: first + rng.below(12))
+    except(with_antes(plain), random_exceptions(edit rng, ["soap", "talc"], 0, 16))
+  })
+
+  soap = product("soap", changes: [(rng.below(30) - 5, 9000)])
+  Plan { products: [soap], offers, standing_days: 1 + rng.below(3) }
+}
+
+// Rule 6, a day at a time.
+fn is_regular_in_model(plan: Plan, region: Region, day: Int) -> Bool {
+  var start = day
+  while is_on_offer(plan, region, start) and is_on_offer(plan, region, start - 1) { start -= 1 }
+  for earlier in start - plan.standing_days..=day {
+    if earlier < start and is_on_offer(plan, region, earlier) { return false }
+    if plan.products[0].price_on(earlier) != plan.products[0].price_on(day) { return false }
+  }
+
+  true
+}
+
+fn is_on_offer(plan: Plan, region: Region, day: Int) -> Bool {
+  plan.offers.any(it => runs_in_model(it, "soap", region, day))
+}
+
+fn early_in_model(plan: Plan) -> List<(Text, Region, Int)> {
+  var found = List<(Text, Region, Int)>()
+  for region in Region.all {
+    for day in march(1)..=march(25) {
+      is_allowed = is_regular_in_model(plan, region, day)
+      expect (regular_price(plan, plan.products[0], region, day) is not none) == is_allowed
+      for it in plan.offers {
+        if runs_in_model(it, "soap", region, day) and not is_allowed {
+          found.push((it.id, region, day))
+        }
+      }
+    }
+  }
+
+  found
+}
+
+test "with exceptions, regular prices and warnings match a day-by-day model" {
+  for seed in 0..300 {
+    var rng = random.new(seed)
+    plan = random_plan(edit rng)
+    var warned = List<(Text, Region, Int)>()
+    for early in early_offers(plan, span(1, 25)) {
+      for tag in early.tags {
+        for day in tag.day..=tag.last { warned.push((early.offer.id, tag.region, day)) }
+      }
+    }
+
+    expected = early_in_model(plan)
+    expect warned.size == expected.size and expected.all(it => warned.has(it))
+  }
+}
+
+test "a change of exceptions is said to harm just the offers that get a new day with no “Antes”" {
+  for seed in 0..300 {
+    var rng = random.new(seed)
+    before = random_plan(edit rng)
+    after =
+      before.with_offers([except(before.offers[0], random_exceptions(edit rng, ["soap"], 0, 16))])
+    known = early_in_model(before)
+    expected = Set.of(early_in_model(after).filter(it => not known.has(it)).map(it => it.0))
+    harmed = newly_early(early_offers(before, span(1, 25)), early_offers(after, span(1, 25)))
+    expect harmed.size == expected.size and harmed.all(it => expected.has(it.offer.id))
+  }
 }

@@ -1,10 +1,11 @@
 // Short ways to write the values that the rules' tests need.
 import random
 import ./days { Day, Span }
-import ./deal { Bundle, Deal, FreeUnits, Kind, Quantity }
+import ./deal { Bundle, Deal, FreeUnits, Kind, Percent, Quantity }
 import ./exception { Exception, Scope }
 import ./money { Centavos }
 import ./offer { Offer, Region }
+import ./plan { Plan }
 import ./product { ListPrice, Product }
 
 // Day 1 is Monday 1 March 2027, and the count runs on past both ends of the month.
@@ -83,4 +84,16 @@ pub fn product(sku: Str, changes: List<(Int, Centavos)> = []) -> Product {
   first = ListPrice { from: march(-300), amount: 10_000 }
   later = changes.map(((day, amount)) => ListPrice { from: march(day), amount })
   Product { sku, name: sku, category: :toiletries, cost: 6000, prices: [first] + later }
+}
+
+// The catalog of the cases about exceptions. Jabón costs $60 and Talco $40.
+pub fn jabon_and_talco(offers: List<Offer>) -> Plan {
+  Plan {
+    products: [product("Jabón"), Product { ..product("Talco"), cost: 4000 }],
+    offers,
+  }
+}
+
+pub fn on_both(name: Str, percent: Percent, first: Int, last: Int) -> Offer {
+  Offer { ..offer(name, :percent_off(percent), first: first, last: last), skus: ["Jabón", "Talco"] }
 }

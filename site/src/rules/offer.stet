@@ -41,6 +41,21 @@ pub fn Offer.runs(self, sku: Str, region: Region, day: Int) -> Bool {
   @span.has(day) and @covers(sku, region) and not @exceptions.any(it => it.covers(sku, region, day))
 }
 
+// The days on which it runs for this product in this region, as the fewest spans, in order.
+pub fn Offer.stretches(self, sku: Str, region: Region) -> List<Span> {
+  claim every day: Int { result.any(span => span.has(day)) == @runs(sku, region, day) }
+
+  if not @covers(sku, region) { return [] }
+  var left: List<Span> = [@span]
+  for exception in @exceptions {
+    if exception.has_region(region) and exception.has_product(sku) {
+      left = left.flat_map(span => span.without(exception.span))
+    }
+  }
+
+  left
+}
+
 fn Offer.accepts(self, other: Offer) -> Bool {
   @stacks_with.has(other.deal.kind()) and not @never_with.has(other.id)
 }

@@ -2,14 +2,14 @@
 //
 // A list price stands on each day that it's charged with no offer running. Offers that overlap or
 // follow each other without a gap are one promotion, and the days are counted up to its start.
-import ./days { Day }
+import ./days { Day, Span }
 import ./money { Centavos }
 import ./offer { Offer, Region }
 import ./plan { Plan }
 import ./product { Product }
 
 spec fn is_promoted(plan: Plan, sku: Str, region: Region, day: Int) -> Bool {
-  plan.offers.any(offer => offer.span.has(day) and offer.covers(sku, region))
+  plan.offers.any(offer => offer.runs(sku, region, day))
 }
 
 spec fn is_promotion_start(plan: Plan, sku: Str, region: Region, day: Day, start: Day) -> Bool {
@@ -48,24 +48,34 @@ spec fn is_regular_from(
     and every between in start..=day { product.price_on(between).amount == amount }
 }
 
-// Returns the day itself if no offer runs on it.
-fn promotion_start(plan: Plan, sku: Str, region: Region, day: Day) -> Day {
-  claim is_promotion_start(plan, sku, region, day, result)
+// The days that are on offer, up to this one at least.
+fn promoted_spans(plan: Plan, sku: Str, region: Region, day: Day) -> List<Span> {
+  claim every earlier: Int {
+    earlier > day or result.any(it => it.has(earlier)) == is_promoted(plan, sku, region, earlier)
+  }
 
-  if not plan.offers.any(offer => offer.span.has(day) and offer.covers(sku, region)) { return day }
+  var spans = List<Span>()
+  for offer in plan.offers {
+    if offer.span.first <= day { spans.append(offer.stretches(sku, region)) }
+  }
+
+  spans
+}
+
+// Returns the day itself if no offer runs on it.
+fn promotion_start(promoted: [Span], day: Day) -> Day {
+  if not promoted.any(span => span.has(day)) { return day }
   var start = day
   loop {
-    // It steps back an offer at a time, and never over a day that has none.
-    invariant every between in start..=day { is_promoted(plan, sku, region, between) }
+    // It steps back a span at a time, and never over a day that has no offer.
+    invariant every between in start..=day { promoted.any(span => span.has(between)) }
 
-    earlier = plan.offers.first_where(
-      offer => offer.span.has(start - 1) and offer.covers(sku, region)
-    ) else return start
-    start = earlier.span.first
+    earlier = promoted.first_where(span => span.has(start - 1)) else return start
+    start = earlier.first
   }
 }
 
-// How long a list price has stood. If the count began when an offer ended, that's `after`.
+// How long a list price has stood. If the count began when an offer stopped, that's `after`.
 pub data Standing { days: Int, until: Day, after: Offer? }
 
 pub fn standing(plan: Plan, product: Product, region: Region, day: Day) -> Standing {
@@ -78,12 +88,16 @@ pub fn standing(plan: Plan, product: Product, region: Region, day: Day) -> Stand
   // No day that should count is left out.
   claim since <= product.listed_since(day) or is_promoted(plan, product.sku, region, since - 1)
 
-  until = promotion_start(plan, product.sku, region, day)
+  promoted = promoted_spans(plan, product.sku, region, day)
+  until = promotion_start(promoted, day)
   listed = product.listed_since(day)
-  earlier =
-    plan.offers.filter(offer => offer.span.first < until and offer.covers(product.sku, region))
-  if earlier.max_by(offer => offer.span.last) is some(latest) and latest.span.last >= listed {
-    return Standing { days: until - latest.span.last - 1, until, after: latest }
+  earlier = promoted.filter(span => span.first < until)
+  if earlier.max_by(span => span.last) is some(latest) and latest.last >= listed {
+    return Standing {
+      days: until - latest.last - 1,
+      until,
+      after: plan.offers.first_where(offer => offer.runs(product.sku, region, latest.last)),
+    }
   }
 
   Standing { days: max(until - listed, 0), until, after: none }

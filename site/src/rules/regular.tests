@@ -1,4 +1,4 @@
-import ./fixtures { march, offer, product }
+import ./fixtures { except, exception, march, offer, product }
 
 const sale = offer("sale", :percent_off(10), first: 20, last: 25)
 
@@ -45,4 +45,18 @@ test "a price that's listed again goes on standing" {
 test "a price that changes and comes back starts its count again" {
   soap = product("soap", changes: [(21, 12_000), (22, 10_000)])
   expect regular_on(23, [sale], soap: soap) is none
+}
+
+test "days that are left out end a promotion, and count toward the next" {
+  month = offer("month", :percent_off(25), first: 2, last: 31)
+  expect regular_on(24, [except(month, [exception(10, 23)])]) == 10_000
+  expect regular_on(24, [except(month, [exception(10, 22)])]) is none
+  expect regular_on(24, [except(month, [exception(15, 23), exception(10, 16)])]) == 10_000
+  expect regular_on(24, [except(month, [exception(10, 22, regions: [:sureste])])]) == 10_000
+  expect regular_on(24, [except(month, [exception(10, 22, skus: ["talc"])])]) == 10_000
+}
+
+test "another offer that fills an exception's days keeps the promotion going" {
+  month = except(offer("month", :percent_off(25), first: 2, last: 31), [exception(13, 14)])
+  expect regular_on(20, [month, offer("flash", :percent_off(25), first: 13, last: 14)]) == 10_000
 }

@@ -1,7 +1,7 @@
 // What's wrong with the plan, with a card for each cause.
 import icons { Icon }
 import ../rules/audit { Clash, losing_days, losing_products, losing_spans }
-import ../rules/days { last_day }
+import ../rules/days { Day, last_day, nearest_day }
 import ../rules/early { EarlyOffer, EarlyTag }
 import ../rules/money { pesos }
 import ../rules/offer { Offer }
@@ -84,10 +84,15 @@ view EarlyCard(early: EarlyOffer) {
 fn reason(tag: EarlyTag) -> Text {
   price = tag.product.price_on(tag.day)
   since = match tag.standing.after {
-    some(offer) => "{offer.name} ends on {dated_day(offer.span.last, viewing.today)}"
+    some(offer) => stop_text(offer, nearest_day(tag.standing.until - tag.standing.days - 1))
     none => "it starts on {dated_day(tag.product.listed_since(tag.day), viewing.today)}"
   }
 
   stood = "{tag.standing.days} of {days_text(shown.plan.standing_days)}"
   "{tag.product.name}: {pesos(price.amount)} stands for only {stood}, as {since}."
+}
+
+fn stop_text(offer: Offer, last_run: Day) -> Text {
+  verb = if last_run == offer.span.last { "ends on" } else { "is left out after" }
+  "{offer.name} {verb} {dated_day(last_run, viewing.today)}"
 }

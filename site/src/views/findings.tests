@@ -1,5 +1,5 @@
 import test_tabs { css, open_tab }
-import ../rules/fixtures { offer, product, with_antes }
+import ../rules/fixtures { except, exception, jabon_and_talco, offer, on_both, product, with_antes }
 import ../rules/plan { Plan }
 import ./helpers { open_plan }
 
@@ -72,4 +72,13 @@ test "a price that starts in another year isn't taken for this year's" {
     == ["soap: $50.00 stands for only 2 of 14 days, as it starts on 4 Mar 2028. All regions."]
   tab.click("Products")
   expect tab.texts(css("tbody tr > *")).last() == "$50.00 from 4 Mar 2028"
+}
+
+test "an offer's own exception is named if that's where the count began" {
+  mes = with_antes(on_both("Mes", 25, 2, 31))
+  tab = open_plan(jabon_and_talco([
+    except(mes, [exception(10, 11, skus: ["Jabón"], regions: [:centro])]),
+  ]))
+  expect tab.texts(css(".early .reach"))
+    == ["Jabón: $100.00 stands for only 2 of 14 days, as Mes is left out after 9 Mar. Centro."]
 }

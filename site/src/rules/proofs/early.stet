@@ -8,9 +8,9 @@ proof fn first_days_tell(
   region: Region,
   spans: [Span],
 ) {
-  require plan.offers.has(offer) and offer.covers(product.sku, region)
+  require plan.offers.has(offer) and spans.all(span => is_uniform([], [product], span))
   require every span in spans {
-    span.is_within(offer.span) and is_uniform([], [product], span)
+    every day in span.first..=span.last { offer.runs(product.sku, region, day) }
   }
 
   claim every span in spans {
