@@ -35,7 +35,7 @@ spec fn is_changed(before: Plan, after: Plan, part: Part, day: Day) -> Bool {
 }
 
 spec fn has_run(plan: Plan, id: Str, sku: Str, region: Region, day: Int) -> Bool {
-  plan.offers.any(it => it.id == id and it.span.has(day) and it.covers(sku, region))
+  plan.offers.any(it => it.id == id and it.runs(sku, region, day))
 }
 
 fn listed_on(product: Product, day: Int) -> Centavos? {
@@ -150,8 +150,8 @@ fn runs_differently(before: Plan, after: Plan, id: Str, day: Day) -> Bool {
   before.products.any(
     product => kept.has(product.sku)
       and Region.all.any(
-        region => was.any(it => it.covers(product.sku, region))
-          != now.any(it => it.covers(product.sku, region))
+        region => was.any(it => it.runs(product.sku, region, day))
+          != now.any(it => it.runs(product.sku, region, day))
       )
   )
 }

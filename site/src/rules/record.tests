@@ -1,6 +1,8 @@
 import random
-import ./fixtures { march, offer, product, span }
-import ./record_model { changed_facts, random_offer, random_plan, random_product }
+import ./fixtures { except, exception, march, offer, product, span }
+import ./record_model {
+  changed_facts, random_offer, random_plan, random_product, with_random_exceptions,
+}
 
 const running = offer("A", :percent_off(10), first: -5, last: 5)
 const start = Plan { products: [product("soap")], offers: [running] }
@@ -29,15 +31,31 @@ test "a new product brings its past, even on an offer that has run" {
   expect days_changed(Plan { products: [product("talc"), product("soap")], offers: [both] }) == []
 }
 
+test "an exception changes just the past days on which the offer ran where it says" {
+  expect days_changed(start.with_offers([except(running, [exception(-1, 3)])]))
+    == [("A", [span(-1, 0)])]
+  harmless = [exception(1, 3), exception(-9, -6), exception(-5, 0, skus: ["talc"])]
+  expect days_changed(start.with_offers([except(running, harmless)])) == []
+}
+
 test "the calendar's first day has no past" {
   expect rewrites(start, Plan { ..start, offers: [] }, first_day) == []
 }
 
 test "what's named is just what differs in a day-by-day model" {
-  for seed in 0..500 {
+  for seed in 0..1000 {
     var rng = random.new(seed)
-    before = random_plan(edit rng)
+    var before = random_plan(edit rng)
+    has_exceptions = seed >= 500
+    if has_exceptions {
+      before.offers = before.offers.map(it => with_random_exceptions(edit rng, it))
+    }
+
     var after = copy before
+    if has_exceptions {
+      after.offers[0] = with_random_exceptions(edit rng, after.offers[0])
+    }
+
     for _ in 0..=rng.below(2) {
       (sku, id) = (["SOAP", "TALC", "OIL"][rng.below(3)], ["A", "B", "C"][rng.below(3)])
       match rng.below(6) {

@@ -1,7 +1,7 @@
 // A slow model of the record, written from its definition, and plans whose past is easy to disturb.
 import random
 import ./days { Span }
-import ./fixtures { march, offer, product, span }
+import ./fixtures { march, offer, product, random_exceptions, runs_in_model, span }
 import ./offer as offers { Offer, Region }
 import ./plan { Plan }
 import ./product as products { ListPrice, Product }
@@ -23,9 +23,8 @@ fn facts(plan: Plan, other: Plan) -> List<Fact> {
         found.push(Fact { name: item.sku, day, detail: "{price.amount}" })
       }
 
-      for ran in plan.offers.filter(it => it.span.first <= day <= it.span.last) {
-        if not ran.skus.has(item.sku) { continue }
-        for region in ran.regions {
+      for ran in plan.offers {
+        for region in Region.all.filter(it => runs_in_model(ran, item.sku, it, day)) {
           found.push(Fact { name: ran.id, day, detail: "{item.sku} {region.name}" })
         }
       }
@@ -51,6 +50,10 @@ pub fn random_offer(edit rng: random.Rng, name: Str) -> Offer {
     },
     regions: Region.all[rng.below(4) / 3..].list(),
   }
+}
+
+pub fn with_random_exceptions(edit rng: random.Rng, plain: Offer) -> Offer {
+  Offer { ..plain, exceptions: random_exceptions(edit rng, ["SOAP", "TALC"], -4, 3) }
 }
 
 pub fn random_product(edit rng: random.Rng, sku: Str) -> Product {
