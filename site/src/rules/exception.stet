@@ -29,3 +29,18 @@ pub fn Exception.covers(self, sku: Str, region: Region, day: Int) -> Bool {
 
   @span.has(day) and @has_region(region) and @has_product(sku)
 }
+
+// Returns none if it names no other product.
+pub fn Exception.without_product(self, sku: Str) -> Exception? {
+  claim (result is none) == (@skus is :only(skus) and skus.all(it => it == sku))
+  claim if result is some(kept) {
+    kept.span == @span and kept.regions == @regions and match @skus {
+      :all => kept.skus == :all
+      :only(skus) => kept.skus == :only(skus.filter(it => it != sku))
+    }
+  }
+
+  :only(skus) = @skus else return self
+  others = skus.filter(it => it != sku)
+  if others.is_empty() { none } else { Exception { ..self, skus: :only(others) } }
+}

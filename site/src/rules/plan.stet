@@ -129,6 +129,7 @@ pub fn Plan.remove_product(edit self, sku: Str) {
         ..it,
         skus: it.skus.filter(other => other != sku),
         never_with: offer.never_with,
+        exceptions: it.exceptions.filter_map(exception => exception.without_product(sku)),
       } and @keeps_refusals(offer.never_with, it.never_with)
     )
   }
@@ -144,6 +145,10 @@ pub fn Plan.remove_product(edit self, sku: Str) {
     @remove_offer(offer.id)
   }
 
-  for edit offer in @offers { offer.skus.retain(it => it != sku) }
+  for edit offer in @offers {
+    offer.skus.retain(it => it != sku)
+    offer.exceptions = offer.exceptions.filter_map(it => it.without_product(sku))
+  }
+
   @products.retain(product => product.sku != sku)
 }

@@ -1,4 +1,4 @@
-import ./fixtures { offer, product }
+import ./fixtures { except, exception, offer, product }
 
 test "nothing refers to a deleted product, or to an offer that went with it" {
   both = Offer { ..offer("both", :percent_off(5)), skus: ["soap", "talc"], never_with: ["only"] }
@@ -12,4 +12,16 @@ test "nothing refers to a deleted product, or to an offer that went with it" {
     products: [product("talc")],
     offers: [Offer { ..both, skus: ["talc"], never_with: [] }],
   }
+}
+
+test "a deleted product comes off every exception, and one that named only it goes" {
+  exceptions = [
+    exception(1, 2, skus: ["soap"]),
+    exception(3, 4, skus: ["soap", "talc"]),
+    exception(5, 6),
+  ]
+  talcs = except(Offer { ..offer("A", :percent_off(5)), skus: ["talc"] }, exceptions)
+  var plan = Plan { products: [product("soap"), product("talc")], offers: [talcs] }
+  plan.remove_product("soap")
+  expect plan.offers == [except(talcs, [exception(3, 4, skus: ["talc"]), exception(5, 6)])]
 }

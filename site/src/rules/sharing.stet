@@ -21,6 +21,11 @@ pub fn read_plan_file(text: Str) -> Plan? {
   for offer in plan.offers {
     if offer.regions.is_empty() or offer.skus.is_empty() { return none }
     if offer.skus.any(sku => plan.product(sku) is none) { return none }
+    for exception in offer.exceptions {
+      if exception.skus is :only(skus) and skus.any(sku => plan.product(sku) is none) {
+        return none
+      }
+    }
   }
 
   if plan.products.is_empty() { none } else { plan }

@@ -1,5 +1,7 @@
 import json
 import test_tabs { BrowserTab, css, open_tab }
+import ../rules/days { date_of }
+import ../rules/fixtures { march }
 import ../rules/plan { Plan }
 
 // A test's clock starts on Monday 1 March 2027.
@@ -19,6 +21,19 @@ pub fn stored_plan(tab: BrowserTab) -> Plan {
 pub fn tag_of(tab: BrowserTab, price: Str) -> Text {
   tab.click(price)
   tab.texts(css(".tag > *")).join(" ")
+}
+
+// A product's shelf tags on some days of March, as its price check shows them.
+pub fn tags_on(tab: BrowserTab, name: Str, days: [Int], region: Str = "Centro") -> List<Text> {
+  tab.press_in(css(".cell:first-child button[aria-label^='{name}']"), "enter")
+  tab.type("Bought in", region)
+  tags = days.map(day => {
+    tab.type("Bought on", "{date_of(march(day))}")
+    tab.texts(css(".tag > :not(figcaption)")).join(" ")
+  })
+
+  tab.click("Close")
+  tags
 }
 
 pub fn choose_file(tab: BrowserTab, name: Str, text: Str) {

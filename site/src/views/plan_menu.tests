@@ -1,8 +1,8 @@
 import json
 import test_tabs { BrowserTab, css, open_tab, role }
-import ../rules/fixtures { offer, product }
+import ../rules/fixtures { except, exception, jabon_and_talco, offer, on_both, product }
 import ../rules/offer as offers { Offer }
-import ./helpers { open_plan, stored_plan, verdict_of }
+import ./helpers { open_plan, stored_plan, tags_on, verdict_of }
 
 with test_tabs
 
@@ -70,7 +70,15 @@ test "a file that isn't a sound plan is refused" {
   tab = open_tab("/")
   half = offer("A", :percent_off(50))
   sound = json.encode(Plan { products: [product("soap")], offers: [half] })
+  excepting = json.encode(Plan {
+    products: [product("soap")],
+    offers: [except(half, [exception(1, 2, skus: ["talc"], regions: [:centro])])],
+  })
+
   unsound: List<Text> = [
+    excepting,
+    excepting.replace(`["talc"]`, "[]"),
+    excepting.replace("talc", "soap").replace(`["centro"]`, "[]"),
     "hello",
     `{"name":"something else"}`,
     sound.replace(`"percent_off":50`, `"percent_off":150`),
@@ -130,4 +138,38 @@ test "each offer that a file would add is listed, and one that's unticked stays 
   tab.click(role(:checkbox, labels[1]))
   tab.click("Add to my plan")
   expect stored_plan(tab).offers == [fresh]
+}
+
+// The page wrote this before offers had exceptions.
+const older_file = `{"products":[{"sku":"Jabón","name":"Jabón","category":"toiletries","cost":6000,"prices":[{"from":20577,"amount":10000}]},{"sku":"Talco","name":"Talco","category":"toiletries","cost":4000,"prices":[{"from":20577,"amount":10000}]}],"offers":[{"id":"A","name":"A","owner":"Ana","span":{"first":20879,"last":20886},"deal":{"percent_off":25},"skus":["Jabón","Talco"],"regions":["noroeste","noreste","occidente","centro","sureste"],"stacks_with":["special_price","percent_off","pesos_off","multibuy"],"never_with":[],"shows_regular_price":false}],"standing_days":14}`
+
+test "a plan that was saved before there were exceptions opens as it was" {
+  tab = open_tab("/")
+  tab.store(:local, "plan", older_file)
+  tab.reload()
+  expect tab.texts(css(".cell")) == ["$100.00", "$75.00", "$100.00", "$100.00", "$75.00", "$100.00"]
+}
+
+test "exceptions travel in a file, outlast an older one, and lose a deleted product" {
+  a = except(on_both("A", 25, 2, 9), [exception(5, 6, skus: ["Talco"]), exception(8, 8)])
+  tab = open_plan(jabon_and_talco([a]))
+  prices = tab.texts(css(".cell"))
+  expect prices[..5] == ["$100.00", "$75.00", "$100.00", "$75.00", "$100.00"] and prices.size == 12
+  for step in ["Plan", "Download it for a colleague", "Plan", "Start an empty plan…", "Replace"] {
+    tab.click(step)
+  }
+
+  bring(tab, tab.downloads()[0].text())
+  tab.click("Add to my plan")
+  expect stored_plan(tab) == jabon_and_talco([a]) and tab.texts(css(".cell")) == prices
+
+  bring(tab, older_file)
+  expect tab.texts(css(".disagreements label")) == ["A by Ana"]
+    and tab.is_disabled("Add to my plan")
+  for step in ["A by Ana", "Add to my plan"] { tab.click(step) }
+  expect stored_plan(tab).offers == [except(a, [])]
+
+  for step in ["Undo", "Products", "Talco", "Delete", "Delete it", "Calendar"] { tab.click(step) }
+  expect stored_plan(tab).offers[0].exceptions == [exception(8, 8)]
+  expect tags_on(tab, "Jabón", [5, 6, 8]) == ["$75.00", "$75.00", "$100.00"]
 }
