@@ -1,10 +1,11 @@
 // An offer as it's being filled in, which may not make sense yet.
 import time { Date }
-import ../rules/days { Span, date_of }
+import ../rules/days { Day, Span, date_of }
 import ../rules/deal { Bundle, Deal, FreeUnits, Percent, Quantity }
 import ../rules/offer { Offer }
 import ../rules/product { Product }
 import ./entry { Mistake, Pesos, read_amount, read_day }
+import ./exception_form { ExceptionForm }
 
 pub table Style | label: Str {
   percent_off   | "Percent off"
@@ -26,11 +27,18 @@ pub data DealForm {
 }
 
 // The fields that can't be mistyped are edited straight in `offer`.
-pub data OfferForm { offer: Offer, first: Date?, last: Date?, deal: DealForm }
+pub data OfferForm { offer: Offer, first: Date?, last: Date?, deal: DealForm, exceptions: List<ExceptionForm> }
 
 pub fn OfferForm.new(offer: Offer) -> OfferForm {
   (first, last) = (date_of(offer.span.first), date_of(offer.span.last))
-  OfferForm { offer, first, last, deal: deal_form(offer.deal) }
+  exceptions = List.filled_by(offer.exceptions.size, i => ExceptionForm.of(i + 1, offer.exceptions[i]))
+  OfferForm { offer, first, last, deal: deal_form(offer.deal), exceptions }
+}
+
+// It starts on the offer's first day that isn't past.
+pub fn OfferForm.add_exception(edit self, today: Day) {
+  first = if @first is some(date) and date > date_of(today) { date } else { date_of(today) }
+  @exceptions.push(ExceptionForm { id: (@exceptions.last()?.id else 0) + 1, first })
 }
 
 fn deal_form(deal: Deal) -> DealForm {
@@ -67,6 +75,7 @@ pub fn OfferForm.read(self, catalog: [Product]) -> Offer {
     span: Span { first, last },
     deal,
     skus,
+    exceptions: List.filled_by(@exceptions.size, i => @exceptions[i].read("exception {i + 1}", catalog)),
   }
 }
 

@@ -113,15 +113,18 @@ pub fn Clash.product_names(self) -> List<Text> {
   Map.of(@losses, loss => (loss.product.sku, loss.product.name)).values()
 }
 
-// The part of a clash that's on an offer's products and in its regions.
+// The part of a clash that's where and when an offer runs.
 pub fn Clash.within(self, offer: Offer) -> Clash? {
   // The editor never says that an offer is safe while one of its sales is on a card.
   claim every loss in @losses {
     (result?.losses.has(loss) else false)
-      == (offer.skus.has(loss.product.sku) and offer.regions.has(loss.region))
+      == any day: Day { loss.span.has(day) and offer.runs(loss.product.sku, loss.region, day) }
   }
 
-  losses = @losses.filter(loss => offer.covers(loss.product.sku, loss.region))
+  losses = @losses.filter(loss => {
+    offer.stretches(loss.product.sku, loss.region).any(it => it.overlap(loss.span) is not none)
+  })
+
   if losses.is_empty() { none } else { Clash { id: @id, culprits: @culprits, losses } }
 }
 

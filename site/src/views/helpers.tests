@@ -36,6 +36,15 @@ pub fn tags_on(tab: BrowserTab, name: Str, days: [Int], region: Str = "Centro") 
   tags
 }
 
+pub fn open_offer(tab: BrowserTab, id: Str) { tab.press_in(css("#lane-{id} button"), "enter") }
+
+// Adds one to the form that's open, for all regions and no product yet.
+pub fn add_exception(tab: BrowserTab, first: Str, last: Str) {
+  tab.click("Add an exception")
+  tab.type(css(".exception:nth-last-child(2) .fields > :first-child input"), first)
+  tab.type(css(".exception:nth-last-child(2) .fields > :last-child input"), last)
+}
+
 pub fn choose_file(tab: BrowserTab, name: Str, text: Str) {
   tab.add_file(name, "text/plain", text.bytes)
   tab.type(css("input[type=file]"), name)

@@ -7,6 +7,7 @@ import ../rules/product { Category }
 import ../state/editing
 import ../state/saved
 import ./controls { EditorDialog, Picker, Tick }
+import ./exception_fields { Exceptions }
 import ./forecast { Forecast }
 import ./words { listed }
 
@@ -41,6 +42,7 @@ pub view OfferEditor(opened: Offer) {
         <input type="checkbox" checked={edit @draft.offer.shows_regular_price}/>
         "Advertise the regular price (“Antes”)"
       </label>
+      <Exceptions draft={edit @draft}/>
       <div class="editor-foot">
         if saved.plan.offer(opened.id) != @original {
           <p class="alert warning">
