@@ -42,11 +42,13 @@
   border-radius: 6px;
   background: var(--kind);
   color: white;
+  overflow: clip;
   container-type: inline-size;
 }
 .bar.cut-start { border-start-start-radius: 0; border-end-start-radius: 0 }
 .bar.cut-end { border-start-end-radius: 0; border-end-end-radius: 0 }
 .bar button {
+  position: relative;
   display: flex;
   align-items: center;
   justify-content: start;
@@ -75,6 +77,11 @@
 .grip-end { right: 0 }
 .bar:hover .grip { background: linear-gradient(#fffb 0 0) center / 2px 45% no-repeat }
 .cut-start .grip-start, .cut-end .grip-end { display: none }
+
+/* The days that an offer leaves out are notched, or gray if none of it runs. */
+.gap { background: repeating-linear-gradient(90deg, var(--card) 0 3px, transparent 3px 6px) bottom / 100% 5px no-repeat }
+.gap.whole { background: repeating-linear-gradient(-45deg, #55595e 0 4px, #74797f 4px 8px) }
+.swatch.gap:not(.whole) { background-color: var(--muted-foreground) }
 
 .flag { margin-inline-end: 0.3rem }
 .flag.blamed { color: var(--loss) }

@@ -81,6 +81,8 @@ view Legend() {
       <li><i class="swatch kind-{kind.name}"></i>{kind.label}</li>
     }
     <li><Icon name={icons.lock}/>"Never combines"</li>
+    <li><i class="swatch gap"></i>"Partly left out"</li>
+    <li><i class="swatch gap whole"></i>"All left out"</li>
     <li><i class="swatch on-offer"></i>"On offer"</li>
     <li><i class="swatch below-cost"></i>"Below cost"</li>
     <li class="end">"Click a price for its receipt"</li>

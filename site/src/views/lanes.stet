@@ -1,5 +1,6 @@
 // A lane for each offer, with its bar, and an empty one to draw on.
 import icons { Icon }
+import ../rules/gaps { gaps }
 import ../rules/grip { Grip }
 import ../rules/offer { Offer }
 import ../state/gesture
@@ -76,6 +77,16 @@ view Bar(offer: Offer) {
   }
 
   <Placed span={offer.span} class="bar">
+    for gap in gaps(offer, viewing.period) key gap.span.first {
+      <Placed
+        span={gap.span}
+        within={offer.span}
+        class="gap"
+        class.whole={gap.is_whole}
+        role="img"
+        aria-label="{if gap.is_whole { "All" } else { "Part" }} of {offer.name} is left out, {span_text(gap.span)}"
+      />
+    }
     <button
       class="plain"
       aria-label={@summary}

@@ -1,5 +1,6 @@
 import test_tabs { BrowserTab, css, open_blank_tab, open_tab, role, wait }
-import ./helpers { verdict_of }
+import ../rules/fixtures { except, exception, jabon_and_talco, on_both }
+import ./helpers { open_plan, verdict_of }
 
 with test_tabs
 
@@ -83,4 +84,24 @@ test "a finger lifts a bar by resting on it, and a touch that's interrupted chan
   expect tab.is_visible("Quincena del bebé, 20% off, 18–29 Mar")
   tab.cancel_touch()
   expect tab.is_visible("Quincena del bebé, 20% off, 15–26 Mar") and tab.is_disabled("Undo")
+}
+
+test "a bar marks the days that are left out, and they stay put while it's dragged by one" {
+  exceptions = [
+    exception(10, 12, skus: ["Talco"]),
+    exception(12, 13, skus: ["Jabón"]),
+    exception(40, 50),
+  ]
+  tab = open_plan(jabon_and_talco([except(on_both("Mes", 25, 2, 31), exceptions)]))
+  marks = [
+    "Part of Mes is left out, 10–11 Mar",
+    "All of Mes is left out, 12 Mar",
+    "Part of Mes is left out, 13 Mar",
+  ]
+  expect tab.count(css(".bar .gap")) == 3 and marks.all(mark => tab.count(role(:img, mark)) == 1)
+  hold(tab, "#lane-Mes .track", 12.5, 15.5)
+  expect tab.is_visible("Mes, 25% off, 5 Mar – 3 Apr")
+  (mark, piece) =
+    (tab.bounding_box(css(".bar .whole")), tab.bounding_box(css(".piece:nth-child(4)")))
+  expect (mark.x - piece.x).abs() < 1.0 and (mark.width - piece.width).abs() < 1.0
 }

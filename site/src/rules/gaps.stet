@@ -1,0 +1,32 @@
+// The days of a bar on which some or all of its offer is left out.
+import ./days { Day, Span }
+import ./offer { Offer, Region }
+import ./pieces { pieces }
+
+// If it's whole, then nothing of the offer runs.
+pub data Gap { span: Span, is_whole: Bool }
+
+pub fn gaps(offer: Offer, period: Span) -> List<Gap> {
+  days = offer.span.overlap(period) else return []
+  marked = pieces([offer], [], days).filter(piece => leaves_some_out(offer, piece.first))
+  marked.map(span => Gap { span, is_whole: not runs_on(offer, span.first) })
+}
+
+fn leaves_some_out(offer: Offer, day: Day) -> Bool {
+  offer.exceptions.any(
+    it => it.span.has(day)
+      and offer.regions.any(region => it.has_region(region))
+      and offer.skus.any(sku => it.has_product(sku))
+  )
+}
+
+fn runs_on(offer: Offer, day: Day) -> Bool {
+  claim result == any sku in offer.skus {
+    any region: Region { offer.runs(sku, region, day) }
+  }
+
+  offer.span.has(day) and offer.regions.any(region => {
+    here = offer.exceptions.filter(it => it.span.has(day) and it.has_region(region))
+    offer.skus.any(sku => not here.any(it => it.has_product(sku)))
+  })
+}
