@@ -8,11 +8,19 @@ import ./rules/plan { Plan }
 import ./rules/record_model {
   changed_facts, random_offer, random_plan, random_product, random_span,
 }
-import ./views/helpers { choose_file, open_plan, stored_plan }
+import ./views/helpers { add_exception, choose_file, open_plan, stored_plan }
 
 with test_tabs
 
-type Route = offer_form | new_offer | deletion | arrow_key | product_form | csv_file | colleague
+type Route =
+  | offer_form
+  | exception
+  | new_offer
+  | deletion
+  | arrow_key
+  | product_form
+  | csv_file
+  | colleague
 
 // The same seed makes the same change. Returns the plan that it began from.
 fn make_change(tab: BrowserTab, route: Route, seed: Int) -> Plan {
@@ -29,6 +37,12 @@ fn make_change(tab: BrowserTab, route: Route, seed: Int) -> Plan {
       if rng.below(2) == 0 { tab.type("First day", first) }
       tab.type("Last day", "{date_of(max(days.last, plan.offers[0].span.first))}")
       tab.press_in("Name", "enter")
+    }
+    :exception => {
+      tab.press_in(bar, "enter")
+      if rng.below(2) == 0 { tab.click("Add all Toiletries") }
+      add_exception(tab, first, last)
+      for step in ["All products", "Save offer"] { tab.click(step) }
     }
     :new_offer => {
       tab.click("New offer")

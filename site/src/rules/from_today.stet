@@ -1,11 +1,12 @@
-// The two changes that can be made from today on, in place of correcting the past.
-import ./days { Day, Span }
-import ./offer { Offer }
+// The changes that can be made from today on, in place of correcting the past.
+import ./days { Day, Span, last_day }
+import ./exception { Exception }
+import ./offer { Offer, Region }
 import ./plan { Plan }
 import ./product { ListPrice, Product }
 import ./record { keeps_record, rewrites }
 
-pub type FromToday = new_price(edited: Product) | end_offer(id: Text)
+pub type FromToday = new_price(edited: Product) | end_offer(id: Text) | change_offer(edited: Offer)
 
 // Returns none if it doesn't suit the plan, or if the rest of the form would change the record.
 pub fn FromToday.applied(self, plan: Plan, today: Day) -> Plan? {
@@ -16,6 +17,8 @@ pub fn FromToday.applied(self, plan: Plan, today: Day) -> Plan? {
     :new_price(edited) =>
       after.put_product(try repriced_today(try plan.product(edited.sku), edited, today))
     :end_offer(id) => after.put_offer(try ended_yesterday(try plan.offer(id), today))
+    :change_offer(edited) =>
+      after.put_offer(try changed_today(try plan.offer(edited.id), edited, today))
   }
 
   if rewrites(plan, after, today).is_empty() { after } else { none }
@@ -30,6 +33,56 @@ fn ended_yesterday(offer: Offer, today: Day) -> Offer? {
 
   if not (offer.span.first < today <= offer.span.last) { return none }
   Offer { ..offer, span: Span { first: offer.span.first, last: today - 1 } }
+}
+
+// The products and regions that were removed stay, and are left out from today on. Those that were
+// added are left out until then. Returns none unless the offer ran yesterday and runs today.
+fn changed_today(saved: Offer, edited: Offer, today: Day) -> Offer? {
+  claim (result is not none) == (saved.span.has(today - 1) and saved.span.has(today))
+
+  // From today on, it runs just as it was entered.
+  claim if result is some(offer) {
+    offer == Offer {
+      ..edited,
+      skus: offer.skus,
+      regions: offer.regions,
+      exceptions: offer.exceptions,
+    }
+      and every sku: Text {
+        every region: Region {
+          every day in today..=last_day {
+            offer.runs(sku, region, day) == edited.runs(sku, region, day)
+          }
+        }
+      }
+  }
+
+  if not (saved.span.first < today <= saved.span.last) { return none }
+  past = Span { first: min(saved.span.first, edited.span.first), last: today - 1 }
+  Offer {
+    ..edited,
+    skus: edited.skus + saved.skus.filter(sku => not edited.skus.has(sku)),
+    regions: edited.regions + saved.regions.filter(region => not edited.regions.has(region)),
+    exceptions: edited.exceptions
+      + excepting_extras(edited, saved, past)
+      + excepting_extras(saved, edited, Span { first: today, last: last_day }),
+  }
+}
+
+// Leaves out, on these days, the products and regions that an offer has and the other lacks.
+fn excepting_extras(offer: Offer, other: Offer, span: Span) -> List<Exception> {
+  skus = offer.skus.filter(sku => not other.skus.has(sku))
+  regions = offer.regions.filter(region => not other.regions.has(region))
+  var exceptions = List<Exception>()
+  if not skus.is_empty() {
+    exceptions.push(Exception { span, skus: :only(skus), regions: :all })
+  }
+
+  if not regions.is_empty() {
+    exceptions.push(Exception { span, skus: :all, regions: :only(regions) })
+  }
+
+  exceptions
 }
 
 // Returns none unless a new amount was typed over the price in force. Its date may have been moved

@@ -34,7 +34,7 @@ pub fn open_new(span: Span) {
 pub fn close() { @opened = none }
 
 pub fn save(offer: Offer) {
-  if not await saved.change(plan => plan.put_offer(offer)) { return }
+  if not await saved.change(plan => plan.put_offer(offer), instead: :change_offer(offer)) { return }
   viewing.bring_into_view(offer.span, offer.regions)
   @last_owner = offer.owner
   close()

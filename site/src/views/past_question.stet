@@ -39,8 +39,9 @@ pub view PastQuestion(question: Question) {
 }
 
 table label(choice: FromToday) -> Str {
-  :new_price(_) => "Start the new price today"
-  :end_offer(_) => "End it yesterday"
+  :new_price(_)    => "Start the new price today"
+  :end_offer(_)    => "End it yesterday"
+  :change_offer(_) => "Change it from today"
 }
 
 fn rewrite_text(rewrite: Rewrite) -> Text {

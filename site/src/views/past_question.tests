@@ -1,9 +1,9 @@
 import json
 import test_tabs { BrowserTab, css, role, wait }
-import ../rules/fixtures { offer, product, span, with_antes }
+import ../rules/fixtures { jabon_and_talco, offer, product, span, with_antes }
 import ../rules/offer as offers { Offer }
 import ../rules/plan { Plan }
-import ./helpers { choose_file, open_plan, stored_plan, tag_of }
+import ./helpers { add_exception, choose_file, open_offer, open_plan, stored_plan, tag_of, tags_on }
 
 with test_tabs
 
@@ -103,10 +103,42 @@ test "an offer's form asks before it takes a past day or a region" {
   edit_febrero(tab, "Last day", "2027-02-27")
   expect_question(tab, ["Febrero: 28 Feb"])
   expect tab.value("Last day") == "2027-02-27"
-  tab.type("Last day", "2027-03-02")
   tab.press_in(role(:checkbox, "Centro"), "space")
   tab.click("Save offer")
   expect_question(tab, ["Febrero: 15–28 Feb"])
+  tab.type("Last day", "2027-03-02")
+  tab.click("Save offer")
+  expect named(tab) == ["Febrero: 15–28 Feb"]
+  expect choices(tab) == ["Change it from today", "Correct the past", "Cancel"]
+  tab.click("Correct the past")
+  expect stored_plan(tab).offers
+    == [Offer { ..febrero, regions: [:noroeste, :noreste, :occidente, :sureste] }]
+}
+
+test "a running offer's products and regions can change from today" {
+  set_time_limit(120s)
+  tab = open_plan(jabon_and_talco([Offer { ..febrero, span: span(-13, 10), skus: ["Jabón"] }]))
+  open_offer(tab, "Febrero")
+  tab.press_in(role(:checkbox, "Centro"), "space")
+  for step in ["Add all Toiletries", "Save offer"] { tab.click(step) }
+  expect tab.is_focused("Change it from today")
+  tab.press("enter")
+  expect tags_on(tab, "Jabón", [0, 1]) == ["$90.00", "$100.00"]
+  expect tags_on(tab, "Talco", [0, 1]) == ["$100.00", "$100.00"]
+  expect tags_on(tab, "Jabón", [0, 1], region: "Sureste") == ["$90.00", "$90.00"]
+  expect tags_on(tab, "Talco", [0, 1], region: "Sureste") == ["$100.00", "$90.00"]
+
+  edit_febrero(tab, "Last day", "2027-03-20")
+  expect tab.is_visible("Febrero, 10% off, 15 Feb – 20 Mar") and choices(tab).is_empty()
+  for name in ["Jabón", "Talco"] {
+    expect tags_on(tab, name, [11, 20]) == ["$100.00", "$100.00"]
+  }
+
+  open_offer(tab, "Febrero")
+  add_exception(tab, "2027-02-27", "2027-03-03")
+  tab.click(css("[aria-label='Exception 3'] label", text: "All products"))
+  tab.click("Save offer")
+  expect named(tab) == ["Febrero: 27–28 Feb"] and choices(tab) == ["Correct the past", "Cancel"]
 }
 
 test "a new offer asks if it begins before today" {
