@@ -101,6 +101,9 @@ pub fn Clash.spans(self) -> List<Span> {
   joined(@losses.map(loss => loss.span))
 }
 
+// Whether it has a loss from today on.
+pub fn Clash.is_ahead(self, today: Day) -> Bool { @losses.any(loss => loss.span.last >= today) }
+
 pub fn Clash.regions(self) -> List<Region> {
   claim every region: Region {
     result.has(region) == @losses.any(loss => loss.region == region)
@@ -117,8 +120,9 @@ pub fn Clash.product_names(self) -> List<Text> {
 pub fn Clash.within(self, offer: Offer) -> Clash? {
   // The editor never says that an offer is safe while one of its sales is on a card.
   claim every loss in @losses {
-    (result?.losses.has(loss) else false)
-      == any day: Day { loss.span.has(day) and offer.runs(loss.product.sku, loss.region, day) }
+    (result?.losses.has(loss) else false) == any day: Day {
+      loss.span.has(day) and offer.runs(loss.product.sku, loss.region, day)
+    }
   }
 
   losses = @losses.filter(loss => {

@@ -4,7 +4,7 @@ import ./fixtures {
   bundle, free_units, march, names, offer, product, random_exceptions, runs_in_model, span,
 }
 import ./prices { lowest_price }
-import ./remedy { keeping_apart, trimming }
+import ./remedy { keeping_apart, leaving_out, trimming }
 
 test "losses are gathered under the offers that cause them" {
   fifth = Offer {
@@ -120,6 +120,37 @@ test "a remedy takes its card away, and never makes a safe day lose money" {
         mended = chosen.applied(plan)
         expect not clashes(mended, span(1, 8)).any(it => it.id == clash.id)
         expect marked(mended).all(place => before.has(place))
+      }
+    }
+  }
+}
+
+test "leaving out takes the chosen offer off a card's losses from today on, and changes no other price" {
+  set_time_limit(120s)
+  for seed in 0..plan_count {
+    (plan, today) = (random_plan(seed), march(1 + seed % 5))
+    for clash in clashes(plan, span(1, 8)) {
+      proposed = leaving_out(clash, today)
+      expect (proposed is none) == (losing_spans([clash]).all(it => it.last < today))
+      var chosen = copy proposed else continue
+      giver = seed % clash.culprits.size
+      chosen.give_way(giver)
+      mended = chosen.applied(plan)
+      expect not clashes(mended, span(1, 8)).any(it => it.id == clash.id and it.is_ahead(today))
+      for item in plan.products {
+        for region in Region.all {
+          for day in march(1)..=march(8) {
+            is_given_up = day >= today
+              and clash.losses.any(
+                it => it.product == item and it.region == region and it.span.has(day)
+              )
+            (before, after) = (plan.shelf(item, region, day), mended.shelf(item, region, day))
+            expect names(after.offers) == names(before.offers)
+              .filter(it => not is_given_up or it != clash.culprits[giver].name)
+            expect is_given_up
+              or [1, 2, 3, 4].all(units => after.sell(units).total == before.sell(units).total)
+          }
+        }
       }
     }
   }

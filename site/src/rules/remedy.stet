@@ -1,5 +1,8 @@
-// The two ways to stop some offers from stacking.
+// The three ways to mend a clash.
+import ./audit { Clash }
 import ./days { Day, Span }
+import ./exception { Exception }
+import ./leave_out { are_exact, exceptions_for, is_lost }
 import ./offer { Offer, Region, can_combine }
 import ./plan { Plan }
 import ./product { Product }
@@ -8,7 +11,10 @@ import ./trim { Trim, all_meet, days_lost, separates, share_a_day, smallest_trim
 
 part proofs/remedy
 
-pub type Method = trim(trim: Trim, handover: Day) | keep_apart
+// The culprit whose position is `giver` gets these exceptions.
+pub data Omission { giver: Size, exceptions: List<Exception>, today: Day }
+
+pub type Method = trim(trim: Trim, handover: Day) | keep_apart | leave_out(Omission)
 
 pub type Remedy { pub readonly culprits: List<Offer>, pub readonly method: Method }
   // Wherever its handover is moved, a trim is the smallest for these offers.
@@ -16,6 +22,7 @@ pub type Remedy { pub readonly culprits: List<Offer>, pub readonly method: Metho
     :trim(trim, handover) =>
       smallest_trim(dates(@culprits), trim.today) == trim and trim.handovers.has(handover)
     :keep_apart => @culprits.size >= 2
+    :leave_out(omission) => omission.giver < @culprits.size
   }
 
 pub data Change { before: Offer, after: Offer }
@@ -42,6 +49,43 @@ pub fn keeping_apart(culprits: [Offer], today: Day) -> Remedy? {
   Remedy { culprits, method: :keep_apart }
 }
 
+// One of them is left out of the clash's losses from today on.
+pub fn leaving_out(clash: Clash, today: Day) -> Remedy? {
+  claim (result is none)
+    == (clash.culprits.is_empty() or clash.losses.all(it => it.span.last < today))
+  claim if result is some(remedy) {
+    remedy.culprits == clash.culprits
+      and remedy.method is :leave_out(omission)
+      and omission.today == today
+      and are_exact(omission.exceptions, clash.losses, today)
+      and is_first_longest(clash.culprits, omission.giver)
+  }
+
+  if not clash.is_ahead(today) { return none }
+  lengths = clash.culprits.map(offer => offer.span.size())
+  giver = try lengths.find(try lengths.max())
+  exceptions = exceptions_for(clash.losses, today)
+  Remedy { culprits: clash.culprits, method: :leave_out(Omission { giver, exceptions, today }) }
+}
+
+spec fn is_first_longest(offers: [Offer], at: Size) -> Bool {
+  at < offers.size and every i, offer in offers {
+    offer.span.size() < offers[at].span.size()
+      or (offer.span.size() == offers[at].span.size() and at <= i)
+  }
+}
+
+pub fn Remedy.give_way(edit self, giver: Size) {
+  require giver < @culprits.size
+  claim @culprits == old @culprits
+  claim if old @method is :leave_out(omission) {
+    @method == :leave_out(Omission { ..omission, giver })
+  }
+
+  :leave_out(omission) = @method else return
+  @method = :leave_out(Omission { ..omission, giver })
+}
+
 pub fn Remedy.hand_over_on(edit self, day: Int) {
   claim @culprits == old @culprits
   claim if old @method is :trim(trim, _) and trim.handovers.has(day) { @method == :trim(trim, day) }
@@ -56,6 +100,7 @@ pub fn Remedy.mended(self) -> List<Offer> {
   claim match @method {
     :trim(trim, _) => is_trimmed(result, @culprits, trim)
     :keep_apart => is_kept_apart(result, @culprits)
+    :leave_out(omission) => is_left_out(result, @culprits, omission)
   }
 
   var offers = @culprits
@@ -64,6 +109,7 @@ pub fn Remedy.mended(self) -> List<Offer> {
       for i, span in trim.applied(dates(@culprits), handover) { offers[i].span = span }
     }
     :keep_apart => offers[0].never_with.push(@culprits[1].id)
+    :leave_out(omission) => offers[omission.giver].exceptions.extend(omission.exceptions)
   }
 
   offers
@@ -84,6 +130,19 @@ pub spec fn is_kept_apart(after: [Offer], before: [Offer]) -> Bool {
     and after[0].never_with == before[0].never_with + [before[1].id]
     and after[0] == Offer { ..before[0], never_with: after[0].never_with }
     and after[1..] == before[1..]
+}
+
+// The one that gives way has gained the exceptions, and nothing else has changed.
+pub spec fn is_left_out(after: [Offer], before: [Offer], omission: Omission) -> Bool {
+  after.size == before.size and every i, offer in before {
+    after[i] == Offer { ..offer, exceptions: after[i].exceptions }
+      and after[i].exceptions
+        == if i == omission.giver {
+          offer.exceptions + omission.exceptions
+        } else {
+          offer.exceptions
+        }
+  }
 }
 
 // What the preview draws.
@@ -121,7 +180,7 @@ pub fn Remedy.applied(self, plan: Plan) -> Plan {
   plan.with_offers(@mended())
 }
 
-// Once a remedy is applied, no shopper gets all of its offers in one sale from today on.
+// Once a trim or a ban is applied, no shopper gets all of its offers in one sale from today on.
 pub proof fn stacking_stops(
   remedy: Remedy,
   plan: Plan,
@@ -131,6 +190,7 @@ pub proof fn stacking_stops(
   sale: Sale,
 ) {
   require plan.has_distinct_keys() and plan.has_each_once(remedy.culprits)
+  require remedy.method is not :leave_out(_)
   require if remedy.method is :trim(trim, _) { trim.today <= day }
 
   require sale == remedy.applied(plan).shelf(product, region, day).sell(sale.quantity)

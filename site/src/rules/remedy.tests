@@ -1,4 +1,5 @@
-import ./fixtures { march, offer, product, span }
+import ./audit { clashes }
+import ./fixtures { except, exception, march, offer, product, span }
 
 const early = offer("early", :percent_off(30), first: 1, last: 10)
 const late = offer("late", :percent_off(25), first: 8, last: 20)
@@ -22,4 +23,20 @@ test "offers that share no day from today on get no remedy" {
   expect keeping_apart([early, late], march(10)) is not none
   expect trimming([early, late], march(11)) is none
   expect keeping_apart([early, late], march(11)) is none
+}
+
+test "leaving out starts on the longest bar, or the first named, whatever their exceptions" {
+  (last, giver) = each((18, "late"), (17, "early"), (16, "early"))
+  shorter = except(Offer { ..late, span: span(8, last) }, [exception(11, 20)])
+  plan = clashing.with_offers([shorter])
+  remedy = leaving_out(clashes(plan, span(1, 31))[0], march(1)) else panic("it's ahead")
+  [change] = remedy.changes() else panic("one gives way")
+  expect change.after.name == giver
+  expect change.after.exceptions == change.before.exceptions + [exception(8, 10, skus: ["soap"])]
+}
+
+test "a trim counts a bar's days whatever its exceptions, and leaves those where they are" {
+  excepting = except(early, [exception(9, 10)])
+  remedy = trimming([excepting, late], march(1)) else panic("they overlap")
+  expect remedy.mended() == [Offer { ..excepting, span: span(1, 7) }, late]
 }

@@ -58,6 +58,7 @@ pub view PreviewCard(remedy: Remedy) {
           "and a shopper gets whichever is cheaper."
         </p>
       }
+      :leave_out(_) => <h3>"Leave out these sales"</h3>
     }
     <Outcome/>
     <div class="row">
