@@ -79,6 +79,7 @@
 .preview { gap: 0.7rem; border: 2px solid var(--primary) }
 .preview h3 { color: var(--primary-text); font-size: 1rem }
 .change strong { display: block }
+.given-up { max-height: 25vh; margin: 0; padding-inline-start: 1.1rem; overflow: auto; font-size: 0.86rem }
 .outcome {
   display: grid;
   grid-template-columns: auto 1fr;

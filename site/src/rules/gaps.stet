@@ -20,10 +20,21 @@ fn leaves_some_out(offer: Offer, day: Day) -> Bool {
   )
 }
 
-fn runs_on(offer: Offer, day: Day) -> Bool {
-  claim result == any sku in offer.skus {
+// Whether it runs on any product, in any region, on any of these days.
+pub fn runs_during(offer: Offer, period: Span) -> Bool {
+  claim result == any day: Day { period.has(day) and runs_somewhere(offer, day) }
+
+  pieces([offer], [], period).any(piece => runs_on(offer, piece.first))
+}
+
+pub spec fn runs_somewhere(offer: Offer, day: Day) -> Bool {
+  any sku in offer.skus {
     any region: Region { offer.runs(sku, region, day) }
   }
+}
+
+fn runs_on(offer: Offer, day: Day) -> Bool {
+  claim result == runs_somewhere(offer, day)
 
   offer.span.has(day) and offer.regions.any(region => {
     here = offer.exceptions.filter(it => it.span.has(day) and it.has_region(region))

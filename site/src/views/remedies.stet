@@ -1,34 +1,48 @@
 // Offers the remedies for a clash, and previews the one that's chosen.
 import icons { Icon }
 import ../rules/audit { Clash, clashes }
+import ../rules/days { Span }
 import ../rules/early { early_offers, newly_early }
 import ../rules/offer { Offer }
-import ../rules/remedy { Remedy, keeping_apart, trimming }
+import ../rules/remedy { Remedy, keeping_apart, leaving_out, trimming }
 import ../state/preview
 import ../state/saved
 import ../state/shown
 import ../state/viewing
 import ./findings { verdict }
+import ./leave_out_preview { LeaveOutPreview }
 import ./words { days_text, lost_antes_text, span_text }
 
 pub view RemedyButtons(clash: Clash) {
-  fn show(remedy: Remedy) {
+  fn show(remedy: Remedy, days: Span) {
     preview.show(remedy)
-    viewing.bring_into_view(clash.spans()[0], clash.regions())
+    viewing.bring_into_view(days, clash.regions())
     Window.scroll_into_view("lane-{clash.culprits[0].id}")
   }
 
-  apart = keeping_apart(clash.culprits, viewing.today) else return
+  fn leave_out() {
+    if leaving_out(clash, viewing.today) is some(remedy) and remedy.method is :leave_out(omission) {
+      show(remedy, omission.exceptions[0].span)
+    }
+  }
+
+  if clash.culprits.is_empty() or not clash.is_ahead(viewing.today) { return }
 
   <div class="row">
-    if trimming(clash.culprits, viewing.today) is some(remedy) and remedy.method is :trim(trim, _) {
-      <button class="small" on.click={show(remedy)}>
-        <Icon name={icons.scissors}/>"Preview {trim.days}-day trim"
+    if keeping_apart(clash.culprits, viewing.today) is some(apart) {
+      if trimming(clash.culprits, viewing.today) is some(remedy)
+          and remedy.method is :trim(trim, _) {
+        <button class="small" on.click={show(remedy, clash.spans()[0])}>
+          <Icon name={icons.scissors}/>"Preview {trim.days}-day trim"
+        </button>
+      } else {
+        <p class="reach">"They all run for just the same day, so no trim can part them."</p>
+      }
+      <button class="small ghost" on.click={show(apart, clash.spans()[0])}>
+        "Stop combining…"
       </button>
-    } else {
-      <p class="reach">"They all run for just the same day, so no trim can part them."</p>
     }
-    <button class="small ghost" on.click={show(apart)}>"Stop combining…"</button>
+    <button class="small" on.click={leave_out()}>"Leave out these sales…"</button>
   </div>
 }
 
@@ -58,7 +72,7 @@ pub view PreviewCard(remedy: Remedy) {
           "and a shopper gets whichever is cheaper."
         </p>
       }
-      :leave_out(_) => <h3>"Leave out these sales"</h3>
+      :leave_out(omission) => <LeaveOutPreview remedy={remedy} omission={omission}/>
     }
     <Outcome/>
     <div class="row">
@@ -81,7 +95,7 @@ view TrimmedOffer(offer: Offer) {
   </p>
 }
 
-// A remedy may leave other losses, and a trim can open a gap in which no price has time to stand.
+// A remedy may leave other losses, and can open a gap in which no price has time to stand.
 view Outcome() {
   live verdict_now = verdict(clashes(saved.plan, shown.checked))
   live early_now = early_offers(saved.plan, shown.checked)

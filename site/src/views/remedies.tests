@@ -36,7 +36,7 @@ test "the days can be shared, and the trim applied, undone, redone and kept" {
 test "offers that no trim can part can still be stopped from combining" {
   offers = [offer("A", :percent_off(30), last: 1), offer("B", :percent_off(25), last: 1)]
   tab = open_plan(Plan { products: [product("soap")], offers })
-  expect tab.texts(css(".clash .row button")) == ["Stop combining…"]
+  expect tab.texts(css(".clash .row button")) == ["Stop combining…", "Leave out these sales…"]
   tab.click("Stop combining…")
   tab.click("Apply")
   expect verdict_of(tab) == "Nothing sells below cost"
@@ -71,7 +71,8 @@ test "a trim leaves the start of a running offer alone, wherever the slider is" 
   soap = product("soap", changes: [(-200, 9000), (-10, 10_000)])
   tab = open_plan(Plan { products: [soap], offers: [mes, flash] })
   expect tab.is_visible("soap, 5–6 Mar: $56.25, below cost")
-  expect tab.texts(css(".clash .row button")) == ["Preview 27-day trim", "Stop combining…"]
+  expect tab.texts(css(".clash .row button"))
+    == ["Preview 27-day trim", "Stop combining…", "Leave out these sales…"]
   tab.click("Preview 27-day trim")
   slid = each(0, 1)
   tab.type("Share the days between them", "{slid}")
@@ -86,7 +87,8 @@ test "of two running offers one ends yesterday, and their past loss gets no reme
     offer("B", :percent_off(25), first: -5, last: 20),
   ]
   tab = open_plan(Plan { products: [product("soap")], offers })
-  expect tab.texts(css(".clash .row button")) == ["Preview 3-day trim", "Stop combining…"]
+  expect tab.texts(css(".clash .row button"))
+    == ["Preview 3-day trim", "Stop combining…", "Leave out these sales…"]
   tab.click("Preview 3-day trim")
   expect tab.texts(css(".change")) == ["A 8 Feb – 3 Mar → 8–28 Feb", "B stays 23 Feb – 20 Mar"]
   expect tab.count(css("input[type=range]")) == 0

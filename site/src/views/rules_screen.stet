@@ -46,10 +46,20 @@ pub view RulesScreen() {
       </p>
     </section>
     <section class="panel">
+      <h2>"An offer can leave things out"</h2>
+      <p>
+        "It doesn't run on the products, regions and days of its exceptions, which keep their dates "
+        "when its bar moves. With no other offer, those days are at the list price, and count "
+        "toward the next “Antes”."
+      </p>
+      <p>"“Leave out these sales…” adds exceptions for just a card's losses, from today on."</p>
+    </section>
+    <section class="panel">
       <h2>"The smallest trim"</h2>
       <p>
         "It takes the fewest days off the ends of those offers so that they never all run together "
-        "from today on, and leaves each at least one day. It never takes a day before today."
+        "from today on, and leaves each at least one day. It never takes a day before today. "
+        "It parts the bars themselves, and counts their days whatever their exceptions."
       </p>
       <p>
         "To change dates by hand, drag a bar or either of its ends. The arrow keys move a bar too, "
