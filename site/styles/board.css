@@ -42,7 +42,6 @@
   border-radius: 6px;
   background: var(--kind);
   color: white;
-  overflow: clip;
   container-type: inline-size;
 }
 .bar.cut-start { border-start-start-radius: 0; border-end-start-radius: 0 }
@@ -79,9 +78,10 @@
 .cut-start .grip-start, .cut-end .grip-end { display: none }
 
 /* The days that an offer leaves out are notched, or gray if none of it runs. */
-.gap { background: repeating-linear-gradient(90deg, var(--card) 0 3px, transparent 3px 6px) bottom / 100% 5px no-repeat }
+.gaps { position: absolute; inset: 0; overflow: clip; border-radius: inherit }
+.gap, .swatch.gap { background: repeating-linear-gradient(90deg, var(--card) 0 3px, transparent 3px 6px) bottom / 100% 5px no-repeat }
 .gap.whole { background: repeating-linear-gradient(-45deg, #55595e 0 4px, #74797f 4px 8px) }
-.swatch.gap:not(.whole) { background-color: var(--muted-foreground) }
+.swatch.gap:not(.whole) { background-color: var(--muted-foreground); background-size: 100% 4px }
 
 .flag { margin-inline-end: 0.3rem }
 .flag.blamed { color: var(--loss) }

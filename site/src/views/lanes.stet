@@ -77,16 +77,7 @@ view Bar(offer: Offer) {
   }
 
   <Placed span={offer.span} class="bar">
-    for gap in gaps(offer, viewing.period) key gap.span.first {
-      <Placed
-        span={gap.span}
-        within={offer.span}
-        class="gap"
-        class.whole={gap.is_whole}
-        role="img"
-        aria-label="{if gap.is_whole { "All" } else { "Part" }} of {offer.name} is left out, {span_text(gap.span)}"
-      />
-    }
+    if not offer.exceptions.is_empty() { <Gaps offer={offer}/> }
     <button
       class="plain"
       aria-label={@summary}
@@ -105,6 +96,21 @@ view Bar(offer: Offer) {
       ></div>
     }
   </Placed>
+}
+
+view Gaps(offer: Offer) {
+  <div class="gaps">
+    for gap in gaps(offer, viewing.period) key gap.span.first {
+      <Placed
+        span={gap.span}
+        within={offer.span}
+        class="gap"
+        class.whole={gap.is_whole}
+        role="img"
+        aria-label="{if gap.is_whole { "All" } else { "Part" }} of {offer.name} is left out, {span_text(gap.span)}"
+      />
+    }
+  </div>
 }
 
 view BlankLane() {
