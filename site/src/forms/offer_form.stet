@@ -27,11 +27,18 @@ pub data DealForm {
 }
 
 // The fields that can't be mistyped are edited straight in `offer`.
-pub data OfferForm { offer: Offer, first: Date?, last: Date?, deal: DealForm, exceptions: List<ExceptionForm> }
+pub data OfferForm {
+  offer: Offer,
+  first: Date?,
+  last: Date?,
+  deal: DealForm,
+  exceptions: List<ExceptionForm>,
+}
 
 pub fn OfferForm.new(offer: Offer) -> OfferForm {
   (first, last) = (date_of(offer.span.first), date_of(offer.span.last))
-  exceptions = List.filled_by(offer.exceptions.size, i => ExceptionForm.of(i + 1, offer.exceptions[i]))
+  exceptions =
+    List.filled_by(offer.exceptions.size, i => ExceptionForm.of(i + 1, offer.exceptions[i]))
   OfferForm { offer, first, last, deal: deal_form(offer.deal), exceptions }
 }
 
@@ -75,7 +82,10 @@ pub fn OfferForm.read(self, catalog: [Product]) -> Offer {
     span: Span { first, last },
     deal,
     skus,
-    exceptions: List.filled_by(@exceptions.size, i => @exceptions[i].read("exception {i + 1}", catalog)),
+    exceptions: List.filled_by(
+      @exceptions.size,
+      i => @exceptions[i].read("exception {i + 1}", catalog),
+    ),
   }
 }
 

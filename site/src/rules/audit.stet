@@ -152,3 +152,12 @@ pub fn losing_products(found: [Clash]) -> Int {
 
   Set.of(found.flat_map(clash => clash.losses.map(loss => loss.product.sku))).size
 }
+
+// No card blames an offer on a product, region and day that it leaves out.
+pub proof fn blames_only_running(clash: Clash, plan: Plan, period: Span, loss: Loss, day: Day) {
+  require plan.has_distinct_keys() and clash.is_true(plan, period)
+  require clash.losses.has(loss) and loss.span.has(day)
+  claim every offer in clash.culprits { offer.runs(loss.product.sku, loss.region, day) }
+
+  choice_has_each_once(plan, loss.sale.offers, plan.shelf(loss.product, loss.region, day).offers)
+}

@@ -35,8 +35,14 @@ pub fn Span.without(self, gap: Span) -> List<Span> {
   }
 
   var sides = List<Span>()
-  if @first < gap.first { sides.push(Span { first: @first, last: min(@last, gap.first - 1) }) }
-  if gap.last < @last { sides.push(Span { first: max(@first, gap.last + 1), last: @last }) }
+  if @first < gap.first {
+    sides.push(Span { first: @first, last: min(@last, gap.first - 1) })
+  }
+
+  if gap.last < @last {
+    sides.push(Span { first: max(@first, gap.last + 1), last: @last })
+  }
+
   sides
 }
 

@@ -4,7 +4,7 @@ import ./offer { Offer, Region }
 import ./pieces { is_uniform, pieces }
 import ./plan { Plan }
 import ./product { Product }
-import ./regular { Standing, is_regular, regular_price, standing, stays_regular }
+import ./regular { Standing, is_regular, regular_price, standing, stays_regular, was_regular }
 
 part proofs/early
 
@@ -107,10 +107,35 @@ fn product_tags(plan: Plan, offer: Offer, product: Product, period: Span) -> Lis
       warns_of(tags, plan, product, done, offer, period)
     }
 
-    for stretch in offer.stretches(product.sku, region) {
-      running = stretch.overlap(period) else continue
-      if stretch_tag(plan, offer, product, region, running) is some(tag) { tags.push(tag) }
-    }
+    tags.append(region_tags(plan, offer, product, region, period))
+  }
+
+  tags
+}
+
+fn region_tags(
+  plan: Plan,
+  offer: Offer,
+  product: Product,
+  region: Region,
+  period: Span,
+) -> List<EarlyTag> {
+  proved require plan.offers.has(offer) and plan.products.has(product)
+  claim warns_of(result, plan, product, region, offer, period)
+  claim every tag in result { tag.is_true(plan, offer, period) }
+
+  checked = offer.stretches(product.sku, region).filter_map(stretch => stretch.overlap(period))
+  prove every day: Day {
+    checked.any(it => it.has(day)) == (offer.runs(product.sku, region, day) and period.has(day))
+  }
+
+  var tags = List<EarlyTag>()
+  for i, running in checked {
+    invariant every tag in tags { tag.is_true(plan, offer, period) }
+    invariant every done in checked[..i] { warns_of(tags, plan, product, region, offer, done) }
+
+    prove running.has(running.first) and running.has(running.last) and running.is_within(period)
+    if stretch_tag(plan, offer, product, region, running) is some(tag) { tags.push(tag) }
   }
 
   tags
@@ -123,10 +148,28 @@ fn stretch_tag(
   region: Region,
   running: Span,
 ) -> EarlyTag? {
+  proved require plan.offers.has(offer) and plan.products.has(product)
+  proved require every day in running.first..=running.last { offer.runs(product.sku, region, day) }
+  claim if result is some(tag) {
+    tag.product == product and tag.region == region and tag.is_true(plan, offer, running)
+  }
+
+  claim every day: Day {
+    if running.has(day) and not is_regular(plan, product, region, day) {
+      result is some(tag) and tag.day <= day <= tag.last
+    }
+  }
+
   // While an offer runs without a gap, only a new list price can change the answer.
   spans = pieces([], [product], running)
   proof first_days_tell(plan, offer, product, region, spans)
   day = (try spans.first_where(it => regular_price(plan, product, region, it.first) is none)).first
+  prove every later: Day {
+    if day <= later <= running.last { not is_regular(plan, product, region, later) }
+  } by {
+    was_regular(plan, product, region, day, later)
+  }
+
   EarlyTag {
     product,
     region,

@@ -88,10 +88,7 @@ pub fn product(sku: Str, changes: List<(Int, Centavos)> = []) -> Product {
 
 // The catalog of the cases about exceptions. Jabón costs $60 and Talco $40.
 pub fn jabon_and_talco(offers: List<Offer>) -> Plan {
-  Plan {
-    products: [product("Jabón"), Product { ..product("Talco"), cost: 4000 }],
-    offers,
-  }
+  Plan { products: [product("Jabón"), Product { ..product("Talco"), cost: 4000 }], offers }
 }
 
 pub fn on_both(name: Str, percent: Percent, first: Int, last: Int) -> Offer {

@@ -57,6 +57,18 @@ fn changed_today(saved: Offer, edited: Offer, today: Day) -> Offer? {
       }
   }
 
+  // Before today, it runs as if its products and regions hadn't been touched.
+  spec untouched = Offer { ..edited, skus: saved.skus, regions: saved.regions }
+  claim if result is some(offer) {
+    every sku: Text {
+      every region: Region {
+        every day: Day {
+          day >= today or offer.runs(sku, region, day) == untouched.runs(sku, region, day)
+        }
+      }
+    }
+  }
+
   if not (saved.span.first < today <= saved.span.last) { return none }
   past = Span { first: min(saved.span.first, edited.span.first), last: today - 1 }
   Offer {

@@ -3,12 +3,18 @@ import ./days { Day, Span }
 import ./offer { Offer }
 import ./product { Product }
 
-// Whether an offer, or an exception within its days, has just one of this day and the day before,
-// or a list price starts today.
+part proofs/pieces
+
+// Whether an offer cuts the calendar just before this day, or a list price starts on it.
 pub spec fn is_cut(offers: [Offer], products: [Product], day: Int) -> Bool {
-  offers.any(offer => offer.span.has(day) != offer.span.has(day - 1))
-    or offers.any(offer => offer.span.has(day) and not has_same_exceptions(offer, day, day - 1))
+  offers.any(offer => cuts_at(offer, day))
     or products.any(product => product.prices.any(price => price.from == day))
+}
+
+// The offer, or an exception within its days, has just one of this day and the day before.
+spec fn cuts_at(offer: Offer, day: Int) -> Bool {
+  offer.span.has(day) != offer.span.has(day - 1)
+    or (offer.span.has(day) and not has_same_exceptions(offer, day, day - 1))
 }
 
 pub spec fn has_same_exceptions(offer: Offer, day: Int, other: Int) -> Bool {
@@ -63,24 +69,24 @@ spec fn is_whole_piece(offers: [Offer], products: [Product], period: Span, piece
 fn first_piece(offers: [Offer], products: [Product], period: Span) -> Span {
   claim result.first == period.first and is_whole_piece(offers, products, period, result)
 
-  cuts = offers.map(offer => Int(offer.span.first))
-    + offers.map(offer => offer.span.last + 1)
-    + offers.flat_map(offer => exception_cuts(offer))
-    + products.flat_map(product => product.prices.map(price => Int(price.from)))
-  next = cuts.filter(cut => period.first < cut <= period.last).min() else (period.last + 1)
-  prove every product in products {
-    every price in product.prices { price.from <= period.first or price.from >= next }
-  }
-
-  Span { first: period.first, last: next - 1 }
+  next = cuts(offers, products).filter(cut => period.first < cut <= period.last).min()
+    else (period.last + 1)
+  piece = Span { first: period.first, last: next - 1 }
+  proof uncut_is_uniform(offers, products, piece)
+  piece
 }
 
-fn exception_cuts(offer: Offer) -> List<Int> {
-  claim every day: Int {
-    result.has(day) == (offer.span.has(day) and not has_same_exceptions(offer, day, day - 1))
-  }
+fn cuts(offers: [Offer], products: [Product]) -> List<Int> {
+  claim every day: Day { result.has(day) == is_cut(offers, products, day) }
+
+  offers.flat_map(offer => offer_cuts(offer))
+    + products.flat_map(product => product.prices.map(price => Int(price.from)))
+}
+
+fn offer_cuts(offer: Offer) -> List<Int> {
+  claim every day: Day { result.has(day) == cuts_at(offer, day) }
 
   edges =
     offer.exceptions.map(it => Int(it.span.first)) + offer.exceptions.map(it => it.span.last + 1)
-  edges.filter(day => offer.span.has(day))
+  [Int(offer.span.first), offer.span.last + 1] + edges.filter(day => offer.span.has(day))
 }

@@ -64,6 +64,14 @@ fn promoted_spans(plan: Plan, sku: Str, region: Region, day: Day) -> List<Span> 
 
 // Returns the day itself if no offer runs on it.
 fn promotion_start(promoted: [Span], day: Day) -> Day {
+  claim if promoted.any(span => span.has(day)) {
+    result <= day
+      and not promoted.any(span => span.has(result - 1))
+      and every between in result..=day { promoted.any(span => span.has(between)) }
+  } else {
+    result == day
+  }
+
   if not promoted.any(span => span.has(day)) { return day }
   var start = day
   loop {
@@ -90,6 +98,7 @@ pub fn standing(plan: Plan, product: Product, region: Region, day: Day) -> Stand
 
   promoted = promoted_spans(plan, product.sku, region, day)
   until = promotion_start(promoted, day)
+  prove is_promotion_start(plan, product.sku, region, day, until)
   listed = product.listed_since(day)
   earlier = promoted.filter(span => span.first < until)
   if earlier.max_by(span => span.last) is some(latest) and latest.last >= listed {
@@ -127,4 +136,11 @@ pub proof fn stays_regular(plan: Plan, product: Product, region: Region, day: Da
   }
 
   claim is_regular(plan, product, region, later)
+}
+
+// A price can't become regular partway through a promotion.
+pub proof fn was_regular(plan: Plan, product: Product, region: Region, day: Day, later: Day) {
+  require day <= later
+  require every between in day..=later { is_promoted(plan, product.sku, region, between) }
+  claim is_regular(plan, product, region, day) or not is_regular(plan, product, region, later)
 }

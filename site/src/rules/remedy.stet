@@ -7,6 +7,7 @@ import ./offer { Offer, Region, can_combine }
 import ./plan { Plan }
 import ./product { Product }
 import ./shelf { Sale }
+import ./sweep { Loss }
 import ./trim { Trim, all_meet, days_lost, separates, share_a_day, smallest_trim }
 
 part proofs/remedy
@@ -198,4 +199,36 @@ pub proof fn stacking_stops(
 
   (mended, after) = (remedy.mended(), remedy.applied(plan))
   never_all_used(after, mended, sale.offers, day)
+}
+
+// Leaving out takes the chosen offer off the losses from today on. Everywhere else it runs as it
+// did, and so does every other offer.
+pub proof fn leaves_out_just_losses(
+  remedy: Remedy,
+  omission: Omission,
+  losses: [Loss],
+  plan: Plan,
+  product: Product,
+  region: Region,
+  day: Day,
+) {
+  require plan.has_distinct_keys() and plan.has_each_once(remedy.culprits)
+  require remedy.method == :leave_out(omission)
+    and are_exact(omission.exceptions, losses, omission.today)
+
+  spec giver = remedy.culprits[omission.giver]
+  spec is_given_up = day >= omission.today and is_lost(losses, product.sku, region, day)
+  spec after = remedy.applied(plan)
+  claim if is_given_up {
+    after.shelf(product, region, day).offers.all(it => it.id != giver.id)
+  }
+
+  claim after.offers.all(it => plan.has_offer(it.id))
+  claim every was in plan.offers {
+    any now in after.offers {
+      now == Offer { ..was, exceptions: now.exceptions }
+        and now.runs(product.sku, region, day)
+          == (was.runs(product.sku, region, day) and not (is_given_up and was.id == giver.id))
+    }
+  }
 }

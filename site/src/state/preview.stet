@@ -42,14 +42,18 @@ pub fn apply() {
     return
   }
 
-  if is_saved { toasts.show("Changed {names.join(" and ")}.", kind: :success) }
+  if is_saved {
+    toasts.show("Changed {names.join(" and ")}.", kind: :success)
+  }
 }
 
 // Saving rereads the clock and the plan, which this tab may not have heard change.
 fn mended(plan: Plan, chosen: Remedy) -> Plan {
   message = match chosen.method {
-    :trim(trim, _) if trim.today != viewing.today => "The date has changed, so preview the trim again."
-    :leave_out(omission) if omission.today != viewing.today => "The date has changed, so preview it again."
+    :trim(trim, _) if trim.today != viewing.today =>
+      "The date has changed, so preview the trim again."
+    :leave_out(omission) if omission.today != viewing.today =>
+      "The date has changed, so preview it again."
     _ if plan != @previewed_plan => "The plan has changed, so preview it again."
     else => return chosen.applied(plan)
   }
