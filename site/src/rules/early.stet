@@ -102,11 +102,7 @@ fn product_tags(plan: Plan, offer: Offer, product: Product, period: Span) -> Lis
   claim every tag in result { tag.is_true(plan, offer, period) }
 
   var tags = List<EarlyTag>()
-  for i, region in offer.regions {
-    invariant every done in offer.regions[..i] {
-      warns_of(tags, plan, product, done, offer, period)
-    }
-
+  for region in offer.regions {
     tags.append(region_tags(plan, offer, product, region, period))
   }
 
@@ -125,16 +121,10 @@ fn region_tags(
   claim every tag in result { tag.is_true(plan, offer, period) }
 
   checked = offer.stretches(product.sku, region).filter_map(stretch => stretch.overlap(period))
-  prove every day: Day {
-    checked.any(it => it.has(day)) == (offer.runs(product.sku, region, day) and period.has(day))
-  }
-
   var tags = List<EarlyTag>()
   for i, running in checked {
-    invariant every tag in tags { tag.is_true(plan, offer, period) }
     invariant every done in checked[..i] { warns_of(tags, plan, product, region, offer, done) }
 
-    prove running.has(running.first) and running.has(running.last) and running.is_within(period)
     if stretch_tag(plan, offer, product, region, running) is some(tag) { tags.push(tag) }
   }
 

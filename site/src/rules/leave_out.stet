@@ -64,10 +64,6 @@ fn joined_runs(runs: [Run]) -> List<Run> {
 
   groups = grouped(runs.map(run => ((run.sku, run.region), run.span)))
   prove every group in groups {
-    group.1.all(span => runs.has(Run { sku: group.0.0, region: group.0.1, span }))
-  }
-
-  prove every group in groups {
     every day: Day {
       if joined(group.1).any(span => span.has(day)) { has_day(runs, group.0.0, group.0.1, day) }
     }

@@ -98,7 +98,6 @@ pub fn standing(plan: Plan, product: Product, region: Region, day: Day) -> Stand
 
   promoted = promoted_spans(plan, product.sku, region, day)
   until = promotion_start(promoted, day)
-  prove is_promotion_start(plan, product.sku, region, day, until)
   listed = product.listed_since(day)
   earlier = promoted.filter(span => span.first < until)
   if earlier.max_by(span => span.last) is some(latest) and latest.last >= listed {

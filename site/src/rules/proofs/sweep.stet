@@ -1,6 +1,7 @@
 // Why it's enough to price the first day of each piece.
 part of sweep
 
+// A piece has the same shelf on each of its days.
 proof fn same_shelf(plan: Plan, product: Product, span: Span, region: Region, day: Int) {
   require is_steady(plan, product, span) and span.has(day)
   claim identical(plan.shelf(product, region, day), plan.shelf(product, region, span.first))
@@ -13,6 +14,7 @@ proof fn first_day_tells(plan: Plan, product: Product, span: Span) {
       if is_safe(plan, product, region, span.first) { is_safe(plan, product, region, day) }
     }
   } by {
+    // The same shelf has the same sales.
     same_shelf(plan, product, span, region, day)
   }
 }
@@ -22,6 +24,7 @@ proof fn loss_lasts(plan: Plan, loss: Loss) {
   require plan.shelf(loss.product, loss.region, loss.span.first).is_fair(loss.sale)
   claim loss.is_real(plan)
 
+  // The sale can be had on each day, since the shelf is the same.
   prove every day in loss.span.first..=loss.span.last {
     plan.shelf(loss.product, loss.region, day).is_fair(loss.sale)
   } by {
