@@ -5,6 +5,7 @@ import ./fixtures {
 }
 import ./prices { lowest_price }
 import ./remedy { keeping_apart, leaving_out, trimming }
+import ./tag { shelf_tag }
 
 test "losses are gathered under the offers that cause them" {
   fifth = Offer {
@@ -215,6 +216,21 @@ test "prices and losses match those from trying every combination on every day" 
             losses.any(it => it.product == item and it.region == region and it.span.has(day))
           expect is_marked == loses_in_model(plan, item, region, day)
         }
+      }
+    }
+  }
+}
+
+test "a tag's saving is the list price of its units, less the model's cheapest total" {
+  for seed in 0..plan_count {
+    // On the first day of offers, both products have stood at $100.
+    (plan, day) = (random_plan(seed), march(1))
+    for item in plan.products {
+      running = plan.offers.filter(it => runs_in_model(it, item.sku, :centro, day))
+      for quantity in 1..=9 {
+        saved = 10_000 * quantity - model_cheapest(10_000, running, quantity)
+        expect shelf_tag(plan, item, :centro, day, quantity).saving
+          == if saved > 0 { some(saved) } else { none }
       }
     }
   }

@@ -2,6 +2,7 @@ import random
 import ./fixtures {
   except, exception, march, offer, product, random_exceptions, runs_in_model, span, with_antes,
 }
+import ./tag { shelf_tag }
 
 test "only an offer that asks for the regular price is warned that it's too new" {
   quiet = offer("quiet", :percent_off(5))
@@ -94,6 +95,19 @@ test "with exceptions, regular prices and warnings match a day-by-day model" {
 
     expected = early_in_model(plan)
     expect warned.size == expected.size and expected.all(it => warned.has(it))
+  }
+}
+
+test "a tag gives a saving on just the days on offer whose price the model calls regular" {
+  for seed in 0..100 {
+    var rng = random.new(seed)
+    plan = random_plan(edit rng)
+    for region in Region.all {
+      for day in march(1)..=march(25) {
+        expect (shelf_tag(plan, plan.products[0], region, day, 1).saving is not none)
+          == (is_on_offer(plan, region, day) and is_regular_in_model(plan, region, day))
+      }
+    }
   }
 }
 

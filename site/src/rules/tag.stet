@@ -8,8 +8,9 @@ import ./regular { is_regular, regular_price }
 import ./savings { savings, taken_off }
 import ./shelf { Sale }
 
-// `regular_total` is the amount after "Antes", if the tag says that.
-pub data Tag { sale: Sale, is_offer: Bool, regular_total: Int? }
+// `regular_total` is the amount after "Antes", and `saving` the one after "Ahorras", if the tag
+// says those.
+pub data Tag { sale: Sale, is_offer: Bool, regular_total: Int?, saving: Int? }
 
 pub fn shelf_tag(
   plan: Plan,
@@ -34,13 +35,27 @@ pub fn shelf_tag(
     before == list_price * quantity and result.sale.total < before
   }
 
+  // A saving advertises the list price as the regular one, so that has to have stood too.
+  claim (result.saving is not none)
+    == (result.sale.total < list_price * quantity and is_regular(plan, product, region, day))
+
+  claim if result.saving is some(saved) { saved == list_price * quantity - result.sale.total }
+
+  // A shopper who checks the saving against the receipt, or against "Antes", finds it true.
+  claim if result.saving is some(saved) {
+    saved > 0 and saved == savings(list_price, result.sale).sum(it => it.amount)
+  }
+
+  claim if result.regular_total is some(before) { result.saving == before - result.sale.total }
+
   shelf = plan.shelf(product, region, day)
   sale = shelf.sell(quantity)
   used = savings(shelf.list_price, sale)
-  var tag = Tag { sale, is_offer: not used.is_empty(), regular_total: none }
-  if used.any(saving => saving.offer.shows_regular_price) {
-    tag.regular_total =
-      regular_price(plan, product, region, day).map(price => Int(price) * quantity)
+  var tag = Tag { sale, is_offer: not used.is_empty(), regular_total: none, saving: none }
+  if tag.is_offer and regular_price(plan, product, region, day) is some(price) {
+    before = Int(price) * quantity
+    tag.saving = before - sale.total
+    if used.any(saving => saving.offer.shows_regular_price) { tag.regular_total = before }
   }
 
   tag

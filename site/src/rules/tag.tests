@@ -1,6 +1,8 @@
+import ./deal { Deal }
 import ./fixtures { bundle, exclusive, march, offer, product, with_antes }
+import ./offer as offers { Offer }
 
-fn tag_with(offers: [offer.Offer], quantity: Quantity) -> Tag {
+fn tag_with(offers: [Offer], quantity: Quantity) -> Tag {
   soap = product("soap")
   shelf_tag(Plan { products: [soap], offers }, soap, :centro, march(1), quantity)
 }
@@ -29,4 +31,37 @@ test "of two offers that tie, the earlier kind is used, and then the first in th
   expect tag_with([coupon, loud], 1).regular_total == 10_000
   expect tag_with([loud, twin], 1).regular_total == 10_000
   expect tag_with([twin, loud], 1).regular_total is none
+}
+
+test "the saving is one amount for the offers used, and leaves out one that lost" {
+  offers = [
+    offer("special", :special_price(9000)),
+    offer("fifth", :percent_off(20)),
+    offer("coupon", :pesos_off(1000)),
+    offer("pair", bundle(2, 11_000)),
+    exclusive("loser", :percent_off(30)),
+  ]
+  expect tag_with(offers, 1).saving == 3800
+  expect tag_with(offers, 3).saving == 12_800
+}
+
+test "an offer that takes nothing off gives no saving" {
+  deal: Deal = each(:special_price(10_000), :pesos_off(0), bundle(2, 25_000), bundle(3, 100))
+  expect tag_with([offer("idle", deal)], 2).saving is none
+}
+
+test "a saving is only given from a list price that has stood" {
+  sale = offer("sale", :percent_off(10), first: 20, last: 25)
+  for (raised, saving) in [(6, some(1200)), (7, none), (22, none)] {
+    soap = product("soap", changes: [(raised, 12_000)])
+    tag = shelf_tag(Plan { products: [soap], offers: [sale] }, soap, :centro, march(22), 1)
+    expect tag.sale.total == 10_800 and tag.saving == saving
+  }
+}
+
+test "an earlier offer holds the saving back only in its own regions" {
+  earlier = Offer { ..offer("earlier", :percent_off(5), first: -9, last: -1), regions: [:centro] }
+  sale = offer("sale", :percent_off(10))
+  expect tag_with([earlier, sale], 1).saving is none
+  expect tag_with([Offer { ..earlier, regions: [:sureste] }, sale], 1).saving == 1000
 }
