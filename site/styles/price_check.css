@@ -40,3 +40,10 @@ dialog.price-check { width: min(38rem, 100vw - 1rem); max-width: none }
 }
 .tag strong { padding-inline: 0.6rem; font-size: 2rem; line-height: 1.15; letter-spacing: -0.03em }
 .tag.on-offer { background: #ffde3b }
+.tag .saving {
+  margin: 0.5rem 0.6rem 0;
+  padding-top: 0.4rem;
+  border-top: 1px solid;
+  font-size: 1.1rem;
+  font-weight: 700;
+}

@@ -20,15 +20,18 @@ test "days left out in one region cut the calendar, and restart the count there"
   tab.click("Save offer")
   expect tab.texts(css(".piece")) == ["1d", "8d", "2d", "20d", "11d"]
   expect tags_on(tab, "Jabón", [9, 10, 11, 12])
-    == ["$75.00 Antes $100.00", "$100.00", "$100.00", "$75.00"]
-  expect tags_on(tab, "Jabón", [12], region: "Sureste") == ["$75.00 Antes $100.00"]
+    == ["$75.00 Antes $100.00 Ahorras $25.00", "$100.00", "$100.00", "$75.00"]
+  expect tags_on(tab, "Jabón", [12], region: "Sureste") == ["$75.00 Antes $100.00 Ahorras $25.00"]
   expect tab.texts(css(".early .reach"))[0]
     == "Jabón: $100.00 stands for only 2 of 14 days, as Mes is left out after 9 Mar. Centro."
 
   tab.press_in(css("#lane-Mes button"), "right")
   expect tab.is_visible("Mes, 25% off, 3 Mar – 1 Apr")
   expect stored_plan(tab).offers[0].exceptions == [exception(10, 11, regions: [:centro])]
-  for (last, tag) in [("2027-03-23", "$75.00 Antes $100.00"), ("2027-03-22", "$75.00")] {
+  for (last, tag) in [
+    ("2027-03-23", "$75.00 Antes $100.00 Ahorras $25.00"),
+    ("2027-03-22", "$75.00"),
+  ] {
     open_offer(tab, "Mes")
     tab.type("Through", last)
     tab.click("Save offer")

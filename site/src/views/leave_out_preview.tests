@@ -33,7 +33,7 @@ test "a month's offer gives up one product for a weekend, in one step to undo" {
   }
 
   expect tab.is_visible("Talco, 13–14 Mar: $56.25")
-  expect tags_on(tab, "Jabón", [20]) == ["$75.00 Antes $100.00"]
+  expect tags_on(tab, "Jabón", [20]) == ["$75.00 Antes $100.00 Ahorras $25.00"]
   tab.click("Undo")
   expect stored_plan(tab) == weekend and tab.texts(css(".clash h3")) == ["Offers stack, 13–14 Mar"]
 }
@@ -56,7 +56,7 @@ test "the offer that's chosen gives up just the products, regions and days that 
   tab.click("Apply")
   expect verdict_of(tab) == all_clear and stored_plan(tab).offers[0] == a
   expect tags_on(tab, "Jabón", [14]) == ["$67.50"]
-  expect tags_on(tab, "Talco", [15], region: "Sureste") == ["$75.00"]
+  expect tags_on(tab, "Talco", [15], region: "Sureste") == ["$75.00 Ahorras $25.00"]
   tab.click("Prices for 15–16 Mar")
   expect tab.texts(css("tbody tr:last-child > *"))[..3] == ["Talco", "Sureste", "B"]
 }
@@ -75,8 +75,9 @@ test "an offer that's too deep gives up a product from today, and its past loss 
   tab.click("Apply")
   expect tab.count(css("dialog")) == 0
   expect tags_on(tab, "Jabón", [0, 1, 9, 15])
-    == ["$55.00", "$100.00", "$100.00", "$90.00 Antes $100.00"]
-  expect tags_on(tab, "Talco", [0, 1, 9, 15]) == ["$55.00", "$55.00", "$55.00", "$90.00"]
+    == ["$55.00 Ahorras $45.00", "$100.00", "$100.00", "$90.00 Antes $100.00 Ahorras $10.00"]
+  expect tags_on(tab, "Talco", [0, 1, 9, 15])
+    == ["$55.00 Ahorras $45.00", "$55.00 Ahorras $45.00", "$55.00 Ahorras $45.00", "$90.00"]
   expect tab.texts(css(".early .reach"))
     == ["Talco: $100.00 stands for only 5 of 14 days, as Fuerte ends on 9 Mar. All regions."]
   for _ in weeks_back..4 { tab.click("A week earlier") }
@@ -104,7 +105,7 @@ test "the preview warns of a lost regular price, and of an offer that would neve
     fuerte,
     with_antes(on_both("Dos", 10, 12, 20)),
   ]))
-  expect tags_on(tab, "Jabón", [12]) == ["$90.00 Antes $100.00"]
+  expect tags_on(tab, "Jabón", [12]) == ["$90.00 Antes $100.00 Ahorras $10.00"]
   tab.click(leave_out)
   lost = "It would then be too soon for Dos to say “Antes”."
   if is_alone {
@@ -113,7 +114,7 @@ test "the preview warns of a lost regular price, and of an offer that would neve
     expect cautions(tab) == [lost]
     tab.click("Apply")
     expect tags_on(tab, "Jabón", [12]) == ["$90.00"]
-    expect tags_on(tab, "Talco", [12]) == ["$90.00 Antes $100.00"]
+    expect tags_on(tab, "Talco", [12]) == ["$90.00 Antes $100.00 Ahorras $10.00"]
   }
 }
 

@@ -34,7 +34,7 @@ test "a price that's typed over the one in force starts today, unless the past i
     expect tab.has_text(css(".notes"), "$200.00 has stood for 2 days")
   } else {
     for step in ["Correct the past", "Calendar"] { tab.click(step) }
-    expect tag_of(tab, "soap, 3–10 Mar: $180.00") == "Oferta $180.00 Antes $200.00"
+    expect tag_of(tab, "soap, 3–10 Mar: $180.00") == "Oferta $180.00 Antes $200.00 Ahorras $20.00"
   }
 }
 
@@ -61,7 +61,7 @@ test "deleting a running offer ends it yesterday, unless the past is corrected" 
   } else {
     tab.click("Correct the past")
     expect stored_plan(tab).offers == [marzo]
-    expect tag_of(tab, "soap, 8–14 Mar: $90.00") == "Oferta $90.00 Antes $100.00"
+    expect tag_of(tab, "soap, 8–14 Mar: $90.00") == "Oferta $90.00 Antes $100.00 Ahorras $10.00"
   }
 
   for step in ["Close", "Marzo, 10% off, 8–14 Mar", "Delete"] { tab.click(step) }
@@ -123,10 +123,11 @@ test "a running offer's products and regions can change from today" {
   for step in ["Add all Toiletries", "Save offer"] { tab.click(step) }
   expect tab.is_focused("Change it from today")
   tab.press("enter")
-  expect tags_on(tab, "Jabón", [0, 1]) == ["$90.00", "$100.00"]
+  expect tags_on(tab, "Jabón", [0, 1]) == ["$90.00 Ahorras $10.00", "$100.00"]
   expect tags_on(tab, "Talco", [0, 1]) == ["$100.00", "$100.00"]
-  expect tags_on(tab, "Jabón", [0, 1], region: "Sureste") == ["$90.00", "$90.00"]
-  expect tags_on(tab, "Talco", [0, 1], region: "Sureste") == ["$100.00", "$90.00"]
+  expect tags_on(tab, "Jabón", [0, 1], region: "Sureste")
+    == ["$90.00 Ahorras $10.00", "$90.00 Ahorras $10.00"]
+  expect tags_on(tab, "Talco", [0, 1], region: "Sureste") == ["$100.00", "$90.00 Ahorras $10.00"]
 
   edit_febrero(tab, "Last day", "2027-03-20")
   expect tab.is_visible("Febrero, 10% off, 15 Feb – 20 Mar") and choices(tab).is_empty()

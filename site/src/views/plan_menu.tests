@@ -171,5 +171,6 @@ test "exceptions travel in a file, outlast an older one, and lose a deleted prod
 
   for step in ["Undo", "Products", "Talco", "Delete", "Delete it", "Calendar"] { tab.click(step) }
   expect stored_plan(tab).offers[0].exceptions == [exception(8, 8)]
-  expect tags_on(tab, "Jabón", [5, 6, 8]) == ["$75.00", "$75.00", "$100.00"]
+  expect tags_on(tab, "Jabón", [5, 6, 8])
+    == ["$75.00 Ahorras $25.00", "$75.00 Ahorras $25.00", "$100.00"]
 }

@@ -74,6 +74,11 @@ view Answer(product: Product, basket: Basket) {
         "so it may be advertised as the regular price."
       }
     </li>
+    if @tag.is_offer and @tag.saving is none {
+      <li>
+        "The tag can't say “Ahorras”, since that would advertise the list price as the regular one."
+      </li>
+    }
   </ul>
 }
 
@@ -85,6 +90,7 @@ view ShelfTag(tag: Tag) {
     if tag.sale.quantity > 1 { <span>"{tag.sale.quantity} por"</span> }
     <strong>{pesos(tag.sale.total)}</strong>
     if tag.regular_total is some(amount) { <span>"Antes " <del>{pesos(amount)}</del></span> }
+    if tag.saving is some(amount) { <span class="saving">"Ahorras {pesos(amount)}"</span> }
   </figure>
 }
 

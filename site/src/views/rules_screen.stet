@@ -22,6 +22,17 @@ pub view RulesScreen() {
     </section>
     <RegularPrices/>
     <section class="panel">
+      <h2>"A tag says what the shopper saves"</h2>
+      <p>
+        "Its last line, as in “Ahorras $20.00”, is the day's list price for the units on the tag, "
+        "less what the shopper pays. That's one amount for all the offers used, of any kind."
+      </p>
+      <p>
+        "There's no such line where the shopper pays the list price. Nor is there where that price "
+        "hasn't stood long enough for “Antes”, since a saving advertises it as the regular price."
+      </p>
+    </section>
+    <section class="panel">
       <h2>"The shopper gets the cheaper result"</h2>
       <p>
         "Two offers combine only if each allows the other. Out of all the combinations that are "

@@ -15,6 +15,12 @@ test "it says that amounts include IVA" {
   expect tab.is_visible("Costs and prices both include IVA.")
 }
 
+test "it describes the saving on a tag" {
+  tab = open_tab("/")
+  tab.click("Rules")
+  expect tab.has_text(css(".rules"), "“Ahorras $20.00”, is the day's list price for the units")
+}
+
 test "the team's number of days decides what a tag may say, and can't be zero" {
   tab = open_tab("/")
   tab.click("Rules")
@@ -26,7 +32,7 @@ test "the team's number of days decides what a tag may say, and can't be zero" {
   tab.reload()
   expect tab.count(css(".early")) == 0
   tab.click("Shampoo anticaspa, 27 Mar – 5 Apr: $79.00")
-  expect tab.texts(css(".tag > *")) == ["Oferta", "$79.00", "Antes $109.00"]
+  expect tab.texts(css(".tag > *")) == ["Oferta", "$79.00", "Antes $109.00", "Ahorras $30.00"]
   tab.click("Close")
   tab.click("Rules")
   expect tab.value("Days that it has to stand") == "8"
