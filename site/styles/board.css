@@ -19,6 +19,9 @@
 }
 .lane-label > * { overflow: hidden; text-overflow: ellipsis; white-space: nowrap }
 .lane-label small { font-size: 0.7rem; color: var(--muted-foreground) }
+/* It wraps, since an ellipsis would hide “with exceptions”. */
+.lane-label .excepted { flex: 1 1 55%; white-space: normal }
+.lane-label:where(:has(.excepted)) { padding-block: 0.22rem }
 
 .dates {
   position: sticky;

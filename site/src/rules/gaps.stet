@@ -1,5 +1,6 @@
 // The days of a bar on which some or all of its offer is left out.
 import ./days { Day, Span }
+import ./exception { Exception }
 import ./offer { Offer, Region }
 import ./pieces { pieces }
 
@@ -13,11 +14,23 @@ pub fn gaps(offer: Offer, period: Span) -> List<Gap> {
 }
 
 fn leaves_some_out(offer: Offer, day: Day) -> Bool {
-  offer.exceptions.any(
-    it => it.span.has(day)
-      and offer.regions.any(region => it.has_region(region))
-      and offer.skus.any(sku => it.has_product(sku))
-  )
+  offer.exceptions.any(it => it.span.has(day) and names_part_of(it, offer))
+}
+
+// Whether its exceptions really leave something out, on any of its days.
+pub fn has_gaps(offer: Offer) -> Bool {
+  claim result == any sku in offer.skus {
+    any region in offer.regions {
+      any day: Day { offer.span.has(day) and not offer.runs(sku, region, day) }
+    }
+  }
+
+  offer.exceptions.any(it => it.span.overlap(offer.span) is not none and names_part_of(it, offer))
+}
+
+fn names_part_of(exception: Exception, offer: Offer) -> Bool {
+  offer.regions.any(region => exception.has_region(region))
+    and offer.skus.any(sku => exception.has_product(sku))
 }
 
 // Whether it runs on any product, in any region, on any of these days.

@@ -12,6 +12,7 @@ test "a day is marked if some of the offer is left out, and as whole if all of i
 
     planned = except(plain, random_exceptions(edit rng, ["soap", "talc", "oil"], 0, 7))
     found = gaps(planned, span(1, 31))
+    expect has_gaps(planned) == not found.is_empty()
     for day in march(1)..=march(9) {
       running =
         plain.skus.sum(sku => plain.regions.count(it => runs_in_model(planned, sku, it, day)))

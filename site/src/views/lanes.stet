@@ -1,6 +1,6 @@
 // A lane for each offer, with its bar, and an empty one to draw on.
 import icons { Icon }
-import ../rules/gaps { gaps }
+import ../rules/gaps { gaps, has_gaps }
 import ../rules/grip { Grip }
 import ../rules/offer { Offer }
 import ../state/gesture
@@ -21,6 +21,7 @@ pub view OfferLanes() {
 
 view OfferLane(offer: Offer) {
   live is_bystander = preview.remedy?.culprits.all(it => it.id != offer.id) else false
+  live is_excepted = has_gaps(offer)
 
   <div
     id="lane-{offer.id}"
@@ -29,9 +30,10 @@ view OfferLane(offer: Offer) {
   >
     <div class="lane-label">
       <strong><Flags id={offer.id}/>{offer.name}</strong>
-      <small>
+      <small class.excepted={@is_excepted}>
         if not offer.owner.is_empty() { "{offer.owner} · " }
         {regions_text(offer.regions)}
+        if @is_excepted { ", with exceptions" }
       </small>
     </div>
     <div class="track">

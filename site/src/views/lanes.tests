@@ -1,5 +1,6 @@
 import test_tabs { BrowserTab, css, open_blank_tab, open_tab, role, wait }
 import ../rules/fixtures { except, exception, jabon_and_talco, on_both }
+import ../rules/offer as offers { Offer }
 import ./helpers { open_plan, verdict_of }
 
 with test_tabs
@@ -104,4 +105,50 @@ test "a bar marks the days that are left out, and they stay put while it's dragg
   (mark, piece) =
     (tab.bounding_box(css(".bar .whole")), tab.bounding_box(css(".piece:nth-child(4)")))
   expect (mark.x - piece.x).abs() < 1.0 and (mark.width - piece.width).abs() < 1.0
+}
+
+fn reach(tab: BrowserTab) -> List<Text> { tab.texts(css(".offer-lane small")) }
+
+test "a lane says “with exceptions” only if one really leaves something out" {
+  marzo = Offer { ..on_both("Marzo", 20, 2, 9), skus: ["Jabón"] }
+  tab = open_plan(jabon_and_talco([
+    except(marzo, [exception(5, 9, regions: [:centro])]),
+    except(Offer { ..marzo, id: "other days" }, [exception(20, 21, regions: [:centro])]),
+    except(Offer { ..marzo, id: "other product" }, [exception(5, 9, skus: ["Talco"])]),
+    except(Offer { ..marzo, id: "other region", regions: [:sureste] }, [
+      exception(5, 9, regions: [:centro]),
+    ]),
+  ]))
+  expected: List<Text> = [
+    "Ana · All regions, with exceptions",
+    "Ana · All regions",
+    "Ana · All regions",
+    "Ana · Sureste",
+  ]
+  expect reach(tab) == expected
+  tab.type("Region", "Sureste")
+  expect reach(tab) == expected
+}
+
+test "a lane's words follow its bar onto an exception, even one that's out of view" {
+  tab = open_plan(jabon_and_talco([except(on_both("Largo", 20, 2, 59), [exception(60, 61)])]))
+  expect reach(tab) == ["Ana · All regions"]
+  tab.press_in(css("#lane-Largo button"), "right")
+  expect reach(tab) == ["Ana · All regions, with exceptions"] and tab.count(css(".bar .gap")) == 0
+}
+
+test "“with exceptions” isn't cut off after a long list of regions" {
+  crowded = Offer {
+    ..on_both("Quincena del bebé y de la higiene", 20, 2, 9),
+    owner: "María Fernanda",
+    regions: [:noroeste, :noreste, :occidente, :sureste],
+  }
+
+  tab = open_plan(jabon_and_talco([except(crowded, [exception(5, 9, skus: ["Talco"])])]))
+  tab.resize(each(1280, 360), 740)
+  expect reach(tab)
+    == ["María Fernanda · Noroeste, Noreste, Occidente and Sureste, with exceptions"]
+  (words, lane) = (tab.bounding_box(css(".offer-lane small")), tab.bounding_box(css(".offer-lane")))
+  expect words.y + words.height <= lane.y + lane.height
+  expect not tab.overflows_horizontally(css(".offer-lane small"))
 }

@@ -123,6 +123,7 @@ test "a running offer's products and regions can change from today" {
   for step in ["Add all Toiletries", "Save offer"] { tab.click(step) }
   expect tab.is_focused("Change it from today")
   tab.press("enter")
+  expect tab.texts(css(".offer-lane small")) == ["Ana · All regions, with exceptions"]
   expect tags_on(tab, "Jabón", [0, 1]) == ["$90.00 Ahorras $10.00", "$100.00"]
   expect tags_on(tab, "Talco", [0, 1]) == ["$100.00", "$100.00"]
   expect tags_on(tab, "Jabón", [0, 1], region: "Sureste")
