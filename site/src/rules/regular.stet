@@ -111,7 +111,7 @@ pub fn standing(plan: Plan, product: Product, region: Region, day: Day) -> Stand
   Standing { days: max(until - listed, 0), until, after: none }
 }
 
-// This is the only source of the "Antes" on a shelf tag.
+// This is the only source of the price that a shelf tag's "Antes" and "Ahorras" go by.
 pub fn regular_price(plan: Plan, product: Product, region: Region, day: Day) -> Centavos? {
   spec stood = standing(plan, product, region, day)
   claim (result is none) == (stood.days < plan.standing_days)
