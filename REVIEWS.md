@@ -1,0 +1,76 @@
+# Reviews
+
+## 8 January 2027, at c81301b
+
+I drove the release build in Chromium and found two bugs. I saw no wrong price.
+
+**Tried, and sound.** On 60 random plans with exceptions, the verdicts, 300 tags and 48 applied
+remedies matched a model of my own, with amounts near the limit and up to 999 units. I also tried
+oddly typed amounts, 18 odd or damaged CSV files, saving twice, removing earlier rows of a form,
+dragging, a held arrow key, midnight during a preview, full storage, and starting over and then
+getting the plan back by Undo and from a file.
+
+### Bugs
+
+**1. Typing an offer's name freezes the page for minutes on a large catalog.**
+
+- *Input:* 2,000 products at $100 that cost $60, half Baby and half Toiletries. There's a year of
+  offers: 26 of them, each 10% off for a week, one every fortnight. Each is on one whole category,
+  in turn, in all regions, and asks for "Antes". None overlaps, and the plan has no findings. Press
+  New offer and "Add all Baby", and then type "Semana del bebe" as its name, at five keys a second.
+- *Right:* the name appears as it's typed, since no price or warning depends on it. README.md's
+  Limits warn of 18 seconds to open a plan of this size, but not of this.
+- *Seen:* it took 196 seconds, or 13 for each key. With 500 products it took 20 seconds. With 2,000
+  and no offer asking for "Antes", it took 7.
+
+**2. An answer to "Change the past?" can save a deleted product on an offer, and then nobody can
+open the plan's file.**
+
+- *Input:* open the sample in two tabs, on a Thursday or later in the week, so that Maratón de
+  pañales has begun. In the first, open that offer, untick Centro and press Save offer. Leave the
+  question open. In the second, delete the product Toallitas húmedas. Back in the first, choose
+  "Change it from today" or "Correct the past". Download the plan, and give that file to "Add a
+  colleague's plan…".
+- *Right:* the product stays off the offer, since "deleting a product takes it off every offer", and
+  the page accepts a file that it wrote.
+- *Seen:* the offer is saved with B103, which is no longer in the catalog. The download gives no
+  warning, and the file is refused with "There's no plan in that file." Nothing says which offer
+  is at fault.
+
+### For the owner to decide
+
+README.md names or allows each of these. I saw each happen, and each could hurt. Unless it says
+otherwise, the product is listed at $100 and costs $60.
+
+1. **An import can hide a loss by going back to an old cost.** With 45% off, the page shows a loss.
+   Import last March's price list again, when the cost was $50, and it says "Nothing sells below
+   cost". It asks nothing, though the plan has a newer price. Importing today's list likewise undoes
+   a higher cost that was imported for next month. Should costs have dates, or an import ask before
+   it lowers one?
+2. **A tag often has no "Ahorras",** though the ticket asks for it on every kind of discount. A 20%
+   offer that starts six days after another ends says just $80.00, and no card or flag warns of
+   that. This is README.md's open question.
+3. **"The smallest trim" can take more days than it needs, or every day that an offer runs.** A is
+   30% off on 10–19 January, and B is 25% off on 14–29 January but left out on 14–17. They lose on
+   two days, and the page offers a 6-day trim. If instead A is on 10–17 but left out on 10–12, and
+   B is on 13–28, the trim leaves A just 10–12. It never runs, and the preview doesn't say so.
+4. **Past prices change unasked.** "Stop combining…" on two running offers turned a past day's
+   $52.50 into $70.00, and those days' losses vanished. Raising a running offer from 10% to 50% and
+   dropping a region, with "Change it from today", showed losses on four days that had none.
+5. **Deleting a product and importing it again forgets its past offers.** An offer that began four
+   days after another ended then said "Antes $100.00". And "Antes" has no time limit: a tag still
+   said it three years into an offer.
+6. **A card names one cause.** With 50% off and 45% off on the same days, only the first is named.
+   The second's form says "Below cost already", though it loses money by itself.
+7. **Colleagues' plans can drift apart.** A canceled offer comes back from an older file unless it's
+   unticked. Two offers that tie give a tag with "Antes" or without, by their order in the plan.
+8. **A shopper can do better in two visits.** With 3×2 or 15% off, four units come to $300, and to
+   $285 if they're bought as three and one.
+
+README.md doesn't name these two:
+
+9. **A saved plan that's damaged can't be got back from the page.** It says so and shows the sample,
+   and the next change saves over it. The old text stays in the browser as `plan.unread`, but the
+   page doesn't say that.
+10. **Two products with one name look the same in an offer's form,** which neither shows nor
+    searches SKUs.
