@@ -74,3 +74,66 @@ README.md doesn't name these two:
    page doesn't say that.
 10. **Two products with one name look the same in an offer's form,** which neither shows nor
     searches SKUs.
+
+## 8 January 2027, at 6ee7477
+
+A second look, at what the review above left out, with the release build in Chromium. I found one
+bug, of speed. I saw no wrong price, lost data or panic. The code hasn't changed, so both bugs above
+still stand.
+
+**Tried, and sound.**
+
+- On 45 random plans with exceptions, for all regions and for one, a model of my own agreed with
+  3,108 lane prices, 610 rows of "Every price", the pieces' shading and the marks on the bars.
+- On those plans I edited the regions or products of 256 offers. The model agreed with the form on
+  whether it sells below cost, on when it asks about the past, and on 56 changes "from today".
+- 4,500 random clicks and entries, at desktop and phone widths, with imports and colleagues' files.
+  None changed the record unasked, or saved a plan that wouldn't open again.
+- By hand: amounts typed in four Spanish locales, three Mexican time zones near midnight, dates typed
+  a key at a time, bad numbers of units and of standing days, repeated Escape, Ctrl+Z in a form,
+  double clicks on remedies, blocked storage, Back after another tab's save, a file from before
+  exceptions, a form with 12 warnings, and a tag in dark mode.
+
+### Bugs
+
+**1. Previewing a trim takes minutes on a large catalog whose offers ask for "Antes".** This may
+share a cause with the first bug above, but no form is open and nothing is typed.
+
+- *Input:* today is 8 January 2027. There are 2,000 products with 13-digit SKUs, half Baby and half
+  Toiletries, listed at $100 since June and costing $60. From 11 January there are 26 offers, one a
+  week, each 25% off for seven days, in all regions, and asking for "Antes". Each is on one whole
+  category, in turn, with Toiletries first. One more offer is 25% off five Baby products from
+  20 January to 1 February. All combine. Press "A week later", then "Preview 5-day trim", and move
+  the slider one notch.
+- *Right:* each takes a few seconds at most. The trim moves two bars by a few days, and "A week
+  later" changes nothing in the plan. README.md's Limits give 18 seconds to open 2,000 products with
+  ten offers each, and don't warn of this.
+- *Seen:* the page froze for 31 seconds on "A week later", 62 on the preview and 41 on the one notch,
+  after taking 32 to open. With no offer asking for "Antes", those three took 7, 7 and 5 seconds.
+  With 500 products they took 3, 5 and 2.
+
+### For the owner to decide
+
+I saw each of these happen. Products are listed at $100 and cost $60, unless it says otherwise.
+README.md allows the first two, and doesn't name the rest.
+
+1. **A colleague's changed offer is left out by default, and so is the loss that it causes.** Lucía
+   has 25% off on 11–17 January, and Diego's 25% off on 20–26 January. He moves its start to the
+   13th, adds another offer, and sends his file. She's told "Nothing sells below cost", before and
+   after she adds it. The only sign is an unticked "Quincena by Diego", with no dates. Should that
+   line say what differs, and what taking it would do?
+2. **Taking their version of a product drops your newer cost and prices.** Mine cost $80, and had a
+   price of $120 scheduled. Theirs was older, and its line said just "Jabón". Ticking it put the cost
+   back to $60, deleted the $120, and turned a week's loss into "Nothing sells below cost".
+3. **Two offers made from the same sample bar count as one.** A colleague turns Días de playa into
+   "Buen Fin", and I turn it into "Día del niño". Their file then "Adds 0 offers", and offers their
+   version of "Día del niño". Buen Fin is never named, and I can't have both.
+4. **Enter on a search with no match saves the offer.** In a new offer's Products, "pomada" and Enter
+   adds that product. Then "champu" and Enter saves and closes the form, with no shampoo and the
+   default 10% off. In "But never with", a misspelled name and Enter saves it with no refusal.
+5. **Barcodes that a spreadsheet has shortened merge products.** I imported three different products
+   whose SKUs all read 7.50106E+12, with different "since" days. They became one product, with the
+   last one's name and cost, and all three prices as its history. The page said "Added or changed
+   1 product".
+6. **Searching "Every price" for a region hides the rows for "All regions".** "Centro" left out a
+   product that sells below cost there. The calendar's region filter does include such sales.
