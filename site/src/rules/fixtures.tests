@@ -94,3 +94,7 @@ pub fn jabon_and_talco(offers: List<Offer>) -> Plan {
 pub fn on_both(name: Str, percent: Percent, first: Int, last: Int) -> Offer {
   Offer { ..offer(name, :percent_off(percent), first: first, last: last), skus: ["Jabón", "Talco"] }
 }
+
+pub fn on_jabon(name: Str, percent: Percent, first: Int, last: Int) -> Offer {
+  Offer { ..on_both(name, percent, first, last), skus: ["Jabón"] }
+}

@@ -1,7 +1,8 @@
 import test_tabs { BrowserTab, css, open_tab }
-import ../rules/fixtures { offer, product }
+import ../rules/fixtures { march, offer, on_jabon, product }
 import ../rules/plan { Plan }
-import ./helpers { choose_file, open_plan, stored_plan }
+import ../rules/product as products { ListPrice, Product }
+import ./helpers { choose_file, open_plan, stored_plan, verdict_of }
 
 with test_tabs
 
@@ -66,4 +67,59 @@ test "a higher cost is taken at once, and so is a lower one that's dated today" 
   tab = tab_with_loss_after(cost, since)
   expect stored_plan(tab).products[0].cost == cost * 100
   expect tab.is_visible("Added or changed 1 product.")
+}
+
+fn import_rows(tab: BrowserTab, rows: [Text]) {
+  for step in ["Products", "Import…"] { tab.click(step) }
+  choose_file(tab, "list.csv", "sku,name,category,cost,price,since\n{rows.join("\n")}")
+  tab.click("Calendar")
+}
+
+fn jabon_row(cost: Int, price: Int, since: Str) -> Text {
+  "Jabón,Jabón,toiletries,{cost},{price},{since}"
+}
+
+fn cost_and_verdict(tab: BrowserTab) -> (Int, Text) {
+  (stored_plan(tab).products[0].cost, verdict_of(tab))
+}
+
+test "last year's price list can raise a cost, but only the newest can lower it" {
+  prices = [
+    ListPrice { from: march(-364), amount: 9000 },
+    ListPrice { from: march(-58), amount: 10_000 },
+  ]
+  tab = open_plan(Plan {
+    products: [Product { ..product("Jabón"), prices }],
+    offers: [on_jabon("A", 45, 2, 9)],
+  })
+
+  match each("older", "older and dearer", "newest") {
+    "older" => {
+      import_rows(tab, [jabon_row(50, 90, "2026-03-01")])
+      expect cost_and_verdict(tab) == (6000, "1 product sells below cost on 8 days")
+      expect tab.is_visible(
+        "Added or changed 0 products. Didn't take 1 product's lower cost, as it has a newer list price than the file."
+      )
+    }
+    "older and dearer" => {
+      import_rows(tab, [jabon_row(70, 90, "2026-03-01")])
+      expect cost_and_verdict(tab) == (7000, "1 product sells below cost on 8 days")
+      expect tab.is_visible("Added or changed 1 product.")
+    }
+    else => {
+      import_rows(tab, [jabon_row(50, 100, "2027-01-01")])
+      expect cost_and_verdict(tab) == (5000, "Nothing sells below cost")
+      expect tab.is_visible("Added or changed 1 product.")
+    }
+  }
+}
+
+test "today's price list doesn't undo next month's cost, unless it has next month's row too" {
+  tab = open_plan(Plan { products: [product("Jabón")], offers: [on_jabon("A", 38, 33, 39)] })
+  import_rows(tab, [jabon_row(65, 100, "2027-04-01")])
+  expect cost_and_verdict(tab) == (6500, "1 product sells below cost on 7 days")
+  import_rows(tab, [jabon_row(60, 100, "2027-03-01")])
+  expect cost_and_verdict(tab) == (6500, "1 product sells below cost on 7 days")
+  import_rows(tab, [jabon_row(60, 100, "2027-03-01"), jabon_row(60, 100, "2027-04-01")])
+  expect cost_and_verdict(tab) == (6000, "Nothing sells below cost")
 }
