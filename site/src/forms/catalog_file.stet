@@ -17,7 +17,7 @@ Row is csv.Csv
 pub data Imported { plan: Plan, costs_held: Int }
 
 // A SKU that's already there keeps its earlier list prices. One bad row refuses the whole file.
-pub fn with_catalog(take plan: Plan, text: Str, today: Day) -> Imported {
+pub fn with_catalog(plan: Plan, text: Str, today: Day) -> Imported {
   rows = csv.decode<Row>(text, csv.guess_separator(text)) catch error {
     fail Mistake { message: "{error}" }
   }
@@ -27,28 +27,55 @@ pub fn with_catalog(take plan: Plan, text: Str, today: Day) -> Imported {
   }
 
   known = Map.of(plan.products, product => (usual_spelling(product.sku), product.sku))
-  var by_sku = Map<Text, List<Row>>()
-  for row in rows {
+  respelled = rows.map(row => {
     usual = usual_spelling(row.sku)
-    sku = plan.product(usual)?.sku else known.get(usual) else usual
-    by_sku.get_or_insert(sku, []).push(Row { ..row, sku })
+    Row { ..row, sku: plan.product(usual)?.sku else known.get(usual) else usual }
+  })
+
+  with_rows(plan, respelled, today)
+}
+
+// The product has a list price that starts after all of its rows.
+spec fn is_newer(product: Product, rows: [Row]) -> Bool {
+  any price in product.prices {
+    every row in rows {
+      row.sku != product.sku or row.since.day_number() < price.from
+    }
+  }
+}
+
+spec fn hides_no_loss(imported: Product, plan: Plan, rows: [Row]) -> Bool {
+  if plan.product(imported.sku) is some(saved) and is_newer(saved, rows) {
+    imported.cost >= saved.cost
+  }
+}
+
+fn with_rows(plan: Plan, rows: [Row], today: Day) -> Imported {
+  // An old file never lowers a cost.
+  claim if succeeds {
+    every product in result.plan.products {
+      plan.products.has(product) or hides_no_loss(product, plan, rows)
+    }
   }
 
+  var by_sku = Map<Text, List<Row>>()
+  for row in rows { by_sku.get_or_insert(row.sku, []).push(row) }
+
   // Each row gives a list price, and the newest also gives the name and the category.
-  var held = Set<Text>()
+  var after = copy plan, held = Set<Text>()
   for sku, own in by_sku {
     for row in own.sorted_by(it => it.since) {
       if own.any(other => other.since == row.since and other != row) {
         fail Mistake { message: "{sku} has two different rows for {row.since}." }
       }
 
-      product = with_row(plan.product(sku), row, today)
+      product = with_row(after.product(sku), row, today)
       if product.cost > row.cost.units { held.add(sku) }
-      plan.put_product(product)
+      after.put_product(product)
     }
   }
 
-  Imported { plan, costs_held: held.size }
+  Imported { plan: after, costs_held: held.size }
 }
 
 fn with_row(known: Product?, row: Row, today: Day) -> Product {
