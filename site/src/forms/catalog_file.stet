@@ -13,8 +13,12 @@ pub const example_catalog =
 data Row { sku: Text, name: Text, category: Category, cost: Pesos, price: Pesos, since: Date }
 Row is csv.Csv
 
-// `costs_held` counts the products that had a lower cost in a row dated after today.
-pub data Imported { plan: Plan, costs_held: Int }
+// Why a product's lower cost wasn't taken: its row is dated after today, or the plan has a list
+// price that's newer than all of its rows.
+pub type Held = not_yet | outdated
+
+// `costs_held` has one reason for each such product.
+pub data Imported { plan: Plan, costs_held: List<Held> }
 
 // A SKU that's already there keeps its earlier list prices. One bad row refuses the whole file.
 pub fn with_catalog(plan: Plan, text: Str, today: Day) -> Imported {
@@ -59,27 +63,55 @@ fn with_rows(plan: Plan, rows: [Row], today: Day) -> Imported {
   }
 
   var by_sku = Map<Text, List<Row>>()
-  for row in rows { by_sku.get_or_insert(row.sku, []).push(row) }
+  for row in rows {
+    invariant every sku, own in by_sku { own.all(it => it.sku == sku and rows.has(it)) }
 
-  // Each row gives a list price, and the newest also gives the name and the category.
-  var after = copy plan, held = Set<Text>()
-  for sku, own in by_sku {
-    for row in own.sorted_by(it => it.since) {
-      if own.any(other => other.since == row.since and other != row) {
-        fail Mistake { message: "{sku} has two different rows for {row.since}." }
-      }
-
-      product = with_row(after.product(sku), row, today)
-      if product.cost > row.cost.units { held.add(sku) }
-      after.put_product(product)
-    }
+    by_sku.get_or_insert(row.sku, []).push(row)
   }
 
-  Imported { plan: after, costs_held: held.size }
+  var after = copy plan, costs_held = List<Held>()
+  for sku, own in by_sku {
+    invariant after.products.all(it => plan.products.has(it) or hides_no_loss(it, plan, rows))
+
+    (product, held) = with_own_rows(plan.product(sku), own, today)
+    after.put_product(product)
+    if held is some(reason) { costs_held.push(reason) }
+  }
+
+  Imported { plan: after, costs_held }
+}
+
+// Each row gives a list price, and the newest also gives the name and the category.
+fn with_own_rows(known: Product?, own: [Row], today: Day) -> (Product, Held?) {
+  claim if succeeds {
+    known?.sku == result.0.sku or own.any(row => row.sku == result.0.sku)
+  }
+
+  var latest = copy known, held: Held? = none
+  for row in own.sorted_by(it => it.since) {
+    invariant latest?.sku == known?.sku or own.any(it => latest?.sku == it.sku)
+
+    if own.any(other => other.since == row.since and other != row) {
+      fail Mistake { message: "{row.sku} has two different rows for {row.since}." }
+    }
+
+    next = with_row(latest, row, today)
+    if next.cost > row.cost.units { held = :not_yet }
+    latest = next
+  }
+
+  product = latest else panic("it has a row")
+  if known is some(saved)
+      and product.cost < saved.cost
+      and saved.prices.any(price => own.all(row => row.since.day_number() < price.from)) {
+    return (Product { ..product, cost: saved.cost }, :outdated)
+  }
+
+  (product, held)
 }
 
 fn with_row(known: Product?, row: Row, today: Day) -> Product {
-  // A row dated after today never hides a loss by lowering a cost. Any other cost is taken.
+  // A row dated after today never hides a loss by lowering a cost. Any other row gives its cost.
   claim if succeeds {
     if row.since.day_number() > today and known is some(before) {
       result.cost == max(before.cost, row.cost.units)

@@ -98,11 +98,38 @@ test "today's cost is the newest that has started, or a higher one that's still 
     to_come = costs.filter(it => it.0 > today).map(it => it.1)
     in_turn = [started.last() else if is_known { 60 } else { 0 }] + to_come
     expect found.plan.products[0].cost == (in_turn.max() else 0) * 100
-    expect found.costs_held == if in_turn == in_turn.sorted() { 0 } else { 1 }
-    held += found.costs_held
+    expect found.costs_held == if in_turn == in_turn.sorted() { [] } else { [:not_yet] }
+    held += found.costs_held.size
   }
 
   expect 100 < held < 400
+}
+
+test "a newer list price keeps a cost from falling, and changes nothing else that a file does" {
+  var held = 0
+  for seed in 0..500 {
+    var rng = random.new(seed)
+    (today, listed, newest) = (march(1 + rng.below(6)), 1 + rng.below(6), 1 + rng.below(6))
+    days = [1, 2, 3, 4, 5].filter(day => day < newest and rng.below(2) == 0) + [newest]
+    rows = days.map(day => "soap,SOAP,baby,{58 + rng.below(5)},100,2027-03-0{day}")
+
+    // Another product's newer row makes no difference.
+    text = "{header}\n{rows.join("\n")}\nTALC,Talc,baby,5,10,2027-03-09"
+    plain = with_catalog(Plan { products: [product("SOAP")] }, text, today)
+    relisted = product("SOAP", changes: [(listed, 10_000)])
+    found = with_catalog(Plan { products: [relisted] }, text, today)
+    (cost, plain_cost) = (found.plan.products[0].cost, plain.plan.products[0].cost)
+    if listed > newest and plain_cost < 6000 {
+      expect cost == 6000 and found.costs_held == [:outdated]
+      held += 1
+    } else {
+      expect cost == plain_cost and found.costs_held == plain.costs_held
+    }
+
+    expect days.all(day => found.plan.products[0].price_on(march(day)).from == march(day))
+  }
+
+  expect held > 30
 }
 
 test "a cost that isn't taken still has to be a sound one" {

@@ -1,6 +1,6 @@
 import widgets/dialog
 import widgets/toasts
-import ../forms/catalog_file { example_catalog, with_catalog }
+import ../forms/catalog_file { Held, example_catalog, with_catalog }
 import ../state/saved
 import ../state/viewing
 import ./controls { FileDrop }
@@ -17,7 +17,7 @@ pub view CatalogImport(on.close) {
     }
 
     @refusal = none
-    var count = 0, costs_held = 0
+    var count = 0, costs_held = List<Held>()
     is_saved = await saved.change(plan => {
       imported = with_catalog(plan, text, viewing.today)
       count = imported.plan.products.count(product => plan.product(product.sku) != product)
@@ -38,7 +38,8 @@ pub view CatalogImport(on.close) {
       <h2>"Import products"</h2>
       <p>
         "Use a CSV file like this. The category is baby or toiletries, and “since” is the day that the price starts. "
-        "A row dated after today may raise a cost, but never lowers it."
+        "A row dated after today may raise a cost, but never lowers it. "
+        "The same goes for a product that has a newer list price than all of its rows."
       </p>
       <pre>{example_catalog}</pre>
       <FileDrop accept=".csv" prompt="Drop the file here." on.file={open(value)}/>
@@ -50,14 +51,26 @@ pub view CatalogImport(on.close) {
   </dialog.Dialog>
 }
 
-// A cost that wasn't taken has to be imported again later, so that notice stays until it's closed.
-fn report(count: Int, costs_held: Int) {
+// A cost that wasn't taken may need seeing to later, so that notice stays until it's closed.
+fn report(count: Int, costs_held: [Held]) {
   changed = "Added or changed {count.with_noun("product", "products")}."
-  if costs_held == 0 {
+  if costs_held.is_empty() {
     toasts.show(changed, kind: :success)
   } else {
-    held =
-      costs_held.with_noun("product's lower cost, as it's", "products' lower costs, as they're")
-    toasts.show("{changed} Didn't take {held} dated after today.", kind: :warning, duration: 0s)
+    toasts.show("{changed} {held_text(costs_held)}", kind: :warning, duration: 0s)
   }
+}
+
+fn held_text(held: [Held]) -> Text {
+  outdated = held.count(it => it == :outdated)
+  why = match (held.size - outdated, outdated) {
+    (1, 0) => "it's dated after today"
+    (_, 0) => "they're dated after today"
+    (0, 1) => "it has a newer list price than the file"
+    (0, _) => "they have newer list prices than the file"
+    (not_yet, _) => "{not_yet.with_noun("is", "are")} dated after today, and "
+      + "{outdated.with_noun("has a newer list price", "have newer list prices")} than the file"
+  }
+
+  "Didn't take {held.size.with_noun("product's lower cost", "products' lower costs")}, as {why}."
 }

@@ -123,3 +123,9 @@ test "today's price list doesn't undo next month's cost, unless it has next mont
   import_rows(tab, [jabon_row(60, 100, "2027-03-01"), jabon_row(60, 100, "2027-04-01")])
   expect cost_and_verdict(tab) == (6000, "Nothing sells below cost")
 }
+
+test held_text {
+  [:not_yet, :not_yet]            => "Didn't take 2 products' lower costs, as they're dated after today."
+  [:outdated, :outdated]          => "Didn't take 2 products' lower costs, as they have newer list prices than the file."
+  [:not_yet, :outdated, :not_yet] => "Didn't take 3 products' lower costs, as 2 are dated after today, and 1 has a newer list price than the file."
+}
