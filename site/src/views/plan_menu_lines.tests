@@ -1,0 +1,79 @@
+// The lines under "Also take their version of".
+import json
+import test_tabs { BrowserTab, css, role }
+import ../rules/fixtures { on_jabon, product }
+import ../rules/offer { Offer }
+import ../rules/plan { Plan }
+import ../rules/product as products { Product }
+import ./helpers { choose_file, open_plan }
+
+with test_tabs
+
+const warning = "Taking it would put a product below cost."
+
+fn bring(tab: BrowserTab, theirs: Plan) {
+  for step in ["Plan", "Add a colleague's plan…"] { tab.click(step) }
+  choose_file(tab, "theirs.json", json.encode(theirs))
+}
+
+fn line(tab: BrowserTab, number: Int) -> List<Text> {
+  tab.texts(css(".disagreements > :nth-child({number + 1}) :is(label, small)"))
+}
+
+fn toggle(tab: BrowserTab, label: Str) { tab.press_in(role(:checkbox, label), "space") }
+fn after(tab: BrowserTab) -> Text { tab.texts(css(".outcome dd"))[1] }
+
+fn bebe_and_quincena(bebe: (Int, Int), quincena: (Int, Int)) -> Plan {
+  Plan {
+    products: [product("Jabón")],
+    offers: [
+      on_jabon("Bebé", 25, bebe.0, bebe.1),
+      on_jabon("Quincena", 25, quincena.0, quincena.1),
+    ],
+  }
+}
+
+test "an offer that a colleague has moved onto mine gives both dates, and warns of the loss" {
+  tab = open_plan(bebe_and_quincena((4, 10), (13, 19)))
+  bring(tab, bebe_and_quincena((2, 3), (6, 19)))
+  bebe: List<Text> = ["Bebé by Ana", "Dates: mine 4–10 Mar, theirs 2–3 Mar."]
+  quincena: List<Text> = ["Quincena by Ana", "Dates: mine 13–19 Mar, theirs 6–19 Mar."]
+  expect line(tab, 1) == bebe and line(tab, 2) == quincena + [warning]
+  expect [bebe[0], quincena[0]].all(it => not tab.is_checked(role(:checkbox, it)))
+  expect after(tab) == "Nothing sells below cost"
+
+  toggle(tab, "Quincena by Ana")
+  expect after(tab) == "1 product sells below cost on 5 days"
+  expect line(tab, 1) == bebe and line(tab, 2) == quincena
+
+  for label in ["Quincena by Ana", "Bebé by Ana"] { toggle(tab, label) }
+  expect line(tab, 1) == bebe and line(tab, 2) == quincena
+}
+
+test "an offer that has moved up to mine, and not onto it, has no warning" {
+  tab = open_plan(bebe_and_quincena((4, 10), (13, 19)))
+  bring(tab, bebe_and_quincena((2, 3), (11, 19)))
+  expect line(tab, 1) == ["Bebé by Ana", "Dates: mine 4–10 Mar, theirs 2–3 Mar."]
+  expect line(tab, 2) == ["Quincena by Ana", "Dates: mine 13–19 Mar, theirs 11–19 Mar."]
+}
+
+test "a line gives both names, discounts and costs, and names what else differs" {
+  nino = on_jabon("Día del niño", 10, 2, 8)
+  buen_fin = Offer {
+    ..nino,
+    name: "Buen Fin",
+    deal: :percent_off(20),
+    regions: [:noroeste, :noreste, :occidente, :centro],
+  }
+
+  dear = Product { ..product("Jabón", changes: [(32, 12_000)]), cost: 8000 }
+  tab = open_plan(Plan { products: [dear], offers: [nino] })
+  bring(tab, Plan { products: [product("Jabón")], offers: [buen_fin], standing_days: 30 })
+  expect line(tab, 1) == [
+    "Día del niño by Ana",
+    "Name: mine “Día del niño”, theirs “Buen Fin”. Discount: mine 10% off, theirs 20% off. "
+      + "The regions differ.",
+  ]
+  expect line(tab, 2) == ["Jabón", "Cost: mine $80.00, theirs $60.00. The list prices differ."]
+  expect line(tab, 3) == ["The days that a price has to stand", "Days: mine 14, theirs 30."]
+}
