@@ -1,8 +1,11 @@
 // The lines under "Also take their version of".
 import json
+import random
 import test_tabs { BrowserTab, css, role }
-import ../rules/fixtures { on_jabon, product }
-import ../rules/offer { Offer }
+import ../rules/fixtures {
+  except, march, on_both, on_jabon, product, random_exceptions, runs_in_model,
+}
+import ../rules/offer { Offer, Region }
 import ../rules/plan { Plan }
 import ../rules/product as products { Product }
 import ./helpers { choose_file, open_plan }
@@ -76,4 +79,63 @@ test "a line gives both names, discounts and costs, and names what else differs"
   ]
   expect line(tab, 2) == ["Jabón", "Cost: mine $80.00, theirs $60.00. The list prices differ."]
   expect line(tab, 3) == ["The days that a price has to stand", "Days: mine 14, theirs 30."]
+}
+
+// Any two of them lose money together.
+fn random_offer(edit rng: random.Rng, name: Str) -> Offer {
+  first = 1 + rng.below(8)
+  plain = Offer {
+    ..on_both(name, 25, first, first + rng.below(5)),
+    skus: if rng.below(2) == 0 { ["Talco"] } else { ["Jabón", "Talco"] },
+    regions: Region.all[rng.below(3)..3 + rng.below(3)].list(),
+  }
+
+  except(plain, random_exceptions(edit rng, ["Jabón", "Talco"], 1, 12))
+}
+
+fn losing_places(offers: [Offer]) -> List<(Text, Region, Int)> {
+  var places = List<(Text, Region, Int)>()
+  for sku in ["Jabón", "Talco"] {
+    for region in Region.all {
+      for day in march(1)..=march(12) {
+        if offers.count(it => runs_in_model(it, sku, region, day)) > 1 {
+          places.push((sku, region, day))
+        }
+      }
+    }
+  }
+
+  places
+}
+
+test "whatever is ticked, each line says what differs, and warns just if its tick adds a loss" {
+  set_time_limit(180s)
+  var rng = random.new(1), warnings = 0
+  catalog = [product("Jabón"), product("Talco")].list()
+  tab = open_plan(Plan {})
+  for _ in 0..8 {
+    mine = ["A", "B", "C"].map(name => random_offer(edit rng, name))
+    theirs = ["A", "B", "C", "D"].map(name => random_offer(edit rng, name))
+    tab.store(:local, "plan", json.encode(Plan { products: catalog, offers: mine }))
+    bring(tab, Plan { products: catalog, offers: theirs })
+    var chosen = mine + [theirs[3]]
+    for ticked in [rng.below(3), 3] {
+      known = losing_places(chosen)
+      for i in 0..3 {
+        var taking = copy chosen
+        taking[i] = theirs[i]
+        said = line(tab, i + 1)
+        expect said.size >= 2
+        expect said.has(warning) == losing_places(taking).any(it => not known.has(it))
+        if said.has(warning) { warnings += 1 }
+      }
+
+      if ticked < 3 { toggle(tab, "{mine[ticked].name} by Ana") }
+      chosen[ticked] = theirs[ticked]
+    }
+
+    tab.click("Cancel")
+  }
+
+  expect 8 < warnings < 40
 }
