@@ -27,6 +27,7 @@ dialog.editor {
 .exceptions, .exception { display: grid; grid-template-columns: minmax(0, 1fr); gap: 0.5rem }
 .exception { padding: 0.3rem 0.7rem 0.7rem; border: 1px solid var(--border); border-radius: 8px }
 .additions, .disagreements { display: grid; gap: 0.3rem; max-height: 35vh; overflow: auto }
+.disagreement small { display: block; margin-inline-start: 1.5rem; overflow-wrap: anywhere }
 
 /* The check and the buttons stay in sight while a long form scrolls. */
 .editor-foot {

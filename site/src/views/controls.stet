@@ -11,6 +11,7 @@ pub view Tick<T: Equal + Owned + Copy>(
   item: T,
   edit items: List<T>,
   lists_unticked: Bool = false,
+  ...input
 ) {
   <label>
     <input
@@ -19,6 +20,7 @@ pub view Tick<T: Equal + Owned + Copy>(
       on.change={
         if checked != lists_unticked { @items.push(item) } else { @items.retain(it => it != item) }
       }
+      ...
     />
     {label}
   </label>

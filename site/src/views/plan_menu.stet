@@ -5,7 +5,9 @@ import json
 import widgets/dialog
 import widgets/menus
 import ../rules/audit { clashes }
-import ../rules/days { date_of, monday_of }
+import ../rules/days { Day, date_of, monday_of }
+import ../rules/differences { Difference, differences }
+import ../rules/money { pesos }
 import ../rules/plan { Plan }
 import ../rules/sample { sample_plan }
 import ../rules/sharing { Part, additions, disagreements, merged, read_plan_file }
@@ -118,8 +120,18 @@ view Merge(theirs: Plan, on.close) {
   if not @differing.is_empty() {
     <fieldset class="disagreements">
       <legend>"Also take their version of"</legend>
-      for item in @differing {
-        <Tick label={credited(item.name, item.owner)} item={item.part} items={edit @taken}/>
+      for i, item in @differing {
+        <div class="disagreement">
+          <Tick
+            label={credited(item.name, item.owner)}
+            item={item.part}
+            items={edit @taken}
+            aria-describedby="differs-{i}"
+          />
+          <div id="differs-{i}">
+            <Differences part={item.part} theirs={theirs}/>
+          </div>
+        </div>
       }
     </fieldset>
     if @differing.size > 1 {
@@ -137,6 +149,38 @@ view Merge(theirs: Plan, on.close) {
     </button>
   </div>
 }
+
+view Differences(part: Part, theirs: Plan) {
+  live found = differences(saved.plan, theirs, part)
+
+  <small class="muted">
+    if @found.is_empty() {
+      "It only lists the same things in another order."
+    } else {
+      {@found.map(it => difference_text(it, viewing.today)).join(" ")}
+    }
+  </small>
+}
+
+fn difference_text(difference: Difference, today: Day) -> Text {
+  match difference {
+    :name(mine, theirs) => both("Name", "“{mine}”", "“{theirs}”")
+    :dates(mine, theirs) => both("Dates", dated(mine, today), dated(theirs, today))
+    :discount(mine, theirs) => both("Discount", mine.headline(), theirs.headline())
+    :cost(mine, theirs) => both("Cost", pesos(mine), pesos(theirs))
+    :standing_days(mine, theirs) => both("Days", "{mine}", "{theirs}")
+    :owner => "“Scheduled by” differs."
+    :products => "The products differ."
+    :regions => "The regions differ."
+    :combining => "The rules for combining differ."
+    :antes => "Only one asks for “Antes”."
+    :exceptions => "The exceptions differ."
+    :category => "The category differs."
+    :list_prices => "The list prices differ."
+  }
+}
+
+fn both(what: Str, mine: Str, theirs: Str) -> Text { "{what}: mine {mine}, theirs {theirs}." }
 
 fn credited(name: Str, owner: Str) -> Text {
   if owner.is_empty() { name } else { "{name} by {owner}" }
