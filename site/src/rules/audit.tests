@@ -5,6 +5,7 @@ import ./fixtures {
 }
 import ./prices { lowest_price }
 import ./remedy { keeping_apart, leaving_out, trimming }
+import ./sweep { adds_loss }
 import ./tag { shelf_tag }
 
 test "losses are gathered under the offers that cause them" {
@@ -92,6 +93,20 @@ test "the verdict counts each losing day and product once, and cards go by their
     starts = found.map(clash => clash.spans()[0].first)
     expect starts == starts.sorted()
   }
+}
+
+test "another version of an offer is said to add a loss just if a new place is marked anywhere" {
+  set_time_limit(120s)
+  var added = 0
+  for seed in 0..plan_count {
+    (plan, version) = (random_plan(seed), random_plan(plan_count + seed).offers[seed % 5])
+    known = marked(plan)
+    is_worse = marked(plan.with_offers([version])).any(place => not known.has(place))
+    expect adds_loss(plan, version, span(1, 8)) == is_worse
+    if is_worse { added += 1 }
+  }
+
+  expect 40 < added < 360
 }
 
 test "a card's receipt is the sale that loses most on each unit" {

@@ -113,3 +113,57 @@ fn piece_losses(plan: Plan, product: Product, span: Span) -> List<Loss> {
   proof first_day_tells(plan, product, span)
   found
 }
+
+// Whether a new version of an offer puts a product below cost in a region and on a day where it
+// wasn't. Losing the old version can't make a sale cheaper, so this looks just where the new one
+// is.
+pub fn adds_loss(plan: Plan, offer: Offer, period: Span) -> Bool {
+  claim result
+    == (offer.span.overlap(period) is some(days) and any product in plan.products {
+      offer.skus.has(product.sku) and has_new_loss(plan, plan.with_offers([offer]), product, days)
+    })
+
+  days = offer.span.overlap(period) else return false
+  after = plan.with_offers([offer])
+  plan.products.any(it => offer.skus.has(it.sku) and finds_new_loss(plan, after, it, days))
+}
+
+spec fn has_new_loss(before: Plan, after: Plan, product: Product, days: Span) -> Bool {
+  any region: Region {
+    any day in days.first..=days.last {
+      is_safe(before, product, region, day) and not is_safe(after, product, region, day)
+    }
+  }
+}
+
+fn finds_new_loss(before: Plan, after: Plan, product: Product, days: Span) -> Bool {
+  claim result == has_new_loss(before, after, product, days)
+
+  losses = product_losses(after, product, days)
+  if losses.is_empty() { return false }
+  known = product_losses(before, product, days)
+  proof real_losses_are_unsafe(losses, after, product, days)
+  proof real_losses_are_unsafe(known, before, product, days)
+  losses.any(loss => not is_known(loss, known))
+}
+
+// Whether each of its days has one of the known losses in its region.
+fn is_known(loss: Loss, known: [Loss]) -> Bool {
+  claim result == every day in loss.span.first..=loss.span.last {
+    known.any(it => it.region == loss.region and it.span.has(day))
+  }
+
+  var left: List<Span> = [loss.span]
+  for i, other in known {
+    invariant every day: Int {
+      left.any(span => span.has(day))
+        == (loss.span.has(day)
+          and not known[..i].any(it => it.region == loss.region and it.span.has(day)))
+    }
+
+    if other.region == loss.region { left = left.flat_map(span => span.without(other.span)) }
+  }
+
+  prove left.all(span => span.has(span.first))
+  left.is_empty()
+}

@@ -11,7 +11,7 @@ pub view Tick<T: Equal + Owned + Copy>(
   item: T,
   edit items: List<T>,
   lists_unticked: Bool = false,
-  ...input
+  ...input,
 ) {
   <label>
     <input

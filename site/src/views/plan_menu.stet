@@ -8,9 +8,11 @@ import ../rules/audit { clashes }
 import ../rules/days { Day, date_of, monday_of }
 import ../rules/differences { Difference, differences }
 import ../rules/money { pesos }
+import ../rules/offer { Offer }
 import ../rules/plan { Plan }
 import ../rules/sample { sample_plan }
 import ../rules/sharing { Part, additions, disagreements, merged, read_plan_file }
+import ../rules/sweep { adds_loss }
 import ../state/saved
 import ../state/shown
 import ../state/viewing
@@ -130,6 +132,11 @@ view Merge(theirs: Plan, on.close) {
           />
           <div id="differs-{i}">
             <Differences part={item.part} theirs={theirs}/>
+            if item.part is :offer(id)
+                and not @taken.has(item.part)
+                and theirs.offer(id) is some(offer) {
+              <LossWarning plan={@together} offer={offer}/>
+            }
           </div>
         </div>
       }
@@ -160,6 +167,14 @@ view Differences(part: Part, theirs: Plan) {
       {@found.map(it => difference_text(it, viewing.today)).join(" ")}
     }
   </small>
+}
+
+view LossWarning(plan: Plan, offer: Offer) {
+  live is_losing = adds_loss(plan, offer, shown.checked)
+
+  if @is_losing {
+    <small class="loss">"Taking it would put a product below cost."</small>
+  }
 }
 
 fn difference_text(difference: Difference, today: Day) -> Text {

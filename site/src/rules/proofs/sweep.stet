@@ -31,3 +31,10 @@ proof fn loss_lasts(plan: Plan, loss: Loss) {
     same_shelf(plan, loss.product, loss.span, loss.region, day)
   }
 }
+
+proof fn real_losses_are_unsafe(losses: [Loss], plan: Plan, product: Product, days: Span) {
+  require are_real(losses, plan, product, days)
+  claim every loss in losses {
+    every day in loss.span.first..=loss.span.last { not is_safe(plan, product, loss.region, day) }
+  }
+}
