@@ -48,6 +48,23 @@ function plan(asks) {
   return { products, offers, standing_days: 14 };
 }
 
+// Each is a way in which the work for "Antes" might grow faster than the rest.
+const variations = {
+  "as it is": () => {},
+  "with no gaps between a category's offers": ({ offers }) => {
+    for (const it of offers.slice(2, 26)) it.span.first -= 7;
+  },
+  "with exceptions, and a price change for each product": (saved) => {
+    for (const it of saved.offers.slice(2, 26)) {
+      const span = { first: it.span.first + 2, last: it.span.first + 3 };
+      it.exceptions = [{ span, skus: { only: it.skus.slice(0, 100) }, regions: "all" }];
+    }
+
+    saved.products = products.map((it, i) =>
+      ({ ...it, prices: [...it.prices, { from: day(60 + i % 100), amount: 11_000 }] }));
+  },
+};
+
 const server = http.createServer((request, response) => {
   const file = path.join(site, request.url == "/" ? "index.html" : request.url);
   response.setHeader("content-type", file.endsWith(".js") ? "text/javascript" : "text/html");
@@ -149,20 +166,29 @@ async function check_typing(label, text) {
   check(is_typed && mean <= key_gap, `${label}: ${mean} ms a key, and ${Math.max(...times)} at most`);
 }
 
+async function check_form(...labels) {
+  for (const label of labels) console.log(`       ${label}: ${await timed(() => click(label))} ms`);
+  await check_typing("Name", "Semana del bebé");
+  await check_typing("Scheduled by", "Lucía");
+  await click("Cancel");
+}
+
 try {
   const { targetId } = await send("Target.createTarget", { url: "about:blank" });
   ({ sessionId } = await send("Target.attachToTarget", { targetId, flatten: true }));
 
-  const without = await time_calendar(plan(false));
-  for (const [step, time] of Object.entries(await time_calendar(plan(true)))) {
-    check(time <= 2 * without[step], `${step}: ${time} ms with "Antes", ${without[step]} without`);
-  }
+  for (const [name, vary] of Object.entries(variations)) {
+    console.log(`\n${count} products, ${name}`);
+    const plans = [plan(false), plan(true)];
+    plans.forEach(vary);
+    const without = await time_calendar(plans[0]);
+    for (const [step, time] of Object.entries(await time_calendar(plans[1]))) {
+      check(time <= 2 * without[step], `${step}: ${time} ms with "Antes", ${without[step]} without`);
+    }
 
-  for (const label of ["New offer", "Add all Baby"]) {
-    console.log(`       ${label}: ${await timed(() => click(label))} ms`);
+    await check_form("New offer", "Add all Baby");
+    await check_form("Semana 2");
   }
-
-  await check_typing("Name", "Semana del bebé");
 } finally {
   send("Browser.close");
   await once(chromium, "exit");
