@@ -4,7 +4,7 @@ import ./offer { Offer, Region }
 import ./pieces { is_uniform, pieces }
 import ./plan { Plan }
 import ./product { Product }
-import ./regular { Standing, is_regular, regular_price, standing, stays_regular, was_regular }
+import ./regular { Standing, is_promoted, is_regular, standing_among, stays_regular, was_regular }
 
 part proofs/early
 
@@ -29,10 +29,11 @@ pub fn early_offers(plan: Plan, period: Span) -> List<EarlyOffer> {
       and early.tags.all(tag => tag.is_true(plan, early.offer, period))
   }
 
+  by_product = plan.offers_by_product()
   var found = List<EarlyOffer>()
   for offer in plan.offers {
     if not offer.shows_regular_price { continue }
-    tags = early_tags(plan, offer, period)
+    tags = early_tags(plan, by_product, offer, period)
     if not tags.is_empty() { found.push(EarlyOffer { offer, tags }) }
   }
 
@@ -42,7 +43,7 @@ pub fn early_offers(plan: Plan, period: Span) -> List<EarlyOffer> {
 pub spec fn EarlyTag.is_true(self, plan: Plan, offer: Offer, period: Span) -> Bool {
   plan.products.has(@product)
     and period.first <= @day <= @last <= period.last
-    and @standing == standing(plan, @product, @region, @day)
+    and @standing.is_true(plan, @product, @region, @day)
     and every day: Day {
       if @day <= day <= @last {
         offer.runs(@product.sku, @region, day) and not is_regular(plan, @product, @region, day)
@@ -77,12 +78,13 @@ spec fn warns_of(
   }
 }
 
-fn early_tags(plan: Plan, offer: Offer, period: Span) -> List<EarlyTag> {
-  proved require plan.offers.has(offer)
+fn early_tags(plan: Plan, by_product: [List<Offer>], offer: Offer, period: Span) -> List<EarlyTag> {
+  proved require plan.offers.has(offer) and by_product == plan.offers_by_product()
   claim warns_of_all(result, plan, offer, period)
   claim every tag in result { tag.is_true(plan, offer, period) }
 
   if offer.span.overlap(period) is none { return [] }
+  skus = Set.of(offer.skus)
   var tags = List<EarlyTag>()
   for i, product in plan.products {
     invariant every done in plan.products[..i] {
@@ -90,20 +92,30 @@ fn early_tags(plan: Plan, offer: Offer, period: Span) -> List<EarlyTag> {
         or offer.regions.all(region => warns_of(tags, plan, done, region, offer, period))
     }
 
-    if offer.skus.has(product.sku) { tags.append(product_tags(plan, offer, product, period)) }
+    if skus.has(product.sku) {
+      tags.append(product_tags(plan, by_product[i], offer, product, period))
+    }
   }
 
   tags
 }
 
-fn product_tags(plan: Plan, offer: Offer, product: Product, period: Span) -> List<EarlyTag> {
+fn product_tags(
+  plan: Plan,
+  own: [Offer],
+  offer: Offer,
+  product: Product,
+  period: Span,
+) -> List<EarlyTag> {
   proved require plan.offers.has(offer) and plan.products.has(product)
+  proved require own == plan.offers_on(product.sku) and offer.skus.has(product.sku)
   claim every region in offer.regions { warns_of(result, plan, product, region, offer, period) }
   claim every tag in result { tag.is_true(plan, offer, period) }
 
+  narrowed = offer.narrowed(product.sku)
   var tags = List<EarlyTag>()
   for region in offer.regions {
-    tags.append(region_tags(plan, offer, product, region, period))
+    tags.append(region_tags(plan, own, narrowed, product, region, period))
   }
 
   tags
@@ -111,12 +123,15 @@ fn product_tags(plan: Plan, offer: Offer, product: Product, period: Span) -> Lis
 
 fn region_tags(
   plan: Plan,
+  own: [Offer],
   offer: Offer,
   product: Product,
   region: Region,
   period: Span,
 ) -> List<EarlyTag> {
-  proved require plan.offers.has(offer) and plan.products.has(product)
+  proved require plan.products.has(product)
+    and own == plan.offers_on(product.sku)
+    and own.has(offer)
   claim warns_of(result, plan, product, region, offer, period)
   claim every tag in result { tag.is_true(plan, offer, period) }
 
@@ -125,7 +140,7 @@ fn region_tags(
   for i, running in checked {
     invariant every done in checked[..i] { warns_of(tags, plan, product, region, offer, done) }
 
-    if stretch_tag(plan, offer, product, region, running) is some(tag) { tags.push(tag) }
+    if stretch_tag(plan, own, offer, product, region, running) is some(tag) { tags.push(tag) }
   }
 
   tags
@@ -133,12 +148,15 @@ fn region_tags(
 
 fn stretch_tag(
   plan: Plan,
+  own: [Offer],
   offer: Offer,
   product: Product,
   region: Region,
   running: Span,
 ) -> EarlyTag? {
-  proved require plan.offers.has(offer) and plan.products.has(product)
+  proved require plan.products.has(product)
+    and own == plan.offers_on(product.sku)
+    and own.has(offer)
   proved require every day in running.first..=running.last { offer.runs(product.sku, region, day) }
   claim if result is some(tag) {
     tag.product == product and tag.region == region and tag.is_true(plan, offer, running)
@@ -152,8 +170,11 @@ fn stretch_tag(
 
   // While an offer runs without a gap, only a new list price can change the answer.
   spans = pieces([], [product], running)
-  proof first_days_tell(plan, offer, product, region, spans)
-  day = (try spans.first_where(it => regular_price(plan, product, region, it.first) is none)).first
+  prove every day in running.first..=running.last { is_promoted(plan, product.sku, region, day) }
+  proof first_days_tell(plan, product, region, spans)
+  day = (try spans.first_where(
+    it => standing_among(plan, own, product, region, it.first).days < plan.standing_days
+  )).first
   prove every later: Day {
     if day <= later <= running.last { not is_regular(plan, product, region, later) }
   } by {
@@ -165,7 +186,7 @@ fn stretch_tag(
     region,
     day,
     last: running.last,
-    standing: standing(plan, product, region, day),
+    standing: standing_among(plan, own, product, region, day),
   }
 }
 
@@ -173,7 +194,9 @@ fn stretch_tag(
 pub fn newly_early(before: [EarlyOffer], after: [EarlyOffer]) -> List<EarlyOffer> {
   after.filter(early => {
     known = before.first_where(it => it.offer.id == early.offer.id) else return true
-    not early.tags.all(tag => known.tags.any(it => it.includes(tag)))
+    var by_sku = Map<Text, List<EarlyTag>>()
+    for tag in known.tags { by_sku.get_or_insert(tag.product.sku, []).push(tag) }
+    not early.tags.all(tag => by_sku.get(tag.product.sku)?.any(it => it.includes(tag)) else false)
   })
 }
 

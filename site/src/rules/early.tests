@@ -2,6 +2,7 @@ import random
 import ./fixtures {
   except, exception, march, offer, product, random_exceptions, runs_in_model, span, with_antes,
 }
+import ./regular { regular_price }
 import ./tag { shelf_tag }
 
 test "only an offer that asks for the regular price is warned that it's too new" {

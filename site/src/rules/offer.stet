@@ -56,6 +56,17 @@ pub fn Offer.stretches(self, sku: Str, region: Region) -> List<Span> {
   left
 }
 
+// The offer on just this product, so that asking where it runs doesn't search a list of thousands.
+pub fn Offer.narrowed(self, sku: Str) -> Offer {
+  proved require @skus.has(sku)
+  claim every region: Region {
+    every day: Int { result.runs(sku, region, day) == @runs(sku, region, day) }
+  }
+
+  own = @exceptions.filter(it => it.has_product(sku))
+  Offer { ..self, skus: [sku], exceptions: own.map(it => Exception { ..it, skus: :all }) }
+}
+
 fn Offer.accepts(self, other: Offer) -> Bool {
   @stacks_with.has(other.deal.kind()) and not @never_with.has(other.id)
 }

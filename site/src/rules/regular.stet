@@ -8,7 +8,7 @@ import ./offer { Offer, Region }
 import ./plan { Plan }
 import ./product { Product }
 
-spec fn is_promoted(plan: Plan, sku: Str, region: Region, day: Int) -> Bool {
+pub spec fn is_promoted(plan: Plan, sku: Str, region: Region, day: Int) -> Bool {
   plan.offers.any(offer => offer.runs(sku, region, day))
 }
 
@@ -49,13 +49,14 @@ spec fn is_regular_from(
 }
 
 // The days that are on offer, up to this one at least.
-fn promoted_spans(plan: Plan, sku: Str, region: Region, day: Day) -> List<Span> {
+fn promoted_spans(offers: [Offer], sku: Str, region: Region, day: Day) -> List<Span> {
   claim every earlier: Int {
-    earlier > day or result.any(it => it.has(earlier)) == is_promoted(plan, sku, region, earlier)
+    earlier > day
+      or result.any(it => it.has(earlier)) == offers.any(it => it.runs(sku, region, earlier))
   }
 
   var spans = List<Span>()
-  for offer in plan.offers {
+  for offer in offers {
     if offer.span.first <= day { spans.append(offer.stretches(sku, region)) }
   }
 
@@ -83,20 +84,39 @@ fn promotion_start(promoted: [Span], day: Day) -> Day {
   }
 }
 
-// How long a list price has stood. If the count began when an offer stopped, that's `after`.
+// How long a list price has stood. If the count began when an offer stopped, that's `after`, which
+// is narrowed to the product.
 pub data Standing { days: Int, until: Day, after: Offer? }
 
+pub spec fn Standing.is_true(self, plan: Plan, product: Product, region: Region, day: Day) -> Bool {
+  (since, listed) = (@until - @days, product.listed_since(day))
+  is_promotion_start(plan, product.sku, region, day, @until)
+    and @days >= 0
+    and every stood in since..@until {
+      stood >= listed and not is_promoted(plan, product.sku, region, stood)
+    }
+    // No day that should count is left out.
+    and (since <= listed or is_promoted(plan, product.sku, region, since - 1))
+    and if @after is some(offer) { offer.runs(product.sku, region, since - 1) }
+}
+
 pub fn standing(plan: Plan, product: Product, region: Region, day: Day) -> Standing {
-  spec since = result.until - result.days
-  claim is_promotion_start(plan, product.sku, region, day, result.until) and result.days >= 0
-  claim every stood in since..result.until {
-    stood >= product.listed_since(day) and not is_promoted(plan, product.sku, region, stood)
-  }
+  standing_among(plan, plan.offers_on(product.sku), product, region, day)
+}
 
-  // No day that should count is left out.
-  claim since <= product.listed_since(day) or is_promoted(plan, product.sku, region, since - 1)
+// For a caller that asks about a product many times, and has its `own` offers at hand.
+pub fn standing_among(
+  plan: Plan,
+  own: [Offer],
+  product: Product,
+  region: Region,
+  day: Day,
+) -> Standing {
+  proved require own == plan.offers_on(product.sku)
+  claim result.is_true(plan, product, region, day)
+  claim (result.days >= plan.standing_days) == is_regular(plan, product, region, day)
 
-  promoted = promoted_spans(plan, product.sku, region, day)
+  promoted = promoted_spans(own, product.sku, region, day)
   until = promotion_start(promoted, day)
   listed = product.listed_since(day)
   earlier = promoted.filter(span => span.first < until)
@@ -104,7 +124,7 @@ pub fn standing(plan: Plan, product: Product, region: Region, day: Day) -> Stand
     return Standing {
       days: until - latest.last - 1,
       until,
-      after: plan.offers.first_where(offer => offer.runs(product.sku, region, latest.last)),
+      after: own.first_where(offer => offer.runs(product.sku, region, latest.last)),
     }
   }
 

@@ -24,13 +24,9 @@ pub fn product_pieces(plan: Plan, product: Product, period: Span) -> List<Span> 
   claim every day in period.first..=period.last { result.any(piece => piece.has(day)) }
   claim every piece in result { is_steady(plan, product, piece) and piece.is_within(period) }
 
-  offers = plan.offers.filter(offer => offer.skus.has(product.sku))
-  pieces(offers.map(offer => narrowed(offer, product.sku)), [product], period)
-}
-
-// The offer without its exceptions for other products.
-fn narrowed(offer: Offer, sku: Str) -> Offer {
-  Offer { ..offer, skus: [sku], exceptions: offer.exceptions.filter(it => it.has_product(sku)) }
+  offers =
+    plan.offers.filter(it => it.span.overlap(period) is not none and it.skus.has(product.sku))
+  pieces(offers.map(offer => offer.narrowed(product.sku)), [product], period)
 }
 
 pub spec fn is_steady(plan: Plan, product: Product, piece: Span) -> Bool {

@@ -4,7 +4,7 @@ import ../rules/audit { Clash, losing_days, losing_products, losing_spans }
 import ../rules/days { Day, last_day, nearest_day }
 import ../rules/early { EarlyOffer, EarlyTag }
 import ../rules/money { pesos }
-import ../rules/offer { Offer }
+import ../rules/offer { Offer, Region }
 import ../state/editing
 import ../state/shown
 import ../state/viewing
@@ -66,19 +66,24 @@ view Culprit(offer: Offer) {
 const most_reasons = 3
 
 view EarlyCard(early: EarlyOffer) {
-  live reasons = Map.of(early.tags, tag => (reason(tag), true)).keys()
+  live reasons = regions_by_reason(early.tags)
 
   <article class="finding early">
     <h3>"Too soon to say “Antes”"</h3>
     <Culprit offer={early.offer}/>
-    for text in @reasons[..min(@reasons.size, most_reasons)] {
-      regions = early.tags.filter(tag => reason(tag) == text).map(tag => tag.region)
+    for (text, regions) in @reasons[..min(@reasons.size, most_reasons)] key text {
       <p class="reach">"{text} {regions_text(regions)}."</p>
     }
     if @reasons.size > most_reasons {
       <p class="reach">"And {@reasons.size - most_reasons} more."</p>
     }
   </article>
+}
+
+fn regions_by_reason(tags: [EarlyTag]) -> List<(Text, List<Region>)> {
+  var found = Map<Text, List<Region>>()
+  for tag in tags { found.get_or_insert(reason(tag), []).push(tag.region) }
+  found.map((text, regions) => (text, regions))
 }
 
 fn reason(tag: EarlyTag) -> Text {

@@ -6,11 +6,17 @@ import ../state/saved
 import ../state/shown
 import ./words { days_text, listed, lost_antes_text, span_text }
 
-pub view Forecast(offer: Offer) {
+pub view Forecast(offer: Offer, is_shown: Bool) {
   live plan = saved.plan.with_offers([offer])
   live found = clashes(@plan, offer.span).filter_map(clash => clash.within(offer))
+  live is_early = early_offers(@plan, offer.span).any(it => it.offer.id == offer.id)
   live others_early = early_offers(@plan, shown.checked).filter(it => it.offer.id != offer.id)
   live harmed = newly_early(shown.early_offers, @others_early)
+
+  // They're read even while it's hidden, so that the first key of a name doesn't wait for them.
+  _ = (@found, @is_early, @harmed)
+
+  if not is_shown { return }
 
   for clash in @found {
     products = listed(clash.product_names(), most: 2)
@@ -20,7 +26,7 @@ pub view Forecast(offer: Offer) {
   if @found.is_empty() {
     <p class="alert success">"None of its sales is below cost."</p>
   }
-  if early_offers(@plan, offer.span).any(it => it.offer.id == offer.id) {
+  if @is_early {
     <p class="alert warning">
       "Some tags can't say “Antes”, as the price won't have stood for {days_text(@plan.standing_days)}."
     </p>

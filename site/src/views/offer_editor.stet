@@ -143,12 +143,15 @@ view Combining(edit offer: Offer) {
 }
 
 view Check(draft: OfferForm, shows_mistake: Bool) {
-  live ready: Offer? = draft.read(saved.plan.products) catch _ { none }
+  // No warning depends on these two fields, so typing in them mustn't start the work again.
+  live unnamed = OfferForm { ..draft, offer: Offer { ..draft.offer, name: "?", owner: "" } }
+  live ready: Offer? = @unnamed.read(saved.plan.products) catch _ { none }
 
   <div class="check" role="status">
     if @ready is some(offer) {
-      <Forecast offer={offer}/>
-    } else if shows_mistake and draft.mistake(saved.plan.products) is some(message) {
+      <Forecast offer={offer} is_shown={not draft.offer.name.is_blank()}/>
+    }
+    if shows_mistake and draft.mistake(saved.plan.products) is some(message) {
       <p class="alert danger">{message}</p>
     }
   </div>

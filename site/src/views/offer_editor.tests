@@ -140,3 +140,14 @@ test "an offer's form warns if it would cost a colleague's offer its regular pri
   tab.type("Last day", "2027-03-14")
   expect check(tab) == ["None of its sales is below cost."]
 }
+
+test "the warnings wait for a name, and go with it" {
+  tab = open_tab("/")
+  for step in ["New offer", "Add all Toiletries"] { tab.click(step) }
+  expect check(tab).is_empty()
+  tab.type("Name", "U")
+  expect check(tab)[0] == "None of its sales is below cost."
+  tab.type("Name", " ")
+  tab.click("Save offer")
+  expect check(tab) == ["Give the offer a name."]
+}

@@ -1,16 +1,10 @@
 // Why it's enough to check an offer's first day at each list price.
 part of early
 
-proof fn first_days_tell(
-  plan: Plan,
-  offer: Offer,
-  product: Product,
-  region: Region,
-  spans: [Span],
-) {
-  require plan.offers.has(offer) and spans.all(span => is_uniform([], [product], span))
+proof fn first_days_tell(plan: Plan, product: Product, region: Region, spans: [Span]) {
+  require spans.all(span => is_uniform([], [product], span))
   require every span in spans {
-    every day in span.first..=span.last { offer.runs(product.sku, region, day) }
+    every day in span.first..=span.last { is_promoted(plan, product.sku, region, day) }
   }
 
   claim every span in spans {
