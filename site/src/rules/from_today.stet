@@ -12,6 +12,11 @@ pub type FromToday = new_price(edited: Product) | end_offer(id: Text) | change_o
 pub fn FromToday.applied(self, plan: Plan, today: Day) -> Plan? {
   claim if result is some(after) { keeps_record(plan, after, today) }
 
+  // An offer that's changed names no product that has gone since its form was read.
+  claim if result is some(after) and self is :change_offer(_) {
+    after.offers.all(it => plan.offers.has(it) or plan.strays([it]).is_empty())
+  }
+
   var after = copy plan
   match self {
     :new_price(edited) =>

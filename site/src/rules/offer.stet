@@ -56,6 +56,11 @@ pub fn Offer.stretches(self, sku: Str, region: Region) -> List<Span> {
   left
 }
 
+// The products that are on it, or on one of its exceptions.
+pub fn Offer.named_skus(self) -> List<Text> {
+  @skus + @exceptions.flat_map(it => if it.skus is :only(skus) { skus } else { [] })
+}
+
 // The offer on just this product, so that asking where it runs doesn't search a list of thousands.
 pub fn Offer.narrowed(self, sku: Str) -> Offer {
   proved require @skus.has(sku)

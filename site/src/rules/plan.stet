@@ -29,6 +29,18 @@ pub spec fn Plan.has_offer(self, id: Str) -> Bool { @offers.any(offer => offer.i
 pub fn Plan.offer(self, id: Str) -> Offer? { @offers.first_where(offer => offer.id == id) }
 pub fn Plan.product(self, sku: Str) -> Product? { @products.first_where(it => it.sku == sku) }
 
+// The products that these offers name, and the plan doesn't have.
+pub fn Plan.strays(self, offers: [Offer]) -> List<Text> {
+  known = Set.of(@products.map(product => product.sku))
+  offers.flat_map(offer => offer.named_skus()).filter(sku => not known.has(sku))
+}
+
+// An older page may have saved some strays, and those mustn't stop other changes.
+pub fn adds_strays(before: Plan, after: Plan) -> Bool {
+  inherited = Set.of(before.strays(before.offers))
+  after.strays(after.offers).any(sku => not inherited.has(sku))
+}
+
 // One product's offers, narrowed to it.
 pub fn Plan.offers_on(self, sku: Str) -> List<Offer> {
   claim every offer in @offers { not offer.skus.has(sku) or result.has(offer.narrowed(sku)) }

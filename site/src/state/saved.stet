@@ -3,7 +3,7 @@ import storage
 import extra/undo as undoing
 import ../rules/days { monday_of }
 import ../rules/from_today { FromToday }
-import ../rules/plan { Plan }
+import ../rules/plan { Plan, adds_strays }
 import ../rules/record { Rewrite, rewrites }
 import ../rules/sample { sample_plan }
 import ../rules/sharing { read_plan }
@@ -63,6 +63,9 @@ pub fn start_over(fresh: Plan) {
 
 fn keep(changed: Plan) {
   var next = latest()
+
+  // The plan's file is refused if an offer or an exception names a product that isn't in it.
+  if adds_strays(next, changed) { panic("an offer names a product that isn't in the plan") }
   @history.change(edit next, plan => plan = changed)
   @slot.set(next)
 }
