@@ -44,3 +44,16 @@ pub fn Exception.without_product(self, sku: Str) -> Exception? {
   others = skus.filter(it => it != sku)
   if others.is_empty() { none } else { Exception { ..self, skus: :only(others) } }
 }
+
+// Returns none if it names none of the known products.
+pub fn Exception.among(self, known: Set<Text>) -> Exception? {
+  claim if result is some(kept) { kept.span == @span and kept.regions == @regions }
+  claim if result is some(kept) and kept.skus is :only(skus) { skus.all(sku => known.has(sku)) }
+  claim every sku: Text {
+    not known.has(sku) or @has_product(sku) == (result?.has_product(sku) else false)
+  }
+
+  :only(skus) = @skus else return self
+  kept = skus.filter(sku => known.has(sku))
+  if kept.is_empty() { none } else { Exception { ..self, skus: :only(kept) } }
+}

@@ -14,7 +14,7 @@ pub fn FromToday.applied(self, plan: Plan, today: Day) -> Plan? {
 
   // An offer that's changed names no product that has gone since its form was read.
   claim if result is some(after) and self is :change_offer(_) {
-    after.offers.all(it => plan.offers.has(it) or plan.strays([it]).is_empty())
+    after.offers.all(it => plan.offers.has(it) or plan.has_products_of(it))
   }
 
   var after = copy plan
@@ -22,8 +22,10 @@ pub fn FromToday.applied(self, plan: Plan, today: Day) -> Plan? {
     :new_price(edited) =>
       after.put_product(try repriced_today(try plan.product(edited.sku), edited, today))
     :end_offer(id) => after.put_offer(try ended_yesterday(try plan.offer(id), today))
-    :change_offer(edited) =>
-      after.put_offer(try changed_today(try plan.offer(edited.id), edited, today))
+    :change_offer(edited) => {
+      changed = try changed_today(try plan.offer(edited.id), edited, today)
+      after.put_offer(try plan.without_strays(changed))
+    }
   }
 
   if rewrites(plan, after, today).is_empty() { after } else { none }

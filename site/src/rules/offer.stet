@@ -56,8 +56,14 @@ pub fn Offer.stretches(self, sku: Str, region: Region) -> List<Span> {
   left
 }
 
-// The products that are on it, or on one of its exceptions.
+// Whether the product is on it, or on one of its exceptions.
+pub spec fn Offer.names(self, sku: Str) -> Bool {
+  @skus.has(sku) or @exceptions.any(it => it.skus is :only(skus) and skus.has(sku))
+}
+
 pub fn Offer.named_skus(self) -> List<Text> {
+  claim every sku: Text { result.has(sku) == @names(sku) }
+
   @skus + @exceptions.flat_map(it => if it.skus is :only(skus) { skus } else { [] })
 }
 

@@ -33,8 +33,16 @@ pub fn open_new(span: Span) {
 
 pub fn close() { @opened = none }
 
+pub data NoProductLeft {}
+
+// Another tab may delete the offer's products at any time before it's saved.
 pub fn save(offer: Offer) {
-  if not await saved.change(plan => plan.put_offer(offer), instead: :change_offer(offer)) { return }
+  is_saved = await saved.change(
+    plan => plan.put_offer(plan.without_strays(offer) else fail NoProductLeft {}),
+    instead: :change_offer(offer),
+  )
+
+  if not is_saved { return }
   viewing.bring_into_view(offer.span, offer.regions)
   @last_owner = offer.owner
   close()

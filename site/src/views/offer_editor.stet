@@ -18,12 +18,7 @@ pub view OfferEditor(opened: Offer) {
   live title = if @original is none { "New offer" } else { "Edit offer" }
 
   fn save() {
-    offer = @draft.read(saved.plan.products) catch _ {
-      @was_refused = true
-      return
-    }
-
-    await editing.save(offer)
+    await editing.save(@draft.read(saved.plan.products)) catch _ { @was_refused = true }
   }
 
   <EditorDialog title={@title} has_changes={@draft != OfferForm(opened)} on.close={editing.close()}>

@@ -297,3 +297,30 @@ test "an offer whose only product is deleted while the question is open stays de
   expect stored_plan(tab) == Plan { products: [product("Jabón")] } and choices(tab).is_empty()
   expect tab.texts(css(".check p")) == ["Choose at least one product."]
 }
+
+test "a deletion that this tab hasn't heard of counts too, with no question to ask" {
+  tab = open_plan(jabon_and_talco([]))
+  tab.click("New offer")
+  tab.type("Name", "Nueva")
+  tab.click("Add all Toiletries")
+  left = each([product("Jabón")].list(), [])
+  tab.store(:local, "plan", json.encode(Plan { products: left }), is_heard: false)
+  tab.click("Save offer")
+  if left.is_empty() {
+    expect stored_plan(tab) == Plan {}
+    expect tab.texts(css(".check p")) == ["Choose at least one product."]
+  } else {
+    expect stored_plan(tab).offers.map(it => it.skus) == [["Jabón"]]
+  }
+}
+
+test "a plan that was saved with a deleted product still changes, and the offer's form mends it" {
+  set_time_limit(120s)
+  tab = open_plan(Plan { products: [product("Jabón")], offers: [on_both("A", 10, -5, 9)] })
+  tab.press_in(css("#lane-A button"), "shift+right")
+  expect stored_plan(tab).offers == [on_both("A", 10, -5, 10)]
+  open_offer(tab, "A")
+  tab.press_in(role(:checkbox, "Centro"), "space")
+  for step in ["Save offer", "Change it from today"] { tab.click(step) }
+  expect stored_plan(tab).offers.map(it => it.named_skus()) == [["Jabón"]]
+}
