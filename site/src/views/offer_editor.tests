@@ -1,5 +1,6 @@
 import test_tabs { BrowserTab, css, open_tab, role }
-import ./helpers { verdict_of }
+import ../rules/fixtures { exception, jabon_and_talco, on_jabon }
+import ./helpers { add_exception, open_plan, stored_plan, verdict_of }
 
 with test_tabs
 
@@ -150,4 +151,33 @@ test "the warnings wait for a name, and go with it" {
   tab.type("Name", " ")
   tab.click("Save offer")
   expect check(tab) == ["Give the offer a name."]
+}
+
+const with_one_offer = jabon_and_talco([on_jabon("A", 5, 20, 25)])
+
+fn search(tab: BrowserTab, id: Str, text: Str) {
+  tab.type(css("#{id}"), text)
+  tab.press("enter")
+}
+
+test "Enter in a search picks a match or does nothing, and in Name it saves" {
+  set_time_limit(120s)
+  tab = open_plan(with_one_offer)
+  tab.click("New offer")
+  tab.type("Name", "Nueva")
+  search(tab, "products", "jabon")
+  expect tab.count(css(".chip")) == 1 and tab.has_text(css(".chip"), "Jabón")
+  tab.press("enter")
+  expect stored_plan(tab) == with_one_offer
+  for id in ["products", "never-with"] { search(tab, id, "champu") }
+  add_exception(tab, "2027-03-02", "2027-03-03")
+  search(tab, "left-out-1", "talco")
+  search(tab, "left-out-1", "champu")
+  expect stored_plan(tab) == with_one_offer and tab.value("Name") == "Nueva"
+
+  tab.press_in("Name", "enter")
+  saved_offer = stored_plan(tab).offers[1]
+  expect saved_offer.name == "Nueva" and saved_offer.skus == ["Jabón"]
+  expect saved_offer.never_with.is_empty()
+  expect saved_offer.exceptions == [exception(2, 3, skus: ["Talco"])]
 }
