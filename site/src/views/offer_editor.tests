@@ -1,6 +1,6 @@
 import test_tabs { BrowserTab, css, open_tab, role }
-import ../rules/fixtures { exception, jabon_and_talco, on_jabon }
-import ./helpers { add_exception, open_plan, stored_plan, verdict_of }
+import ../rules/fixtures { except, exception, jabon_and_talco, on_jabon }
+import ./helpers { add_exception, open_offer, open_plan, stored_plan, verdict_of }
 
 with test_tabs
 
@@ -180,4 +180,33 @@ test "Enter in a search picks a match or does nothing, and in Name it saves" {
   expect saved_offer.name == "Nueva" and saved_offer.skus == ["Jabón"]
   expect saved_offer.never_with.is_empty()
   expect saved_offer.exceptions == [exception(2, 3, skus: ["Talco"])]
+}
+
+// It finds the searches on the page, so one that's added later is tried too.
+test "Enter saves from each of the form's text fields, and never from a search" {
+  set_time_limit(180s)
+  left_out = except(on_jabon("B", 5, 2, 9), [exception(3, 4, skus: ["Talco"])])
+  plan = with_one_offer.with_offers([left_out])
+  tab = open_plan(plan)
+  open_offer(tab, "B")
+  tab.type("Scheduled by", "Beto")
+  pickers = tab.texts(css(".picker > label"))
+  expect pickers.size >= 3 and tab.count(css("form [role=combobox]")) == pickers.size
+  for label in pickers {
+    for text in ["", " ", "champu"] {
+      for key in ["enter", "shift+enter", "ctrl+enter"] {
+        tab.type(role(:field, label), text)
+        tab.press(key)
+        expect stored_plan(tab) == plan
+      }
+    }
+  }
+
+  tab.click("Cancel")
+  for field in ["Name", "Scheduled by", "First day", "Percent", "Left out from"] {
+    open_offer(tab, "B")
+    tab.type("Scheduled by", field)
+    tab.press_in(field, "enter")
+    expect stored_plan(tab).offers[1].owner == field
+  }
 }
