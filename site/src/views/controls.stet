@@ -30,7 +30,8 @@ pub view Tick<T: Equal + Owned + Copy>(
 pub view Picker(id: HtmlName, label: Str, options: [Option], edit values: List<Text>) {
   var typed = ""
 
-  <div class="picker">
+  // If the list has nothing to pick, the browser would take Enter as sending the form.
+  <div class="picker" on.keydown={if event.key == "Enter" and event.in_text_field { event.prevent_default() }}>
     <label for={id}>{label}</label>
     <combobox.MultiSelect
       id={id}
