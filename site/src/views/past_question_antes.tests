@@ -1,4 +1,6 @@
 // The warning beside "Change it from today".
+import json
+import random
 import test_tabs { BrowserTab, css, role }
 import ../rules/fixtures { jabon_and_talco, on_jabon, with_antes }
 import ../rules/offer { Offer }
@@ -37,4 +39,54 @@ test "adding a region from today warns if an offer ended there too lately" {
   } else {
     expect warned.is_empty() and cards.is_empty()
   }
+}
+
+fn has_card(tab: BrowserTab) -> Bool { tab.texts(css(".early .culprit button")).has("A") }
+
+test "the question warns exactly when the choice leaves the offer with a card" {
+  set_time_limit(240s)
+  var rng = random.new(1), cards = 0
+  tab = open_plan(jabon_and_talco([]))
+  for _ in 0..24 {
+    first = rng.below(30) - 32
+    b = Offer {
+      ..with_antes(in_sureste(first, first + 2)),
+      regions: if rng.below(2) == 0 { [:sureste] } else { [:centro] },
+    }
+
+    a = Offer { ..in_centro, regions: [:noreste, :centro], shows_regular_price: rng.below(6) > 0 }
+
+    tab.store(:local, "plan", json.encode(jabon_and_talco([a, b])))
+    tab.click("Today")
+    if rng.below(3) == 0 { tab.click("A week earlier") }
+    save_toggling(tab, ["Sureste", "Centro"][rng.below(2)])
+    was_warned = not warnings(tab).is_empty()
+    tab.click("Change it from today")
+    expect has_card(tab) == was_warned
+    if was_warned { cards += 1 }
+  }
+
+  expect 4 < cards < 20
+}
+
+test "the warning covers past days that the save will bring into view" {
+  b = Offer { ..in_sureste(-25, -23), regions: [:centro] }
+  tab = open_plan(jabon_and_talco([Offer { ..in_centro, regions: [:noreste, :centro] }, b]))
+  tab.click("A week later")
+  open_offer(tab, "A")
+  leaves_view = each(true, false)
+  if leaves_view { tab.type("Last day", "2027-03-05") }
+  tab.press_in(role(:checkbox, "Centro"), "space")
+  tab.click("Save offer")
+  expect warnings(tab).is_empty() == not leaves_view
+  tab.click("Change it from today")
+  expect has_card(tab) == leaves_view
+}
+
+test "the warning follows what another tab saves while the question is open" {
+  tab = open_plan(jabon_and_talco([in_centro]))
+  save_toggling(tab, "Sureste")
+  expect warnings(tab).is_empty()
+  tab.store(:local, "plan", json.encode(jabon_and_talco([in_centro, in_sureste(-15, -13)])))
+  expect warnings(tab).size == 1
 }
