@@ -44,8 +44,13 @@ pub fn go_to(day: Day) { @start = monday_of(day) }
 
 // Moves the calendar, and drops the region filter, only if they hide what's to be seen.
 pub fn bring_into_view(span: Span, regions: [Region]) {
-  if @period.overlap(span) is none { go_to(nearest_day(span.first - 4)) }
+  @start = start_showing(span)
   if @region is some(chosen) and not regions.has(chosen) { @region = none }
+}
+
+// The first day in view, once these days have been brought into it.
+pub fn start_showing(span: Span) -> Day {
+  if @period.overlap(span) is none { monday_of(nearest_day(span.first - 4)) } else { @start }
 }
 
 // The dates that a new offer starts out with, unless it's drawn.

@@ -47,26 +47,29 @@ test "the question warns exactly when the choice leaves the offer with a card" {
   set_time_limit(240s)
   var rng = random.new(1), cards = 0
   tab = open_plan(jabon_and_talco([]))
-  for _ in 0..24 {
-    first = rng.below(30) - 32
+  for i in 0..32 {
+    (is_in_sureste, toggled, sees_past) = (i % 2 == 0, ["Sureste", "Centro"][i / 2 % 2], i % 8 < 4)
+
+    // B ends about 14 days before A begins in its region.
+    first = rng.below(10) - if is_in_sureste { 18 } else { 38 }
     b = Offer {
       ..with_antes(in_sureste(first, first + 2)),
-      regions: if rng.below(2) == 0 { [:sureste] } else { [:centro] },
+      regions: if is_in_sureste { [:sureste] } else { [:centro] },
     }
 
     a = Offer { ..in_centro, regions: [:noreste, :centro], shows_regular_price: rng.below(6) > 0 }
 
     tab.store(:local, "plan", json.encode(jabon_and_talco([a, b])))
     tab.click("Today")
-    if rng.below(3) == 0 { tab.click("A week earlier") }
-    save_toggling(tab, ["Sureste", "Centro"][rng.below(2)])
+    if sees_past { tab.click("A week earlier") }
+    save_toggling(tab, toggled)
     was_warned = not warnings(tab).is_empty()
     tab.click("Change it from today")
     expect has_card(tab) == was_warned
     if was_warned { cards += 1 }
   }
 
-  expect 4 < cards < 20
+  expect 8 < cards < 24
 }
 
 test "the warning covers past days that the save will bring into view" {
