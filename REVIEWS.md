@@ -1,5 +1,8 @@
 # Reviews
 
+The three bugs below have been fixed. So have the first review's point 1, and the second's points 1
+and 4. The owner has kept the rule behind the first's point 2. README.md's Limits give the rest.
+
 ## 8 January 2027, at c81301b
 
 I drove the release build in Chromium and found two bugs. I saw no wrong price.
