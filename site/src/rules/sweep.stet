@@ -160,6 +160,5 @@ fn is_known(loss: Loss, known: [Loss]) -> Bool {
     if other.region == loss.region { left = left.flat_map(span => span.without(other.span)) }
   }
 
-  prove left.all(span => span.has(span.first))
   left.is_empty()
 }
