@@ -11,7 +11,9 @@ import ./viewing
 pub live plan = (preview.remedy?.applied(saved.plan) else saved.plan).with_offers(gesture.moved)
 
 // Days that have passed can't be mended, so they're only checked while they're in view.
-pub fn checked_from(start: Day) -> Span { Span { first: min(viewing.today, start), last: last_day } }
+pub fn checked_from(start: Day) -> Span {
+  Span { first: min(viewing.today, start), last: last_day }
+}
 
 pub live checked = checked_from(viewing.period.first)
 pub live clashes = audit.clashes(@plan, @checked)

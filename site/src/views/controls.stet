@@ -31,7 +31,10 @@ pub view Picker(id: HtmlName, label: Str, options: [Option], edit values: List<T
   var typed = ""
 
   // If the list has nothing to pick, the browser would take Enter as sending the form.
-  <div class="picker" on.keydown={if event.key == "Enter" and event.in_text_field { event.prevent_default() }}>
+  <div
+    class="picker"
+    on.keydown={if event.key == "Enter" and event.in_text_field { event.prevent_default() }}
+  >
     <label for={id}>{label}</label>
     <combobox.MultiSelect
       id={id}

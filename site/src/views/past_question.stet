@@ -34,7 +34,12 @@ pub view PastQuestion(question: Question) {
       // Enter picks the button that has the focus, which leaves the record alone.
       <div class="row">
         if question.first_choice is some(choice) {
-          <button class="primary" autofocus aria-describedby={if @is_too_soon { "too-soon" } else { none }} on.click={asking.reply(:first_choice)}>
+          <button
+            class="primary"
+            autofocus
+            aria-describedby={if @is_too_soon { "too-soon" } else { none }}
+            on.click={asking.reply(:first_choice)}
+          >
             {label(choice)}
           </button>
         }
