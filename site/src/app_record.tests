@@ -8,7 +8,7 @@ import ./rules/plan { Plan }
 import ./rules/record_model {
   changed_facts, random_offer, random_plan, random_product, random_span,
 }
-import ./views/helpers { add_exception, choose_file, open_plan, stored_plan }
+import ./views/helpers { add_exception, bring, import_rows, open_plan, stored_plan }
 
 with test_tabs
 
@@ -62,19 +62,14 @@ fn make_change(tab: BrowserTab, route: Route, seed: Int) -> Plan {
       if rng.below(3) == 0 { tab.type("Start of price 1", "2027-02-23") }
       tab.press_in("Name", "enter")
     }
-    :csv_file => {
-      tab.click("Import…")
-      row = "{["SOAP", "OIL"][rng.below(5) / 4]},Name,baby,60,110,{first}"
-      choose_file(tab, "list.csv", "sku,name,category,cost,price,since\n{row}")
-    }
+    :csv_file => import_rows(tab, ["{["SOAP", "OIL"][rng.below(5) / 4]},Name,baby,60,110,{first}"])
     :colleague => {
       var theirs = Plan { ..plan, standing_days: 7 }
       if rng.below(3) == 0 { theirs.put_product(random_product(edit rng, "SOAP")) }
       theirs.put_product(random_product(edit rng, "OIL"))
       drawn = random_offer(edit rng, ["A", "C"][rng.below(2)])
       theirs.put_offer(if rng.below(2) == 0 { drawn } else { Offer { ..drawn, skus: ["OIL"] } })
-      for step in ["Plan", "Add a colleague's plan…"] { tab.click(step) }
-      choose_file(tab, "theirs.json", json.encode(theirs))
+      bring(tab, theirs)
       if tab.is_visible("Tick them all") { tab.click("Tick them all") }
       tab.click("Add to my plan")
     }

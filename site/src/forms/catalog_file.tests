@@ -1,44 +1,43 @@
 import random
-import ../rules/fixtures { march, product }
-
-const header = "sku,name,category,cost,price,since"
+import ../rules/fixtures { csv_header, march, product }
 
 fn with_file(plan: Plan, text: Str) -> Plan { with_catalog(plan, text, march(1)).plan }
 
 test "a price that comes back is kept, whichever row is first" {
   (cut, back) = ("SOAP,SOAP,toiletries,60,80,2027-03-05", "soap,SOAP,toiletries,60,100,2027-03-20")
   rows = each("{cut}\n{back}", "{back}\n{cut}")
-  expect with_file(Plan { products: [product("SOAP")] }, "{header}\n{rows}").products
+  expect with_file(Plan { products: [product("SOAP")] }, "{csv_header}\n{rows}").products
     == [product("SOAP", changes: [(5, 8000), (20, 10_000)])]
 }
 
 test "a row replaces the price that starts on its day, and no other" {
   known = product("SOAP", changes: [(5, 8000), (20, 12_000)])
   rows = "SOAP,SOAP,toiletries,60,120,2027-03-05\nSOAP,SOAP,toiletries,60,90,2027-03-10"
-  expect with_file(Plan { products: [known] }, "{header}\n{rows}").products
+  expect with_file(Plan { products: [known] }, "{csv_header}\n{rows}").products
     == [product("SOAP", changes: [(5, 12_000), (10, 9000), (20, 12_000)])]
 }
 
 test "a price that comes back is kept, even if its file comes before the cut's" {
   (cut, back) = ("SOAP,SOAP,toiletries,60,80,2027-03-05", "SOAP,SOAP,toiletries,60,100,2027-03-20")
-  plan = with_file(Plan { products: [product("SOAP")] }, "{header}\n{back}")
-  expect with_file(plan, "{header}\n{cut}").products
+  plan = with_file(Plan { products: [product("SOAP")] }, "{csv_header}\n{back}")
+  expect with_file(plan, "{csv_header}\n{cut}").products
     == [product("SOAP", changes: [(5, 8000), (20, 10_000)])]
 }
 
 test "a product's cost and name come from its newest row, even if that's first" {
   rows = "SOAP,New,toiletries,80,110,2027-02-01\nSOAP,Old,toiletries,50,100,2026-06-01"
-  soap = with_file(Plan {}, "{header}\n{rows}").products[0]
+  soap = with_file(Plan {}, "{csv_header}\n{rows}").products[0]
   expect (soap.name, soap.cost) == ("New", 8000)
 }
 
 test "two rows that disagree about one day are refused, and an exact repeat isn't" {
   (soap, talc) = ("B1,Soap,baby,80,110,2027-02-01", "B1,Talc,baby,5,10,2027-02-01")
-  expect with_file(Plan {}, "{header}\n{soap}\n{talc}") fails Mistake {
+  expect with_file(Plan {}, "{csv_header}\n{soap}\n{talc}") fails Mistake {
     message: "B1 has two different rows for 2027-02-01.",
   }
 
-  expect with_file(Plan {}, "{header}\n{soap}\n{soap}") == with_file(Plan {}, "{header}\n{soap}")
+  expect with_file(Plan {}, "{csv_header}\n{soap}\n{soap}")
+    == with_file(Plan {}, "{csv_header}\n{soap}")
 }
 
 // There are few choices, so that rows often share a product, a day or a price.
@@ -50,7 +49,7 @@ fn random_row(edit rng: random.Rng) -> Text {
 
 fn imported(rows: [Text]) -> List<Product>? {
   known = Plan { products: [product("SOAP", changes: [(3, 8000)])] }
-  plan = with_file(known, "{header}\n{rows.join("\n")}") catch _ { return none }
+  plan = with_file(known, "{csv_header}\n{rows.join("\n")}") catch _ { return none }
   plan.products
 }
 
@@ -72,13 +71,13 @@ test "a row finds its product, however either spells the SKU" {
   known = product(each("PAÑAL", "PAñAL", "pañal"))
   sku = each("PAÑAL", "pañal", "PAN\u{303}AL", "PAÑAL\u{a0}")
   row = "{sku},{known.name},toiletries,90,80,2027-03-05"
-  expect with_file(Plan { products: [known] }, "{header}\n{row}").products
+  expect with_file(Plan { products: [known] }, "{csv_header}\n{row}").products
     == [Product { ..product(known.sku, changes: [(5, 8000)]), cost: 9000 }]
 }
 
 test "a new SKU is spelled one way, and its accents count" {
   rows = ["pan\u{303}al\u{a0}", "PAÑAL", "panal"].map(sku => "{sku},Pañal,baby,60,80,2027-03-05")
-  expect with_file(Plan {}, "{header}\n{rows.join("\n")}").products.map(it => it.sku)
+  expect with_file(Plan {}, "{csv_header}\n{rows.join("\n")}").products.map(it => it.sku)
     == ["PAÑAL", "PANAL"]
 }
 
@@ -92,7 +91,7 @@ test "today's cost is the newest that has started, or a higher one that's still 
     var rows = costs.map(((day, cost)) => "SOAP,SOAP,baby,{cost},100,2027-03-0{day}")
     rng.shuffle(edit rows)
     plan = Plan { products: if is_known { [product("SOAP")] } else { [] } }
-    found = with_catalog(plan, "{header}\n{rows.join("\n")}", march(today))
+    found = with_catalog(plan, "{csv_header}\n{rows.join("\n")}", march(today))
 
     started = costs.filter(it => it.0 <= today).map(it => it.1)
     to_come = costs.filter(it => it.0 > today).map(it => it.1)
@@ -114,7 +113,7 @@ test "a newer list price keeps a cost from falling, and changes nothing else tha
     rows = days.map(day => "soap,SOAP,baby,{58 + rng.below(5)},100,2027-03-0{day}")
 
     // Another product's newer row makes no difference.
-    text = "{header}\n{rows.join("\n")}\nTALC,Talc,baby,5,10,2027-03-09"
+    text = "{csv_header}\n{rows.join("\n")}\nTALC,Talc,baby,5,10,2027-03-09"
     plain = with_catalog(Plan { products: [product("SOAP")] }, text, today)
     relisted = product("SOAP", changes: [(listed, 10_000)])
     found = with_catalog(Plan { products: [relisted] }, text, today)
@@ -134,7 +133,7 @@ test "a newer list price keeps a cost from falling, and changes nothing else tha
 
 test "a cost that isn't taken still has to be a sound one" {
   row = "SOAP,Soap,baby,0,100,2027-04-01"
-  expect with_file(Plan { products: [product("SOAP")] }, "{header}\n{row}") fails Mistake {
+  expect with_file(Plan { products: [product("SOAP")] }, "{csv_header}\n{row}") fails Mistake {
     message: "SOAP Soap: Enter the cost, from $0.01 to $1,000,000.",
   }
 }

@@ -86,6 +86,8 @@ pub fn product(sku: Str, changes: List<(Int, Centavos)> = []) -> Product {
   Product { sku, name: sku, category: :toiletries, cost: 6000, prices: [first] + later }
 }
 
+pub const csv_header = "sku,name,category,cost,price,since"
+
 // The catalog of the cases about exceptions. Jabón costs $60 and Talco $40.
 pub fn jabon_and_talco(offers: List<Offer>) -> Plan {
   Plan { products: [product("Jabón"), Product { ..product("Talco"), cost: 4000 }], offers }

@@ -2,32 +2,25 @@ import test_tabs { BrowserTab, css, open_tab }
 import ../rules/fixtures { march, offer, on_jabon, product }
 import ../rules/plan { Plan }
 import ../rules/product as products { ListPrice, Product }
-import ./helpers { choose_file, open_plan, stored_plan, verdict_of }
+import ./helpers { drop_file, import_rows, open_plan, stored_plan, table_row, verdict_of }
 
 with test_tabs
 
-fn tab_after(text: Str) -> BrowserTab {
+const sound_row = "B200,Talco,baby,20.00,35.50,2026-06-01"
+
+test "a file that's dropped adds new products, and gives a known one its next price" {
   tab = open_tab("/")
-  tab.click("Products")
-  tab.click("Import…")
-  tab.add_file("catalog.csv", "text/csv", text.bytes)
-  tab.drop_files(css(".drop-zone"), ["catalog.csv"])
-  tab
-}
-
-fn row(tab: BrowserTab, number: Int) -> Text {
-  tab.texts(css("tbody tr:nth-child({number}) > *")).join("|")
-}
-
-test "a file adds new products, and gives a known one its next price" {
-  tab = tab_after("{example_catalog}\nh202,Pasta dental,toiletries,25,45,2027-04-01\n")
+  for step in ["Products", "Import…"] { tab.click(step) }
+  drop_file(tab, "list.csv", "{example_catalog}\nh202,Pasta dental,toiletries,25,45,2027-04-01\n")
   expect tab.is_visible("Added or changed 2 products.")
-  expect row(tab, 6) == "Pasta dental|H202|Toiletries|$25.00|$42.50|$45.00 from 1 Apr"
-  expect row(tab, 9) == "Talco|B200|Baby|$20.00|$35.50|"
+  expect table_row(tab, 6)
+    == "Pasta dental | H202 | Toiletries | $25.00 | $42.50 | $45.00 from 1 Apr"
+  expect table_row(tab, 9) == "Talco | B200 | Baby | $20.00 | $35.50 | "
 }
 
 test "one bad row refuses the whole file" {
-  tab = tab_after("{example_catalog}\nB201,Aceite,baby,-4,45,2027-04-01\n")
+  tab = open_tab("/")
+  import_rows(tab, [sound_row, "B201,Aceite,baby,-4,45,2027-04-01"])
   expect tab.is_visible(
     "Nothing was imported. B201 Aceite: Enter the cost, from $0.01 to $1,000,000."
   )
@@ -35,25 +28,20 @@ test "one bad row refuses the whole file" {
 }
 
 test "a fraction of a centavo is refused, and not rounded" {
-  tab = tab_after(example_catalog.replace("35.50", "35.505"))
+  tab = open_tab("/")
+  import_rows(tab, [sound_row.replace("35.50", "35.505")])
   expect tab.has_text(css("dialog .alert"), "price") and tab.stored(:local, "plan") is none
 }
 
 // Soap costs $60, and an offer sells it for $55 this week.
-fn tab_with_loss_after(cost: Int, since: Str) -> BrowserTab {
-  sale = offer("A", :percent_off(45), first: 2, last: 9)
-  tab = open_plan(Plan { products: [product("soap")], offers: [sale] })
-  for step in ["Products", "Import…"] { tab.click(step) }
-  choose_file(
-    tab,
-    "list.csv",
-    "sku,name,category,cost,price,since\nsoap,soap,toiletries,{cost},95,{since}",
-  )
-  tab
+const losing = Plan {
+  products: [product("soap")],
+  offers: [offer("A", :percent_off(45), first: 2, last: 9)],
 }
 
 test "next month's lower cost doesn't hide this week's loss" {
-  tab = tab_with_loss_after(50, "2027-04-01")
+  tab = open_plan(losing)
+  import_rows(tab, ["soap,soap,toiletries,50,95,2027-04-01"])
   expect stored_plan(tab).products == [product("soap", changes: [(32, 9500)])]
   expect tab.is_visible(
     "Added or changed 1 product. Didn't take 1 product's lower cost, as it's dated after today."
@@ -64,15 +52,10 @@ test "next month's lower cost doesn't hide this week's loss" {
 
 test "a higher cost is taken at once, and so is a lower one that's dated today" {
   (cost, since) = each((65, "2027-04-01"), (50, "2027-03-01"))
-  tab = tab_with_loss_after(cost, since)
+  tab = open_plan(losing)
+  import_rows(tab, ["soap,soap,toiletries,{cost},95,{since}"])
   expect stored_plan(tab).products[0].cost == cost * 100
   expect tab.is_visible("Added or changed 1 product.")
-}
-
-fn import_rows(tab: BrowserTab, rows: [Text]) {
-  for step in ["Products", "Import…"] { tab.click(step) }
-  choose_file(tab, "list.csv", "sku,name,category,cost,price,since\n{rows.join("\n")}")
-  tab.click("Calendar")
 }
 
 fn jabon_row(cost: Int, price: Int, since: Str) -> Text {
@@ -80,6 +63,7 @@ fn jabon_row(cost: Int, price: Int, since: Str) -> Text {
 }
 
 fn cost_and_verdict(tab: BrowserTab) -> (Int, Text) {
+  tab.click("Calendar")
   (stored_plan(tab).products[0].cost, verdict_of(tab))
 }
 

@@ -1,13 +1,11 @@
-import test_tabs { BrowserTab, css, role }
+import test_tabs { css, role }
 import ../rules/days { Span, last_day }
 import ../rules/fixtures { except, exception, jabon_and_talco, march, on_both, with_antes }
-import ./helpers { add_exception, open_offer, open_plan, stored_plan, tags_on }
+import ./helpers { add_exception, choices, form_notes, open_offer, open_plan, stored_plan, tags_on }
 
 with test_tabs
 
 const mes = with_antes(on_both("Mes", 25, 2, 31))
-
-fn check(tab: BrowserTab) -> List<Text> { tab.texts(css(".check p")) }
 
 test "days left out in one region cut the calendar, and restart the count there" {
   set_time_limit(120s)
@@ -16,7 +14,8 @@ test "days left out in one region cut the calendar, and restart the count there"
   add_exception(tab, "2027-03-10", "2027-03-11")
   for step in ["All products", "All regions"] { tab.click(step) }
   tab.click(css(".exception label", text: "Centro"))
-  expect check(tab)[1] == "Some tags can't say “Antes”, as the price won't have stood for 14 days."
+  expect form_notes(tab)[1]
+    == "Some tags can't say “Antes”, as the price won't have stood for 14 days."
   tab.click("Save offer")
   expect tab.texts(css(".piece")) == ["1d", "8d", "2d", "20d", "11d"]
   expect tags_on(tab, "Jabón", [9, 10, 11, 12])
@@ -45,18 +44,18 @@ test "an exception needs a product, a region and days in order, but no last day"
   add_exception(tab, "2027-03-10", "2027-03-09")
   tab.click("All regions")
   tab.click("Save offer")
-  expect check(tab) == ["The last day of exception 1 can't be before its first."]
+  expect form_notes(tab) == ["The last day of exception 1 can't be before its first."]
   for mistyped in ["0027-03-11", ""] {
     tab.type("Through", mistyped)
-    expect check(tab) == ["Enter the last day of exception 1, in a year from 2000 to 2099."]
+    expect form_notes(tab) == ["Enter the last day of exception 1, in a year from 2000 to 2099."]
   }
 
   tab.click("No last day")
-  expect check(tab) == ["Choose at least one product for exception 1."]
+  expect form_notes(tab) == ["Choose at least one product for exception 1."]
   tab.type("Products left out", "tal")
   tab.click(role(:option, "Talco"))
   tab.click("Save offer")
-  expect check(tab) == ["Choose at least one region for exception 1."]
+  expect form_notes(tab) == ["Choose at least one region for exception 1."]
   expect stored_plan(tab).offers == [mes]
   for step in ["All regions", "Save offer"] { tab.click(step) }
   expect stored_plan(tab).offers[0].exceptions.map(it => (it.span, it.skus, it.regions))
@@ -76,14 +75,14 @@ test "removing an exception leaves the others, and asks only if it has past days
   open_offer(tab, "A")
   for step in ["Remove exception 1", "Save offer"] { tab.click(step) }
   expect tab.texts(css(".past-question li")) == ["A: 26–27 Feb"]
-  expect tab.texts(css(".past-question button")) == ["Correct the past", "Cancel"]
+  expect choices(tab) == ["Correct the past", "Cancel"]
 }
 
 test "the form doesn't count a loss on days that the offer leaves out" {
   deep = on_both("Fuerte", 45, 10, 11)
   tab = open_plan(jabon_and_talco([deep, except(on_both("A", 1, 2, 31), [exception(10, 10)])]))
   open_offer(tab, "A")
-  expect check(tab) == ["Below cost already: Jabón, 11 Mar."]
+  expect form_notes(tab) == ["Below cost already: Jabón, 11 Mar."]
   tab.type("Through", "2027-03-11")
-  expect check(tab) == ["None of its sales is below cost."]
+  expect form_notes(tab) == ["None of its sales is below cost."]
 }

@@ -1,7 +1,8 @@
+// The steps and readings that several page tests share.
 import json
 import test_tabs { BrowserTab, css, open_tab }
 import ../rules/days { date_of }
-import ../rules/fixtures { march }
+import ../rules/fixtures { csv_header, march }
 import ../rules/plan { Plan }
 
 // A test's clock starts on Monday 1 March 2027.
@@ -17,10 +18,23 @@ pub fn stored_plan(tab: BrowserTab) -> Plan {
   json.try_decode<Plan>(tab.stored(:local, "plan") else "") else panic("no plan is saved")
 }
 
-// The shelf tag of a price on the calendar.
+pub fn table_row(tab: BrowserTab, number: Int) -> Text {
+  tab.texts(css("tbody tr:nth-child({number}) > *")).join(" | ")
+}
+
+// What the foot of an offer's form says.
+pub fn form_notes(tab: BrowserTab) -> List<Text> { tab.texts(css(".check p")) }
+
+// The buttons of "Change the past?".
+pub fn choices(tab: BrowserTab) -> List<Text> { tab.texts(css(".past-question button")) }
+
+// The shelf tag in the price check that's open.
+pub fn tag(tab: BrowserTab) -> Text { tab.texts(css(".tag > *")).join(" ") }
+
+// Opens the price check of a price on the calendar.
 pub fn tag_of(tab: BrowserTab, price: Str) -> Text {
   tab.click(price)
-  tab.texts(css(".tag > *")).join(" ")
+  tag(tab)
 }
 
 // A product's shelf tags on some days of March, as its price check shows them.
@@ -49,3 +63,22 @@ pub fn choose_file(tab: BrowserTab, name: Str, text: Str) {
   tab.add_file(name, "text/plain", text.bytes)
   tab.type(css("input[type=file]"), name)
 }
+
+pub fn drop_file(tab: BrowserTab, name: Str, text: Str) {
+  tab.add_file(name, "text/plain", text.bytes)
+  tab.drop_files(css(".drop-zone"), [name])
+}
+
+// Imports a CSV file that has these rows, and stays on the Products screen.
+pub fn import_rows(tab: BrowserTab, rows: [Text]) {
+  for step in ["Products", "Import…"] { tab.click(step) }
+  choose_file(tab, "list.csv", "{csv_header}\n{rows.join("\n")}")
+}
+
+// Gives a file to "Add a colleague's plan…", and leaves that dialog open.
+pub fn bring_file(tab: BrowserTab, text: Str) {
+  for step in ["Plan", "Add a colleague's plan…"] { tab.click(step) }
+  drop_file(tab, "theirs.json", text)
+}
+
+pub fn bring(tab: BrowserTab, theirs: Plan) { bring_file(tab, json.encode(theirs)) }

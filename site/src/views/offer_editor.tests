@@ -1,12 +1,10 @@
 import test_tabs { BrowserTab, css, open_tab, role }
 import ../rules/fixtures { except, exception, jabon_and_talco, on_jabon }
-import ./helpers { add_exception, open_offer, open_plan, stored_plan, verdict_of }
+import ./helpers { add_exception, form_notes, open_offer, open_plan, stored_plan, verdict_of }
 
 with test_tabs
 
 const quincena = "Quincena del bebé, 20% off, 15–26 Mar"
-
-fn check(tab: BrowserTab) -> List<Text> { tab.texts(css(".check p")) }
 
 test "a new offer is checked against everyone else's as it's typed" {
   tab = open_tab("/")
@@ -18,9 +16,9 @@ test "a new offer is checked against everyone else's as it's typed" {
   tab.type("Pesos off each", "21.10")
   tab.type(css("#products"), "pomada")
   tab.click(role(:option, "Pomada de zinc"))
-  expect check(tab) == ["None of its sales is below cost."]
+  expect form_notes(tab) == ["None of its sales is below cost."]
   tab.type("Pesos off each", "21.11")
-  expect check(tab) == ["Below cost with Quincena del bebé: Pomada de zinc, 25–26 Mar."]
+  expect form_notes(tab) == ["Below cost with Quincena del bebé: Pomada de zinc, 25–26 Mar."]
   tab.click("Save offer")
   expect tab.is_visible("Piel suave, $21.11 off, 25–28 Mar")
   expect verdict_of(tab) == "4 products sell below cost on 9 days"
@@ -29,21 +27,22 @@ test "a new offer is checked against everyone else's as it's typed" {
 test "a form that's half filled says what's missing, and saves nothing" {
   tab = open_tab("/")
   tab.click("New offer")
-  expect check(tab).is_empty()
+  expect form_notes(tab).is_empty()
   tab.click("Save offer")
-  expect check(tab) == ["Give the offer a name."]
+  expect form_notes(tab) == ["Give the offer a name."]
   tab.type("Name", "Lleva más")
   tab.type("Last day", "2027-02-28")
-  expect check(tab) == ["The last day can't be before the first."]
+  expect form_notes(tab) == ["The last day can't be before the first."]
   tab.type("Last day", "0027-03-05")
-  expect check(tab) == ["Enter the last day, in a year from 2000 to 2099."]
+  expect form_notes(tab) == ["Enter the last day, in a year from 2000 to 2099."]
   tab.type("Last day", "2027-03-01")
   tab.type("Discount", "Multibuy, like 3×2")
   tab.type("Pay for", "3")
-  expect check(tab) == ["Shoppers have to pay for at least one unit, and fewer than they take."]
+  expect form_notes(tab)
+    == ["Shoppers have to pay for at least one unit, and fewer than they take."]
   tab.type("Take", "4")
   tab.click("Save offer")
-  expect check(tab) == ["Choose at least one product."] and tab.stored(:local, "plan") is none
+  expect form_notes(tab) == ["Choose at least one product."] and tab.stored(:local, "plan") is none
   tab.click("Add all Baby")
   tab.click("Add all Baby")
   expect tab.count(css(".chip")) == 4
@@ -67,9 +66,10 @@ test "the warning about the regular price goes on the day that it has stood long
   tab = open_tab("/")
   tab.click("Adiós caspa, Now $79, 27 Mar – 5 Apr")
   tab.type("First day", "2027-04-01")
-  expect check(tab)[1] == "Some tags can't say “Antes”, as the price won't have stood for 14 days."
+  expect form_notes(tab)[1]
+    == "Some tags can't say “Antes”, as the price won't have stood for 14 days."
   tab.type("First day", "2027-04-02")
-  expect check(tab) == ["None of its sales is below cost."]
+  expect form_notes(tab) == ["None of its sales is below cost."]
 }
 
 test "Escape asks before it throws away what was typed" {
@@ -104,7 +104,7 @@ test "an offer can't be saved on just a product that another tab has deleted" {
   }
 
   tab.click("Save offer")
-  expect check(tab) == ["Choose at least one product."]
+  expect form_notes(tab) == ["Choose at least one product."]
 }
 
 test "an offer isn't blamed for a loss that others cause on its products" {
@@ -114,7 +114,7 @@ test "an offer isn't blamed for a loss that others cause on its products" {
   tab.type("Last day", "2027-03-29")
   tab.type("Percent", "1")
   tab.click("Add all Toiletries")
-  expect check(tab) == ["Below cost already: Protector solar FPS 50, 29 Mar."]
+  expect form_notes(tab) == ["Below cost already: Protector solar FPS 50, 29 Mar."]
 }
 
 test "an offer can refuse another by name, and the other's form says so" {
@@ -122,7 +122,7 @@ test "an offer can refuse another by name, and the other's form says so" {
   tab.click(quincena)
   tab.type(css("#never-with"), "maraton")
   tab.click(role(:option, "Maratón de pañales"))
-  expect check(tab) == ["None of its sales is below cost."]
+  expect form_notes(tab) == ["None of its sales is below cost."]
   tab.click("Save offer")
   tab.click("Maratón de pañales, 3×2, 3–17 Mar")
   expect tab.is_visible("Quincena del bebé won't combine with it.")
@@ -134,23 +134,23 @@ test "an offer's form warns if it would cost a colleague's offer its regular pri
   tab.type("Name", "Un poco")
   tab.type("Percent", "1")
   tab.click("Add all Baby")
-  expect check(tab) == [
+  expect form_notes(tab) == [
     "None of its sales is below cost.",
     "It would then be too soon for Quincena del bebé to say “Antes”.",
   ]
   tab.type("Last day", "2027-03-14")
-  expect check(tab) == ["None of its sales is below cost."]
+  expect form_notes(tab) == ["None of its sales is below cost."]
 }
 
 test "the warnings wait for a name, and go with it" {
   tab = open_tab("/")
   for step in ["New offer", "Add all Toiletries"] { tab.click(step) }
-  expect check(tab).is_empty()
+  expect form_notes(tab).is_empty()
   tab.type("Name", "U")
-  expect check(tab)[0] == "None of its sales is below cost."
+  expect form_notes(tab)[0] == "None of its sales is below cost."
   tab.type("Name", " ")
   tab.click("Save offer")
-  expect check(tab) == ["Give the offer a name."]
+  expect form_notes(tab) == ["Give the offer a name."]
 }
 
 const with_one_offer = jabon_and_talco([on_jabon("A", 5, 20, 25)])

@@ -1,18 +1,20 @@
 import json
 import test_tabs { BrowserTab, css, open_tab, role, wait }
 import ../rules/fixtures {
-  except, exception, jabon_and_talco, offer, on_both, product, span, with_antes,
+  csv_header, except, exception, jabon_and_talco, offer, on_both, product, span, with_antes,
 }
 import ../rules/offer as offers { Offer }
 import ../rules/plan { Plan }
-import ./helpers { add_exception, choose_file, open_offer, open_plan, stored_plan, tag_of, tags_on }
+import ./helpers {
+  add_exception, bring, choices, choose_file, form_notes, import_rows, open_offer, open_plan,
+  stored_plan, tag_of, tags_on,
+}
 
 with test_tabs
 
 const febrero = offer("Febrero", :percent_off(10), first: -13, last: 2)
 const febrero_bar = "Febrero, 10% off, 15 Feb – 2 Mar"
 
-fn choices(tab: BrowserTab) -> List<Text> { tab.texts(css(".past-question button")) }
 fn named(tab: BrowserTab) -> List<Text> { tab.texts(css(".past-question li")) }
 
 test "a price that's typed over the one in force starts today, unless the past is corrected" {
@@ -71,17 +73,11 @@ test "deleting a running offer ends it yesterday, unless the past is corrected" 
 }
 
 const running = Plan { products: [product("soap")], offers: [febrero] }
-const header = "sku,name,category,cost,price,since"
 
 fn edit_febrero(tab: BrowserTab, field: Str, text: Str) {
   tab.press_in(css("#lane-Febrero button"), "enter")
   tab.type(field, text)
   tab.press_in("Name", "enter")
-}
-
-fn import_row(tab: BrowserTab, row: Str) {
-  for step in ["Products", "Import…"] { tab.click(step) }
-  choose_file(tab, "list.csv", "{header}\n{row}")
 }
 
 // The question has just two choices, Enter picks Cancel, and that saves nothing.
@@ -190,12 +186,12 @@ test "dating a price from earlier asks, since the product had none then" {
 
 test "a CSV file asks once for all its rows, and a new product brings its past unasked" {
   tab = open_plan(running)
-  talc = "TALC,Talco,baby,20,35,2026-06-01"
-  import_row(tab, "soap,soap,toiletries,60,200,2027-01-01\n{talc}")
+  (raised, talc) = ("soap,soap,toiletries,60,200,2027-01-01", "TALC,Talco,baby,20,35,2026-06-01")
+  import_rows(tab, [raised, talc])
   expect_question(tab, ["List price of soap: 1 Jan – 28 Feb"])
-  choose_file(tab, "talc.csv", "{header}\n{talc}")
+  choose_file(tab, "talc.csv", "{csv_header}\n{talc}")
   expect tab.is_visible("Added or changed 1 product.")
-  import_row(tab, "soap,soap,toiletries,60,200,2027-01-01\nTALC,Talco,baby,20,36,2027-02-28")
+  import_rows(tab, [raised, "TALC,Talco,baby,20,36,2027-02-28"])
   expect named(tab) == ["List price of soap: 1 Jan – 28 Feb", "List price of Talco: 28 Feb"]
   tab.click("Correct the past")
   expect tab.is_visible("Added or changed 2 products.") and tab.count(css("dialog")) == 0
@@ -209,8 +205,7 @@ test "a colleague's plan asks about past days on my products, and not on new one
   }
 
   tab = open_plan(running)
-  for step in ["Plan", "Add a colleague's plan…"] { tab.click(step) }
-  choose_file(tab, "theirs.json", json.encode(theirs))
+  bring(tab, theirs)
   tab.click("Add to my plan")
   expect_question(tab, ["Suya: 27–28 Feb"])
   expect tab.is_enabled("Add to my plan")
@@ -295,7 +290,7 @@ test "an offer whose only product is deleted while the question is open stays de
   delete_elsewhere("Talco")
   tab.click(each("Change it from today", "Correct the past"))
   expect stored_plan(tab) == Plan { products: [product("Jabón")] } and choices(tab).is_empty()
-  expect tab.texts(css(".check p")) == ["Choose at least one product."]
+  expect form_notes(tab) == ["Choose at least one product."]
 }
 
 test "a deletion that this tab hasn't heard of counts too, with no question to ask" {
@@ -308,7 +303,7 @@ test "a deletion that this tab hasn't heard of counts too, with no question to a
   tab.click("Save offer")
   if left.is_empty() {
     expect stored_plan(tab) == Plan {}
-    expect tab.texts(css(".check p")) == ["Choose at least one product."]
+    expect form_notes(tab) == ["Choose at least one product."]
   } else {
     expect stored_plan(tab).offers.map(it => it.skus) == [["Jabón"]]
   }

@@ -4,7 +4,7 @@ import random
 import test_tabs { BrowserTab, css, role }
 import ../rules/fixtures { jabon_and_talco, on_jabon, with_antes }
 import ../rules/offer { Offer }
-import ./helpers { open_offer, open_plan }
+import ./helpers { form_notes, open_offer, open_plan }
 
 with test_tabs
 
@@ -28,7 +28,7 @@ test "adding a region from today warns if an offer ended there too lately" {
   tab = open_plan(jabon_and_talco([in_centro, b]))
   save_toggling(tab, "Sureste")
   warned = warnings(tab)
-  expect tab.texts(css(".check p")) == ["None of its sales is below cost."]
+  expect form_notes(tab) == ["None of its sales is below cost."]
   tab.click("Change it from today")
   cards = tab.texts(css(".early .reach"))
   if is_too_soon {

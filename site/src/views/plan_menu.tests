@@ -1,17 +1,10 @@
 import json
-import test_tabs { BrowserTab, css, open_tab, role }
+import test_tabs { css, open_tab, role }
 import ../rules/fixtures { except, exception, jabon_and_talco, offer, on_both, product }
 import ../rules/offer as offers { Offer }
-import ./helpers { open_plan, stored_plan, tags_on, verdict_of }
+import ./helpers { bring, bring_file, open_plan, stored_plan, tags_on, verdict_of }
 
 with test_tabs
-
-fn bring(tab: BrowserTab, text: Str) {
-  tab.click("Plan")
-  tab.click("Add a colleague's plan…")
-  tab.add_file("theirs.json", "application/json", text.bytes)
-  tab.drop_files(css(".drop-zone"), ["theirs.json"])
-}
 
 test "two plans that are each safe can clash once they're put together" {
   theirs = Plan {
@@ -21,12 +14,12 @@ test "two plans that are each safe can clash once they're put together" {
 
   tab = open_plan(Plan { products: [product("soap")], offers: [offer("A", :percent_off(30))] })
   expect verdict_of(tab) == "Nothing sells below cost"
-  bring(tab, json.encode(theirs))
+  bring(tab, theirs)
   expect tab.texts(css(".outcome dd"))
     == ["1 offer and 1 product", "1 product sells below cost on 2 days"]
   tab.click("Add to my plan")
   expect verdict_of(tab) == "1 product sells below cost on 2 days"
-  bring(tab, json.encode(theirs))
+  bring(tab, theirs)
   expect tab.is_disabled("Add to my plan")
 }
 
@@ -36,7 +29,7 @@ test "an older copy doesn't undo a trim, unless it's asked to" {
   tab.click("Download it for a colleague")
   tab.click("Preview 3-day trim")
   tab.click("Apply")
-  bring(tab, tab.downloads()[0].text())
+  bring_file(tab, tab.downloads()[0].text())
   expect tab.is_disabled("Add to my plan")
   tab.click(role(:checkbox, "Maratón de pañales by Lucía"))
   tab.click("Add to my plan")
@@ -47,7 +40,7 @@ test "when we've each changed our own offer, I can take their change and keep mi
   (a, b) = (offer("A", :percent_off(10)), offer("B", :percent_off(10)))
   tab = open_plan(Plan { products: [product("soap")], offers: [offer("A", :percent_off(30)), b] })
   theirs = Plan { products: [product("soap")], offers: [a, offer("B", :percent_off(25))] }
-  bring(tab, json.encode(theirs))
+  bring(tab, theirs)
   tab.click(role(:checkbox, "B by Ana"))
   tab.click("Add to my plan")
   expect tab.texts(css(".bar b")) == ["30% off", "25% off"]
@@ -59,7 +52,7 @@ test "every disagreement is listed, and all of theirs can be taken at once" {
   dearer = mine.products.map(it => product(it.sku, changes: [(5, 12_000)]))
   theirs = Plan { products: dearer, standing_days: 30 }
   tab = open_plan(mine)
-  bring(tab, json.encode(theirs))
+  bring(tab, theirs)
   expect tab.texts(css(".disagreements label"))
     == mine.products.map(it => it.name) + ["The days that a price has to stand"]
   for step in ["Tick them all", "Add to my plan"] { tab.click(step) }
@@ -87,7 +80,7 @@ test "a file that isn't a sound plan is refused" {
     json.encode(Plan { products: [product("soap"), product("soap")] }),
   ]
   for text in unsound {
-    bring(tab, text)
+    bring_file(tab, text)
     expect tab.is_visible("There's no plan in that file.")
     tab.click("Cancel")
   }
@@ -125,7 +118,7 @@ test "each offer that a file would add is listed, and one that's unticked stays 
   canceled = Offer { ..offer("Cancelada", :percent_off(50), first: 2, last: 9), owner: "Diego" }
   fresh = Offer { ..offer("Nueva", :percent_off(10), first: 12, last: 19), owner: "Diego" }
   tab = open_plan(Plan { products: [product("soap")] })
-  bring(tab, json.encode(Plan { products: [product("soap")], offers: [canceled, fresh] }))
+  bring(tab, Plan { products: [product("soap")], offers: [canceled, fresh] })
   labels = tab.texts(css(".additions label"))
   expect labels == ["Cancelada by Diego, 2–9 Mar", "Nueva by Diego, 12–19 Mar"]
   expect labels.all(label => tab.is_checked(role(:checkbox, label)))
@@ -159,11 +152,11 @@ test "exceptions travel in a file, outlast an older one, and lose a deleted prod
     tab.click(step)
   }
 
-  bring(tab, tab.downloads()[0].text())
+  bring_file(tab, tab.downloads()[0].text())
   tab.click("Add to my plan")
   expect stored_plan(tab) == jabon_and_talco([a]) and tab.texts(css(".cell")) == prices
 
-  bring(tab, older_file)
+  bring_file(tab, older_file)
   expect tab.texts(css(".disagreements label")) == ["A by Ana"]
     and tab.is_disabled("Add to my plan")
   for step in ["A by Ana", "Add to my plan"] { tab.click(step) }

@@ -8,16 +8,11 @@ import ../rules/fixtures {
 import ../rules/offer { Offer, Region }
 import ../rules/plan { Plan }
 import ../rules/product as products { Product }
-import ./helpers { choose_file, open_plan }
+import ./helpers { bring, open_plan }
 
 with test_tabs
 
 const warning = "Taking it would put a product below cost."
-
-fn bring(tab: BrowserTab, theirs: Plan) {
-  for step in ["Plan", "Add a colleague's plan…"] { tab.click(step) }
-  choose_file(tab, "theirs.json", json.encode(theirs))
-}
 
 fn line(tab: BrowserTab, number: Int) -> List<Text> {
   tab.texts(css(".disagreements > :nth-child({number + 1}) :is(label, small)"))

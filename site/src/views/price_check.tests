@@ -6,11 +6,9 @@ import ../rules/fixtures {
 import ../rules/offer as offers { Offer }
 import ../rules/plan { Plan }
 import ../rules/product as products { ListPrice, Product }
-import ./helpers { open_plan }
+import ./helpers { open_plan, tag }
 
 with test_tabs
-
-fn tag(tab: BrowserTab) -> Text { tab.texts(css(".tag > *")).join(" ") }
 
 test "a price opens as its receipt, in a region that has it" {
   tab = open_tab("/")
