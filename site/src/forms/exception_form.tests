@@ -6,7 +6,13 @@ test "a form gives back the exception that it was opened with" (exception: Excep
 }
 
 test "a product that another tab has deleted is dropped, and can't be the only one" {
-  form = ExceptionForm { id: 1, first: date_of(last_day), is_endless: true, skus: ["soap", "talc"] }
-  expect form.read("it", [product("talc")]).skus == :only(["talc"])
+  form = ExceptionForm {
+    id: 1,
+    first: date_of(last_day),
+    is_endless: true,
+    skus: ["Jabón", "Talco"],
+  }
+
+  expect form.read("it", [product("Talco")]).skus == :only(["Talco"])
   expect form.read("it", []) fails Mistake { message: "Choose at least one product for it." }
 }

@@ -16,14 +16,14 @@ test "losses are gathered under the offers that cause them" {
 
   tiny = offer("tiny", :pesos_off(100), first: 9, last: 9)
   plan = Plan {
-    products: [product("soap"), product("talc")],
+    products: [product("Jabón"), product("Talco")],
     offers: [offer("3x2", free_units(3, 2)), fifth, tiny],
   }
 
   [clash] = clashes(plan, span(1, 31)) else panic("there's one clash")
   expect names(clash.culprits) == ["fifth", "3x2"]
   expect clash.spans() == [span(8, 10)]
-  expect clash.regions() == [:centro, :sureste] and clash.product_names() == ["soap"]
+  expect clash.regions() == [:centro, :sureste] and clash.product_names() == ["Jabón"]
   expect clash.worst().span == span(9, 9) and clash.worst().sale.total == 15_800
   expect clashes(plan, span(11, 31)).is_empty()
 }
@@ -36,7 +36,7 @@ test "different causes get different cards, whatever the offers' ids are" {
     offer("a+b", :percent_off(50), first: 4, last: 5),
     offer("", :percent_off(50), first: 7, last: 8),
   ]
-  plan = Plan { products: [product("soap", changes: [(20, 5000)])], offers }
+  plan = Plan { products: [product("Jabón", changes: [(20, 5000)])], offers }
   expect clashes(plan, span(1, 31)).map(clash => names(clash.culprits))
     == [["a", "b"], ["a+b"], [""], []]
 }
@@ -53,7 +53,7 @@ fn random_offer(edit rng: random.Rng, id: Int) -> Offer {
   first = 1 + rng.below(4)
   Offer {
     ..offer("{id}", deal, first: first, last: first + rng.below(4)),
-    skus: if rng.below(2) == 0 { ["soap"] } else { ["soap", "talc"] },
+    skus: if rng.below(2) == 0 { ["Jabón"] } else { ["Jabón", "Talco"] },
     regions: Region.all.filter(_ => rng.below(4) > 0),
     stacks_with: Kind.all.filter(_ => rng.below(5) > 0),
     never_with: ["{rng.below(12)}"],
@@ -68,11 +68,11 @@ fn random_plan(seed: Int) -> Plan {
   var offers = List.filled_by(5, id => random_offer(edit rng, id))
   if seed >= 200 {
     for edit it in offers {
-      it.exceptions = random_exceptions(edit rng, ["soap", "talc"], 0, 8)
+      it.exceptions = random_exceptions(edit rng, ["Jabón", "Talco"], 0, 8)
     }
   }
 
-  Plan { products: [product("soap", changes: [(4, 9190)]), product("talc")], offers }
+  Plan { products: [product("Jabón", changes: [(4, 9190)]), product("Talco")], offers }
 }
 
 fn marked(plan: Plan) -> Set<(Text, Region, Int)> {
@@ -253,7 +253,7 @@ test "a tag's saving is the list price of its units, less the model's cheapest t
 
 // It also checks the till's total for each basket, and that none beats the price in its lane.
 fn loses_in_model(plan: Plan, item: Product, region: Region, day: Int) -> Bool {
-  list_price = if item.sku == "soap" and day >= march(4) { 9190 } else { 10_000 }
+  list_price = if item.sku == "Jabón" and day >= march(4) { 9190 } else { 10_000 }
   running = plan.offers.filter(it => runs_in_model(it, item.sku, region, day))
   lowest = lowest_price(plan, item, [region], day).sale
   lowest_anywhere = lowest_price(plan, item, Region.all, day).sale

@@ -1,4 +1,4 @@
-// Short ways to write the values that the rules' tests need.
+// Short ways to write the values that tests need. Their products are Jabón and Talco.
 import random
 import ./days { Day, Span }
 import ./deal { Bundle, Deal, FreeUnits, Kind, Percent, Quantity }
@@ -15,7 +15,21 @@ pub fn span(first: Int, last: Int) -> Span { Span { first: march(first), last: m
 pub fn free_units(size: Quantity, paid: Quantity) -> Deal { :free_units(FreeUnits { size, paid }) }
 pub fn bundle(size: Quantity, price: Centavos) -> Deal { :bundle(Bundle { size, price }) }
 
-// An offer on soap in every region, which combines with anything. Its id is its name.
+// A product that costs $60, and has long sold for $100. Each change is a day and a new list price.
+pub fn product(sku: Str, changes: List<(Int, Centavos)> = []) -> Product {
+  first = ListPrice { from: march(-300), amount: 10_000 }
+  later = changes.map(((day, amount)) => ListPrice { from: march(day), amount })
+  Product { sku, name: sku, category: :toiletries, cost: 6000, prices: [first] + later }
+}
+
+// The catalog in which Talco costs only $40, so that an offer may lose on Jabón alone.
+pub fn jabon_and_talco(offers: List<Offer>) -> Plan {
+  Plan { products: [product("Jabón"), Product { ..product("Talco"), cost: 4000 }], offers }
+}
+
+pub const csv_header = "sku,name,category,cost,price,since"
+
+// An offer on Jabón in every region, which combines with anything. Its id is its name.
 pub fn offer(name: Str, deal: Deal, first: Int = 1, last: Int = 10) -> Offer {
   Offer {
     id: name,
@@ -23,10 +37,18 @@ pub fn offer(name: Str, deal: Deal, first: Int = 1, last: Int = 10) -> Offer {
     owner: "Ana",
     span: span(first, last),
     deal,
-    skus: ["soap"],
+    skus: ["Jabón"],
     regions: Region.all,
     stacks_with: Kind.all,
   }
+}
+
+pub fn on_jabon(name: Str, percent: Percent, first: Int, last: Int) -> Offer {
+  offer(name, :percent_off(percent), first: first, last: last)
+}
+
+pub fn on_both(name: Str, percent: Percent, first: Int, last: Int) -> Offer {
+  Offer { ..on_jabon(name, percent, first, last), skus: ["Jabón", "Talco"] }
 }
 
 pub fn exclusive(name: Str, deal: Deal) -> Offer { Offer { ..offer(name, deal), stacks_with: [] } }
@@ -77,26 +99,4 @@ pub fn runs_in_model(planned: Offer, sku: Str, region: Region, day: Int) -> Bool
   planned.span.first <= day <= planned.span.last
     and planned.skus.has(sku)
     and planned.regions.has(region)
-}
-
-// A product that costs $60, and has long sold for $100. Each change is a day and a new list price.
-pub fn product(sku: Str, changes: List<(Int, Centavos)> = []) -> Product {
-  first = ListPrice { from: march(-300), amount: 10_000 }
-  later = changes.map(((day, amount)) => ListPrice { from: march(day), amount })
-  Product { sku, name: sku, category: :toiletries, cost: 6000, prices: [first] + later }
-}
-
-pub const csv_header = "sku,name,category,cost,price,since"
-
-// The catalog of the cases about exceptions. Jabón costs $60 and Talco $40.
-pub fn jabon_and_talco(offers: List<Offer>) -> Plan {
-  Plan { products: [product("Jabón"), Product { ..product("Talco"), cost: 4000 }], offers }
-}
-
-pub fn on_both(name: Str, percent: Percent, first: Int, last: Int) -> Offer {
-  Offer { ..offer(name, :percent_off(percent), first: first, last: last), skus: ["Jabón", "Talco"] }
-}
-
-pub fn on_jabon(name: Str, percent: Percent, first: Int, last: Int) -> Offer {
-  Offer { ..on_both(name, percent, first, last), skus: ["Jabón"] }
 }

@@ -3,16 +3,16 @@ import ./fixtures { march, offer, product, refusing, runs_in_model }
 import ./money { Centavos }
 import ./record_model { changed_facts, random_offer, random_plan, with_random_exceptions }
 
-// Soap has been $90 since 19 February, and goes to $95 on 10 March.
+// Jabón has been $90 since 19 February, and goes to $95 on 10 March.
 fn saved_as(changes: List<(Int, Centavos)>) -> Product? {
-  plan = Plan { products: [product("soap", changes: [(-9, 9000), (10, 9500)])] }
-  edited = Product { ..product("soap", changes: changes), cost: 7000 }
+  plan = Plan { products: [product("Jabón", changes: [(-9, 9000), (10, 9500)])] }
+  edited = Product { ..product("Jabón", changes: changes), cost: 7000 }
   FromToday.new_price(edited).applied(plan, march(1))?.products[0]
 }
 
 test "a new amount starts today, and the rest of the form is kept" {
   expect saved_as([(each(-9, 1), 20_000), (12, 9600)])
-    == Product { ..product("soap", changes: [(-9, 9000), (1, 20_000), (12, 9600)]), cost: 7000 }
+    == Product { ..product("Jabón", changes: [(-9, 9000), (1, 20_000), (12, 9600)]), cost: 7000 }
 }
 
 test "there's no such choice if the form corrects the past in another way too" {
@@ -27,7 +27,7 @@ test "an offer can end yesterday only if it ran then and runs today, and is stil
   (first, last) = each((0, 1), (-5, 9), (1, 9), (-5, 0))
   other = refusing(offer("B", :percent_off(5)), "A")
   plan = Plan {
-    products: [product("soap")],
+    products: [product("Jabón")],
     offers: [offer("A", :percent_off(5), first: first, last: last), other],
   }
 

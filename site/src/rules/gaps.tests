@@ -6,11 +6,11 @@ test "a day is marked if some of the offer is left out, and as whole if all of i
     var rng = random.new(seed)
     plain = Offer {
       ..offer("A", :percent_off(5), first: 2, last: 6),
-      skus: ["soap", "talc"],
+      skus: ["Jabón", "Talco"],
       regions: [:centro, :sureste],
     }
 
-    planned = except(plain, random_exceptions(edit rng, ["soap", "talc", "oil"], 0, 7))
+    planned = except(plain, random_exceptions(edit rng, ["Jabón", "Talco", "oil"], 0, 7))
     found = gaps(planned, span(1, 31))
     expect has_gaps(planned) == not found.is_empty()
     for day in march(1)..=march(9) {

@@ -5,7 +5,7 @@ test "the calendar is cut where an offer starts, after it ends, and where a list
     offer("late", :percent_off(5), first: 8, last: 40),
     offer("early", :percent_off(5), first: 3, last: 8),
   ]
-  expect pieces(offers, [product("soap", changes: [(20, 11_000)])], span(1, 31))
+  expect pieces(offers, [product("Jabón", changes: [(20, 11_000)])], span(1, 31))
     == [span(1, 2), span(3, 7), span(8, 8), span(9, 19), span(20, 31)]
 }
 
@@ -19,7 +19,7 @@ test "it's also cut where an exception starts or ends, but only within its offer
 test "an empty calendar is one piece" { expect pieces([], [], span(1, 31)) == [span(1, 31)] }
 
 test "a list price applies from its own day" {
-  soap = product("soap", changes: [(20, 11_000), (25, 9000)])
-  expect [-400, 19, 20, 24, 25].map(day => soap.price_on(march(day)).amount)
+  jabon = product("Jabón", changes: [(20, 11_000), (25, 9000)])
+  expect [-400, 19, 20, 24, 25].map(day => jabon.price_on(march(day)).amount)
     == [10_000, 10_000, 11_000, 11_000, 9000]
 }

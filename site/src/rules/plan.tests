@@ -1,36 +1,36 @@
 import ./fixtures { except, exception, offer, product }
 
 test "nothing refers to a deleted product, or to an offer that went with it" {
-  both = Offer { ..offer("both", :percent_off(5)), skus: ["soap", "talc"], never_with: ["only"] }
+  both = Offer { ..offer("both", :percent_off(5)), skus: ["Jabón", "Talco"], never_with: ["only"] }
   var plan = Plan {
-    products: [product("soap"), product("talc")],
+    products: [product("Jabón"), product("Talco")],
     offers: [offer("only", :percent_off(5)), both],
   }
 
-  plan.remove_product("soap")
+  plan.remove_product("Jabón")
   expect plan == Plan {
-    products: [product("talc")],
-    offers: [Offer { ..both, skus: ["talc"], never_with: [] }],
+    products: [product("Talco")],
+    offers: [Offer { ..both, skus: ["Talco"], never_with: [] }],
   }
 }
 
 test "a deleted product comes off every exception, and one that named only it goes" {
   exceptions = [
-    exception(1, 2, skus: ["soap"]),
-    exception(3, 4, skus: ["soap", "talc"]),
+    exception(1, 2, skus: ["Jabón"]),
+    exception(3, 4, skus: ["Jabón", "Talco"]),
     exception(5, 6),
   ]
-  talcs = except(Offer { ..offer("A", :percent_off(5)), skus: ["talc"] }, exceptions)
-  var plan = Plan { products: [product("soap"), product("talc")], offers: [talcs] }
-  plan.remove_product("soap")
-  expect plan.offers == [except(talcs, [exception(3, 4, skus: ["talc"]), exception(5, 6)])]
+  on_talco = except(Offer { ..offer("A", :percent_off(5)), skus: ["Talco"] }, exceptions)
+  var plan = Plan { products: [product("Jabón"), product("Talco")], offers: [on_talco] }
+  plan.remove_product("Jabón")
+  expect plan.offers == [except(on_talco, [exception(3, 4, skus: ["Talco"]), exception(5, 6)])]
 }
 
 test "a change adds a stray if it names a missing product anew, on an offer or an exception" {
-  sound = Plan { products: [product("soap")], offers: [offer("A", :percent_off(5))] }
+  sound = Plan { products: [product("Jabón")], offers: [offer("A", :percent_off(5))] }
   damaged = sound.with_offers([
-    each(Offer { ..sound.offers[0], skus: ["soap", "talc"] }, except(sound.offers[0], [
-      exception(1, 2, skus: ["talc"]),
+    each(Offer { ..sound.offers[0], skus: ["Jabón", "Talco"] }, except(sound.offers[0], [
+      exception(1, 2, skus: ["Talco"]),
     ])),
   ])
   expect adds_strays(sound, damaged) and adds_strays(sound, Plan { ..sound, products: [] })

@@ -5,7 +5,7 @@ import ./record_model {
 }
 
 const running = offer("A", :percent_off(10), first: -5, last: 5)
-const start = Plan { products: [product("soap")], offers: [running] }
+const start = Plan { products: [product("Jabón")], offers: [running] }
 
 fn days_changed(after: Plan) -> List<(Text, List<Span>)> {
   rewrites(start, after, march(1)).map(it => (it.name, it.spans))
@@ -15,26 +15,26 @@ test "today isn't past yet, and yesterday is" {
   expect days_changed(start.with_offers([Offer { ..running, span: span(-5, 0) }])) == []
   expect days_changed(start.with_offers([Offer { ..running, span: span(-4, -1) }]))
     == [("A", [span(-5, -5), span(0, 0)])]
-  expect days_changed(Plan { ..start, products: [product("soap", changes: [(1, 9000)])] }) == []
-  expect days_changed(Plan { ..start, products: [product("soap", changes: [(0, 9000)])] })
-    == [("soap", [span(0, 0)])]
+  expect days_changed(Plan { ..start, products: [product("Jabón", changes: [(1, 9000)])] }) == []
+  expect days_changed(Plan { ..start, products: [product("Jabón", changes: [(0, 9000)])] })
+    == [("Jabón", [span(0, 0)])]
 }
 
 test "the record has no names, discounts or costs, and a price that's listed again isn't a change" {
   other = Offer { ..running, name: "B", deal: :pesos_off(500), stacks_with: [] }
-  soap = Product { ..product("soap", changes: [(-3, 10_000)]), name: "Jabón", cost: 100 }
-  expect days_changed(Plan { products: [soap], offers: [other], standing_days: 1 }) == []
+  jabon = Product { ..product("Jabón", changes: [(-3, 10_000)]), name: "Jabón neutro", cost: 100 }
+  expect days_changed(Plan { products: [jabon], offers: [other], standing_days: 1 }) == []
 }
 
 test "a new product brings its past, even on an offer that has run" {
-  both = Offer { ..running, skus: ["talc", "soap"] }
-  expect days_changed(Plan { products: [product("talc"), product("soap")], offers: [both] }) == []
+  both = Offer { ..running, skus: ["Talco", "Jabón"] }
+  expect days_changed(Plan { products: [product("Talco"), product("Jabón")], offers: [both] }) == []
 }
 
 test "an exception changes just the past days on which the offer ran where it says" {
   expect days_changed(start.with_offers([except(running, [exception(-1, 3)])]))
     == [("A", [span(-1, 0)])]
-  harmless = [exception(1, 3), exception(-9, -6), exception(-5, 0, skus: ["talc"])]
+  harmless = [exception(1, 3), exception(-9, -6), exception(-5, 0, skus: ["Talco"])]
   expect days_changed(start.with_offers([except(running, harmless)])) == []
 }
 

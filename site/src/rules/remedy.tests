@@ -4,7 +4,7 @@ import ./fixtures { except, exception, march, offer, product, span }
 const early = offer("early", :percent_off(30), first: 1, last: 10)
 const late = offer("late", :percent_off(25), first: 8, last: 20)
 const bystander = offer("bystander", :pesos_off(100))
-const clashing = Plan { products: [product("soap")], offers: [late, bystander, early] }
+const clashing = Plan { products: [product("Jabón")], offers: [late, bystander, early] }
 
 test "a handover that's slid too far stops at the last day that the trim allows" {
   var remedy = trimming([early, late], march(1)) else panic("they overlap")
@@ -32,7 +32,7 @@ test "leaving out starts on the longest bar, or the first named, whatever their 
   remedy = leaving_out(clashes(plan, span(1, 31))[0], march(1)) else panic("it's ahead")
   [change] = remedy.changes() else panic("one gives way")
   expect change.after.name == giver
-  expect change.after.exceptions == change.before.exceptions + [exception(8, 10, skus: ["soap"])]
+  expect change.after.exceptions == change.before.exceptions + [exception(8, 10, skus: ["Jabón"])]
 }
 
 test "a trim counts a bar's days whatever its exceptions, and leaves those where they are" {

@@ -1,9 +1,9 @@
 import ./fixtures { bundle, exclusive, free_units, names, offer }
 
-fn soap(offers: [Offer]) -> Shelf { Shelf(10_000, 6000, offers) }
+fn shelf_with(offers: [Offer]) -> Shelf { Shelf(10_000, 6000, offers) }
 
 test "discounts go special price, percent, pesos and multibuy, however they were listed" {
-  shelf = soap([
+  shelf = shelf_with([
     offer("3x2", free_units(3, 2)),
     offer("coupon", :pesos_off(1000)),
     offer("fifth", :percent_off(20)),
@@ -21,7 +21,7 @@ test "the larger percent goes first, where the other order would be a centavo of
 }
 
 test "of two offers that can't combine, the cheaper wins, and that depends on the quantity" {
-  shelf = soap([exclusive("3x2", free_units(3, 2)), offer("30%", :percent_off(30))])
+  shelf = shelf_with([exclusive("3x2", free_units(3, 2)), offer("30%", :percent_off(30))])
   expect shelf.sell(2).total == 14_000
   expect shelf.sell(3).total == 20_000
   expect shelf.sell(4).total == 28_000
@@ -29,30 +29,30 @@ test "of two offers that can't combine, the cheaper wins, and that depends on th
 
 test "two small offers together can beat a larger one that stands alone" {
   small = [offer("fifth", :percent_off(20)), offer("coupon", :pesos_off(1500))]
-  expect soap(small + [exclusive("big", :percent_off(30))]).sell(1).total == 6500
-  expect soap(small + [exclusive("big", :percent_off(40))]).sell(1).total == 6000
+  expect shelf_with(small + [exclusive("big", :percent_off(30))]).sell(1).total == 6500
+  expect shelf_with(small + [exclusive("big", :percent_off(40))]).sell(1).total == 6000
 }
 
 test "either offer can refuse the other, by its kind or by name" {
   (fifth, coupon) = (offer("fifth", :percent_off(20)), offer("coupon", :pesos_off(1500)))
-  expect soap([Offer { ..fifth, stacks_with: [:multibuy] }, coupon]).sell(1).total == 8000
-  expect soap([Offer { ..fifth, stacks_with: [:pesos_off] }, coupon]).sell(1).total == 6500
-  expect soap([fifth, Offer { ..coupon, never_with: ["fifth"] }]).sell(1).total == 8000
+  expect shelf_with([Offer { ..fifth, stacks_with: [:multibuy] }, coupon]).sell(1).total == 8000
+  expect shelf_with([Offer { ..fifth, stacks_with: [:pesos_off] }, coupon]).sell(1).total == 6500
+  expect shelf_with([fifth, Offer { ..coupon, never_with: ["fifth"] }]).sell(1).total == 8000
 }
 
 test "two multibuys never combine" {
-  shelf = soap([offer("3x2", free_units(3, 2)), offer("2x1", free_units(2, 1))])
+  shelf = shelf_with([offer("3x2", free_units(3, 2)), offer("2x1", free_units(2, 1))])
   expect names(shelf.sell(6).offers) == ["2x1"]
   expect shelf.sell(6).total == 30_000
 }
 
 test "a bundle isn't charged when its units already cost less" {
-  shelf = soap([offer("pair", bundle(2, 17_000)), offer("fifth", :percent_off(20))])
+  shelf = shelf_with([offer("pair", bundle(2, 17_000)), offer("fifth", :percent_off(20))])
   expect shelf.sell(2).total == 16_000
 }
 
 test "sixty offers on one shelf are priced without trying every combination" {
   coupons = List.filled_by(40, i => offer("coupon {i}", :pesos_off(100)))
   loners = List.filled_by(20, i => exclusive("loner {i}", :pesos_off(90 + i)))
-  expect soap(coupons + loners).sell(1).total == 6000
+  expect shelf_with(coupons + loners).sell(1).total == 6000
 }

@@ -3,8 +3,8 @@ import ./fixtures { bundle, exclusive, march, offer, product, with_antes }
 import ./offer as offers { Offer }
 
 fn tag_with(offers: [Offer], quantity: Quantity) -> Tag {
-  soap = product("soap")
-  shelf_tag(Plan { products: [soap], offers }, soap, :centro, march(1), quantity)
+  jabon = product("Jabón")
+  shelf_tag(Plan { products: [jabon], offers }, jabon, :centro, march(1), quantity)
 }
 
 test "a multibuy asks for the regular price only once the shopper takes enough" {
@@ -53,8 +53,8 @@ test "an offer that takes nothing off gives no saving" {
 test "a saving is only given from a list price that has stood" {
   sale = offer("sale", :percent_off(10), first: 20, last: 25)
   for (raised, saving) in [(6, some(1200)), (7, none), (22, none)] {
-    soap = product("soap", changes: [(raised, 12_000)])
-    tag = shelf_tag(Plan { products: [soap], offers: [sale] }, soap, :centro, march(22), 1)
+    jabon = product("Jabón", changes: [(raised, 12_000)])
+    tag = shelf_tag(Plan { products: [jabon], offers: [sale] }, jabon, :centro, march(22), 1)
     expect tag.sale.total == 10_800 and tag.saving == saving
   }
 }

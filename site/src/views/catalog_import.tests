@@ -1,5 +1,5 @@
 import test_tabs { BrowserTab, css, open_tab }
-import ../rules/fixtures { march, offer, on_jabon, product }
+import ../rules/fixtures { march, on_jabon, product }
 import ../rules/plan { Plan }
 import ../rules/product as products { ListPrice, Product }
 import ./helpers { drop_file, import_rows, open_plan, stored_plan, table_row, verdict_of }
@@ -33,16 +33,17 @@ test "a fraction of a centavo is refused, and not rounded" {
   expect tab.has_text(css("dialog .alert"), "price") and tab.stored(:local, "plan") is none
 }
 
-// Soap costs $60, and an offer sells it for $55 this week.
-const losing = Plan {
-  products: [product("soap")],
-  offers: [offer("A", :percent_off(45), first: 2, last: 9)],
+// Jabón costs $60, and an offer sells it for $55 this week.
+const losing = Plan { products: [product("Jabón")], offers: [on_jabon("A", 45, 2, 9)] }
+
+fn jabon_row(cost: Int, price: Int, since: Str) -> Text {
+  "Jabón,Jabón,toiletries,{cost},{price},{since}"
 }
 
 test "next month's lower cost doesn't hide this week's loss" {
   tab = open_plan(losing)
-  import_rows(tab, ["soap,soap,toiletries,50,95,2027-04-01"])
-  expect stored_plan(tab).products == [product("soap", changes: [(32, 9500)])]
+  import_rows(tab, [jabon_row(50, 95, "2027-04-01")])
+  expect stored_plan(tab).products == [product("Jabón", changes: [(32, 9500)])]
   expect tab.is_visible(
     "Added or changed 1 product. Didn't take 1 product's lower cost, as it's dated after today."
   )
@@ -53,13 +54,9 @@ test "next month's lower cost doesn't hide this week's loss" {
 test "a higher cost is taken at once, and so is a lower one that's dated today" {
   (cost, since) = each((65, "2027-04-01"), (50, "2027-03-01"))
   tab = open_plan(losing)
-  import_rows(tab, ["soap,soap,toiletries,{cost},95,{since}"])
+  import_rows(tab, [jabon_row(cost, 95, since)])
   expect stored_plan(tab).products[0].cost == cost * 100
   expect tab.is_visible("Added or changed 1 product.")
-}
-
-fn jabon_row(cost: Int, price: Int, since: Str) -> Text {
-  "Jabón,Jabón,toiletries,{cost},{price},{since}"
 }
 
 fn cost_and_verdict(tab: BrowserTab) -> (Int, Text) {

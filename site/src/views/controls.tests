@@ -10,7 +10,7 @@ with test_tabs
 type Edited = an_offer | a_product
 
 const start = Plan {
-  products: [product("soap"), product("talc")],
+  products: [product("Jabón"), product("Talco")],
   offers: [offer("A", :percent_off(5)), offer("B", :percent_off(5))],
 }
 
@@ -18,7 +18,7 @@ fn tab_editing(edited: Edited) -> BrowserTab {
   tab = open_plan(start)
   match edited {
     :an_offer => tab.click("A, 5% off, 1–10 Mar")
-    :a_product => for step in ["Products", "soap"] { tab.click(step) }
+    :a_product => for step in ["Products", "Jabón"] { tab.click(step) }
   }
 
   tab
@@ -30,9 +30,9 @@ fn changed(number: Int) -> Plan {
     0 => plan.put_offer(offer("A", :percent_off(6)))
     1 => plan.put_offer(offer("B", :percent_off(6)))
     2 => plan.remove_offer("A")
-    3 => plan.put_product(product("soap", changes: [(5, 9000)]))
-    4 => plan.put_product(product("talc", changes: [(5, 9000)]))
-    5 => plan.remove_product("soap")
+    3 => plan.put_product(product("Jabón", changes: [(5, 9000)]))
+    4 => plan.put_product(product("Talco", changes: [(5, 9000)]))
+    5 => plan.remove_product("Jabón")
     else => plan.standing_days = 30
   }
 
@@ -45,7 +45,7 @@ test "a form warns just if another tab has changed or deleted what it has open" 
   for theirs in List.filled_by(7, changed) {
     is_outdated = match edited {
       :an_offer => theirs.offer("A") != start.offer("A")
-      :a_product => theirs.product("soap") != start.product("soap")
+      :a_product => theirs.product("Jabón") != start.product("Jabón")
     }
 
     tab.store(:local, "plan", json.encode(theirs))

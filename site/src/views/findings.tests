@@ -35,13 +35,13 @@ test "an offer that advertises a new price as regular is named, with the reason"
 test "an earlier offer is named if that's what stopped the price from standing" {
   second = Offer { ..offer("B", :percent_off(5), first: 15, last: 20), shows_regular_price: true }
   first = Offer { ..offer("A", :percent_off(5)), regions: [:centro] }
-  tab = open_plan(Plan { products: [product("soap")], offers: [first, second] })
+  tab = open_plan(Plan { products: [product("Jabón")], offers: [first, second] })
   expect tab.texts(css(".early .reach"))
-    == ["soap: $100.00 stands for only 4 of 14 days, as A ends on 10 Mar. Centro."]
+    == ["Jabón: $100.00 stands for only 4 of 14 days, as A ends on 10 Mar. Centro."]
 }
 
 test "a list price under cost blames no offer" {
-  tab = open_plan(Plan { products: [product("soap", changes: [(5, 5000)])] })
+  tab = open_plan(Plan { products: [product("Jabón", changes: [(5, 5000)])] })
   expect tab.texts(css(".verdict")) == ["1 product sells below cost, with no end"]
   expect tab.texts(css(".clash h3")) == ["List price under cost, from 5 Mar on"]
 }
@@ -51,7 +51,7 @@ test "a loss far ahead is listed, and one that's past only while it's in view" {
     offer("Old", :percent_off(50), first: -3, last: -2),
     offer("Far", :percent_off(50), first: 215, last: 215),
   ]
-  tab = open_plan(Plan { products: [product("soap")], offers })
+  tab = open_plan(Plan { products: [product("Jabón")], offers })
   expect tab.texts(css(".clash h3")) == ["Too deep by itself, 1 Oct"]
   tab.click("A week earlier")
   expect tab.texts(css(".verdict")) == ["1 product sells below cost on 3 days"]
@@ -64,12 +64,12 @@ test "an offer that's named can be opened from its card" {
 }
 
 test "a price that starts in another year isn't taken for this year's" {
-  soap = product("soap", changes: [(370, 5000)])
+  jabon = product("Jabón", changes: [(370, 5000)])
   sale = with_antes(offer("A", :percent_off(5), first: 372, last: 375))
-  tab = open_plan(Plan { products: [soap], offers: [sale] })
+  tab = open_plan(Plan { products: [jabon], offers: [sale] })
   expect tab.texts(css(".clash h3")) == ["List price under cost, from 4 Mar 2028 on"]
   expect tab.texts(css(".early .reach"))
-    == ["soap: $50.00 stands for only 2 of 14 days, as it starts on 4 Mar 2028. All regions."]
+    == ["Jabón: $50.00 stands for only 2 of 14 days, as it starts on 4 Mar 2028. All regions."]
   tab.click("Products")
   expect tab.texts(css("tbody tr > *")).last() == "$50.00 from 4 Mar 2028"
 }

@@ -15,7 +15,7 @@ fn random_plan(edit rng: random.Rng) -> Plan {
     with_antes(offer(name, :percent_off(25), first: first, last: first + rng.below(5)))
   })
 
-  Plan { products: [product("soap")], offers, standing_days: 7 }
+  Plan { products: [product("Jabón")], offers, standing_days: 7 }
 }
 
 test "each colleague's offer that's newly flagged after a save was named in the form" {

@@ -145,7 +145,7 @@ test "another cause of the same loss gets its own card" {
 }
 
 test "a list price under cost has no offer to leave out" {
-  tab = open_plan(Plan { products: [product("soap", changes: [(5, 5000)])] })
+  tab = open_plan(Plan { products: [product("Jabón", changes: [(5, 5000)])] })
   expect tab.count(css(".clash")) == 1 and tab.count(css(".clash .row")) == 0
 }
 

@@ -19,13 +19,13 @@ fn named(tab: BrowserTab) -> List<Text> { tab.texts(css(".past-question li")) }
 
 test "a price that's typed over the one in force starts today, unless the past is corrected" {
   marzo = with_antes(offer("Marzo", :percent_off(10), first: 3, last: 10))
-  plan = Plan { products: [product("soap")], offers: [marzo] }
+  plan = Plan { products: [product("Jabón")], offers: [marzo] }
   tab = open_plan(plan)
-  for step in ["Products", "soap"] { tab.click(step) }
+  for step in ["Products", "Jabón"] { tab.click(step) }
   tab.type("Price 1", "200")
   tab.click("Save product")
   expect choices(tab) == ["Start the new price today", "Correct the past", "Cancel"]
-  expect named(tab) == ["List price of soap: 4 May 2026 – 28 Feb 2027"]
+  expect named(tab) == ["List price of Jabón: 4 May 2026 – 28 Feb 2027"]
   tab.click(css(".past-question button", text: "Cancel"))
   expect stored_plan(tab) == plan and tab.value("Price 1") == "200"
 
@@ -33,18 +33,18 @@ test "a price that's typed over the one in force starts today, unless the past i
   if each(true, false) {
     expect tab.is_focused("Start the new price today")
     for step in ["Start the new price today", "Calendar"] { tab.click(step) }
-    expect stored_plan(tab).products == [product("soap", changes: [(1, 20_000)])]
-    expect tag_of(tab, "soap, 3–10 Mar: $180.00") == "Oferta $180.00"
+    expect stored_plan(tab).products == [product("Jabón", changes: [(1, 20_000)])]
+    expect tag_of(tab, "Jabón, 3–10 Mar: $180.00") == "Oferta $180.00"
     expect tab.has_text(css(".notes"), "$200.00 has stood for 2 days")
   } else {
     for step in ["Correct the past", "Calendar"] { tab.click(step) }
-    expect tag_of(tab, "soap, 3–10 Mar: $180.00") == "Oferta $180.00 Antes $200.00 Ahorras $20.00"
+    expect tag_of(tab, "Jabón, 3–10 Mar: $180.00") == "Oferta $180.00 Antes $200.00 Ahorras $20.00"
   }
 }
 
 test "deleting a running offer ends it yesterday, unless the past is corrected" {
   marzo = with_antes(offer("Marzo", :percent_off(10), first: 8, last: 14))
-  plan = Plan { products: [product("soap")], offers: [febrero, marzo] }
+  plan = Plan { products: [product("Jabón")], offers: [febrero, marzo] }
   tab = open_plan(plan)
   tab.click(febrero_bar)
   tab.type("Name", "Otro")
@@ -60,19 +60,19 @@ test "deleting a running offer ends it yesterday, unless the past is corrected" 
     expect tab.is_visible("Febrero ended yesterday.")
     expect stored_plan(tab).offers.map(it => (it.name, it.span))
       == [("Febrero", span(-13, 0)), ("Marzo", marzo.span)]
-    expect tag_of(tab, "soap, 8–14 Mar: $90.00") == "Oferta $90.00"
+    expect tag_of(tab, "Jabón, 8–14 Mar: $90.00") == "Oferta $90.00"
     expect tab.has_text(css(".notes"), "$100.00 has stood for 7 days")
   } else {
     tab.click("Correct the past")
     expect stored_plan(tab).offers == [marzo]
-    expect tag_of(tab, "soap, 8–14 Mar: $90.00") == "Oferta $90.00 Antes $100.00 Ahorras $10.00"
+    expect tag_of(tab, "Jabón, 8–14 Mar: $90.00") == "Oferta $90.00 Antes $100.00 Ahorras $10.00"
   }
 
   for step in ["Close", "Marzo, 10% off, 8–14 Mar", "Delete"] { tab.click(step) }
   expect stored_plan(tab).offer("Marzo") is none
 }
 
-const running = Plan { products: [product("soap")], offers: [febrero] }
+const running = Plan { products: [product("Jabón")], offers: [febrero] }
 
 fn edit_febrero(tab: BrowserTab, field: Str, text: Str) {
   tab.press_in(css("#lane-Febrero button"), "enter")
@@ -115,7 +115,7 @@ test "an offer's form asks before it takes a past day or a region" {
 
 test "a running offer's products and regions can change from today" {
   set_time_limit(120s)
-  tab = open_plan(jabon_and_talco([Offer { ..febrero, span: span(-13, 10), skus: ["Jabón"] }]))
+  tab = open_plan(jabon_and_talco([Offer { ..febrero, span: span(-13, 10) }]))
   open_offer(tab, "Febrero")
   tab.press_in(role(:checkbox, "Centro"), "space")
   for step in ["Add all Toiletries", "Save offer"] { tab.click(step) }
@@ -178,30 +178,31 @@ test "dragging a running bar asks" {
 
 test "dating a price from earlier asks, since the product had none then" {
   tab = open_plan(running)
-  for step in ["Products", "soap"] { tab.click(step) }
+  for step in ["Products", "Jabón"] { tab.click(step) }
   tab.type("Start of price 1", "2026-04-01")
   tab.click("Save product")
-  expect_question(tab, ["List price of soap: 1 Apr – 3 May 2026"])
+  expect_question(tab, ["List price of Jabón: 1 Apr – 3 May 2026"])
 }
 
 test "a CSV file asks once for all its rows, and a new product brings its past unasked" {
   tab = open_plan(running)
-  (raised, talc) = ("soap,soap,toiletries,60,200,2027-01-01", "TALC,Talco,baby,20,35,2026-06-01")
-  import_rows(tab, [raised, talc])
-  expect_question(tab, ["List price of soap: 1 Jan – 28 Feb"])
-  choose_file(tab, "talc.csv", "{csv_header}\n{talc}")
+  (raised, talco) =
+    ("Jabón,Jabón,toiletries,60,200,2027-01-01", "TALCO,Talco,baby,20,35,2026-06-01")
+  import_rows(tab, [raised, talco])
+  expect_question(tab, ["List price of Jabón: 1 Jan – 28 Feb"])
+  choose_file(tab, "new.csv", "{csv_header}\n{talco}")
   expect tab.is_visible("Added or changed 1 product.")
-  import_rows(tab, [raised, "TALC,Talco,baby,20,36,2027-02-28"])
-  expect named(tab) == ["List price of soap: 1 Jan – 28 Feb", "List price of Talco: 28 Feb"]
+  import_rows(tab, [raised, "TALCO,Talco,baby,20,36,2027-02-28"])
+  expect named(tab) == ["List price of Jabón: 1 Jan – 28 Feb", "List price of Talco: 28 Feb"]
   tab.click("Correct the past")
   expect tab.is_visible("Added or changed 2 products.") and tab.count(css("dialog")) == 0
 }
 
 test "a colleague's plan asks about past days on my products, and not on new ones" {
-  talcs = Offer { ..febrero, id: "Talco", name: "Talco", skus: ["talc"] }
+  on_talco = Offer { ..febrero, id: "Talco", name: "Talco", skus: ["Talco"] }
   theirs = Plan {
-    products: [product("soap"), product("talc")],
-    offers: [talcs, offer("Suya", :percent_off(5), first: -1)],
+    products: [product("Jabón"), product("Talco")],
+    offers: [on_talco, offer("Suya", :percent_off(5), first: -1)],
   }
 
   tab = open_plan(running)
@@ -218,7 +219,7 @@ test "deleting an offer that's over asks, and deleting its product doesn't" {
   tab.press_in(css("#lane-Febrero button"), "enter")
   tab.click("Delete")
   expect_question(tab, ["Febrero: 15–28 Feb"], plan: over)
-  for step in ["Cancel", "Products", "soap", "Delete", "Delete it"] { tab.click(step) }
+  for step in ["Cancel", "Products", "Jabón", "Delete", "Delete it"] { tab.click(step) }
   expect stored_plan(tab) == Plan {}
 }
 

@@ -8,11 +8,11 @@ with test_tabs
 
 test "two plans that are each safe can clash once they're put together" {
   theirs = Plan {
-    products: [product("talc"), product("soap")],
+    products: [product("Talco"), product("Jabón")],
     offers: [offer("B", :percent_off(25), first: 9)],
   }
 
-  tab = open_plan(Plan { products: [product("soap")], offers: [offer("A", :percent_off(30))] })
+  tab = open_plan(Plan { products: [product("Jabón")], offers: [offer("A", :percent_off(30))] })
   expect verdict_of(tab) == "Nothing sells below cost"
   bring(tab, theirs)
   expect tab.texts(css(".outcome dd"))
@@ -38,8 +38,8 @@ test "an older copy doesn't undo a trim, unless it's asked to" {
 
 test "when we've each changed our own offer, I can take their change and keep mine" {
   (a, b) = (offer("A", :percent_off(10)), offer("B", :percent_off(10)))
-  tab = open_plan(Plan { products: [product("soap")], offers: [offer("A", :percent_off(30)), b] })
-  theirs = Plan { products: [product("soap")], offers: [a, offer("B", :percent_off(25))] }
+  tab = open_plan(Plan { products: [product("Jabón")], offers: [offer("A", :percent_off(30)), b] })
+  theirs = Plan { products: [product("Jabón")], offers: [a, offer("B", :percent_off(25))] }
   bring(tab, theirs)
   tab.click(role(:checkbox, "B by Ana"))
   tab.click("Add to my plan")
@@ -62,22 +62,22 @@ test "every disagreement is listed, and all of theirs can be taken at once" {
 test "a file that isn't a sound plan is refused" {
   tab = open_tab("/")
   half = offer("A", :percent_off(50))
-  sound = json.encode(Plan { products: [product("soap")], offers: [half] })
+  sound = json.encode(Plan { products: [product("Jabón")], offers: [half] })
   excepting = json.encode(Plan {
-    products: [product("soap")],
-    offers: [except(half, [exception(1, 2, skus: ["talc"], regions: [:centro])])],
+    products: [product("Jabón")],
+    offers: [except(half, [exception(1, 2, skus: ["Talco"], regions: [:centro])])],
   })
 
   unsound: List<Text> = [
     excepting,
-    excepting.replace(`["talc"]`, "[]"),
-    excepting.replace("talc", "soap").replace(`["centro"]`, "[]"),
+    excepting.replace(`["Talco"]`, "[]"),
+    excepting.replace("Talco", "Jabón").replace(`["centro"]`, "[]"),
     "hello",
     `{"name":"something else"}`,
     sound.replace(`"percent_off":50`, `"percent_off":150`),
-    json.encode(Plan { products: [product("talc")], offers: [half] }),
-    json.encode(Plan { products: [product("soap")], offers: [half, half] }),
-    json.encode(Plan { products: [product("soap"), product("soap")] }),
+    json.encode(Plan { products: [product("Talco")], offers: [half] }),
+    json.encode(Plan { products: [product("Jabón")], offers: [half, half] }),
+    json.encode(Plan { products: [product("Jabón"), product("Jabón")] }),
   ]
   for text in unsound {
     bring_file(tab, text)
@@ -106,7 +106,7 @@ test "a saved plan that can't be read isn't passed off as the sample" {
 }
 
 test "starting over keeps the team's number of days" {
-  tab = open_plan(Plan { products: [product("soap")], standing_days: 30 })
+  tab = open_plan(Plan { products: [product("Jabón")], standing_days: 30 })
   for step in ["Plan", each("Start an empty plan…", "Load the sample…"), "Replace", "Rules"] {
     tab.click(step)
   }
@@ -117,8 +117,8 @@ test "starting over keeps the team's number of days" {
 test "each offer that a file would add is listed, and one that's unticked stays out" {
   canceled = Offer { ..offer("Cancelada", :percent_off(50), first: 2, last: 9), owner: "Diego" }
   fresh = Offer { ..offer("Nueva", :percent_off(10), first: 12, last: 19), owner: "Diego" }
-  tab = open_plan(Plan { products: [product("soap")] })
-  bring(tab, Plan { products: [product("soap")], offers: [canceled, fresh] })
+  tab = open_plan(Plan { products: [product("Jabón")] })
+  bring(tab, Plan { products: [product("Jabón")], offers: [canceled, fresh] })
   labels = tab.texts(css(".additions label"))
   expect labels == ["Cancelada by Diego, 2–9 Mar", "Nueva by Diego, 12–19 Mar"]
   expect labels.all(label => tab.is_checked(role(:checkbox, label)))

@@ -94,8 +94,8 @@ test "a product's form says when saving it would undo another tab's change" {
 test "deleting a product keeps a refusal by name between the offers that stay" {
   a = refusing(offer("A", :percent_off(25), first: 2, last: 9), "B")
   b = offer("B", :percent_off(25), first: 2, last: 9)
-  tab = open_plan(Plan { products: [product("soap"), product("talc")], offers: [a, b] })
-  for step in ["Products", "talc", "Delete", "Delete it", "Calendar"] { tab.click(step) }
-  expect stored_plan(tab) == Plan { products: [product("soap")], offers: [a, b] }
-  expect tab.is_visible("soap, 2–9 Mar: $75.00") and verdict_of(tab) == "Nothing sells below cost"
+  tab = open_plan(Plan { products: [product("Jabón"), product("Talco")], offers: [a, b] })
+  for step in ["Products", "Talco", "Delete", "Delete it", "Calendar"] { tab.click(step) }
+  expect stored_plan(tab) == Plan { products: [product("Jabón")], offers: [a, b] }
+  expect tab.is_visible("Jabón, 2–9 Mar: $75.00") and verdict_of(tab) == "Nothing sells below cost"
 }

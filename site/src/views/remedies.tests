@@ -35,7 +35,7 @@ test "the days can be shared, and the trim applied, undone, redone and kept" {
 
 test "offers that no trim can part can still be stopped from combining" {
   offers = [offer("A", :percent_off(30), last: 1), offer("B", :percent_off(25), last: 1)]
-  tab = open_plan(Plan { products: [product("soap")], offers })
+  tab = open_plan(Plan { products: [product("Jabón")], offers })
   expect tab.texts(css(".clash .row button")) == ["Stop combining…", "Leave out these sales…"]
   tab.click("Stop combining…")
   tab.click("Apply")
@@ -48,14 +48,14 @@ test "a trim leaves an overlap that has passed" {
     offer("A", :percent_off(30), first: -9, last: 2),
     offer("B", :percent_off(25), first: 0),
   ]
-  tab = open_plan(Plan { products: [product("soap")], offers })
+  tab = open_plan(Plan { products: [product("Jabón")], offers })
   for step in ["Preview 2-day trim", "Apply"] { tab.click(step) }
   expect stored_plan(tab).offers.map(it => it.span) == [span(-9, 0), span(0, 10)]
 }
 
 test "a trim that was previewed yesterday isn't applied" {
   offers = [offer("A", :percent_off(30), first: -9, last: 2), offer("B", :percent_off(25))]
-  tab = open_plan(Plan { products: [product("soap")], offers })
+  tab = open_plan(Plan { products: [product("Jabón")], offers })
   tab.click("Preview 2-day trim")
   wait(24h)
   tab.click("Apply")
@@ -68,9 +68,9 @@ test "a trim that was previewed yesterday isn't applied" {
 test "a trim leaves the start of a running offer alone, wherever the slider is" {
   mes = with_antes(offer("Mes", :percent_off(25), first: -8, last: 31))
   flash = offer("Flash", :percent_off(25), first: 5, last: 6)
-  soap = product("soap", changes: [(-200, 9000), (-10, 10_000)])
-  tab = open_plan(Plan { products: [soap], offers: [mes, flash] })
-  expect tab.is_visible("soap, 5–6 Mar: $56.25, below cost")
+  jabon = product("Jabón", changes: [(-200, 9000), (-10, 10_000)])
+  tab = open_plan(Plan { products: [jabon], offers: [mes, flash] })
+  expect tab.is_visible("Jabón, 5–6 Mar: $56.25, below cost")
   expect tab.texts(css(".clash .row button"))
     == ["Preview 27-day trim", "Stop combining…", "Leave out these sales…"]
   tab.click("Preview 27-day trim")
@@ -78,7 +78,7 @@ test "a trim leaves the start of a running offer alone, wherever the slider is" 
   tab.type("Share the days between them", "{slid}")
   tab.click("Apply")
   expect stored_plan(tab).offers.map(it => it.span) == [span(-8, 4 + slid), span(5 + slid, 6)]
-  expect tag_of(tab, "soap, 1–{4 + slid} Mar: $75.00") == "Oferta $75.00"
+  expect tag_of(tab, "Jabón, 1–{4 + slid} Mar: $75.00") == "Oferta $75.00"
 }
 
 test "of two running offers one ends yesterday, and their past loss gets no remedy" {
@@ -86,7 +86,7 @@ test "of two running offers one ends yesterday, and their past loss gets no reme
     offer("A", :percent_off(25), first: -20, last: 3),
     offer("B", :percent_off(25), first: -5, last: 20),
   ]
-  tab = open_plan(Plan { products: [product("soap")], offers })
+  tab = open_plan(Plan { products: [product("Jabón")], offers })
   expect tab.texts(css(".clash .row button"))
     == ["Preview 3-day trim", "Stop combining…", "Leave out these sales…"]
   tab.click("Preview 3-day trim")
@@ -100,15 +100,15 @@ test "of two running offers one ends yesterday, and their past loss gets no reme
 
 test "a trim goes to its days, and warns if it would cost another offer its regular price" {
   offers = [
-    Offer { ..offer("A", :percent_off(30), first: 101, last: 110), skus: ["soap", "talc"] },
+    Offer { ..offer("A", :percent_off(30), first: 101, last: 110), skus: ["Jabón", "Talco"] },
     offer("B", :percent_off(25), first: 109, last: 120),
     Offer {
       ..offer("C", :percent_off(5), first: 111, last: 115),
-      skus: ["talc"],
+      skus: ["Talco"],
       shows_regular_price: true,
     },
   ]
-  tab = open_plan(Plan { products: [product("soap"), product("talc")], offers })
+  tab = open_plan(Plan { products: [product("Jabón"), product("Talco")], offers })
   tab.click("Preview 2-day trim")
   expect tab.count(css(".trimmed")) == 1
   expect tab.texts(css(".caution")) == ["It would then be too soon for C to say “Antes”."]
@@ -116,12 +116,12 @@ test "a trim goes to its days, and warns if it would cost another offer its regu
 
 test "a trim warns of a lost regular price even if that offer has another warning already" {
   offers = [
-    Offer { ..offer("A", :percent_off(30)), skus: ["soap", "talc"] },
+    Offer { ..offer("A", :percent_off(30)), skus: ["Jabón", "Talco"] },
     offer("B", :percent_off(25), first: 9, last: 20),
-    with_antes(Offer { ..offer("C", :percent_off(5), first: 11, last: 20), skus: ["talc"] }),
+    with_antes(Offer { ..offer("C", :percent_off(5), first: 11, last: 20), skus: ["Talco"] }),
   ]
-  talc = product("talc", changes: [(20, 11_000)])
-  tab = open_plan(Plan { products: [product("soap"), talc], offers })
+  talco = product("Talco", changes: [(20, 11_000)])
+  tab = open_plan(Plan { products: [product("Jabón"), talco], offers })
   tab.click("Preview 2-day trim")
   expect tab.texts(css(".caution")) == ["It would then be too soon for C to say “Antes”."]
   tab.type("Share the days between them", "2")
