@@ -1,6 +1,8 @@
 import ./deal { Deal }
 import ./fixtures { bundle, exclusive, march, offer, product, with_antes }
 import ./offer as offers { Offer }
+import ./price_model { model_baskets }
+import ./random_plans { plan_count, random_plan }
 
 fn tag_with(offers: [Offer], quantity: Quantity) -> Tag {
   jabon = product("Jabón")
@@ -64,4 +66,18 @@ test "an earlier offer holds the saving back only in its own regions" {
   sale = offer("sale", :percent_off(10))
   expect tag_with([earlier, sale], 1).saving is none
   expect tag_with([Offer { ..earlier, regions: [:sureste] }, sale], 1).saving == 1000
+}
+
+test "a tag's saving is the list price of its units, less the model's cheapest total" {
+  for seed in 0..plan_count {
+    // On the first day of offers, both products have stood at $100.
+    (plan, day) = (random_plan(seed), march(1))
+    for item in plan.products {
+      for basket in model_baskets(plan, item, :centro, day) {
+        saved = 10_000 * basket.quantity - basket.total
+        expect shelf_tag(plan, item, :centro, day, basket.quantity).saving
+          == if saved > 0 { some(saved) } else { none }
+      }
+    }
+  }
 }
