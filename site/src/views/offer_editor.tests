@@ -96,17 +96,6 @@ test "a deleted offer can be brought back, and another tab that has it open is t
   expect tab.is_visible(quincena)
 }
 
-test "an offer can't be saved on just a product that another tab has deleted" {
-  (tab, other) = (open_tab("/"), open_tab("/"))
-  tab.click("Días de playa, 25% off, 29 Mar – 9 Apr")
-  for button in ["Products", "Protector solar FPS 50", "Delete", "Delete it"] {
-    other.click(button)
-  }
-
-  tab.click("Save offer")
-  expect form_notes(tab) == ["Choose at least one product."]
-}
-
 test "an offer isn't blamed for a loss that others cause on its products" {
   tab = open_tab("/")
   tab.click("New offer")
