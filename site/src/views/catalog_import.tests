@@ -1,5 +1,5 @@
 import test_tabs { BrowserTab, css, open_tab }
-import ../rules/fixtures { march, on_jabon, product }
+import ../rules/fixtures { jabon_and_talco, march, on_jabon, product }
 import ../rules/plan { Plan }
 import ../rules/product as products { ListPrice, Product }
 import ./helpers { drop_file, import_rows, open_plan, stored_plan, table_row, verdict_of }
@@ -103,6 +103,43 @@ test "today's price list doesn't undo next month's cost, unless it has next mont
   expect cost_and_verdict(tab) == (6500, "1 product sells below cost on 7 days")
   import_rows(tab, [jabon_row(60, 100, "2027-03-01"), jabon_row(60, 100, "2027-04-01")])
   expect cost_and_verdict(tab) == (6000, "Nothing sells below cost")
+}
+
+// Jabón will be listed at $110 from 1 May.
+const rising_in_may = Plan {
+  products: [product("Jabón", changes: [(62, 11_000)]), jabon_and_talco([]).products[1]],
+}
+
+test "a cost that isn't taken has one reason, though both might apply" {
+  (march_cost, april_cost, cost, reason) = each(
+    (none, 50, 6000, "it's dated after today"),
+    (some(50), 55, 6000, "it has a newer list price than the file"),
+    (some(70), 65, 7000, "it's dated after today"),
+  )
+  var rows: List<Text> = [jabon_row(april_cost, 100, "2027-04-01")]
+  if march_cost is some(started) { rows.insert(0, jabon_row(started, 100, "2027-03-01")) }
+  tab = open_plan(rising_in_may)
+  import_rows(tab, rows)
+  expect stored_plan(tab).products[0].cost == cost
+  expect tab.is_visible(
+    "Added or changed 1 product. Didn't take 1 product's lower cost, as {reason}."
+  )
+}
+
+test "the notice counts the products that have each reason" {
+  tab = open_plan(rising_in_may)
+  import_rows(tab, [jabon_row(50, 100, "2027-03-01"), "Talco,Talco,baby,30,100,2027-04-01"])
+  expect stored_plan(tab).products.map(it => it.cost) == [6000, 4000]
+  expect tab.is_visible(
+    "Added or changed 2 products. Didn't take 2 products' lower costs, as 1 is dated after today, and 1 has a newer list price than the file."
+  )
+}
+
+test "a file that has only its header is refused" {
+  tab = open_plan(rising_in_may)
+  import_rows(tab, [])
+  expect tab.is_visible("Nothing was imported. There are no products in that file.")
+  expect stored_plan(tab) == rising_in_may
 }
 
 test held_text {

@@ -82,3 +82,29 @@ test "an offer's own exception is named if that's where the count began" {
   expect tab.texts(css(".early .reach"))
     == ["Jabón: $100.00 stands for only 2 of 14 days, as Mes is left out after 9 Mar. Centro."]
 }
+
+test "a card gives three reasons, and counts the rest" {
+  rising = [1, 2, 3, 4, 5].map(day => product("P{day}", changes: [(day, 11_000)]))
+  a = with_antes(Offer { ..on_both("A", 10, 10, 12), skus: rising.map(it => it.sku) })
+  tab = open_plan(Plan { products: rising, offers: [a] })
+  expect tab.texts(css(".early .reach")) == [
+    "P1: $110.00 stands for only 9 of 14 days, as it starts on 1 Mar. All regions.",
+    "P2: $110.00 stands for only 8 of 14 days, as it starts on 2 Mar. All regions.",
+    "P3: $110.00 stands for only 7 of 14 days, as it starts on 3 Mar. All regions.",
+    "And 2 more.",
+  ]
+}
+
+test "an earlier offer's exceptions count for just their own products and regions" {
+  left_out = [
+    exception(2, 9, skus: ["Talco"]),
+    exception(7, 9, skus: ["Jabón"], regions: [:centro]),
+  ]
+  (a, b) = (except(on_both("A", 10, 2, 9), left_out), with_antes(on_both("B", 20, 20, 25)))
+  tab = open_plan(jabon_and_talco([a, b]))
+  expect tab.texts(css(".early p")) == [
+    "B by Ana",
+    "Jabón: $100.00 stands for only 10 of 14 days, as A ends on 9 Mar. Noroeste, Noreste, Occidente and Sureste.",
+    "Jabón: $100.00 stands for only 13 of 14 days, as A is left out after 6 Mar. Centro.",
+  ]
+}

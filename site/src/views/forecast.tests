@@ -2,11 +2,27 @@ import json
 import random
 import test_tabs { css }
 import ../rules/days { date_of }
-import ../rules/fixtures { march, offer, product, with_antes }
+import ../rules/fixtures { march, offer, on_jabon, product, with_antes }
 import ../rules/plan { Plan }
-import ./helpers { open_plan }
+import ../rules/product as products { Product }
+import ./helpers { form_notes, open_plan }
 
 with test_tabs
+
+test "a new offer is told from the others by more than its name" {
+  jabon = Product { ..product("Jabón"), category: :baby }
+  tab = open_plan(Plan { products: [jabon], offers: [on_jabon("B", 25, 6, 9)] })
+  tab.click("New offer")
+  tab.type("Percent", "45")
+  tab.click("Add all Baby")
+  expect form_notes(tab).is_empty()
+  tab.type("Name", "N")
+  expect form_notes(tab) == ["Below cost by itself: Jabón, 1–7 Mar."]
+  tab.type("Percent", "25")
+  expect form_notes(tab) == ["Below cost with B: Jabón, 6–7 Mar."]
+  tab.type("Name", "B")
+  expect form_notes(tab) == ["Below cost with B: Jabón, 6–7 Mar."]
+}
 
 // Any two of the offers lose money together.
 fn random_plan(edit rng: random.Rng) -> Plan {

@@ -1,7 +1,7 @@
 // Saving an offer that names a product which has been deleted.
 import json
 import test_tabs { BrowserTab, css, open_tab, role }
-import ../rules/fixtures { except, exception, jabon_and_talco, on_both, product }
+import ../rules/fixtures { except, exception, jabon_and_talco, on_both, on_jabon, product }
 import ../rules/offer { Offer }
 import ../rules/plan { Plan }
 import ./helpers { choices, choose_file, form_notes, open_offer, open_plan, stored_plan }
@@ -19,6 +19,20 @@ test "an offer can't be saved on just a product that another tab has deleted" {
   delete_elsewhere("Protector solar FPS 50")
   tab.click("Save offer")
   expect form_notes(tab) == ["Choose at least one product."]
+}
+
+test "an open form asks for another product for an exception whose only one is deleted" {
+  tab = open_plan(jabon_and_talco([
+    except(on_both("A", 10, 2, 9), [exception(3, 4, skus: ["Talco"])]),
+  ]))
+  open_offer(tab, "A")
+  tab.type("Scheduled by", "Beto")
+  delete_elsewhere("Talco")
+  tab.click("Save offer")
+  expect form_notes(tab) == ["Choose at least one product for exception 1."]
+  expect stored_plan(tab).offers == [on_jabon("A", 10, 2, 9)]
+  for step in ["Remove exception 1", "Save offer"] { tab.click(step) }
+  expect stored_plan(tab).offers == [Offer { ..on_jabon("A", 10, 2, 9), owner: "Beto" }]
 }
 
 fn tab_asking_about(running_offer: Offer) -> BrowserTab {

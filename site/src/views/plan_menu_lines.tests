@@ -3,7 +3,8 @@ import json
 import random
 import test_tabs { BrowserTab, css, role }
 import ../rules/fixtures {
-  except, march, on_both, on_jabon, product, random_exceptions, runs_in_model,
+  except, exception, jabon_and_talco, march, on_both, on_jabon, product, random_exceptions,
+  runs_in_model, with_antes,
 }
 import ../rules/offer { Offer, Region }
 import ../rules/plan { Plan }
@@ -74,6 +75,24 @@ test "a line gives both names, discounts and costs, and names what else differs"
   ]
   expect line(tab, 2) == ["Jabón", "Cost: mine $80.00, theirs $60.00. The list prices differ."]
   expect line(tab, 3) == ["The days that a price has to stand", "Days: mine 14, theirs 30."]
+}
+
+test "a line names each of an offer's other differences, or says that only the order differs" {
+  mine = on_jabon("A", 10, 2, 9)
+  changed = Offer { ..on_both("A", 10, 2, 9), owner: "Beto", stacks_with: [] }
+  (theirs, said) = each(
+    (
+      except(with_antes(changed), [exception(3, 4)]),
+      "“Scheduled by” differs. The products differ. The rules for combining differ. Only one asks for “Antes”. The exceptions differ.",
+    ),
+    (
+      Offer { ..mine, regions: mine.regions.reversed() },
+      "It only lists the same things in another order.",
+    ),
+  )
+  tab = open_plan(jabon_and_talco([mine]))
+  bring(tab, jabon_and_talco([theirs]))
+  expect line(tab, 1) == ["A by Ana", said]
 }
 
 // Any two of them lose money together.

@@ -95,6 +95,14 @@ test "the saving is one amount for the offers used, though none asks for “Ante
   }
 }
 
+test "a special price above the list price takes nothing off, and the notes say so" {
+  tab = open_check([deal_of("A", :special_price(12_000)), deal_of("B", :percent_off(10))])
+  expect tag(tab) == "Oferta $90.00 Ahorras $10.00"
+  [unused, stood] = tab.texts(css(".notes li")) else panic("there are two notes")
+  expect unused == "A (Now $120) wouldn't lower this price."
+  expect stood.ends_with("so it may be advertised as the regular price.")
+}
+
 test "a multibuy saves on its full groups alone" {
   tab = open_check([deal_of("Trío", free_units(3, 2))])
   expect tag_for(tab, 2) == "Precio 2 por $200.00"
