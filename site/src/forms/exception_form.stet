@@ -1,9 +1,8 @@
 // An exception as it's being filled in.
 import time { Date }
 import ../rules/days { Span, date_of, last_day }
-import ../rules/exception { Exception }
+import ../rules/exception { Exception, Scope }
 import ../rules/offer { Region }
-import ../rules/product { Product }
 import ./entry { Mistake, read_day }
 
 // What was chosen is kept while "all" is ticked, in case that's unticked again.
@@ -32,27 +31,24 @@ pub fn ExceptionForm.of(id: Int, exception: Exception) -> ExceptionForm {
   }
 }
 
-// `title` is what a mistake calls it.
-pub fn ExceptionForm.read(self, title: Str, catalog: [Product]) -> Exception {
+// `title` is what a mistake calls it, and `known` has the SKUs that are still in the plan.
+pub fn ExceptionForm.read(self, title: Str, known: Set<Text>) -> Exception {
   first = read_day(@first, "the first day of {title}")
   last = if @is_endless { last_day } else { read_day(@last, "the last day of {title}") }
   if last < first {
     fail Mistake { message: "The last day of {title} can't be before its first." }
   }
 
-  // A product may have been deleted in another tab since it was chosen.
-  skus = @skus.filter(sku => catalog.any(product => product.sku == sku))
-  if skus.is_empty() and not @has_all_products {
-    fail Mistake { message: "Choose at least one product for {title}." }
-  }
-
+  chosen: Scope<Text> = if @has_all_products { :all } else { :only(@skus) }
+  skus = chosen.keeping(sku => known.has(sku))
+    else fail Mistake { message: "Choose at least one product for {title}." }
   if @regions.is_empty() and not @has_all_regions {
     fail Mistake { message: "Choose at least one region for {title}." }
   }
 
   Exception {
     span: Span { first, last },
-    skus: if @has_all_products { :all } else { :only(skus) },
+    skus,
     regions: if @has_all_regions { :all } else { :only(@regions) },
   }
 }

@@ -1,8 +1,6 @@
-import ../rules/fixtures { product }
-
 test "a form gives back the exception that it was opened with" (exception: Exception) {
   form = ExceptionForm.of(1, exception)
-  expect form.read("it", form.skus.map(sku => product(sku))) == exception
+  expect form.read("it", Set.of(form.skus)) == exception
 }
 
 test "a product that another tab has deleted is dropped, and can't be the only one" {
@@ -13,6 +11,6 @@ test "a product that another tab has deleted is dropped, and can't be the only o
     skus: ["Jabón", "Talco"],
   }
 
-  expect form.read("it", [product("Talco")]).skus == :only(["Talco"])
-  expect form.read("it", []) fails Mistake { message: "Choose at least one product for it." }
+  expect form.read("it", Set.of(["Talco"])).skus == :only(["Talco"])
+  expect form.read("it", Set()) fails Mistake { message: "Choose at least one product for it." }
 }

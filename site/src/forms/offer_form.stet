@@ -3,7 +3,8 @@ import time { Date }
 import ../rules/days { Day, Span, date_of }
 import ../rules/deal { Bundle, Deal, FreeUnits, Percent, Quantity }
 import ../rules/offer { Offer }
-import ../rules/product { Product }
+import ../rules/plan { Plan }
+import ../rules/strays { without_strays }
 import ./entry { Mistake, Pesos, read_amount, read_day }
 import ./exception_form { ExceptionForm }
 
@@ -62,7 +63,7 @@ fn deal_form(deal: Deal) -> DealForm {
   }
 }
 
-pub fn OfferForm.read(self, catalog: [Product]) -> Offer {
+pub fn OfferForm.read(self, plan: Plan) -> Offer {
   if @offer.name.is_blank() { fail Mistake { message: "Give the offer a name." } }
   (first, last) = (read_day(@first, "the first day"), read_day(@last, "the last day"))
   if last < first {
@@ -70,11 +71,9 @@ pub fn OfferForm.read(self, catalog: [Product]) -> Offer {
   }
 
   deal = @deal.read()
-
-  // A product may have been deleted in another tab since it was chosen.
-  skus = @offer.skus.filter(sku => catalog.any(product => product.sku == sku))
-  if skus.is_empty() { fail Mistake { message: "Choose at least one product." } }
+  skus = read_products(@offer, plan).skus
   if @offer.regions.is_empty() { fail Mistake { message: "Choose at least one region." } }
+  known = plan.skus()
   Offer {
     ..@offer,
     name: @offer.name.trim(),
@@ -84,13 +83,18 @@ pub fn OfferForm.read(self, catalog: [Product]) -> Offer {
     skus,
     exceptions: List.filled_by(
       @exceptions.size,
-      i => @exceptions[i].read("exception {i + 1}", catalog),
+      i => @exceptions[i].read("exception {i + 1}", known),
     ),
   }
 }
 
-pub fn OfferForm.mistake(self, catalog: [Product]) -> Text? {
-  _ = @read(catalog) catch mistake { return mistake.message }
+// Another tab may have deleted some of its products since they were chosen.
+pub fn read_products(offer: Offer, plan: Plan) -> Offer {
+  without_strays(offer, plan) else fail Mistake { message: "Choose at least one product." }
+}
+
+pub fn OfferForm.mistake(self, plan: Plan) -> Text? {
+  _ = @read(plan) catch mistake { return mistake.message }
   none
 }
 

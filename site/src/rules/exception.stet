@@ -7,6 +7,21 @@ import ./offer { Region }
 pub type Scope<T> = all | only(List<T>)
 pub Scope<T: Json> is Json
 
+// Returns none if it names nothing that's kept.
+pub fn Scope.keeping<T: Copy + Equal>(self, is_kept: fn(T) -> Bool) -> Scope<T>? {
+  claim (result is none) == (self is :only(items) and items.all(it => not is_kept(it)))
+  claim if result is some(kept) {
+    match self {
+      :all => kept == :all
+      :only(items) => kept == :only(items.filter(it => is_kept(it)))
+    }
+  }
+
+  :only(items) = self else return :all
+  kept = items.filter(it => is_kept(it))
+  if kept.is_empty() { none } else { :only(kept) }
+}
+
 // One that has no last day lasts until the calendar's.
 pub data Exception { span: Span, skus: Scope<Text>, regions: Scope<Region> }
   where skus is not :only([]) and regions is not :only([])
@@ -30,30 +45,13 @@ pub fn Exception.covers(self, sku: Str, region: Region, day: Int) -> Bool {
   @span.has(day) and @has_region(region) and @has_product(sku)
 }
 
-// Returns none if it names no other product.
-pub fn Exception.without_product(self, sku: Str) -> Exception? {
-  claim (result is none) == (@skus is :only(skus) and skus.all(it => it == sku))
-  claim if result is some(kept) {
-    kept.span == @span and kept.regions == @regions and match @skus {
-      :all => kept.skus == :all
-      :only(skus) => kept.skus == :only(skus.filter(it => it != sku))
-    }
-  }
-
-  :only(skus) = @skus else return self
-  others = skus.filter(it => it != sku)
-  if others.is_empty() { none } else { Exception { ..self, skus: :only(others) } }
-}
-
-// Returns none if it names none of the known products.
-pub fn Exception.among(self, known: Set<Text>) -> Exception? {
+// Returns none if it names no product that's kept.
+pub fn Exception.keeping_products(self, is_kept: fn(Text) -> Bool) -> Exception? {
+  claim result?.skus == @skus.keeping(is_kept)
   claim if result is some(kept) { kept.span == @span and kept.regions == @regions }
-  claim if result is some(kept) and kept.skus is :only(skus) { skus.all(sku => known.has(sku)) }
   claim every sku: Text {
-    not known.has(sku) or @has_product(sku) == (result?.has_product(sku) else false)
+    not is_kept(sku) or @has_product(sku) == (result?.has_product(sku) else false)
   }
 
-  :only(skus) = @skus else return self
-  kept = skus.filter(sku => known.has(sku))
-  if kept.is_empty() { none } else { Exception { ..self, skus: :only(kept) } }
+  Exception { ..self, skus: try @skus.keeping(is_kept) }
 }

@@ -5,6 +5,7 @@ import ./offer { Offer, Region }
 import ./plan { Plan }
 import ./product { ListPrice, Product }
 import ./record { keeps_record, rewrites }
+import ./strays { without_strays }
 
 pub type FromToday = new_price(edited: Product) | end_offer(id: Text) | change_offer(edited: Offer)
 
@@ -24,7 +25,7 @@ pub fn FromToday.applied(self, plan: Plan, today: Day) -> Plan? {
     :end_offer(id) => after.put_offer(try ended_yesterday(try plan.offer(id), today))
     :change_offer(edited) => {
       changed = try changed_today(try plan.offer(edited.id), edited, today)
-      after.put_offer(try plan.without_strays(changed))
+      after.put_offer(try without_strays(changed, plan))
     }
   }
 

@@ -67,6 +67,15 @@ pub fn Offer.named_skus(self) -> List<Text> {
   @skus + @exceptions.flat_map(it => if it.skus is :only(skus) { skus } else { [] })
 }
 
+// Takes the other products off it and off its exceptions, and drops an exception that has no more.
+pub fn Offer.keeping_products(self, is_kept: fn(Text) -> Bool) -> Offer {
+  Offer {
+    ..self,
+    skus: @skus.filter(sku => is_kept(sku)),
+    exceptions: @exceptions.filter_map(it => it.keeping_products(is_kept)),
+  }
+}
+
 // The offer on just this product, so that asking where it runs doesn't search a list of thousands.
 pub fn Offer.narrowed(self, sku: Str) -> Offer {
   proved require @skus.has(sku)

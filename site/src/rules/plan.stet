@@ -33,47 +33,10 @@ pub spec fn Plan.has_offer(self, id: Str) -> Bool { @offers.any(offer => offer.i
 pub fn Plan.offer(self, id: Str) -> Offer? { @offers.first_where(offer => offer.id == id) }
 pub fn Plan.product(self, sku: Str) -> Product? { @products.first_where(it => it.sku == sku) }
 
-fn Plan.skus(self) -> Set<Text> {
+pub fn Plan.skus(self) -> Set<Text> {
   claim every sku: Text { result.has(sku) == @products.any(it => it.sku == sku) }
 
   Set.of(@products.map(product => product.sku))
-}
-
-// The products that these offers name, and the plan doesn't have.
-fn Plan.strays(self, offers: [Offer]) -> List<Text> {
-  claim result.is_empty() == offers.all(offer => @has_products_of(offer))
-
-  known = @skus()
-  offers.flat_map(offer => offer.named_skus()).filter(sku => not known.has(sku))
-}
-
-// The offer as deleting its strays would leave it. Returns none if it has no other product.
-pub fn Plan.without_strays(self, offer: Offer) -> Offer? {
-  claim (result is none) == offer.skus.all(sku => @product(sku) is none)
-  claim if result is some(kept) { @has_products_of(kept) }
-
-  // On the plan's own products, it runs as it did.
-  claim if result is some(kept) {
-    kept == Offer { ..offer, skus: kept.skus, exceptions: kept.exceptions }
-      and every product in @products {
-        every region: Region {
-          every day: Int {
-            kept.runs(product.sku, region, day) == offer.runs(product.sku, region, day)
-          }
-        }
-      }
-  }
-
-  known = @skus()
-  skus = offer.skus.filter(sku => known.has(sku))
-  if skus.is_empty() { return none }
-  Offer { ..offer, skus, exceptions: offer.exceptions.filter_map(it => it.among(known)) }
-}
-
-// An older page may have saved some strays, and those mustn't stop other changes.
-pub fn adds_strays(before: Plan, after: Plan) -> Bool {
-  inherited = Set.of(before.strays(before.offers))
-  after.strays(after.offers).any(sku => not inherited.has(sku))
 }
 
 // One product's offers, narrowed to it.
@@ -218,7 +181,9 @@ pub fn Plan.remove_product(edit self, sku: Str) {
         ..it,
         skus: it.skus.filter(other => other != sku),
         never_with: offer.never_with,
-        exceptions: it.exceptions.filter_map(exception => exception.without_product(sku)),
+        exceptions: it.exceptions.filter_map(
+          exception => exception.keeping_products(other => other != sku)
+        ),
       } and @keeps_refusals(offer.never_with, it.never_with)
     )
   }
@@ -234,10 +199,6 @@ pub fn Plan.remove_product(edit self, sku: Str) {
     @remove_offer(offer.id)
   }
 
-  for edit offer in @offers {
-    offer.skus.retain(it => it != sku)
-    offer.exceptions = offer.exceptions.filter_map(it => it.without_product(sku))
-  }
-
+  @offers = @offers.map(offer => offer.keeping_products(other => other != sku))
   @products.retain(product => product.sku != sku)
 }

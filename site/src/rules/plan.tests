@@ -25,15 +25,3 @@ test "a deleted product comes off every exception, and one that named only it go
   plan.remove_product("Jabón")
   expect plan.offers == [except(on_talco, [exception(3, 4, skus: ["Talco"]), exception(5, 6)])]
 }
-
-test "a change adds a stray if it names a missing product anew, on an offer or an exception" {
-  sound = Plan { products: [product("Jabón")], offers: [offer("A", :percent_off(5))] }
-  damaged = sound.with_offers([
-    each(Offer { ..sound.offers[0], skus: ["Jabón", "Talco"] }, except(sound.offers[0], [
-      exception(1, 2, skus: ["Talco"]),
-    ])),
-  ])
-  expect adds_strays(sound, damaged) and adds_strays(sound, Plan { ..sound, products: [] })
-  expect not adds_strays(damaged, damaged) and not adds_strays(damaged, sound)
-  expect damaged.without_strays(damaged.offers[0]) == sound.offers[0]
-}

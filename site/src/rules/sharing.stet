@@ -2,6 +2,7 @@
 import json
 import ./offer { Offer }
 import ./plan { Plan }
+import ./strays { has_strays }
 
 // Returns none unless the text is a plan whose SKUs and ids are distinct.
 pub fn read_plan(text: Str) -> Plan? {
@@ -18,17 +19,8 @@ pub fn read_plan_file(text: Str) -> Plan? {
   claim if result is some(plan) { plan.has_distinct_keys() }
 
   plan = try read_plan(text)
-  for offer in plan.offers {
-    if offer.regions.is_empty() or offer.skus.is_empty() { return none }
-    if offer.skus.any(sku => plan.product(sku) is none) { return none }
-    for exception in offer.exceptions {
-      if exception.skus is :only(skus) and skus.any(sku => plan.product(sku) is none) {
-        return none
-      }
-    }
-  }
-
-  if plan.products.is_empty() { none } else { plan }
+  if plan.products.is_empty() or has_strays(plan) { return none }
+  if plan.offers.any(it => it.regions.is_empty() or it.skus.is_empty()) { none } else { plan }
 }
 
 // Something that two plans may each have a version of.

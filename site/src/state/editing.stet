@@ -1,6 +1,7 @@
 // The offer that's open in the editor.
 import uuid
 import widgets/toasts
+import ../forms/offer_form { OfferForm, read_products }
 import ../rules/days { Span }
 import ../rules/deal { Kind }
 import ../rules/offer { Offer }
@@ -33,12 +34,12 @@ pub fn open_new(span: Span) {
 
 pub fn close() { @opened = none }
 
-pub data NoProductLeft {}
-
-// Another tab may delete the offer's products at any time before it's saved.
-pub fn save(offer: Offer) {
+// Fails with the form's mistake. Its products are read again as it's saved, since another tab may
+// delete them until then.
+pub fn save(draft: OfferForm) {
+  offer = draft.read(saved.plan)
   is_saved = await saved.change(
-    plan => plan.put_offer(plan.without_strays(offer) else fail NoProductLeft {}),
+    plan => plan.put_offer(read_products(offer, plan)),
     instead: :change_offer(offer),
   )
 

@@ -3,10 +3,11 @@ import storage
 import extra/undo as undoing
 import ../rules/days { monday_of }
 import ../rules/from_today { FromToday }
-import ../rules/plan { Plan, adds_strays }
+import ../rules/plan { Plan }
 import ../rules/record { Rewrite, rewrites }
 import ../rules/sample { sample_plan }
 import ../rules/sharing { read_plan }
+import ../rules/strays { adds_strays }
 import ./asking { Question }
 import ./viewing
 

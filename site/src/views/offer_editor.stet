@@ -1,5 +1,6 @@
 // The form for an offer, which says what the offer would run into before it's saved.
 import widgets/combobox { Option }
+import ../forms/entry { Mistake }
 import ../forms/offer_form { DealForm, OfferForm, Style }
 import ../rules/deal { Kind }
 import ../rules/offer { Offer, Region }
@@ -17,8 +18,9 @@ pub view OfferEditor(opened: Offer) {
   var original = saved.plan.offer(opened.id)
   live title = if @original is none { "New offer" } else { "Edit offer" }
 
+  // From the first mistake on, Check shows whichever the form has as it's being put right.
   fn save() {
-    await editing.save(@draft.read(saved.plan.products)) catch _ { @was_refused = true }
+    await editing.save(@draft) catch Mistake(_) { @was_refused = true }
   }
 
   <EditorDialog title={@title} has_changes={@draft != OfferForm(opened)} on.close={editing.close()}>
@@ -140,13 +142,13 @@ view Combining(edit offer: Offer) {
 view Check(draft: OfferForm, shows_mistake: Bool) {
   // No warning depends on these two fields, so typing in them mustn't start the work again.
   live unnamed = OfferForm { ..draft, offer: Offer { ..draft.offer, name: "?", owner: "" } }
-  live ready: Offer? = @unnamed.read(saved.plan.products) catch _ { none }
+  live ready: Offer? = @unnamed.read(saved.plan) catch _ { none }
 
   <div class="check" role="status">
     if @ready is some(offer) {
       <Forecast offer={offer} is_shown={not draft.offer.name.is_blank()}/>
     }
-    if shows_mistake and draft.mistake(saved.plan.products) is some(message) {
+    if shows_mistake and draft.mistake(saved.plan) is some(message) {
       <p class="alert danger">{message}</p>
     }
   </div>
