@@ -1,10 +1,11 @@
 // Finds the offers that ask for an "Antes" that their tags can't have.
 import ./days { Day, Span }
 import ./offer { Offer, Region }
+import ./own_offers { OwnOffers, is_catalog_of }
 import ./pieces { is_uniform, pieces }
 import ./plan { Plan }
 import ./product { Product }
-import ./regular { Standing, is_promoted, is_regular, standing_among, stays_regular, was_regular }
+import ./regular { Standing, is_promoted, is_regular, standing, stays_regular, was_regular }
 
 part proofs/early
 
@@ -29,11 +30,11 @@ pub fn early_offers(plan: Plan, period: Span) -> List<EarlyOffer> {
       and early.tags.all(tag => tag.is_true(plan, early.offer, period))
   }
 
-  by_product = plan.offers_by_product()
+  catalog = OwnOffers.of_each(plan)
   var found = List<EarlyOffer>()
   for offer in plan.offers {
     if not offer.shows_regular_price { continue }
-    tags = early_tags(plan, by_product, offer, period)
+    tags = offer_tags(plan, catalog, offer, period)
     if not tags.is_empty() { found.push(EarlyOffer { offer, tags }) }
   }
 
@@ -78,116 +79,92 @@ spec fn warns_of(
   }
 }
 
-fn early_tags(plan: Plan, by_product: [List<Offer>], offer: Offer, period: Span) -> List<EarlyTag> {
-  proved require plan.offers.has(offer) and by_product == plan.offers_by_product()
+fn offer_tags(plan: Plan, catalog: [OwnOffers], offer: Offer, period: Span) -> List<EarlyTag> {
+  proved require plan.offers.has(offer) and is_catalog_of(catalog, plan)
   claim warns_of_all(result, plan, offer, period)
   claim every tag in result { tag.is_true(plan, offer, period) }
 
   if offer.span.overlap(period) is none { return [] }
   skus = Set.of(offer.skus)
   var tags = List<EarlyTag>()
-  for i, product in plan.products {
+  for i, own in catalog {
     invariant every done in plan.products[..i] {
       not offer.skus.has(done.sku)
         or offer.regions.all(region => warns_of(tags, plan, done, region, offer, period))
     }
 
-    if skus.has(product.sku) {
-      tags.append(product_tags(plan, by_product[i], offer, product, period))
+    if skus.has(own.product.sku) { tags.append(product_tags(own, offer, period)) }
+  }
+
+  tags
+}
+
+fn product_tags(own: OwnOffers, offer: Offer, period: Span) -> List<EarlyTag> {
+  proved require own.plan.offers.has(offer) and own.plan.products.has(own.product)
+  proved require offer.skus.has(own.product.sku)
+  claim every region in offer.regions {
+    warns_of(result, own.plan, own.product, region, offer, period)
+  }
+
+  claim every tag in result { tag.is_true(own.plan, offer, period) }
+
+  narrowed = offer.narrowed(own.product.sku)
+  var tags = List<EarlyTag>()
+  for region in offer.regions { tags.append(region_tags(own, narrowed, region, period)) }
+
+  tags
+}
+
+fn region_tags(own: OwnOffers, narrowed: Offer, region: Region, period: Span) -> List<EarlyTag> {
+  proved require own.offers.has(narrowed) and own.plan.products.has(own.product)
+  claim warns_of(result, own.plan, own.product, region, narrowed, period)
+  claim every tag in result { tag.is_true(own.plan, narrowed, period) }
+
+  checked = narrowed.stretches(own.product.sku, region).filter_map(it => it.overlap(period))
+  var tags = List<EarlyTag>()
+  for i, stretch in checked {
+    invariant every done in checked[..i] {
+      warns_of(tags, own.plan, own.product, region, narrowed, done)
     }
+
+    if stretch_tag(own, region, stretch) is some(tag) { tags.push(tag) }
   }
 
   tags
 }
 
-fn product_tags(
-  plan: Plan,
-  own: [Offer],
-  offer: Offer,
-  product: Product,
-  period: Span,
-) -> List<EarlyTag> {
-  proved require plan.offers.has(offer) and plan.products.has(product)
-  proved require own == plan.offers_on(product.sku) and offer.skus.has(product.sku)
-  claim every region in offer.regions { warns_of(result, plan, product, region, offer, period) }
-  claim every tag in result { tag.is_true(plan, offer, period) }
-
-  narrowed = offer.narrowed(product.sku)
-  var tags = List<EarlyTag>()
-  for region in offer.regions {
-    tags.append(region_tags(plan, own, narrowed, product, region, period))
+// The tag for just those days of a stretch on offer whose price isn't regular, if there are any.
+fn stretch_tag(own: OwnOffers, region: Region, stretch: Span) -> EarlyTag? {
+  proved require every day in stretch.first..=stretch.last {
+    is_promoted(own.plan, own.product.sku, region, day)
   }
 
-  tags
-}
-
-fn region_tags(
-  plan: Plan,
-  own: [Offer],
-  offer: Offer,
-  product: Product,
-  region: Region,
-  period: Span,
-) -> List<EarlyTag> {
-  proved require plan.products.has(product)
-    and own == plan.offers_on(product.sku)
-    and own.has(offer)
-  claim warns_of(result, plan, product, region, offer, period)
-  claim every tag in result { tag.is_true(plan, offer, period) }
-
-  checked = offer.stretches(product.sku, region).filter_map(stretch => stretch.overlap(period))
-  var tags = List<EarlyTag>()
-  for i, running in checked {
-    invariant every done in checked[..i] { warns_of(tags, plan, product, region, offer, done) }
-
-    if stretch_tag(plan, own, offer, product, region, running) is some(tag) { tags.push(tag) }
-  }
-
-  tags
-}
-
-fn stretch_tag(
-  plan: Plan,
-  own: [Offer],
-  offer: Offer,
-  product: Product,
-  region: Region,
-  running: Span,
-) -> EarlyTag? {
-  proved require plan.products.has(product)
-    and own == plan.offers_on(product.sku)
-    and own.has(offer)
-  proved require every day in running.first..=running.last { offer.runs(product.sku, region, day) }
   claim if result is some(tag) {
-    tag.product == product and tag.region == region and tag.is_true(plan, offer, running)
+    tag.product == own.product
+      and tag.region == region
+      and stretch.first <= tag.day <= tag.last <= stretch.last
+      and tag.standing.is_true(own.plan, own.product, region, tag.day)
   }
 
   claim every day: Day {
-    if running.has(day) and not is_regular(plan, product, region, day) {
-      result is some(tag) and tag.day <= day <= tag.last
-    }
+    (result is some(tag) and tag.day <= day <= tag.last)
+      == (stretch.has(day) and not is_regular(own.plan, own.product, region, day))
   }
 
   // While an offer runs without a gap, only a new list price can change the answer.
-  spans = pieces([], [product], running)
-  prove every day in running.first..=running.last { is_promoted(plan, product.sku, region, day) }
+  (plan, product) = (own.plan, own.product)
+  spans = pieces([], [product], stretch)
   proof first_days_tell(plan, product, region, spans)
   day = (try spans.first_where(
-    it => standing_among(plan, own, product, region, it.first).days < plan.standing_days
+    it => standing(own, region, it.first).days < plan.standing_days
   )).first
   prove every later: Day {
-    if day <= later <= running.last { not is_regular(plan, product, region, later) }
+    if day <= later <= stretch.last { not is_regular(plan, product, region, later) }
   } by {
     was_regular(plan, product, region, day, later)
   }
 
-  EarlyTag {
-    product,
-    region,
-    day,
-    last: running.last,
-    standing: standing_among(plan, own, product, region, day),
-  }
+  EarlyTag { product, region, day, last: stretch.last, standing: standing(own, region, day) }
 }
 
 // The offers that a change would cost an "Antes": on another product, region or day.

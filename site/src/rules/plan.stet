@@ -39,48 +39,6 @@ pub fn Plan.skus(self) -> Set<Text> {
   Set.of(@products.map(product => product.sku))
 }
 
-// One product's offers, narrowed to it.
-pub fn Plan.offers_on(self, sku: Str) -> List<Offer> {
-  claim every offer in @offers { not offer.skus.has(sku) or result.has(offer.narrowed(sku)) }
-  claim every region: Region {
-    every day: Int {
-      result.any(it => it.runs(sku, region, day)) == @offers.any(it => it.runs(sku, region, day))
-    }
-  }
-
-  narrowed_to(@offers.filter(offer => offer.skus.has(sku)), sku)
-}
-
-fn narrowed_to(offers: [Offer], sku: Str) -> List<Offer> {
-  proved require offers.all(offer => offer.skus.has(sku))
-
-  offers.map(offer => offer.narrowed(sku))
-}
-
-// The same for each product in turn, without searching each offer's list for each of them.
-pub fn Plan.offers_by_product(self) -> List<List<Offer>> {
-  claim result.size == @products.size
-  claim every i, product in @products { result[i] == @offers_on(product.sku) }
-
-  sets = @offers.map(offer => Set.of(offer.skus))
-  @products.map(product => @offers_by_sets(sets, product.sku))
-}
-
-fn Plan.offers_by_sets(self, sets: [Set<Text>], sku: Str) -> List<Offer> {
-  proved require sets.size == @offers.size
-  proved require every i, offer in @offers { sets[i].has(sku) == offer.skus.has(sku) }
-  claim result == @offers_on(sku)
-
-  var own = List<Offer>()
-  for i, offer in @offers {
-    invariant own == @offers[..i].filter(it => it.skus.has(sku))
-
-    if sets[i].has(sku) { own.push(offer) }
-  }
-
-  narrowed_to(own, sku)
-}
-
 pub fn Plan.shelf(self, product: Product, region: Region, day: Int) -> Shelf {
   claim result.list_price == product.price_on(day).amount and result.cost == product.cost
 

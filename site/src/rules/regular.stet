@@ -5,6 +5,7 @@
 import ./days { Day, Span }
 import ./money { Centavos }
 import ./offer { Offer, Region }
+import ./own_offers { OwnOffers }
 import ./plan { Plan }
 import ./product { Product }
 
@@ -100,31 +101,19 @@ pub spec fn Standing.is_true(self, plan: Plan, product: Product, region: Region,
     and if @after is some(offer) { offer.runs(product.sku, region, since - 1) }
 }
 
-pub fn standing(plan: Plan, product: Product, region: Region, day: Day) -> Standing {
-  standing_among(plan, plan.offers_on(product.sku), product, region, day)
-}
+pub fn standing(own: OwnOffers, region: Region, day: Day) -> Standing {
+  claim result.is_true(own.plan, own.product, region, day)
+  claim (result.days >= own.plan.standing_days) == is_regular(own.plan, own.product, region, day)
 
-// For a caller that asks about a product many times, and has its `own` offers at hand.
-pub fn standing_among(
-  plan: Plan,
-  own: [Offer],
-  product: Product,
-  region: Region,
-  day: Day,
-) -> Standing {
-  proved require own == plan.offers_on(product.sku)
-  claim result.is_true(plan, product, region, day)
-  claim (result.days >= plan.standing_days) == is_regular(plan, product, region, day)
-
-  promoted = promoted_spans(own, product.sku, region, day)
+  promoted = promoted_spans(own.offers, own.product.sku, region, day)
   until = promotion_start(promoted, day)
-  listed = product.listed_since(day)
+  listed = own.product.listed_since(day)
   earlier = promoted.filter(span => span.first < until)
   if earlier.max_by(span => span.last) is some(latest) and latest.last >= listed {
     return Standing {
       days: until - latest.last - 1,
       until,
-      after: own.first_where(offer => offer.runs(product.sku, region, latest.last)),
+      after: own.offers.first_where(offer => offer.runs(own.product.sku, region, latest.last)),
     }
   }
 
@@ -133,7 +122,7 @@ pub fn standing_among(
 
 // This is the only source of the price that a shelf tag's "Antes" and "Ahorras" go by.
 pub fn regular_price(plan: Plan, product: Product, region: Region, day: Day) -> Centavos? {
-  spec stood = standing(plan, product, region, day)
+  spec stood = standing(OwnOffers(plan, product), region, day)
   claim (result is none) == (stood.days < plan.standing_days)
   claim (result is not none) == is_regular(plan, product, region, day)
 
@@ -142,7 +131,7 @@ pub fn regular_price(plan: Plan, product: Product, region: Region, day: Day) -> 
     amount == product.price_on(day).amount and has_stood(plan, product, region, amount, stood.until)
   }
 
-  if standing(plan, product, region, day).days < plan.standing_days { return none }
+  if standing(OwnOffers(plan, product), region, day).days < plan.standing_days { return none }
   product.price_on(day).amount
 }
 

@@ -2,6 +2,7 @@
 import ./days { Span }
 import ./losses { never_loses, sales_below_cost }
 import ./offer { Offer, Region }
+import ./own_offers { own_offers_during }
 import ./pieces { is_uniform, pieces }
 import ./plan { Plan }
 import ./product { Product }
@@ -24,9 +25,7 @@ pub fn product_pieces(plan: Plan, product: Product, period: Span) -> List<Span> 
   claim every day in period.first..=period.last { result.any(piece => piece.has(day)) }
   claim every piece in result { is_steady(plan, product, piece) and piece.is_within(period) }
 
-  offers =
-    plan.offers.filter(it => it.span.overlap(period) is not none and it.skus.has(product.sku))
-  pieces(offers.map(offer => offer.narrowed(product.sku)), [product], period)
+  pieces(own_offers_during(plan, product.sku, period), [product], period)
 }
 
 pub spec fn is_steady(plan: Plan, product: Product, piece: Span) -> Bool {

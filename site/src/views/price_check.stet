@@ -5,6 +5,7 @@ import ../rules/days { Day, date_of, day_of }
 import ../rules/deal { Quantity }
 import ../rules/money { pesos }
 import ../rules/offer { Offer, Region, can_combine }
+import ../rules/own_offers { OwnOffers }
 import ../rules/product { Product }
 import ../rules/savings { savings }
 import ../rules/regular { regular_price, standing }
@@ -55,7 +56,7 @@ view Answer(product: Product, basket: Basket) {
   live sale = @tag.sale
   live used = savings(@shelf.list_price, @sale).map(saving => saving.offer)
   live regular = regular_price(shown.plan, product, basket.region, basket.day)
-  live stood = standing(shown.plan, product, basket.region, basket.day)
+  live stood = standing(OwnOffers(shown.plan, product), basket.region, basket.day)
 
   <div class="answer">
     <Receipt name={product.name} list_price={@shelf.list_price} sale={@sale}/>
