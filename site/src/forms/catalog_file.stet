@@ -2,9 +2,10 @@
 import csv
 import time { Date }
 import ../rules/days { Day }
+import ../rules/imported_cost { Held, Quote, imported_cost }
 import ../rules/plan { Plan }
 import ../rules/product { Category, Product }
-import ./entry { Mistake, Pesos }
+import ./entry { Mistake, Pesos, read_amount, read_day }
 import ./product_form { ProductForm, usual_spelling }
 
 pub const example_catalog =
@@ -13,15 +14,16 @@ pub const example_catalog =
 data Row { sku: Text, name: Text, category: Category, cost: Pesos, price: Pesos, since: Date }
 Row is csv.Csv
 
-// Why a product's lower cost wasn't taken: its row is dated after today, or the plan has a list
-// price that's newer than all of its rows.
-pub type Held = not_yet | outdated
-
-// `costs_held` has one reason for each such product.
+// `costs_held` has one reason for each product whose lower cost wasn't taken.
 pub data Imported { plan: Plan, costs_held: List<Held> }
 
 // A SKU that's already there keeps its earlier list prices. One bad row refuses the whole file.
-pub fn with_catalog(plan: Plan, text: Str, today: Day) -> Imported {
+pub fn import_catalog(plan: Plan, text: Str, today: Day) -> Imported {
+  put_products(plan, read_rows(text, plan), today)
+}
+
+// Offers refer to a product by its SKU, so a row for a known one takes the plan's spelling.
+fn read_rows(text: Str, plan: Plan) -> List<Row> {
   rows = csv.decode<Row>(text, csv.guess_separator(text)) catch error {
     fail Mistake { message: "{error}" }
   }
@@ -31,34 +33,17 @@ pub fn with_catalog(plan: Plan, text: Str, today: Day) -> Imported {
   }
 
   known = Map.of(plan.products, product => (usual_spelling(product.sku), product.sku))
-  respelled = rows.map(row => {
+  rows.map(row => {
     usual = usual_spelling(row.sku)
     Row { ..row, sku: plan.product(usual)?.sku else known.get(usual) else usual }
   })
-
-  with_rows(plan, respelled, today)
 }
 
-// The product has a list price that starts after all of its rows.
-spec fn is_newer(product: Product, rows: [Row]) -> Bool {
-  any price in product.prices {
-    every row in rows {
-      row.sku != product.sku or row.since.day_number() < price.from
-    }
-  }
-}
-
-spec fn hides_no_loss(imported: Product, plan: Plan, rows: [Row]) -> Bool {
-  if plan.product(imported.sku) is some(saved) and is_newer(saved, rows) {
-    imported.cost >= saved.cost
-  }
-}
-
-fn with_rows(plan: Plan, rows: [Row], today: Day) -> Imported {
+fn put_products(plan: Plan, rows: [Row], today: Day) -> Imported {
   // An old file never lowers a cost.
   claim if succeeds {
     every product in result.plan.products {
-      plan.products.has(product) or hides_no_loss(product, plan, rows)
+      plan.products.has(product) or keeps_newer_cost(product, plan, rows)
     }
   }
 
@@ -71,76 +56,64 @@ fn with_rows(plan: Plan, rows: [Row], today: Day) -> Imported {
 
   var after = copy plan, costs_held = List<Held>()
   for sku, own in by_sku {
-    invariant after.products.all(it => plan.products.has(it) or hides_no_loss(it, plan, rows))
+    invariant after.products.all(it => plan.products.has(it) or keeps_newer_cost(it, plan, rows))
 
-    (product, held) = with_own_rows(plan.product(sku), own, today)
-    after.put_product(product)
-    if held is some(reason) { costs_held.push(reason) }
+    saved = plan.product(sku)
+    product = read_product(saved, own)
+    cost = imported_cost(saved, own.map(row => row.quote()), today)
+    after.put_product(Product { ..product, sku, cost: cost.amount })
+    if cost.held is some(reason) { costs_held.push(reason) }
   }
 
   Imported { plan: after, costs_held }
 }
 
-// Each row gives a list price, and the newest also gives the name and the category.
-fn with_own_rows(known: Product?, own: [Row], today: Day) -> (Product, Held?) {
-  claim if succeeds {
-    known?.sku == result.0.sku or own.any(row => row.sku == result.0.sku)
+// If the saved product has a list price that starts after all of its rows, it costs no less.
+spec fn keeps_newer_cost(imported: Product, plan: Plan, rows: [Row]) -> Bool {
+  saved = plan.product(imported.sku) else return true
+  is_newer = any price in saved.prices {
+    every row in rows { row.sku != saved.sku or row.since.day_number() < price.from }
   }
 
-  var latest = copy known, held: Held? = none
-  for row in own.sorted_by(it => it.since) {
-    invariant latest?.sku == known?.sku or own.any(it => latest?.sku == it.sku)
+  not is_newer or imported.cost >= saved.cost
+}
 
-    if own.any(other => other.since == row.since and other != row) {
+// Each of a product's rows gives a list price, and the newest also gives its name and category.
+// They go through the product's form one at a time, so that a mistake can name its row.
+fn read_product(saved: Product?, rows: [Row]) -> Product {
+  var latest = copy saved
+  for row in rows.sorted_by(it => it.since) {
+    if rows.any(other => other.since == row.since and other != row) {
       fail Mistake { message: "{row.sku} has two different rows for {row.since}." }
     }
 
-    next = with_row(latest, row, today)
-    if next.cost > row.cost.units { held = :not_yet }
-    latest = next
-  }
-
-  product = latest else panic("it has a row")
-  if known is some(saved)
-      and product.cost < saved.cost
-      and saved.prices.any(price => own.all(row => row.since.day_number() < price.from)) {
-    return (Product { ..product, cost: saved.cost }, :outdated)
-  }
-
-  (product, held)
-}
-
-fn with_row(known: Product?, row: Row, today: Day) -> Product {
-  // A row dated after today never hides a loss by lowering a cost. Any other row gives its cost.
-  claim if succeeds {
-    if row.since.day_number() > today and known is some(before) {
-      result.cost == max(before.cost, row.cost.units)
-    } else {
-      result.cost == row.cost.units
+    latest = row.entered_over(latest).read([]) catch mistake {
+      fail Mistake { message: "{row.sku} {row.name}: {mistake.message}" }
     }
   }
 
+  latest else panic("it has a row")
+}
+
+fn Row.entered_over(self, known: Product?) -> ProductForm {
   var form = if known is some(product) {
     ProductForm.of(product)
   } else {
-    ProductForm { sku: row.sku }
+    ProductForm { sku: @sku }
   }
 
-  form.name = row.name
-  form.category = row.category
-  form.cost = row.cost
-  form.prices.retain(entry => entry.from != row.since)
-  form.add_price(from: row.since, amount: row.price)
-  product = form.read([]) catch mistake {
-    fail Mistake { message: "{row.sku} {row.name}: {mistake.message}" }
+  form.name = @name
+  form.category = @category
+  form.cost = @cost
+  form.prices.retain(entry => entry.from != @since)
+  form.add_price(from: @since, amount: @price)
+  form
+}
+
+fn Row.quote(self) -> Quote {
+  claim if succeeds {
+    result.since == @since.day_number() and result.cost == @cost.units
   }
 
-  cost = if row.since.day_number() > today and known is some(before) {
-    max(before.cost, product.cost)
-  } else {
-    product.cost
-  }
-
-  // Offers refer to a product by its SKU, so a known one keeps its spelling.
-  Product { ..product, sku: row.sku, cost }
+  Quote { since: read_day(@since, "the day"), cost: read_amount(@cost, "the cost") }
 }

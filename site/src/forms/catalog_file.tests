@@ -1,7 +1,7 @@
 import random
 import ../rules/fixtures { csv_header, march, product }
 
-fn with_file(plan: Plan, text: Str) -> Plan { with_catalog(plan, text, march(1)).plan }
+fn with_file(plan: Plan, text: Str) -> Plan { import_catalog(plan, text, march(1)).plan }
 
 test "a price that comes back is kept, whichever row is first" {
   (cut, back) = ("SOAP,SOAP,toiletries,60,80,2027-03-05", "soap,SOAP,toiletries,60,100,2027-03-20")
@@ -91,7 +91,7 @@ test "today's cost is the newest that has started, or a higher one that's still 
     var rows = costs.map(((day, cost)) => "SOAP,SOAP,baby,{cost},100,2027-03-0{day}")
     rng.shuffle(edit rows)
     plan = Plan { products: if is_known { [product("SOAP")] } else { [] } }
-    found = with_catalog(plan, "{csv_header}\n{rows.join("\n")}", march(today))
+    found = import_catalog(plan, "{csv_header}\n{rows.join("\n")}", march(today))
 
     started = costs.filter(it => it.0 <= today).map(it => it.1)
     to_come = costs.filter(it => it.0 > today).map(it => it.1)
@@ -114,9 +114,9 @@ test "a newer list price keeps a cost from falling, and changes nothing else tha
 
     // Another product's newer row makes no difference.
     text = "{csv_header}\n{rows.join("\n")}\nTALC,Talc,baby,5,10,2027-03-09"
-    plain = with_catalog(Plan { products: [product("SOAP")] }, text, today)
+    plain = import_catalog(Plan { products: [product("SOAP")] }, text, today)
     relisted = product("SOAP", changes: [(listed, 10_000)])
-    found = with_catalog(Plan { products: [relisted] }, text, today)
+    found = import_catalog(Plan { products: [relisted] }, text, today)
     (cost, plain_cost) = (found.plan.products[0].cost, plain.plan.products[0].cost)
     if listed > newest and plain_cost < 6000 {
       expect cost == 6000 and found.costs_held == [:outdated]

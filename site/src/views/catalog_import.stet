@@ -1,6 +1,7 @@
 import widgets/dialog
 import widgets/toasts
-import ../forms/catalog_file { Held, example_catalog, with_catalog }
+import ../forms/catalog_file { example_catalog, import_catalog }
+import ../rules/imported_cost { Held }
 import ../state/saved
 import ../state/viewing
 import ./controls { FileDrop }
@@ -19,7 +20,7 @@ pub view CatalogImport(on.close) {
     @refusal = none
     var count = 0, costs_held = List<Held>()
     is_saved = await saved.change(plan => {
-      imported = with_catalog(plan, text, viewing.today)
+      imported = import_catalog(plan, text, viewing.today)
       count = imported.plan.products.count(product => plan.product(product.sku) != product)
       costs_held = imported.costs_held
       plan = imported.plan
