@@ -88,35 +88,3 @@ pub spec fn are_merged<T: Equal>(
 pub fn additions(mine: Plan, theirs: Plan) -> List<Offer> {
   theirs.offers.filter(it => mine.offer(it.id) is none)
 }
-
-pub data Disagreement { key part: Part, name: Text, owner: Text = "" }
-
-// What both plans have, but differently.
-pub fn disagreements(mine: Plan, theirs: Plan) -> List<Disagreement> {
-  // Each of their versions can be chosen, under the name that it has in mine.
-  claim if theirs.has_distinct_keys() {
-    every offer in mine.offers {
-      if theirs.offers.any(it => it.id == offer.id and it != offer) {
-        result.any(it => it.part == :offer(offer.id) and it.name == offer.name)
-      }
-    }
-  }
-
-  claim if theirs.has_distinct_keys() {
-    every product in mine.products {
-      if theirs.products.any(it => it.sku == product.sku and it != product) {
-        result.any(it => it.part == :product(product.sku) and it.name == product.name)
-      }
-    }
-  }
-
-  offers = mine.offers.filter(it => theirs.offer(it.id) is some(other) and other != it)
-  products = mine.products.filter(it => theirs.product(it.sku) is some(other) and other != it)
-  var found = offers.map(it => Disagreement { part: :offer(it.id), name: it.name, owner: it.owner })
-    + products.map(it => Disagreement { part: :product(it.sku), name: it.name })
-  if mine.standing_days != theirs.standing_days {
-    found.push(Disagreement { part: :standing_days, name: "The days that a price has to stand" })
-  }
-
-  found
-}

@@ -1,3 +1,4 @@
+import ./disagreements { disagreements }
 import ./fixtures { offer, product, refusing }
 
 test "where two plans disagree, mine stands unless I take theirs" {

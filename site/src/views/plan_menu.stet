@@ -6,12 +6,12 @@ import widgets/dialog
 import widgets/menus
 import ../rules/audit { clashes }
 import ../rules/days { Day, date_of, monday_of }
-import ../rules/differences { Difference, differences }
+import ../rules/disagreements { Difference, disagreements }
 import ../rules/money { pesos }
 import ../rules/offer { Offer }
 import ../rules/plan { Plan }
 import ../rules/sample { sample_plan }
-import ../rules/sharing { Part, additions, disagreements, merged, read_plan_file }
+import ../rules/sharing { Part, additions, merged, read_plan_file }
 import ../rules/sweep { adds_loss }
 import ../state/saved
 import ../state/shown
@@ -131,7 +131,7 @@ view Merge(theirs: Plan, on.close) {
             aria-describedby="differs-{i}"
           />
           <div id="differs-{i}">
-            <Differences part={item.part} theirs={theirs}/>
+            <small class="muted">{differences_text(item.differences, viewing.today)}</small>
             if item.part is :offer(id)
                 and not @taken.has(item.part)
                 and theirs.offer(id) is some(offer) {
@@ -157,24 +157,17 @@ view Merge(theirs: Plan, on.close) {
   </div>
 }
 
-view Differences(part: Part, theirs: Plan) {
-  live found = differences(saved.plan, theirs, part)
-
-  <small class="muted">
-    if @found.is_empty() {
-      "It only lists the same things in another order."
-    } else {
-      {@found.map(it => difference_text(it, viewing.today)).join(" ")}
-    }
-  </small>
-}
-
 view LossWarning(plan: Plan, offer: Offer) {
   live is_losing = adds_loss(plan, offer, shown.checked)
 
   if @is_losing {
     <small class="loss">"Taking it would put a product below cost."</small>
   }
+}
+
+fn differences_text(differences: [Difference], today: Day) -> Text {
+  if differences.is_empty() { return "It only lists the same things in another order." }
+  differences.map(it => difference_text(it, today)).join(" ")
 }
 
 fn difference_text(difference: Difference, today: Day) -> Text {

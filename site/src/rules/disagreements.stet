@@ -1,4 +1,4 @@
-// How a colleague's version of something differs from mine.
+// What a colleague's plan has another version of, and how that differs from mine.
 import ./days { Span }
 import ./deal { Deal }
 import ./exception { Exception }
@@ -24,15 +24,56 @@ pub type Difference =
   | list_prices
   | standing_days(Int, Int)
 
-// It's empty if either plan lacks the part, or if its lists only differ in their order.
-pub fn differences(mine: Plan, theirs: Plan, part: Part) -> List<Difference> {
-  match part {
-    :offer(id) => offer_differences(mine.offer(id) else return [], theirs.offer(id) else return [])
-    :product(sku) =>
-      product_differences(mine.product(sku) else return [], theirs.product(sku) else return [])
-    :standing_days if mine.standing_days == theirs.standing_days => []
-    :standing_days => [:standing_days(mine.standing_days, theirs.standing_days)]
+// It has no differences if its lists only differ in their order.
+pub data Disagreement {
+  key part: Part,
+  name: Text,
+  owner: Text = "",
+  differences: List<Difference>,
+}
+
+// What both plans have, but differently.
+pub fn disagreements(mine: Plan, theirs: Plan) -> List<Disagreement> {
+  // Each of their versions can be chosen, under the name that it has in mine.
+  claim if theirs.has_distinct_keys() {
+    every offer in mine.offers {
+      if theirs.offers.any(it => it.id == offer.id and it != offer) {
+        result.any(it => it.part == :offer(offer.id) and it.name == offer.name)
+      }
+    }
   }
+
+  claim if theirs.has_distinct_keys() {
+    every product in mine.products {
+      if theirs.products.any(it => it.sku == product.sku and it != product) {
+        result.any(it => it.part == :product(product.sku) and it.name == product.name)
+      }
+    }
+  }
+
+  var found = mine.offers.filter_map(it => offer_disagreement(it, try theirs.offer(it.id)))
+    + mine.products.filter_map(it => product_disagreement(it, try theirs.product(it.sku)))
+  if mine.standing_days != theirs.standing_days {
+    found.push(Disagreement {
+      part: :standing_days,
+      name: "The days that a price has to stand",
+      differences: [:standing_days(mine.standing_days, theirs.standing_days)],
+    })
+  }
+
+  found
+}
+
+fn offer_disagreement(mine: Offer, theirs: Offer) -> Disagreement? {
+  if mine == theirs { return none }
+  differences = offer_differences(mine, theirs)
+  Disagreement { part: :offer(mine.id), name: mine.name, owner: mine.owner, differences }
+}
+
+fn product_disagreement(mine: Product, theirs: Product) -> Disagreement? {
+  if mine == theirs { return none }
+  differences = product_differences(mine, theirs)
+  Disagreement { part: :product(mine.sku), name: mine.name, differences }
 }
 
 fn offer_differences(mine: Offer, theirs: Offer) -> List<Difference> {
