@@ -6,21 +6,23 @@ import ./offer { Offer, Region }
 import ./pieces { is_uniform, pieces, starts_no_price }
 import ./plan { Plan }
 import ./product { Product }
-import ./sharing { Part }
 
 part proofs/record
 
+// What the record is kept of: where an offer ran, or a product's list price.
+pub type Subject = offer(id: Text) | product(sku: Text)
+
 // Whether each product that's in both plans has the same record in them.
 pub spec fn keeps_record(before: Plan, after: Plan, today: Day) -> Bool {
-  every part: Part {
-    every day: Day { day >= today or not is_changed(before, after, part, day) }
+  every subject: Subject {
+    every day: Day { day >= today or not is_changed(before, after, subject, day) }
   }
 }
 
-spec fn is_changed(before: Plan, after: Plan, part: Part, day: Day) -> Bool {
+spec fn is_changed(before: Plan, after: Plan, subject: Subject, day: Day) -> Bool {
   opaque
 
-  match part {
+  match subject {
     :product(sku) => before.product(sku) is some(was)
       and after.product(sku) is some(now)
       and listed_on(was, day) != listed_on(now, day)
@@ -30,7 +32,6 @@ spec fn is_changed(before: Plan, after: Plan, part: Part, day: Day) -> Bool {
           != has_run(after, id, product.sku, region, day)
       }
     }
-    :standing_days => false
   }
 }
 
@@ -46,65 +47,70 @@ fn listed_on(product: Product, day: Int) -> Centavos? {
 }
 
 // The past days on which a change would alter a product's list price, or where an offer ran.
-pub data Rewrite { key part: Part, name: Text, spans: List<Span> }
+pub data Rewrite { key subject: Subject, name: Text, spans: List<Span> }
 
 pub fn rewrites(before: Plan, after: Plan, today: Day) -> List<Rewrite> {
   // No change to the record goes unnoticed, and there are no false alarms.
   claim result.is_empty() == keeps_record(before, after, today)
 
   // Each product and offer is named with just the days that change.
-  claim every part: Part {
+  claim every subject: Subject {
     every day: Day {
-      result.any(it => it.part == part and it.spans.any(span => span.has(day)))
-        == (day < today and is_changed(before, after, part, day))
+      result.any(it => it.subject == subject and it.spans.any(span => span.has(day)))
+        == (day < today and is_changed(before, after, subject, day))
     }
   }
 
   if today == first_day { return [] }
   past = Span { first: first_day, last: today - 1 }
   var found = List<Rewrite>()
-  parts = named_parts(before, after)
-  for i, (part, name) in parts {
-    invariant every it in found { are_changed_days(it.spans, before, after, it.part, past) }
-    invariant every done in parts[..i] {
-      found.any(it => it.part == done.0) or are_changed_days([], before, after, done.0, past)
+  subjects = named_subjects(before, after)
+  for i, (subject, name) in subjects {
+    invariant every it in found { are_changed_days(it.spans, before, after, it.subject, past) }
+    invariant every done in subjects[..i] {
+      found.any(it => it.subject == done.0) or are_changed_days([], before, after, done.0, past)
     }
 
-    spans = changed_days(before, after, part, past)
+    spans = changed_days(before, after, subject, past)
     if spans.is_empty() { continue }
-    prove is_changed(before, after, part, spans[0].first) and spans[0].first < today
-    found.push(Rewrite { part, name, spans })
+    prove is_changed(before, after, subject, spans[0].first) and spans[0].first < today
+    found.push(Rewrite { subject, name, spans })
   }
 
   found
 }
 
 // An offer that's being renamed goes by the name that's saved.
-fn named_parts(before: Plan, after: Plan) -> List<(Part, Text)> {
-  claim every part: Part {
+fn named_subjects(before: Plan, after: Plan) -> List<(Subject, Text)> {
+  claim every subject: Subject {
     every day: Day {
-      result.any(it => it.0 == part) or not is_changed(before, after, part, day)
+      result.any(it => it.0 == subject) or not is_changed(before, after, subject, day)
     }
   }
 
   offers = before.offers + after.offers.filter(it => before.offer(it.id) is none)
-  before.products.map(it => (Part.product(it.sku), it.name))
-    + offers.map(it => (Part.offer(it.id), it.name))
+  before.products.map(it => (Subject.product(it.sku), it.name))
+    + offers.map(it => (Subject.offer(it.id), it.name))
 }
 
-fn changed_days(before: Plan, after: Plan, part: Part, past: Span) -> List<Span> {
-  claim are_changed_days(result, before, after, part, past)
+fn changed_days(before: Plan, after: Plan, subject: Subject, past: Span) -> List<Span> {
+  claim are_changed_days(result, before, after, subject, past)
 
-  joined(match part {
+  joined(match subject {
     :product(sku) => repriced_pieces(before, after, sku, past)
     :offer(id) => rerun_pieces(before, after, id, past)
-    :standing_days => []
   })
 }
 
-spec fn are_changed_days(spans: [Span], before: Plan, after: Plan, part: Part, past: Span) -> Bool {
+spec fn are_changed_days(
+  spans: [Span],
+  before: Plan,
+  after: Plan,
+  subject: Subject,
+  past: Span,
+) -> Bool {
   every day: Day {
-    spans.any(span => span.has(day)) == (past.has(day) and is_changed(before, after, part, day))
+    spans.any(span => span.has(day)) == (past.has(day) and is_changed(before, after, subject, day))
   }
 }
 

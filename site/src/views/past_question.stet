@@ -69,6 +69,6 @@ table label(choice: FromToday) -> Str {
 }
 
 fn rewrite_text(rewrite: Rewrite) -> Text {
-  subject = if rewrite.part is :product(_) { "List price of {rewrite.name}" } else { rewrite.name }
-  "{subject}: {listed(rewrite.spans.map(span => dated(span, viewing.today)))}"
+  what = if rewrite.subject is :product(_) { "List price of {rewrite.name}" } else { rewrite.name }
+  "{what}: {listed(rewrite.spans.map(span => dated(span, viewing.today)))}"
 }

@@ -1,10 +1,10 @@
 // Why it's enough to compare two records on the first day of each piece.
 part of record
 
-spec fn is_steady(before: Plan, after: Plan, part: Part, span: Span) -> Bool {
+spec fn is_steady(before: Plan, after: Plan, subject: Subject, span: Span) -> Bool {
   every day: Day {
     if span.has(day) {
-      is_changed(before, after, part, day) == is_changed(before, after, part, span.first)
+      is_changed(before, after, subject, day) == is_changed(before, after, subject, span.first)
     }
   }
 }
@@ -32,21 +32,21 @@ proof fn first_days_tell(
   spans: [Span],
   before: Plan,
   after: Plan,
-  part: Part,
+  subject: Subject,
   past: Span,
 ) {
   require every day in past.first..=past.last { spans.any(span => span.has(day)) }
   require every span in spans {
-    span.is_within(past) and is_steady(before, after, part, span)
+    span.is_within(past) and is_steady(before, after, subject, span)
   }
 
   require every span in spans {
-    changed.has(span) or not is_changed(before, after, part, span.first)
+    changed.has(span) or not is_changed(before, after, subject, span.first)
   }
 
   require every span in changed {
-    spans.has(span) and is_changed(before, after, part, span.first)
+    spans.has(span) and is_changed(before, after, subject, span.first)
   }
 
-  claim are_changed_days(changed, before, after, part, past)
+  claim are_changed_days(changed, before, after, subject, past)
 }
