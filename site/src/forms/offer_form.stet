@@ -65,6 +65,11 @@ fn deal_form(deal: Deal) -> DealForm {
 
 pub fn OfferForm.read(self, plan: Plan) -> Offer {
   if @offer.name.is_blank() { fail Mistake { message: "Give the offer a name." } }
+  Offer { ..@read_terms(plan), name: @offer.name.trim(), owner: @offer.owner.trim() }
+}
+
+// Reads all but its name and its owner, which stay as they were typed.
+pub fn OfferForm.read_terms(self, plan: Plan) -> Offer {
   (first, last) = (read_day(@first, "the first day"), read_day(@last, "the last day"))
   if last < first {
     fail Mistake { message: "The last day can't be before the first." }
@@ -76,8 +81,6 @@ pub fn OfferForm.read(self, plan: Plan) -> Offer {
   known = plan.skus()
   Offer {
     ..@offer,
-    name: @offer.name.trim(),
-    owner: @offer.owner.trim(),
     span: Span { first, last },
     deal,
     skus,

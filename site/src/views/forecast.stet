@@ -1,4 +1,5 @@
 // What an offer would run into, if it were saved as it is.
+import ../forms/offer_form { OfferForm }
 import ../rules/audit { Clash, clashes }
 import ../rules/early { early_offers, newly_early }
 import ../rules/offer { Offer }
@@ -6,32 +7,48 @@ import ../state/saved
 import ../state/shown
 import ./words { days_text, listed, lost_antes_text, span_text }
 
-pub view Forecast(offer: Offer, is_shown: Bool) {
-  live plan = saved.plan.with_offers([offer])
-  live found = clashes(@plan, offer.span).filter_map(clash => clash.within(offer))
-  live is_early = early_offers(@plan, offer.span).any(it => it.offer.id == offer.id)
-  live others_early = early_offers(@plan, shown.checked).filter(it => it.offer.id != offer.id)
-  live harmed = newly_early(shown.early_offers, @others_early)
+type Tone = danger | success | warning
+data Note { tone: Tone, text: Text }
 
-  // They're read even while it's hidden, so that the first key of a name doesn't wait for them.
-  _ = (@found, @is_early, @harmed)
+// The notes take a second to work out on a large catalog, and no key of a name should wait for
+// that. So they go by the offer's terms alone, and are ready before it has the name that shows
+// them.
+pub view Forecast(draft: OfferForm) {
+  live terms = OfferForm { ..draft, offer: Offer { ..draft.offer, name: "", owner: "" } }
+  live ready: Offer? = @terms.read_terms(saved.plan) catch _ { none }
+  live notes = if @ready is some(offer) { notes_on(offer) } else { [] }
 
-  if not is_shown { return }
+  for i, note in @notes key i {
+    if not draft.offer.name.is_blank() { <p class="alert {note.tone.name}">{note.text}</p> }
+  }
+}
 
-  for clash in @found {
-    products = listed(clash.product_names(), most: 2)
-    days = listed(clash.spans().map(span_text), most: 2)
-    <p class="alert danger">"Below cost {share_of_blame(clash, offer)}: {products}, {days}."</p>
+fn notes_on(offer: Offer) -> List<Note> {
+  plan = saved.plan.with_offers([offer])
+  found = clashes(plan, offer.span).filter_map(clash => clash.within(offer))
+  var notes = found.map(clash => Note { tone: :danger, text: loss_text(clash, offer) })
+  if found.is_empty() {
+    notes.push(Note { tone: :success, text: "None of its sales is below cost." })
   }
-  if @found.is_empty() {
-    <p class="alert success">"None of its sales is below cost."</p>
+
+  if early_offers(plan, offer.span).any(it => it.offer.id == offer.id) {
+    text = "Some tags can't say “Antes”, as the price won't have stood for {days_text(plan.standing_days)}."
+    notes.push(Note { tone: :warning, text })
   }
-  if @is_early {
-    <p class="alert warning">
-      "Some tags can't say “Antes”, as the price won't have stood for {days_text(@plan.standing_days)}."
-    </p>
+
+  others_early = early_offers(plan, shown.checked).filter(it => it.offer.id != offer.id)
+  harmed = newly_early(shown.early_offers, others_early)
+  if not harmed.is_empty() {
+    notes.push(Note { tone: :warning, text: lost_antes_text(harmed) })
   }
-  if not @harmed.is_empty() { <p class="alert warning">{lost_antes_text(@harmed)}</p> }
+
+  notes
+}
+
+fn loss_text(clash: Clash, offer: Offer) -> Text {
+  products = listed(clash.product_names(), most: 2)
+  days = listed(clash.spans().map(span_text), most: 2)
+  "Below cost {share_of_blame(clash, offer)}: {products}, {days}."
 }
 
 fn share_of_blame(clash: Clash, offer: Offer) -> Text {

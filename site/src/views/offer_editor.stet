@@ -18,7 +18,7 @@ pub view OfferEditor(opened: Offer) {
   var original = saved.plan.offer(opened.id)
   live title = if @original is none { "New offer" } else { "Edit offer" }
 
-  // From the first mistake on, Check shows whichever the form has as it's being put right.
+  // From the first mistake on, the form shows whichever it has, as it's being put right.
   fn save() {
     await editing.save(@draft) catch Mistake(_) { @was_refused = true }
   }
@@ -46,7 +46,12 @@ pub view OfferEditor(opened: Offer) {
             "Another tab has changed this offer. Saving replaces its change."
           </p>
         }
-        <Check draft={@draft} shows_mistake={@was_refused}/>
+        <div class="check" role="status">
+          <Forecast draft={@draft}/>
+          if @was_refused and @draft.mistake(saved.plan) is some(message) {
+            <p class="alert danger">{message}</p>
+          }
+        </div>
         <div class="row">
           if @original is not none {
             <button type="button" class="ghost danger" on.click={await editing.delete(opened)}>
@@ -137,19 +142,4 @@ view Combining(edit offer: Offer) {
       <small class="muted">"{listed(@refusers)} won't combine with it."</small>
     }
   }
-}
-
-view Check(draft: OfferForm, shows_mistake: Bool) {
-  // No warning depends on these two fields, so typing in them mustn't start the work again.
-  live unnamed = OfferForm { ..draft, offer: Offer { ..draft.offer, name: "?", owner: "" } }
-  live ready: Offer? = @unnamed.read(saved.plan) catch _ { none }
-
-  <div class="check" role="status">
-    if @ready is some(offer) {
-      <Forecast offer={offer} is_shown={not draft.offer.name.is_blank()}/>
-    }
-    if shows_mistake and draft.mistake(saved.plan) is some(message) {
-      <p class="alert danger">{message}</p>
-    }
-  </div>
 }
