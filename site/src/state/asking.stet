@@ -3,7 +3,9 @@ import ../rules/from_today { FromToday }
 import ../rules/record { Rewrite }
 
 pub data Question { rewrites: List<Rewrite>, first_choice: FromToday? }
-pub type Answer = first_choice | correct_the_past | cancel
+
+// A correction only counts for the days that the question named.
+pub type Answer = first_choice | correct_the_past(named: List<Rewrite>) | cancel
 
 pub var question: Question? = none
 pub var times_asked = 0

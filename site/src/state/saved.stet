@@ -4,11 +4,11 @@ import extra/undo as undoing
 import ../rules/days { monday_of }
 import ../rules/from_today { FromToday }
 import ../rules/plan { Plan }
-import ../rules/record { Rewrite, rewrites }
+import ../rules/record { rewrites }
 import ../rules/sample { sample_plan }
 import ../rules/sharing { read_plan }
 import ../rules/strays { adds_strays }
-import ./asking { Question }
+import ./asking { Answer, Question }
 import ./viewing
 
 var sample = sample_plan(monday_of(viewing.local_today()))
@@ -27,24 +27,23 @@ pub live can_redo = @history.can_redo()
 // Returns false if it's canceled.
 pub fn change<E>(make_change: fn(edit Plan) fails E, instead: FromToday? = none) -> ignorable Bool
     fails E {
-  var corrected: List<Rewrite> = []
-  var is_from_today = false
+  var answer: Answer? = none
 
   // Another tab may save, or midnight pass, while the question is open. So the change is worked
-  // out again afterward, and a correction only counts for the days that were named.
+  // out again after each answer.
   loop {
     viewing.check_today()
     (before, today) = (latest(), viewing.today)
     var after = copy before
     make_change(edit after)
     found = rewrites(before, after, today)
-    if found.is_empty() or found == corrected {
+    if found.is_empty() or answer == :correct_the_past(found) {
       keep(after)
       return true
     }
 
     spared = instead?.applied(before, today)
-    if is_from_today and spared is some(plan) {
+    if answer == :first_choice and spared is some(plan) {
       keep(plan)
       return true
     }
@@ -52,8 +51,6 @@ pub fn change<E>(make_change: fn(edit Plan) fails E, instead: FromToday? = none)
     first_choice = if spared is none { none } else { copy instead }
     answer = await asking.ask(Question { rewrites: found, first_choice })
     if answer == :cancel { return false }
-    is_from_today = answer == :first_choice
-    corrected = if is_from_today { [] } else { found }
   }
 }
 

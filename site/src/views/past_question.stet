@@ -43,7 +43,7 @@ pub view PastQuestion(question: Question) {
             {label(choice)}
           </button>
         }
-        <button class="danger" on.click={asking.reply(:correct_the_past)}>
+        <button class="danger" on.click={asking.reply(:correct_the_past(question.rewrites))}>
           "Correct the past"
         </button>
         <button autofocus={question.first_choice is none} on.click={asking.reply(:cancel)}>
