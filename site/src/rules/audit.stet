@@ -5,7 +5,7 @@ import ./offer { Offer, Region }
 import ./plan { Plan }
 import ./product { Product }
 import ./sweep { Loss, is_safe, plan_losses }
-import ./till { is_choice }
+import ./till { chosen_are_offered, is_choice }
 
 part proofs/audit
 
@@ -159,5 +159,5 @@ pub proof fn blames_only_running(clash: Clash, plan: Plan, period: Span, loss: L
   require clash.losses.has(loss) and loss.span.has(day)
   claim every offer in clash.culprits { offer.runs(loss.product.sku, loss.region, day) }
 
-  choice_has_each_once(plan, loss.sale.offers, plan.shelf(loss.product, loss.region, day).offers)
+  chosen_are_offered(loss.sale.offers, plan.shelf(loss.product, loss.region, day).offers)
 }

@@ -154,7 +154,7 @@ fn stretch_tag(own: OwnOffers, region: Region, stretch: Span) -> EarlyTag? {
   // While an offer runs without a gap, only a new list price can change the answer.
   (plan, product) = (own.plan, own.product)
   spans = pieces([], [product], stretch)
-  proof first_days_tell(plan, product, region, spans)
+  proof pieces_stay_regular(plan, product, region, spans)
   day = (try spans.first_where(
     it => standing(own, region, it.first).days < plan.standing_days
   )).first

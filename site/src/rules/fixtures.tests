@@ -2,7 +2,7 @@
 import random
 import ./days { Day, Span }
 import ./deal { Bundle, Deal, FreeUnits, Kind, Percent, Quantity }
-import ./exception { Exception, Scope }
+import ./exception { Exception }
 import ./money { Centavos }
 import ./offer { Offer, Region }
 import ./plan { Plan }

@@ -3,7 +3,7 @@ import ./deal { Deal, Quantity }
 import ./money { Centavos }
 import ./offer { Offer }
 import ./shelf { Sale, Shelf }
-import ./till { Line, cheaper_stays_cheaper, is_choice, total_after }
+import ./till { Line, cheaper_stays_cheaper, chosen_are_offered, total_after }
 
 part proofs/losses
 

@@ -93,11 +93,8 @@ fn Offer.accepts(self, other: Offer) -> Bool {
 
 // Both have to agree. Two multibuys never combine, since a unit can only count toward one.
 pub fn can_combine(a: Offer, b: Offer) -> Bool {
-  // Nobody's refusal can be overridden from the other offer.
-  claim if a.stacks_with.is_empty() or b.stacks_with.is_empty() { not result }
-  claim if a.never_with.has(b.id) or b.never_with.has(a.id) { not result }
-
-  // A shopper is denied a combination for these reasons, and for no other.
+  // A shopper is denied a combination for these reasons, and for no other. So nobody's refusal can
+  // be overridden from the other offer.
   claim (not result)
     == (not a.stacks_with.has(b.deal.kind())
       or not b.stacks_with.has(a.deal.kind())

@@ -122,11 +122,11 @@ fn repriced_pieces(before: Plan, after: Plan, sku: Str, past: Span) -> List<Span
   if was.prices == now.prices { return [] }
   spans = pieces([], [was, now], past)
   changed = spans.filter(it => listed_on(was, it.first) != listed_on(now, it.first))
-  prove every span in spans { is_steady(before, after, :product(sku), span) } by {
-    prices_are_steady(before, after, sku, was, now, span)
+  prove every span in spans { is_all_or_nothing(before, after, :product(sku), span) } by {
+    repricing_is_all_or_nothing(before, after, sku, was, now, span)
   }
 
-  proof first_days_tell(changed, spans, before, after, :product(sku), past)
+  proof changed_pieces_are_enough(changed, spans, before, after, :product(sku), past)
   changed
 }
 
@@ -137,11 +137,11 @@ fn rerun_pieces(before: Plan, after: Plan, id: Str, past: Span) -> List<Span> {
   if was == now { return [] }
   spans = pieces(was + now, [], past)
   changed = spans.filter(it => runs_differently(before, after, id, it.first))
-  prove every span in spans { is_steady(before, after, :offer(id), span) } by {
-    runs_are_steady(before, after, id, span)
+  prove every span in spans { is_all_or_nothing(before, after, :offer(id), span) } by {
+    rerun_is_all_or_nothing(before, after, id, span)
   }
 
-  proof first_days_tell(changed, spans, before, after, :offer(id), past)
+  proof changed_pieces_are_enough(changed, spans, before, after, :offer(id), past)
   changed
 }
 

@@ -4,8 +4,8 @@ import ./money { Centavos }
 import ./offer { Offer, can_combine }
 import ./stated { is_in_stated_order, stated_total }
 import ./till {
-  Line, all_combine, is_choice, cheapest, each_is_allowed_alone, is_allowed, is_unbeaten,
-  place_at_till, ring_up, total_after,
+  Line, all_combine, is_choice, cheapest, chosen_are_offered, each_is_allowed_alone, is_allowed,
+  is_unbeaten, place_at_till, ring_up, total_after,
 }
 
 part proofs/shelf
@@ -69,6 +69,7 @@ pub fn Shelf.sell(self, quantity: Quantity) -> Sale {
   }
 
   offers = cheapest(Line(@list_price, quantity), @offers)
+  proof chosen_are_offered(offers, @offers)
   proof choice_keeps_order(offers, @offers)
   proof till_follows_rules(@list_price, offers, quantity)
   proof every_two_combine(offers)

@@ -3,7 +3,7 @@ import ./days { Span }
 import ./losses { never_loses, sales_below_cost }
 import ./offer { Offer, Region }
 import ./own_offers { own_offers_during }
-import ./pieces { is_uniform, pieces }
+import ./pieces { pieces }
 import ./plan { Plan }
 import ./product { Product }
 import ./shelf { Sale }
@@ -105,7 +105,7 @@ fn piece_losses(plan: Plan, product: Product, span: Span) -> List<Loss> {
     found.append(sales.map(sale => Loss { product, region, span, sale }))
   }
 
-  proof first_day_tells(plan, product, span)
+  proof piece_stays_safe(plan, product, span)
   found
 }
 

@@ -1,6 +1,6 @@
 // Which part of the calendar is on the screen.
 import locale
-import ../rules/days { Day, Span, day_of, first_day, monday_of, nearest_day }
+import ../rules/days { Day, Span, first_day, monday_of, nearest_day }
 import ../rules/offer { Region }
 
 pub table Zoom | label: Str | days: Int {

@@ -10,9 +10,8 @@ import ./words { days_text, listed, lost_antes_text, span_text }
 type Tone = danger | success | warning
 data Note { tone: Tone, text: Text }
 
-// The notes take a second to work out on a large catalog, and no key of a name should wait for
-// that. So they go by the offer's terms alone, and are ready before it has the name that shows
-// them.
+// The notes take a second on a large catalog, and no key of a name should wait for that. So they
+// go by the offer's terms alone, and are worked out before it has the name that shows them.
 pub view Forecast(draft: OfferForm) {
   live terms = OfferForm { ..draft, offer: Offer { ..draft.offer, name: "", owner: "" } }
   live ready: Offer? = @terms.read_terms(saved.plan) catch _ { none }

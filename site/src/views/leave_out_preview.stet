@@ -2,7 +2,7 @@
 import ../rules/days { Span, first_day, last_day }
 import ../rules/exception { Exception }
 import ../rules/gaps { runs_during }
-import ../rules/offer { Offer, Region }
+import ../rules/offer { Region }
 import ../rules/remedy { Omission, Remedy }
 import ../state/preview
 import ../state/saved

@@ -3,13 +3,13 @@ part of audit
 
 proof fn choice_has_each_once(plan: Plan, chosen: [Offer], offers: [Offer]) {
   require is_choice(chosen, offers)
-  claim every offer in chosen { offers.has(offer) }
   claim if plan.has_each_once(offers) { plan.has_each_once(chosen) }
 
   if chosen.size > 0 {
     if is_choice(chosen, offers[1..]) {
       choice_has_each_once(plan, chosen, offers[1..])
     } else {
+      chosen_are_offered(chosen[1..], offers[1..])
       choice_has_each_once(plan, chosen[1..], offers[1..])
     }
   }

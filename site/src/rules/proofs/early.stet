@@ -1,7 +1,7 @@
 // Why it's enough to check an offer's first day at each list price.
 part of early
 
-proof fn first_days_tell(plan: Plan, product: Product, region: Region, spans: [Span]) {
+proof fn pieces_stay_regular(plan: Plan, product: Product, region: Region, spans: [Span]) {
   require spans.all(span => is_uniform([], [product], span))
   require every span in spans {
     every day in span.first..=span.last { is_promoted(plan, product.sku, region, day) }

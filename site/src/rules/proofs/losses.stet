@@ -45,19 +45,6 @@ proof fn any_basket_covers(line: Line, cost: Centavos, offers: [Offer]) {
   }
 }
 
-proof fn chosen_are_offered(chosen: [Offer], offers: [Offer]) {
-  require is_choice(chosen, offers)
-  claim every offer in chosen { offers.any(other => other.deal == offer.deal) }
-
-  if chosen.size > 0 {
-    if is_choice(chosen, offers[1..]) {
-      chosen_are_offered(chosen, offers[1..])
-    } else {
-      chosen_are_offered(chosen[1..], offers[1..])
-    }
-  }
-}
-
 pub proof fn telling_sales_are_enough(shelf: Shelf, sales: [Sale]) {
   require are_telling(shelf, sales)
   claim sales.any(sale => sale.is_below_cost()) or never_loses(shelf)

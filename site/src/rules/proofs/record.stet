@@ -1,7 +1,8 @@
 // Why it's enough to compare two records on the first day of each piece.
 part of record
 
-spec fn is_steady(before: Plan, after: Plan, subject: Subject, span: Span) -> Bool {
+// The record changes on every day of the span, or on none.
+spec fn is_all_or_nothing(before: Plan, after: Plan, subject: Subject, span: Span) -> Bool {
   every day: Day {
     if span.has(day) {
       is_changed(before, after, subject, day) == is_changed(before, after, subject, span.first)
@@ -9,7 +10,7 @@ spec fn is_steady(before: Plan, after: Plan, subject: Subject, span: Span) -> Bo
   }
 }
 
-proof fn prices_are_steady(
+proof fn repricing_is_all_or_nothing(
   before: Plan,
   after: Plan,
   sku: Str,
@@ -19,15 +20,15 @@ proof fn prices_are_steady(
 ) {
   require before.product(sku) == was and after.product(sku) == now
   require is_uniform([], [was, now], span) and starts_no_price([was, now], span)
-  claim is_steady(before, after, :product(sku), span)
+  claim is_all_or_nothing(before, after, :product(sku), span)
 }
 
-proof fn runs_are_steady(before: Plan, after: Plan, id: Str, span: Span) {
+proof fn rerun_is_all_or_nothing(before: Plan, after: Plan, id: Str, span: Span) {
   require is_uniform(versions(before, id) + versions(after, id), [], span)
-  claim is_steady(before, after, :offer(id), span)
+  claim is_all_or_nothing(before, after, :offer(id), span)
 }
 
-proof fn first_days_tell(
+proof fn changed_pieces_are_enough(
   changed: [Span],
   spans: [Span],
   before: Plan,
@@ -37,7 +38,7 @@ proof fn first_days_tell(
 ) {
   require every day in past.first..=past.last { spans.any(span => span.has(day)) }
   require every span in spans {
-    span.is_within(past) and is_steady(before, after, subject, span)
+    span.is_within(past) and is_all_or_nothing(before, after, subject, span)
   }
 
   require every span in spans {

@@ -3,12 +3,13 @@ part of shelf
 
 proof fn choice_keeps_order(chosen: [Offer], offers: [Offer]) {
   require is_choice(chosen, offers) and is_in_stated_order(offers)
-  claim is_in_stated_order(chosen) and every offer in chosen { offers.has(offer) }
+  claim is_in_stated_order(chosen)
 
   if chosen.size > 0 {
     if is_choice(chosen, offers[1..]) {
       choice_keeps_order(chosen, offers[1..])
     } else {
+      chosen_are_offered(chosen[1..], offers[1..])
       choice_keeps_order(chosen[1..], offers[1..])
     }
   }

@@ -7,7 +7,7 @@ proof fn same_shelf(plan: Plan, product: Product, span: Span, region: Region, da
   claim identical(plan.shelf(product, region, day), plan.shelf(product, region, span.first))
 }
 
-proof fn first_day_tells(plan: Plan, product: Product, span: Span) {
+proof fn piece_stays_safe(plan: Plan, product: Product, span: Span) {
   require is_steady(plan, product, span)
   claim every region: Region {
     every day in span.first..=span.last {

@@ -77,3 +77,16 @@ pub proof fn each_is_allowed_alone(offers: [Offer]) {
 
   if offers.size > 0 { each_is_allowed_alone(offers[1..]) }
 }
+
+pub proof fn chosen_are_offered(chosen: [Offer], offers: [Offer]) {
+  require is_choice(chosen, offers)
+  claim every offer in chosen { offers.has(offer) }
+
+  if chosen.size > 0 {
+    if is_choice(chosen, offers[1..]) {
+      chosen_are_offered(chosen, offers[1..])
+    } else {
+      chosen_are_offered(chosen[1..], offers[1..])
+    }
+  }
+}
