@@ -146,7 +146,12 @@ pub fn Plan.remove_product(edit self, sku: Str) {
     )
   }
 
-  for offer in @offers_only_on(sku) {
+  emptied = @offers_only_on(sku)
+  for i, offer in emptied {
+    invariant every id: Text {
+      @has_offer(id) == (old @has_offer(id) and not emptied[..i].any(it => it.id == id))
+    }
+
     invariant every kept in @offers {
       (old @offers).any(
         it => kept == Offer { ..it, never_with: kept.never_with }
@@ -157,6 +162,13 @@ pub fn Plan.remove_product(edit self, sku: Str) {
     @remove_offer(offer.id)
   }
 
+  // Each offer that's left has another product, and keeps its id.
+  prove every offer in old @offers {
+    offer.skus.any(other => other != sku) or not @has_offer(offer.id)
+  }
+
+  spec left = self
   @offers = @offers.map(offer => offer.keeping_products(other => other != sku))
+  prove every id: Text { @has_offer(id) == left.has_offer(id) }
   @products.retain(product => product.sku != sku)
 }
