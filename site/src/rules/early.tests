@@ -54,7 +54,7 @@ fn random_plan(edit rng: random.Rng) -> Plan {
   Plan { products: [jabon], offers, standing_days: 1 + rng.below(3) }
 }
 
-// Rule 6, a day at a time.
+// The README's rule for "Antes", a day at a time.
 fn is_regular_in_model(plan: Plan, region: Region, day: Int) -> Bool {
   var start = day
   while is_on_offer(plan, region, start) and is_on_offer(plan, region, start - 1) { start -= 1 }
